@@ -1,0 +1,144 @@
+// Exact fractions of any size. Denominators multiply along a chain of crosswalks, so a few
+// revisions would overflow a fixed width.
+
+import big { Integer }
+import decimal
+import system
+
+// It's kept in lowest terms, so `==` compares values.
+pub type Fraction { pub readonly numerator: Integer, pub readonly denominator: Integer }
+  where not denominator.negative and not denominator.is_zero()
+
+pub Fraction is Equal
+
+// `Fraction(2, 3)` is two thirds, and `Fraction(5)` is five.
+pub fn Fraction.new(numerator: Int, denominator: Int = 1) -> Fraction {
+  require denominator != 0
+
+  in_lowest_terms(Integer.from_int(numerator), Integer.from_int(denominator))
+}
+
+pub fn Fraction.from_integer(take whole: Integer) -> Fraction {
+  Fraction { numerator: whole, denominator: Integer.from_int(1) }
+}
+
+pub fn Fraction.is_zero(self) -> Bool { @numerator.is_zero() }
+
+pub fn Fraction.is_negative(self) -> Bool { @numerator.negative }
+
+// Returns -1, 0 or 1, as this is less than, equal to or greater than `other`.
+pub fn Fraction.compare(self, other: Fraction) -> Int {
+  @numerator.mul(other.denominator).compare(other.numerator.mul(@denominator))
+}
+
+pub fn Fraction.add(self, other: Fraction) -> Fraction {
+  // Only a factor that the denominators share can cancel in the sum. Looking just there keeps it
+  // cheap to add a short fraction to a long running total.
+  below = factor(@denominator, other.denominator)
+  sum = @numerator.mul(below.right).add(other.numerator.mul(below.left))
+  above = factor(sum, below.common)
+  Fraction { numerator: above.left, denominator: below.left.mul(below.right).mul(above.right) }
+}
+
+pub fn Fraction.neg(self) -> Fraction {
+  Fraction { numerator: @numerator.neg(), denominator: @denominator }
+}
+
+pub fn Fraction.sub(self, other: Fraction) -> Fraction { @add(other.neg()) }
+
+pub fn Fraction.mul(self, other: Fraction) -> Fraction {
+  first = factor(@numerator, other.denominator)
+  second = factor(other.numerator, @denominator)
+  Fraction { numerator: first.left.mul(second.left), denominator: first.right.mul(second.right) }
+}
+
+// Returns none if `divisor` is 0.
+pub fn Fraction.div(self, divisor: Fraction) -> Fraction? {
+  if divisor.is_zero() { return none }
+  @mul(in_lowest_terms(divisor.denominator, divisor.numerator))
+}
+
+pub fn Fraction.round(self, rounding: Round) -> Integer {
+  @numerator.div_rounded(@denominator, rounding) else panic("a denominator isn't 0")
+}
+
+// Returns none unless it's a whole number that fits.
+pub fn Fraction.to_int(self) -> Int? {
+  if @is_whole() { @numerator.to_int() } else { none }
+}
+
+// Returns the nearest float, or none if that would be infinite.
+pub fn Fraction.to_float(self) -> F64? { @numerator.divide_to_float(@denominator) }
+
+// Writes it as a decimal with this many places. A tie goes to the even digit.
+pub fn Fraction.to_fixed(self, places: Size) -> Text {
+  units = @mul(Fraction.from_integer(power_of_ten(places))).round(:half_even)
+  sign = if units.negative { "-" } else { "" }
+  digits = units.magnitude.decimal().pad_start(places + 1, '0')
+  point = digits.size - places
+  if places == 0 { "{sign}{digits}" } else { "{sign}{digits[..point]}.{digits[point..]}" }
+}
+
+// Reads "12", "-2/3", "0.375" or "1e-5" exactly. Returns none for anything else, or if a number's
+// length or exponent is above `max_digits`, since a text as short as "1e999999999" could fill
+// memory.
+pub fn Fraction.parse(text: Str, max_digits: Size = big.max_decimal_digits) -> Fraction? {
+  (above, rest) = text.cut('/')
+  below = rest else return parse_decimal(text, max_digits)
+  numerator = try Integer.parse_decimal(above, max_digits)
+  denominator = try Integer.parse_decimal(below, max_digits)
+  if denominator.is_zero() { none } else { in_lowest_terms(numerator, denominator) }
+}
+
+pub Fraction is Shown, FromText {
+  is_number = true
+  misfit = "must be a number, such as 12, 0.375 or 2/3"
+
+  fn text(self) -> Text {
+    if @is_whole() { "{@numerator}" } else { "{@numerator}/{@denominator}" }
+  }
+
+  fn read(text: Str) -> Fraction? { Fraction.parse(text) }
+
+  fn read_saved(text: Str) -> Fraction? { Fraction.parse(text, system.no_limit) }
+}
+
+fn Fraction.is_whole(self) -> Bool { @denominator.to_int() == 1 }
+
+fn parse_decimal(text: Str, max_digits: Size) -> Fraction? {
+  written = try decimal.split(text)
+  if written.exponent.abs() > max_digits { return none }
+  magnitude = try big.Nat.parse_decimal(written.digits(), max_digits)
+  digits = Integer.from_sign_and_magnitude(written.is_negative, magnitude)
+  places = written.fraction.size - written.exponent
+  if places < 0 {
+    return Fraction.from_integer(digits.mul(power_of_ten(-places)))
+  }
+
+  in_lowest_terms(digits, power_of_ten(places))
+}
+
+fn power_of_ten(exponent: Size) -> Integer { Integer.from_int(10).pow(exponent) }
+
+fn in_lowest_terms(numerator: Integer, denominator: Integer) -> Fraction {
+  require not denominator.is_zero()
+
+  Factors { left, right, .. } = factor(numerator, denominator.abs())
+  Fraction { numerator: if denominator.negative { left.neg() } else { left }, denominator: right }
+}
+
+// Two numbers, written as `left * common` and `right * common`.
+data Factors { left: Integer, right: Integer, common: Integer }
+
+// Takes the greatest common factor out of two numbers, of which the second is positive.
+fn factor(left: Integer, right: Integer) -> Factors {
+  common = left.magnitude.gcd(right.magnitude).to_integer()
+  if common.to_int() == 1 { return Factors { left, right, common } }
+  Factors { left: divide_exactly(left, common), right: divide_exactly(right, common), common }
+}
+
+fn divide_exactly(multiple: Integer, divisor: Integer) -> Integer {
+  division = multiple.div_rem_floor(divisor) else panic("a common factor isn't 0")
+  if not division.remainder.is_zero() { panic("a common factor leaves no remainder") }
+  division.quotient
+}

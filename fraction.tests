@@ -1,0 +1,57 @@
+type Divisor = i16 where it != 0
+
+test "a fraction is kept in lowest terms" (above: i16, below: Divisor) {
+  common = Int(above).gcd(below) * Int(below).sign()
+  fraction = Fraction(above, below)
+  expect fraction.numerator.to_int() == above / common
+  expect fraction.denominator.to_int() == below / common
+}
+
+test "arithmetic follows the school rules" (p: i16, q: Divisor, r: i16, s: Divisor) {
+  (a, b, c, d) = (Int(p), Int(q), Int(r), Int(s))
+  (x, y) = (Fraction(a, b), Fraction(c, d))
+  expect x.add(y) == Fraction(a * d + c * b, b * d)
+  expect x.sub(y) == Fraction(a * d - c * b, b * d)
+  expect x.mul(y) == Fraction(a * c, b * d)
+  expect x.compare(y) == (a * d - c * b).sign() * (b * d).sign()
+  if c == 0 { expect x.div(y) is none } else { expect x.div(y) == Fraction(a * d, b * c) }
+}
+
+test "numbers can outgrow an Int" {
+  large = Fraction(Int.min_value(), -1)
+  expect "{large.mul(large)}" == "85070591730234615865843651857942052864"
+  expect large.to_int() is none
+  expect large.sub(Fraction(1)).to_int() == Int.max_value()
+}
+
+test "what's printed reads back" (above: Int, below: Divisor) {
+  fraction = Fraction(above, below)
+  expect Fraction.read("{fraction}") == fraction
+}
+
+test "decimals are read exactly" {
+  expect Fraction.parse("0.1") == Fraction(1, 10)
+  expect Fraction.parse("-12.50") == Fraction(-25, 2)
+  expect Fraction.parse(".5") == Fraction(1, 2)
+  expect Fraction.parse("-0.0") == Fraction(0)
+  expect Fraction.parse("2.5E-4") == Fraction(1, 4000)
+  expect Fraction.parse("1.5e3") == Fraction(1500)
+}
+
+test "other text is refused" {
+  text = each("", ".", "-", "1/0", "1/", "/2", "1/2/3", "0.5/2", "1,5", " 1", "NaN", "1e999999999")
+  expect Fraction.parse(text) is none
+}
+
+test "the limit on digits can be raised" {
+  long = "7".repeat(5001)
+  expect Fraction.parse(long) is none
+  expect Fraction.parse(long, max_digits: 5001) is some(number) and "{number}" == long
+}
+
+expect Fraction(2, 3).to_fixed(2) == "0.67"
+expect Fraction(-1, 8).to_fixed(2) == "-0.12"
+expect Fraction(-1, 1000).to_fixed(2) == "0.00"
+expect Fraction(35, 2).to_fixed(0) == "18"
+expect Fraction(1, 2).to_int() is none
+expect Fraction(-3, 4).to_float() == -0.75
