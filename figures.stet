@@ -1,0 +1,81 @@
+// Figures that can be added up, such as people or sales, for the categories of one scheme.
+
+import ./fraction { Fraction }
+import ./tally { Amount, Tally }
+
+pub data Figure { category: Text, value: Fraction, is_estimated: Bool = false }
+
+// An amount that had nowhere to go, under the last scheme and category that it reached.
+pub data Unmapped { scheme: Text, category: Text, value: Fraction, is_estimated: Bool = false }
+
+// `==` compares the scheme, the values, the marks and what's unmapped, in any order.
+pub type Figures { pub readonly scheme: Text, internal tally: Tally }
+
+pub Figures is Equal
+
+pub fn Figures.new(scheme: Str) -> Figures { Figures { scheme, tally: Tally() } }
+
+// Makes figures from whole numbers. Those for the same category are added together.
+pub fn Figures.of(scheme: Str, counts: [(Str, Int)]) -> Figures {
+  var figures = Figures(scheme)
+  for (category, count) in counts { figures.add(category, Fraction(count)) }
+  figures
+}
+
+// Adds to a category's figure, which is then an estimate if either part is.
+pub fn Figures.add(edit self, category: Str, take value: Fraction, is_estimated: Bool = false) {
+  @tally.add(:category(category), Amount { value, is_estimated })
+}
+
+// Returns none if nothing was added or carried to this category.
+pub fn Figures.get(self, category: Str) -> Figure? {
+  amount = try @tally.amounts.get(:category(category))
+  Figure { category, value: amount.value, is_estimated: amount.is_estimated }
+}
+
+// The figures in this scheme, sorted by category.
+pub fn Figures.mapped(self) -> List<Figure> {
+  var figures = @tally.amounts.filter_map((place, amount) => {
+    :category(category) = place else return none
+    some(Figure { category, value: amount.value, is_estimated: amount.is_estimated })
+  })
+
+  figures.sort_by(figure => figure.category[..])
+  figures
+}
+
+// What was left behind on the way to this scheme, sorted by scheme and category.
+pub fn Figures.unmapped(self) -> List<Unmapped> {
+  var left = @tally.amounts.filter_map((place, amount) => {
+    :unmapped(scheme, category) = place else return none
+    some(Unmapped { scheme, category, value: amount.value, is_estimated: amount.is_estimated })
+  })
+
+  left.sort_by(item => (item.scheme[..], item.category[..]))
+  left
+}
+
+// The grand total, which includes what's unmapped.
+pub fn Figures.total(self) -> Fraction { @tally.total() }
+
+pub Figure is Shown {
+  fn text(self) -> Text { "{@category}: {@value}{mark(@is_estimated)}" }
+}
+
+pub Unmapped is Shown {
+  fn text(self) -> Text {
+    "unmapped from {@category} in {@scheme}: {@value}{mark(@is_estimated)}"
+  }
+}
+
+// A line for each figure, and then one for each unmapped amount.
+pub Figures is Shown {
+  fn text(self) -> Text {
+    lines = @mapped().map(figure => "{figure}") + @unmapped().map(left => "{left}")
+    lines.join("\n")
+  }
+}
+
+fn mark(is_estimated: Bool) -> Str {
+  if is_estimated { " (estimated)" } else { "" }
+}

@@ -1,0 +1,21 @@
+test "figures for the same category are added together" {
+  sales = Figures.of("2020", [("tea", 5), ("coffee", 7), ("tea", -2)])
+  expect sales.get("tea") == Figure { category: "tea", value: Fraction(3) }
+  expect sales.get("milk") is none
+  expect sales.total() == Fraction(10)
+}
+
+test "one estimated part makes a figure an estimate" {
+  var sales = Figures.of("2020", [("tea", 5), ("coffee", 7)])
+  sales.add("tea", Fraction(1, 2), is_estimated: true)
+  sales.add("tea", Fraction(1))
+  expect "{sales}" == "coffee: 7\ntea: 13/2 (estimated)"
+}
+
+test "equal figures may be in any order, but not in another scheme" {
+  sales = Figures.of("2020", [("tea", 5), ("coffee", 7)])
+  expect sales == Figures.of("2020", [("coffee", 7), ("tea", 5)])
+  expect sales != Figures.of("2021", [("tea", 5), ("coffee", 7)])
+}
+
+expect Figures("2020").total() == Fraction(0)

@@ -1,0 +1,29 @@
+// Amounts by where they ended up. A table of figures is a tally, and so is each row of a crosswalk,
+// which says where one unit of an old category ends up.
+
+import ./fraction { Fraction }
+
+pub type Place =
+  | category(Text)                          // A category of the current scheme.
+  | unmapped(scheme: Text, category: Text)  // Left behind in an earlier scheme.
+
+pub data Amount { value: Fraction, is_estimated: Bool = false }
+
+pub fn Amount.plus(self, other: Amount) -> Amount {
+  Amount { value: @value.add(other.value), is_estimated: @is_estimated or other.is_estimated }
+}
+
+// An amount of 0 keeps its entry, since it may still be an estimate.
+pub type Tally { pub readonly amounts: Map<Place, Amount> }
+
+pub fn Tally.new() -> Tally { Tally { amounts: Map() } }
+
+pub fn Tally.add(edit self, place: Place, take amount: Amount) {
+  @amounts[place] = if @amounts.get(place) is some(held) { held.plus(amount) } else { amount }
+}
+
+pub fn Tally.total(self) -> Fraction {
+  var total = Fraction(0)
+  for _, amount in @amounts { total = total.add(amount.value) }
+  total
+}
