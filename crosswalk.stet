@@ -1,11 +1,99 @@
-// Weighted mappings from one classification to another.
+// Weighted mappings from one classification to another. They carry figures across exactly, and mark
+// each result that depends on an assumed split.
 
 pub module
 
 import ./figures
 import ./fraction
+import ./problem
+import ./tally { Amount, Place, Tally }
 
 pub type Fraction = fraction.Fraction
 pub type Figures = figures.Figures
 pub type Figure = figures.Figure
 pub type Unmapped = figures.Unmapped
+pub type Problem = problem.Problem
+
+// The fraction `weight` of the old category `source` goes to the new category `target`.
+pub data Link { source: Text, target: Text, weight: Fraction }
+
+pub fn Link.new(source: Str, target: Str, take weight: Fraction = Fraction(1)) -> Link {
+  Link { source, target, weight }
+}
+
+// The schemes have names because revisions reuse codes, so figures from the wrong year would
+// otherwise go through unnoticed.
+pub type Crosswalk {
+  pub readonly from: Text,
+  pub readonly to: Text,
+  rows: Map<Text, Tally>,  // Where one unit of each old category ends up.
+}
+
+// Makes a crosswalk from the scheme named `from` to the one named `to`. If a category's weights add
+// up to less than 1, the rest of it is unmapped. A link of weight 0 leads nowhere.
+pub fn Crosswalk.new(from: Str, to: Str, links: [Link]) -> Crosswalk fails Problem {
+  var rows = Map<Text, Tally>()
+  for source, weights in weights_by_source(links) {
+    rows[source] = with_rest_unmapped(weights, from, source)
+  }
+
+  Crosswalk { from, to, rows }
+}
+
+// Restates figures in the new scheme. What was unmapped already stays so, and a category that the
+// crosswalk doesn't know joins it.
+pub fn Crosswalk.apply(self, given: Figures) -> Figures fails Problem {
+  check_scheme(@from, given.scheme)
+  Figures.of_tally(@to, @carry(given.tally))
+}
+
+// The old categories that the crosswalk knows, sorted.
+pub fn Crosswalk.sources(self) -> List<Text> { @rows.keys().sorted() }
+
+// The fraction of an old category that goes to each new one, and the fraction that's unmapped.
+pub fn Crosswalk.shares(self, source: Str) -> Figures {
+  var shares = Tally()
+  @send(:category(source), Amount { value: Fraction(1) }, edit shares)
+  Figures.of_tally(@to, shares)
+}
+
+fn Crosswalk.carry(self, given: Tally) -> Tally {
+  var carried = Tally()
+  for place, amount in given.amounts { @send(place, amount, edit carried) }
+  carried
+}
+
+// Carries one amount across, and adds it to `carried`.
+fn Crosswalk.send(self, place: Place, amount: Amount, edit carried: Tally) {
+  :category(source) = place else return carried.add(place, amount)
+  row = @rows.get(source) else return carried.add(:unmapped(@from, source), amount)
+  carried.spread(amount, row)
+}
+
+fn check_scheme(expected: Str, found: Str) {
+  if found != expected { fail Problem.wrong_scheme(expected, found) }
+}
+
+fn weights_by_source(links: [Link]) -> Map<Text, Tally> {
+  var rows = Map<Text, Tally>()
+  for link in links {
+    if link.weight.is_negative() { fail Problem.negative_weight(link.source, link.target) }
+    edit row = rows.get_or_insert(link.source, Tally())
+    if link.weight.is_zero() { continue }
+
+    // Adding the two would let a line that was pasted twice double its share.
+    place = Place.category(link.target)
+    if row.amounts.has(place) { fail Problem.repeated_link(link.source, link.target) }
+    row.add(place, Amount { value: link.weight })
+  }
+
+  rows
+}
+
+fn with_rest_unmapped(take row: Tally, scheme: Str, source: Str) -> Tally {
+  total = row.total()
+  rest = Fraction(1).sub(total)
+  if rest.is_negative() { fail Problem.weights_above_one(source, total) }
+  if not rest.is_zero() { row.add(:unmapped(scheme, source), Amount { value: rest }) }
+  row
+}

@@ -15,6 +15,10 @@ pub Figures is Equal
 
 pub fn Figures.new(scheme: Str) -> Figures { Figures { scheme, tally: Tally() } }
 
+internal fn Figures.of_tally(scheme: Str, take amounts: Tally) -> Figures {
+  Figures { scheme, tally: amounts }
+}
+
 // Makes figures from whole numbers. Those for the same category are added together.
 pub fn Figures.of(scheme: Str, counts: [(Str, Int)]) -> Figures {
   var figures = Figures(scheme)

@@ -27,3 +27,16 @@ pub fn Tally.total(self) -> Fraction {
   for _, amount in @amounts { total = total.add(amount.value) }
   total
 }
+
+// Divides `amount` among the places of `row`, by the share that each has there.
+pub fn Tally.spread(edit self, amount: Amount, row: Tally) {
+  is_estimated = amount.is_estimated or row.is_split()
+  for place, share in row.amounts {
+    @add(place, Amount { value: amount.value.mul(share.value), is_estimated })
+  }
+}
+
+// Whether a row rests on a split: it has several places, or it had them earlier in a chain.
+pub fn Tally.is_split(self) -> Bool {
+  @amounts.size > 1 or @amounts.any((_, share) => share.is_estimated)
+}

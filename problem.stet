@@ -1,0 +1,21 @@
+// Why a call was refused.
+
+import ./fraction { Fraction }
+
+pub type Problem =
+  | wrong_scheme(expected: Text, found: Text)
+  | negative_weight(source: Text, target: Text)
+  | repeated_link(source: Text, target: Text)
+  | weights_above_one(source: Text, total: Fraction)
+
+pub Problem is Shown {
+  fn text(self) -> Text {
+    match self {
+      :wrong_scheme(expected, found) => "expected the scheme {expected}, but found {found}"
+      :negative_weight(source, target) => "the link from {source} to {target} has a negative weight"
+      :repeated_link(source, target) => "the link from {source} to {target} is given twice"
+      :weights_above_one(source, total) =>
+        "the weights of {source} add up to {total}, which is above 1"
+    }
+  }
+}

@@ -1,0 +1,66 @@
+import crosswalk { Crosswalk, Figures, Fraction, Link, Problem }
+import ./model { Draw, Entry, Grid }
+
+fn wards() -> Crosswalk {
+  Crosswalk("2010", "2020", [
+    Link("Hill", "North"),
+    Link("Mill", "North", Fraction(1, 3)),
+    Link("Mill", "South", Fraction(2, 3)),
+    Link("Dock", "Harbor"),
+    Link("Pier", "Harbor"),
+    Link("Moor", "West", Fraction(3, 4)),
+  ])
+}
+
+fn restated(counts: [(Str, Int)]) -> Text { "{wards().apply(Figures.of("2010", counts))}" }
+
+test "renaming and merging are exact" {
+  expect restated([("Hill", 10), ("Dock", 5), ("Pier", 7)]) == "Harbor: 12\nNorth: 10"
+}
+
+test "a result is estimated if any part of it was split" {
+  expect restated([("Hill", 10), ("Mill", 1)]) == "North: 31/3 (estimated)\nSouth: 2/3 (estimated)"
+  expect restated([("Hill", 10), ("Mill", 0)]) == "North: 10 (estimated)\nSouth: 0 (estimated)"
+}
+
+test "what has nowhere to go is shown separately" {
+  expect restated([("Isle", 9)]) == "unmapped from Isle in 2010: 9"
+  expect restated([("Moor", 8)]) == "West: 6 (estimated)\nunmapped from Moor in 2010: 2 (estimated)"
+}
+
+test "a link of weight 0 isn't a split" {
+  walk = Crosswalk("old", "new", [
+    Link("a", "x"),
+    Link("a", "y", Fraction(0)),
+    Link("b", "x", Fraction(0)),
+  ])
+  expect walk.sources() == ["a", "b"]
+  expect "{walk.shares("a")}" == "x: 1"
+  expect "{walk.shares("b")}" == "unmapped from b in old: 1"
+}
+
+test "figures from another scheme are refused" {
+  expect wards().apply(Figures("2020")) fails Problem.wrong_scheme("2010", "2020")
+}
+
+test "links that would invent an amount are refused" {
+  third = Link("a", "x", Fraction(1, 3))
+  expect Crosswalk("old", "new", [third, Link("a", "y")]) fails Problem.weights_above_one("a", _)
+  expect Crosswalk("old", "new", [third, third]) fails Problem.repeated_link("a", "x")
+  expect Crosswalk("old", "new", [Link("a", "x", Fraction(-1, 2))]) fails Problem.negative_weight(
+    "a",
+    "x",
+  )
+}
+
+test "applying agrees with the model, and keeps the total" (
+  draws: List<Draw>,
+  entries: List<Entry>,
+) {
+  grid = Grid(draws)
+  after = grid.built("old", "new").apply(model.figures_of("old", entries))
+  expect after.scheme == "new"
+  model.expect_to_match(after, grid.cut("old", model.pieces_of(entries)))
+  expect model.shown_total(after) == Fraction(entries.sum(entry => Int(entry.value)))
+  expect after.total() == model.shown_total(after)
+}
