@@ -3,6 +3,8 @@
 
 pub module
 
+part combine
+
 import ./figures
 import ./fraction
 import ./problem
