@@ -10,3 +10,42 @@ pub fn Crosswalk.chain(self, next: Crosswalk) -> Crosswalk fails Problem {
   for source, _ in @rows { rows[source] = next.carry(@shares(source).tally) }
   Crosswalk { from: @from, to: next.to, rows }
 }
+
+// Mixes crosswalks between the same two schemes, such as one by population and one by area. The
+// weights have to add up to 1. A category that they send to different places is split, and if one
+// of them doesn't know a category, that one's part of it is unmapped.
+pub fn Crosswalk.blend(parts: [(Crosswalk, Fraction)]) -> Crosswalk fails Problem {
+  check_blend(parts)
+  var rows = Map<Text, Tally>()
+  for (walk, weight) in parts {
+    if weight.is_zero() { continue }
+    for source, _ in walk.rows {
+      if not rows.has(source) { rows[source] = blended_row(parts, source) }
+    }
+  }
+
+  Crosswalk { from: parts[0].0.from, to: parts[0].0.to, rows }
+}
+
+fn check_blend(parts: [(Crosswalk, Fraction)]) {
+  var total = Fraction(0)
+  for (walk, weight) in parts {
+    check_scheme(parts[0].0.from, walk.from)
+    check_scheme(parts[0].0.to, walk.to)
+    if weight.is_negative() { fail Problem.negative_blend_weight(weight) }
+    total = total.add(weight)
+  }
+
+  if total != Fraction(1) { fail Problem.blend_weights_not_one(total) }
+}
+
+fn blended_row(parts: [(Crosswalk, Fraction)], source: Str) -> Tally {
+  var row = Tally()
+  for (walk, weight) in parts {
+    if not weight.is_zero() {
+      walk.send(:category(source), Amount { value: weight }, edit row)
+    }
+  }
+
+  row
+}

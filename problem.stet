@@ -7,6 +7,8 @@ pub type Problem =
   | negative_weight(source: Text, target: Text)
   | repeated_link(source: Text, target: Text)
   | weights_above_one(source: Text, total: Fraction)
+  | negative_blend_weight(weight: Fraction)
+  | blend_weights_not_one(total: Fraction)
 
 pub Problem is Shown {
   fn text(self) -> Text {
@@ -16,6 +18,8 @@ pub Problem is Shown {
       :repeated_link(source, target) => "the link from {source} to {target} is given twice"
       :weights_above_one(source, total) =>
         "the weights of {source} add up to {total}, which is above 1"
+      :negative_blend_weight(weight) => "a blend can't have the negative weight {weight}"
+      :blend_weights_not_one(total) => "the weights of a blend add up to {total}, and not to 1"
     }
   }
 }
