@@ -3,7 +3,7 @@
 
 pub module
 
-part combine
+part combine, reverse
 
 import ./figures
 import ./fraction
@@ -57,6 +57,17 @@ pub fn Crosswalk.shares(self, source: Str) -> Figures {
   var shares = Tally()
   @send(:category(source), Amount { value: Fraction(1) }, edit shares)
   Figures.of_tally(@to, shares)
+}
+
+fn Crosswalk.links(self) -> List<Link> {
+  var links = List<Link>()
+  for source, row in @rows {
+    for place, share in row.amounts {
+      if place is :category(target) { links.push(Link(source, target, share.value)) }
+    }
+  }
+
+  links
 }
 
 fn Crosswalk.carry(self, given: Tally) -> Tally {

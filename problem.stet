@@ -9,6 +9,8 @@ pub type Problem =
   | weights_above_one(source: Text, total: Fraction)
   | negative_blend_weight(weight: Fraction)
   | blend_weights_not_one(total: Fraction)
+  | missing_base(source: Text)
+  | negative_base(source: Text)
 
 pub Problem is Shown {
   fn text(self) -> Text {
@@ -20,6 +22,9 @@ pub Problem is Shown {
         "the weights of {source} add up to {total}, which is above 1"
       :negative_blend_weight(weight) => "a blend can't have the negative weight {weight}"
       :blend_weights_not_one(total) => "the weights of a blend add up to {total}, and not to 1"
+      :missing_base(source) =>
+        "{source} was merged with another category, so it needs a base amount"
+      :negative_base(source) => "the base amount of {source} is negative"
     }
   }
 }

@@ -40,3 +40,11 @@ pub fn Tally.spread(edit self, amount: Amount, row: Tally) {
 pub fn Tally.is_split(self) -> Bool {
   @amounts.size > 1 or @amounts.any((_, share) => share.is_estimated)
 }
+
+// Scales the amounts so that they add up to 1. Returns none if they add up to 0.
+pub fn Tally.proportions(self) -> Tally? {
+  scale = try Fraction(1).div(@total())
+  var shares = Tally()
+  shares.spread(Amount { value: scale }, self)
+  shares
+}

@@ -47,6 +47,10 @@ pub fn figures_of(scheme: Str, entries: [Entry]) -> Figures {
   figures
 }
 
+pub fn base_of(scheme: Str, counts: [u8; 4]) -> Figures {
+  Figures.of(scheme, Code.all.map(code => (code.name, Int(counts[Int(code)]))))
+}
+
 // Small enough that a figure can be cut into sixths three times.
 const grains_per_unit = 216
 

@@ -1,0 +1,36 @@
+// Going back from the new scheme to the old one.
+
+part of crosswalk
+
+// The crosswalk from the new scheme to the old. `base` has known amounts in the old scheme, such as
+// populations, and each new category is divided as its own base amount was made up. So only the
+// old categories that were merged with another need one. If those are all 0 there's nothing to
+// divide by, and the new category is unmapped.
+pub fn Crosswalk.reversed(self, base: Figures) -> Crosswalk fails Problem {
+  check_scheme(@from, base.scheme)
+  var rows = Map<Text, Tally>()
+  for target, links in @links().group_by(link => link.target) {
+    origins = origins_of(links, base)
+    rows[target] = origins.proportions() else with_rest_unmapped(origins, @to, target)
+  }
+
+  Crosswalk { from: @to, to: @from, rows }
+}
+
+// How much each old category put into the new one that these links lead to. One that put in 0 is
+// kept, since it's only an assumption that it has no part in other figures.
+fn origins_of(links: [Link], base: Figures) -> Tally {
+  var origins = Tally()
+  for link in links {
+    value = if links.size == 1 { Fraction(1) } else { base_of(link.source, base).mul(link.weight) }
+    origins.add(:category(link.source), Amount { value })
+  }
+
+  origins
+}
+
+fn base_of(source: Str, base: Figures) -> Fraction {
+  figure = base.get(source) else fail Problem.missing_base(source)
+  if figure.value.is_negative() { fail Problem.negative_base(source) }
+  figure.value
+}

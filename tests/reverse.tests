@@ -1,0 +1,72 @@
+import crosswalk { Crosswalk, Figures, Fraction, Link, Problem }
+import ./model { Code, Draw, Entry, Grid }
+
+fn back(base: [(Str, Int)]) -> Crosswalk {
+  wards = Crosswalk("2010", "2020", [
+    Link("Hill", "North"),
+    Link("Mill", "North", Fraction(1, 3)),
+    Link("Mill", "South", Fraction(2, 3)),
+  ])
+
+  wards.reversed(Figures.of("2010", base))
+}
+
+test "a merge is undone in proportion to the base, and a split is undone exactly" {
+  walk = back([("Hill", 300), ("Mill", 600)])
+  expect walk.from == "2020" and walk.to == "2010"
+  expect "{walk.shares("North")}" == "Hill: 3/5 (estimated)\nMill: 2/5 (estimated)"
+  expect "{walk.shares("South")}" == "Mill: 1"
+}
+
+test "giving everything to one side of a merge is still an assumption" {
+  walk = back([("Hill", 300), ("Mill", 0)])
+  expect "{walk.shares("North")}" == "Hill: 1 (estimated)\nMill: 0 (estimated)"
+  expect "{walk.shares("South")}" == "Mill: 1"
+}
+
+test "a merge with no base at all is unmapped" {
+  expect "{back([("Hill", 0), ("Mill", 0)]).shares("North")}" == """
+    Hill: 0 (estimated)
+    Mill: 0 (estimated)
+    unmapped from North in 2020: 1 (estimated)
+    """
+}
+
+test "a base that's missing, negative or from another scheme is refused" {
+  expect back([("Hill", 300)]) fails Problem.missing_base("Mill")
+  expect back([("Hill", 300), ("Mill", -1)]) fails Problem.negative_base("Mill")
+  expect Crosswalk("old", "new", []).reversed(Figures("new")) fails Problem.wrong_scheme(
+    "old",
+    "new",
+  )
+}
+
+test "the part of the base that was mapped comes back" (draws: List<Draw>, counts: [u8; 4]) {
+  grid = Grid(draws)
+  forward = grid.built("old", "new")
+  base = model.base_of("old", counts)
+  returned = forward.reversed(base).apply(forward.apply(base))
+  for code in Code.all {
+    mapped = Fraction(Int(counts[Int(code)]) * (6 - grid.rest(code)), 6)
+    expect (returned.get(code.name)?.value else Fraction(0)) == mapped
+  }
+}
+
+test "other figures go back only along links, and keep their total" (
+  draws: List<Draw>,
+  counts: [u8; 4],
+  entries: List<Entry>,
+) {
+  grid = Grid(draws)
+  walk = grid.built("old", "new").reversed(model.base_of("old", counts))
+  for source in Code.all {
+    for target in Code.all {
+      share = walk.shares(target.name).get(source.name)
+      expect (share is not none) == (grid.at(source, target) > 0)
+      if share is some(figure) { expect not figure.value.is_negative() }
+    }
+  }
+
+  returned = walk.apply(model.figures_of("new", entries))
+  expect model.shown_total(returned) == Fraction(entries.sum(entry => Int(entry.value)))
+}
