@@ -42,6 +42,18 @@ pub fn Crosswalk.new(from: Str, to: Str, links: [Link]) -> Crosswalk fails Probl
   Crosswalk { from, to, rows }
 }
 
+// Like `new`, but scales each old category's weights so that they add up to 1. Use it when they're
+// the sizes of overlaps, or were rounded for publication. A category whose weights are all 0 is
+// unmapped.
+pub fn Crosswalk.normalized(from: Str, to: Str, links: [Link]) -> Crosswalk fails Problem {
+  var rows = Map<Text, Tally>()
+  for source, weights in weights_by_source(links) {
+    rows[source] = normalized_row(weights, from, source)
+  }
+
+  Crosswalk { from, to, rows }
+}
+
 // Restates figures in the new scheme. What was unmapped already stays so, and a category that the
 // crosswalk doesn't know joins it.
 pub fn Crosswalk.apply(self, given: Figures) -> Figures fails Problem {
@@ -101,6 +113,10 @@ fn weights_by_source(links: [Link]) -> Map<Text, Tally> {
   }
 
   rows
+}
+
+fn normalized_row(weights: Tally, scheme: Str, source: Str) -> Tally {
+  weights.proportions() else with_rest_unmapped(weights, scheme, source)
 }
 
 fn with_rest_unmapped(take row: Tally, scheme: Str, source: Str) -> Tally {

@@ -10,8 +10,7 @@ pub fn Crosswalk.reversed(self, base: Figures) -> Crosswalk fails Problem {
   check_scheme(@from, base.scheme)
   var rows = Map<Text, Tally>()
   for target, links in @links().group_by(link => link.target) {
-    origins = origins_of(links, base)
-    rows[target] = origins.proportions() else with_rest_unmapped(origins, @to, target)
+    rows[target] = normalized_row(origins_of(links, base), @to, target)
   }
 
   Crosswalk { from: @to, to: @from, rows }

@@ -39,6 +39,19 @@ test "a link of weight 0 isn't a split" {
   expect "{walk.shares("b")}" == "unmapped from b in old: 1"
 }
 
+test "weights can be scaled to add up to 1" {
+  walk = Crosswalk.normalized("old", "new", [
+    Link("a", "x", Fraction(5001, 10_000)),
+    Link("a", "y", Fraction(5001, 10_000)),
+    Link("b", "x", Fraction(740)),
+    Link("c", "x", Fraction(0)),
+  ])
+
+  expect "{walk.shares("a")}" == "x: 1/2 (estimated)\ny: 1/2 (estimated)"
+  expect "{walk.shares("b")}" == "x: 1"
+  expect "{walk.shares("c")}" == "unmapped from c in old: 1"
+}
+
 test "figures from another scheme are refused" {
   expect wards().apply(Figures("2020")) fails Problem.wrong_scheme("2010", "2020")
 }
