@@ -3,8 +3,9 @@
 
 pub module
 
-part combine, reverse
+part combine, groups, reverse
 
+import graph
 import ./figures
 import ./fraction
 import ./problem
@@ -64,11 +65,25 @@ pub fn Crosswalk.apply(self, given: Figures) -> Figures fails Problem {
 // The old categories that the crosswalk knows, sorted.
 pub fn Crosswalk.sources(self) -> List<Text> { @rows.keys().sorted() }
 
+// The new categories that the crosswalk knows, sorted.
+pub fn Crosswalk.targets(self) -> List<Text> { @reached().keys().sorted() }
+
 // The fraction of an old category that goes to each new one, and the fraction that's unmapped.
 pub fn Crosswalk.shares(self, source: Str) -> Figures {
   var shares = Tally()
   @send(:category(source), Amount { value: Fraction(1) }, edit shares)
   Figures.of_tally(@to, shares)
+}
+
+// The new categories that some old one is linked to.
+fn Crosswalk.reached(self) -> Set<Text> {
+  var reached = Set<Text>()
+  for _, row in @rows { reached.extend(row.categories()) }
+  reached
+}
+
+fn Crosswalk.loses_part_of(self, source: Str) -> Bool {
+  @rows[source].amounts.any((place, _) => place is not :category(_))
 }
 
 fn Crosswalk.links(self) -> List<Link> {

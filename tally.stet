@@ -22,6 +22,10 @@ pub fn Tally.add(edit self, place: Place, take amount: Amount) {
   @amounts[place] = if @amounts.get(place) is some(held) { held.plus(amount) } else { amount }
 }
 
+pub fn Tally.categories(self) -> List<Text> {
+  @amounts.filter_map((place, _) => if place is :category(name) { some(name) } else { none })
+}
+
 pub fn Tally.total(self) -> Fraction {
   var total = Fraction(0)
   for _, amount in @amounts { total = total.add(amount.value) }

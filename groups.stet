@@ -1,0 +1,53 @@
+// The smallest groups of categories that can be compared with no splitting at all.
+
+part of crosswalk
+
+// Old categories and new ones that are linked to each other, and to no others. Both are sorted.
+pub data Group { sources: List<Text>, targets: List<Text> }
+
+pub Group is Shown {
+  fn text(self) -> Text { "[{@sources.join(", ")}] -> [{@targets.join(", ")}]" }
+}
+
+// Each category that a crosswalk knows is in exactly one of these groups. Both lists are sorted.
+pub data Groups {
+  comparable: List<Group>,  // Both sides cover the same ground, whatever the weights are.
+  incomplete: List<Group>,  // One side has something that the other scheme doesn't cover.
+}
+
+pub fn Crosswalk.groups(self) -> Groups {
+  var groups = Groups { comparable: [], incomplete: [] }
+  for group in @linked_groups() {
+    if @is_complete(group) { groups.comparable.push(group) } else { groups.incomplete.push(group) }
+  }
+
+  groups
+}
+
+fn Crosswalk.is_complete(self, group: Group) -> Bool {
+  not group.sources.any(source => @loses_part_of(source))
+}
+
+fn Crosswalk.linked_groups(self) -> List<Group> {
+  // The sources are numbered first, and then the targets.
+  sources = @sources()
+  var target_numbers = Map<Text, Size>()
+  for at, target in @targets() { target_numbers[target] = sources.size + at }
+
+  var linked = graph.UnionFind()
+  for number, source in sources {
+    for target in @rows[source].categories() { _ = linked.union(number, target_numbers[target]) }
+  }
+
+  var groups = Map<Size, Group>()
+  empty = Group { sources: [], targets: [] }
+  for number, source in sources {
+    groups.get_or_insert(linked.find(number), empty).sources.push(source)
+  }
+
+  for target, number in target_numbers {
+    groups.get_or_insert(linked.find(number), empty).targets.push(target)
+  }
+
+  groups.values()
+}

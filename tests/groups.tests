@@ -1,0 +1,62 @@
+import crosswalk { Crosswalk, Fraction, Group, Link }
+import ./model { Code, Draw, Grid }
+
+test "groups take in both splits and merges" {
+  wards = Crosswalk("2010", "2020", [
+    Link("Mill", "South", Fraction(2, 3)),
+    Link("Mill", "North", Fraction(1, 3)),
+    Link("Hill", "North"),
+    Link("Dock", "Harbor"),
+    Link("Moor", "West", Fraction(3, 4)),
+    Link("Isle", "West", Fraction(0)),
+  ])
+
+  groups = wards.groups()
+  expect lines(groups.comparable) == ["[Dock] -> [Harbor]", "[Hill, Mill] -> [North, South]"]
+  expect lines(groups.incomplete) == ["[Isle] -> []", "[Moor] -> [West]"]
+}
+
+test "a code that's reused doesn't join two groups" {
+  swapped = Crosswalk("old", "new", [Link("a", "b"), Link("b", "a")])
+  expect lines(swapped.groups().comparable) == ["[a] -> [b]", "[b] -> [a]"]
+}
+
+test "the groups are the smallest that a search of every set finds" (draws: List<Draw>) {
+  grid = Grid(draws)
+  var matching = List<(List<Code>, List<Code>)>()
+  for sources in subsets() {
+    targets = Code.all.filter(target => sources.any(source => grid.at(source, target) > 0))
+    if always_match(grid, sources, targets) { matching.push((sources, targets)) }
+  }
+
+  var expected = List<Group>()
+  for (sources, targets) in matching {
+    inside = matching.count(((others, _)) => others.all(other => sources.has(other)))
+    if inside == 1 {
+      expected.push(Group { sources: names(sources), targets: names(targets) })
+    }
+  }
+
+  walk = grid.built("old", "new")
+  groups = walk.groups()
+  expect groups.comparable == expected.sorted_by(group => group.sources[0][..])
+
+  both = groups.comparable + groups.incomplete
+  expect both.flat_map(group => group.sources).sorted() == walk.sources()
+  expect both.flat_map(group => group.targets).sorted() == walk.targets()
+}
+
+// The targets get all of each of these sources, and nothing of any other.
+fn always_match(grid: Grid, sources: [Code], targets: [Code]) -> Bool {
+  Code.all.all(source => {
+    targets.sum(target => grid.at(source, target)) == if sources.has(source) { 6 } else { 0 }
+  })
+}
+
+fn subsets() -> List<List<Code>> {
+  List.filled_by(15, at => Code.all.filter(code => ((at + 1) >> Int(code)) % 2 == 1))
+}
+
+fn names(codes: [Code]) -> List<Text> { codes.map(code => "{code.name}") }
+
+fn lines(groups: [Group]) -> List<Text> { groups.map(group => "{group}") }
