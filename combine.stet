@@ -8,7 +8,18 @@ pub fn Crosswalk.chain(self, next: Crosswalk) -> Crosswalk fails Problem {
   check_scheme(@to, next.from)
   var rows = Map<Text, Tally>()
   for source, _ in @rows { rows[source] = next.carry(@shares(source).tally) }
-  Crosswalk { from: @from, to: next.to, rows }
+  Crosswalk { from: @from, to: next.to, rows, enlarged: @enlarged_through(next) }
+}
+
+// A category that first appears midway, such as annexed land, enlarges all that it goes on to.
+fn Crosswalk.enlarged_through(self, next: Crosswalk) -> Set<Text> {
+  covered = @reached().difference(@enlarged)
+  var enlarged = copy next.enlarged
+  for middle, row in next.rows {
+    if not covered.has(middle) { enlarged.extend(row.categories()) }
+  }
+
+  enlarged
 }
 
 // Mixes crosswalks between the same two schemes, such as one by population and one by area. The
@@ -16,15 +27,16 @@ pub fn Crosswalk.chain(self, next: Crosswalk) -> Crosswalk fails Problem {
 // of them doesn't know a category, that one's part of it is unmapped.
 pub fn Crosswalk.blend(parts: [(Crosswalk, Fraction)]) -> Crosswalk fails Problem {
   check_blend(parts)
-  var rows = Map<Text, Tally>()
+  var rows = Map<Text, Tally>(), enlarged = Set<Text>()
   for (walk, weight) in parts {
     if weight.is_zero() { continue }
+    enlarged.add_all(walk.enlarged)
     for source, _ in walk.rows {
       if not rows.has(source) { rows[source] = blended_row(parts, source) }
     }
   }
 
-  Crosswalk { from: parts[0].0.from, to: parts[0].0.to, rows }
+  Crosswalk { from: parts[0].0.from, to: parts[0].0.to, rows, enlarged }
 }
 
 fn check_blend(parts: [(Crosswalk, Fraction)]) {

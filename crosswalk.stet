@@ -30,6 +30,7 @@ pub type Crosswalk {
   pub readonly from: Text,
   pub readonly to: Text,
   rows: Map<Text, Tally>,  // Where one unit of each old category ends up.
+  enlarged: Set<Text>,     // New categories that hold something which the old scheme doesn't cover.
 }
 
 // Makes a crosswalk from the scheme named `from` to the one named `to`. If a category's weights add
@@ -40,7 +41,7 @@ pub fn Crosswalk.new(from: Str, to: Str, links: [Link]) -> Crosswalk fails Probl
     rows[source] = with_rest_unmapped(weights, from, source)
   }
 
-  Crosswalk { from, to, rows }
+  Crosswalk { from, to, rows, enlarged: Set() }
 }
 
 // Like `new`, but scales each old category's weights so that they add up to 1. Use it when they're
@@ -52,7 +53,7 @@ pub fn Crosswalk.normalized(from: Str, to: Str, links: [Link]) -> Crosswalk fail
     rows[source] = normalized_row(weights, from, source)
   }
 
-  Crosswalk { from, to, rows }
+  Crosswalk { from, to, rows, enlarged: Set() }
 }
 
 // Restates figures in the new scheme. What was unmapped already stays so, and a category that the
@@ -66,7 +67,7 @@ pub fn Crosswalk.apply(self, given: Figures) -> Figures fails Problem {
 pub fn Crosswalk.sources(self) -> List<Text> { @rows.keys().sorted() }
 
 // The new categories that the crosswalk knows, sorted.
-pub fn Crosswalk.targets(self) -> List<Text> { @reached().keys().sorted() }
+pub fn Crosswalk.targets(self) -> List<Text> { @reached().union(@enlarged).keys().sorted() }
 
 // The fraction of an old category that goes to each new one, and the fraction that's unmapped.
 pub fn Crosswalk.shares(self, source: Str) -> Figures {

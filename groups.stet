@@ -26,6 +26,7 @@ pub fn Crosswalk.groups(self) -> Groups {
 
 fn Crosswalk.is_complete(self, group: Group) -> Bool {
   not group.sources.any(source => @loses_part_of(source))
+    and not group.targets.any(target => @enlarged.has(target))
 }
 
 fn Crosswalk.linked_groups(self) -> List<Group> {

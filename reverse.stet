@@ -10,10 +10,18 @@ pub fn Crosswalk.reversed(self, base: Figures) -> Crosswalk fails Problem {
   check_scheme(@from, base.scheme)
   var rows = Map<Text, Tally>()
   for target, links in @links().group_by(link => link.target) {
-    rows[target] = normalized_row(origins_of(links, base), @to, target)
+    var origins = origins_of(links, base)
+
+    // The base says nothing of the part from outside the old scheme, so it's assumed to be 0.
+    if @enlarged.has(target) {
+      origins.add(:unmapped(@to, target), Amount { value: Fraction(0) })
+    }
+
+    rows[target] = normalized_row(origins, @to, target)
   }
 
-  Crosswalk { from: @to, to: @from, rows }
+  enlarged = Set.of(@rows.keys().filter(source => @loses_part_of(source)))
+  Crosswalk { from: @to, to: @from, rows, enlarged }
 }
 
 // How much each old category put into the new one that these links lead to. One that put in 0 is

@@ -1,4 +1,4 @@
-import crosswalk { Crosswalk, Fraction, Group, Link }
+import crosswalk { Crosswalk, Figures, Fraction, Group, Link }
 import ./model { Code, Draw, Grid }
 
 test "groups take in both splits and merges" {
@@ -19,6 +19,43 @@ test "groups take in both splits and merges" {
 test "a code that's reused doesn't join two groups" {
   swapped = Crosswalk("old", "new", [Link("a", "b"), Link("b", "a")])
   expect lines(swapped.groups().comparable) == ["[a] -> [b]", "[b] -> [a]"]
+}
+
+// Farm is annexed in v2, and joins Town in v3.
+fn with_annexed_farm() -> Crosswalk {
+  first = Crosswalk("v1", "v2", [Link("Town", "Town"), Link("Port", "Port")])
+  first.chain(Crosswalk("v2", "v3", [
+    Link("Town", "City"),
+    Link("Farm", "City"),
+    Link("Port", "Port"),
+  ]))
+}
+
+test "a group that gained land midway isn't comparable, whatever is done next" {
+  unchanged = [Link("Town", "Town"), Link("City", "City"), Link("Port", "Port")]
+  direct = Crosswalk("v1", "v3", [Link("Town", "City"), Link("Port", "Port")])
+  walk = each(
+    with_annexed_farm(),
+    with_annexed_farm().chain(Crosswalk("v3", "v4", unchanged)),
+    Crosswalk("v0", "v1", unchanged).chain(with_annexed_farm()),
+    Crosswalk.blend([(direct, Fraction(1, 2)), (with_annexed_farm(), Fraction(1, 2))]),
+    with_annexed_farm().reversed(Figures("v1")).reversed(Figures("v3")),
+  )
+
+  expect lines(walk.groups().comparable) == ["[Port] -> [Port]"]
+  expect lines(walk.groups().incomplete).has("[Town] -> [City]")
+}
+
+test "going back from a category that gained land is an estimate" {
+  shares = with_annexed_farm().reversed(Figures("v1")).shares("City")
+  expect "{shares}" == "Town: 1 (estimated)\nunmapped from City in v3: 0 (estimated)"
+}
+
+test "reversing doesn't change which groups are comparable" (draws: [List<Draw>; 2]) {
+  walk = Grid(draws[0]).built("v1", "v2").chain(Grid(draws[1]).built("v2", "v3"))
+  backward = walk.reversed(model.base_of("v1", [1, 2, 3, 4])).groups().comparable
+  turned = backward.map(group => Group { sources: group.targets, targets: group.sources })
+  expect lines(turned).sorted() == lines(walk.groups().comparable).sorted()
 }
 
 test "the groups are the smallest that a search of every set finds" (draws: List<Draw>) {
