@@ -1,7 +1,7 @@
 // Figures that can be added up, such as people or sales, for the categories of one scheme.
 
 import ./fraction { Fraction }
-import ./tally { Amount, Tally }
+import ./tally { Amount, Place, Tally }
 
 pub data Figure { category: Text, value: Fraction, is_estimated: Bool = false }
 
@@ -61,6 +61,25 @@ pub fn Figures.unmapped(self) -> List<Unmapped> {
 
 // The grand total, which includes what's unmapped.
 pub fn Figures.total(self) -> Fraction { @tally.total() }
+
+internal fn Figures.sum_of(self, categories: [Text]) -> Amount {
+  var sum = Amount { value: Fraction(0) }
+  for category in categories {
+    if @tally.amounts.get(:category(category)) is some(amount) { sum = sum.plus(amount) }
+  }
+
+  sum
+}
+
+internal fn Figures.without(self, categories: [Text]) -> Figures {
+  removed = Set.of(categories.map(category => Place.category(category)))
+  var rest = Tally()
+  for place, amount in @tally.amounts {
+    if not removed.has(place) { rest.add(place, amount) }
+  }
+
+  Figures.of_tally(@scheme, rest)
+}
 
 pub Figure is Shown {
   fn text(self) -> Text { "{@category}: {@value}{mark(@is_estimated)}" }

@@ -24,6 +24,32 @@ pub fn Crosswalk.groups(self) -> Groups {
   groups
 }
 
+// No weight goes into these totals, so they're estimated only if one of the given figures was.
+pub data GroupTotals { group: Group, before: Fraction, after: Fraction, is_estimated: Bool }
+
+// Whatever isn't in a comparable group is left out, so each side still adds up to its grand total.
+pub data Comparison { groups: List<GroupTotals>, left_out_before: Figures, left_out_after: Figures }
+
+// Sets figures in the old scheme beside figures in the new one, for each comparable group. A
+// category that has no figure adds nothing.
+pub fn Crosswalk.compare(self, before: Figures, after: Figures) -> Comparison fails Problem {
+  check_scheme(@from, before.scheme)
+  check_scheme(@to, after.scheme)
+  comparable = @groups().comparable
+  Comparison {
+    groups: comparable.map(group => totals_of(group, before, after)),
+    left_out_before: before.without(comparable.flat_map(group => group.sources)),
+    left_out_after: after.without(comparable.flat_map(group => group.targets)),
+  }
+}
+
+fn totals_of(group: Group, before: Figures, after: Figures) -> GroupTotals {
+  earlier = before.sum_of(group.sources)
+  later = after.sum_of(group.targets)
+  is_estimated = earlier.is_estimated or later.is_estimated
+  GroupTotals { group, before: earlier.value, after: later.value, is_estimated }
+}
+
 fn Crosswalk.is_complete(self, group: Group) -> Bool {
   not group.sources.any(source => @loses_part_of(source))
     and not group.targets.any(target => @enlarged.has(target))
