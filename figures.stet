@@ -1,6 +1,7 @@
 // Figures that can be added up, such as people or sales, for the categories of one scheme.
 
 import ./fraction { Fraction }
+import ./rounding
 import ./tally { Amount, Place, Tally }
 
 pub data Figure { category: Text, value: Fraction, is_estimated: Bool = false }
@@ -59,8 +60,20 @@ pub fn Figures.unmapped(self) -> List<Unmapped> {
   left
 }
 
-// The grand total, which includes what's unmapped.
+// The grand total, which includes what's unmapped and any rounding difference.
 pub fn Figures.total(self) -> Fraction { @tally.total() }
+
+// Rounds each figure and each unmapped amount up or down to a multiple of `unit`, and keeps the
+// total. Those with the largest remainders go up. Do this last, since it loses exactness.
+pub fn Figures.rounded(self, unit: Fraction = Fraction(1)) -> Figures {
+  require not unit.is_negative() and not unit.is_zero()
+
+  Figures.of_tally(@scheme, rounding.to_multiples(@tally, unit))
+}
+
+// The part of the total that rounded figures can't show. It's 0 unless they were rounded to a unit
+// that the total isn't a multiple of.
+pub fn Figures.rounding_difference(self) -> Fraction { @tally.value_at(:rounding) }
 
 internal fn Figures.sum_of(self, categories: [Text]) -> Amount {
   var sum = Amount { value: Fraction(0) }
@@ -91,10 +104,12 @@ pub Unmapped is Shown {
   }
 }
 
-// A line for each figure, and then one for each unmapped amount.
+// A line for each figure, each unmapped amount and any rounding difference.
 pub Figures is Shown {
   fn text(self) -> Text {
-    lines = @mapped().map(figure => "{figure}") + @unmapped().map(left => "{left}")
+    var lines = @mapped().map(figure => "{figure}") + @unmapped().map(left => "{left}")
+    difference = @rounding_difference()
+    if not difference.is_zero() { lines.push("rounding difference: {difference}") }
     lines.join("\n")
   }
 }

@@ -58,8 +58,10 @@ pub fn Fraction.div(self, divisor: Fraction) -> Fraction? {
   @mul(in_lowest_terms(divisor.denominator, divisor.numerator))
 }
 
-pub fn Fraction.round(self, rounding: Round) -> Integer {
-  @numerator.div_rounded(@denominator, rounding) else panic("a denominator isn't 0")
+// Rounds to a whole number.
+pub fn Fraction.round(self, rounding: Round) -> Fraction {
+  whole = @numerator.div_rounded(@denominator, rounding) else panic("a denominator isn't 0")
+  Fraction.from_integer(whole)
 }
 
 // Returns none unless it's a whole number that fits.
@@ -72,7 +74,7 @@ pub fn Fraction.to_float(self) -> F64? { @numerator.divide_to_float(@denominator
 
 // Writes it as a decimal with this many places. A tie goes to the even digit.
 pub fn Fraction.to_fixed(self, places: Size) -> Text {
-  units = @mul(Fraction.from_integer(power_of_ten(places))).round(:half_even)
+  units = @mul(Fraction.from_integer(power_of_ten(places))).round(:half_even).numerator
   sign = if units.negative { "-" } else { "" }
   digits = units.magnitude.decimal().pad_start(places + 1, '0')
   point = digits.size - places

@@ -6,6 +6,7 @@ import ./fraction { Fraction }
 pub type Place =
   | category(Text)                          // A category of the current scheme.
   | unmapped(scheme: Text, category: Text)  // Left behind in an earlier scheme.
+  | rounding                                // What a rounded total differs by from the exact one.
 
 pub data Amount { value: Fraction, is_estimated: Bool = false }
 
@@ -20,6 +21,10 @@ pub fn Tally.new() -> Tally { Tally { amounts: Map() } }
 
 pub fn Tally.add(edit self, place: Place, take amount: Amount) {
   @amounts[place] = if @amounts.get(place) is some(held) { held.plus(amount) } else { amount }
+}
+
+pub fn Tally.value_at(self, place: Place) -> Fraction {
+  @amounts.get(place)?.value else Fraction(0)
 }
 
 pub fn Tally.categories(self) -> List<Text> {

@@ -112,7 +112,7 @@ pub fn expect_to_match(figures: Figures, pieces: [Piece]) {
 
 // Adds up what a user is shown.
 pub fn shown_total(figures: Figures) -> Fraction {
-  var total = Fraction(0)
+  var total = figures.rounding_difference()
   for figure in figures.mapped() { total = total.add(figure.value) }
   for left in figures.unmapped() { total = total.add(left.value) }
   total

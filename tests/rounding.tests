@@ -1,0 +1,73 @@
+import crosswalk { Crosswalk, Figures, Fraction, Link }
+import ./model { Draw, Entry, Grid }
+
+fn hundred_in_thirds(names: [Str]) -> Figures {
+  walk = Crosswalk("old", "new", names.map(name => Link("all", name, Fraction(1, 3))))
+  walk.apply(Figures.of("old", [("all", 100)]))
+}
+
+test "a tie goes to the first name, whatever the order of the links" {
+  figures = hundred_in_thirds(each(["x", "y", "z"], ["z", "y", "x"]))
+  expect "{figures.rounded()}" == "x: 34 (estimated)\ny: 33 (estimated)\nz: 33 (estimated)"
+}
+
+test "money is rounded to the cent, along with what's unmapped" {
+  figures = hundred_in_thirds(["x", "y"]).rounded(Fraction(1, 100))
+  expect figures.mapped().map(figure => figure.value.to_fixed(2)) == ["33.34", "33.33"]
+  expect figures.unmapped()[0].value == Fraction(3333, 100)
+}
+
+test "a total that isn't round leaves a difference, which is carried on" {
+  figures = Figures.of("old", [("a", 1400), ("b", 1300), ("c", -400)]).rounded(Fraction(1000))
+  expect "{figures}" == "a: 1000\nb: 1000\nc: 0\nrounding difference: 300"
+  expect figures.rounded() == figures
+
+  restated = Crosswalk("old", "new", [Link("a", "x")]).apply(figures)
+  expect restated.rounding_difference() == Fraction(300)
+  expect model.shown_total(restated) == Fraction(2300)
+}
+
+expect Figures("old").rounded() == Figures("old")
+
+type Quarters = Int where 1 <= it <= 12
+
+test "rounding keeps the total and the marks, and moves nothing by a whole unit" (
+  draws: List<Draw>,
+  entries: List<Entry>,
+  quarters: Quarters,
+) {
+  exact = Grid(draws).built("old", "new").apply(model.figures_of("old", entries))
+  unit = Fraction(quarters, 4)
+  rounded = exact.rounded(unit)
+  expect model.shown_total(rounded) == model.shown_total(exact)
+  expect rounded.rounded(unit) == rounded
+
+  step = twelfths(unit)
+  expect 2 * twelfths(rounded.rounding_difference()).abs() <= step
+
+  (before, after) = (rows(exact), rows(rounded))
+  expect after.map(row => row.label) == before.map(row => row.label)
+  expect after.all(row => row.twelfths % step == 0)
+
+  // If two errors were more than a unit apart, moving one unit between them would be closer.
+  errors = List.filled_by(before.size, at => after[at].twelfths - before[at].twelfths)
+  expect errors.all(error => error.abs() < step and errors.all(other => error - other <= step))
+}
+
+data Row { label: (Text, Text, Bool), twelfths: Int }
+
+fn rows(figures: Figures) -> List<Row> {
+  mapped = figures.mapped().map(figure => Row {
+    label: (figures.scheme, figure.category, figure.is_estimated),
+    twelfths: twelfths(figure.value),
+  })
+
+  mapped + figures.unmapped().map(left => Row {
+    label: (left.scheme, left.category, left.is_estimated),
+    twelfths: twelfths(left.value),
+  })
+}
+
+fn twelfths(value: Fraction) -> Int {
+  value.mul(Fraction(12)).to_int() else panic("sixths and quarters are whole twelfths")
+}
