@@ -60,7 +60,7 @@ pub fn Crosswalk.normalized(from: Str, to: Str, links: [Link]) -> Crosswalk fail
 // crosswalk doesn't know joins it.
 pub fn Crosswalk.apply(self, given: Figures) -> Figures fails Problem {
   check_scheme(@from, given.scheme)
-  Figures.of_tally(@to, @carry(given.tally))
+  Figures.of_tally(@to, @carry(given.tally), given.total())
 }
 
 // The old categories that the crosswalk knows, sorted.
@@ -73,7 +73,7 @@ pub fn Crosswalk.targets(self) -> List<Text> { @reached().union(@enlarged).keys(
 pub fn Crosswalk.shares(self, source: Str) -> Figures {
   var shares = Tally()
   @send(:category(source), Amount { value: Fraction(1) }, edit shares)
-  Figures.of_tally(@to, shares)
+  Figures.of_tally(@to, shares, Fraction(1))
 }
 
 // The new categories that some old one is linked to.

@@ -10,14 +10,24 @@ pub data Figure { category: Text, value: Fraction, is_estimated: Bool = false }
 pub data Unmapped { scheme: Text, category: Text, value: Fraction, is_estimated: Bool = false }
 
 // `==` compares the scheme, the values, the marks and what's unmapped, in any order.
-pub type Figures { pub readonly scheme: Text, internal tally: Tally }
+pub type Figures {
+  pub readonly scheme: Text,
+  internal tally: Tally,
+
+  // Adding up a restated tally is slow, as its unlike denominators only cancel at the very end.
+  grand_total: Fraction,
+}
 
 pub Figures is Equal
 
-pub fn Figures.new(scheme: Str) -> Figures { Figures { scheme, tally: Tally() } }
+pub fn Figures.new(scheme: Str) -> Figures { Figures.of_tally(scheme, Tally(), Fraction(0)) }
 
-internal fn Figures.of_tally(scheme: Str, take amounts: Tally) -> Figures {
-  Figures { scheme, tally: amounts }
+internal fn Figures.of_tally(
+  scheme: Str,
+  take amounts: Tally,
+  take grand_total: Fraction,
+) -> Figures {
+  Figures { scheme, tally: amounts, grand_total }
 }
 
 // Makes figures from whole numbers. Those for the same category are added together.
@@ -29,6 +39,7 @@ pub fn Figures.of(scheme: Str, counts: [(Str, Int)]) -> Figures {
 
 // Adds to a category's figure, which is then an estimate if either part is.
 pub fn Figures.add(edit self, category: Str, take value: Fraction, is_estimated: Bool = false) {
+  @grand_total = @grand_total.add(value)
   @tally.add(:category(category), Amount { value, is_estimated })
 }
 
@@ -61,14 +72,14 @@ pub fn Figures.unmapped(self) -> List<Unmapped> {
 }
 
 // The grand total, which includes what's unmapped and any rounding difference.
-pub fn Figures.total(self) -> Fraction { @tally.total() }
+pub fn Figures.total(self) -> Fraction { @grand_total }
 
 // Rounds each figure and each unmapped amount up or down to a multiple of `unit`, and keeps the
 // total. Those with the largest remainders go up. Do this last, since it loses exactness.
 pub fn Figures.rounded(self, unit: Fraction = Fraction(1)) -> Figures {
   require not unit.is_negative() and not unit.is_zero()
 
-  Figures.of_tally(@scheme, rounding.to_multiples(@tally, unit))
+  Figures.of_tally(@scheme, rounding.to_multiples(@tally, @grand_total, unit), @grand_total)
 }
 
 // The part of the total that rounded figures can't show. It's 0 unless they were rounded to a unit
@@ -91,7 +102,7 @@ internal fn Figures.without(self, categories: [Text]) -> Figures {
     if not removed.has(place) { rest.add(place, amount) }
   }
 
-  Figures.of_tally(@scheme, rest)
+  Figures.of_tally(@scheme, rest, rest.total())
 }
 
 pub Figure is Shown {

@@ -135,7 +135,10 @@ data Factors { left: Integer, right: Integer, common: Integer }
 // Takes the greatest common factor out of two numbers, of which the second is positive.
 fn factor(left: Integer, right: Integer) -> Factors {
   common = left.magnitude.gcd(right.magnitude).to_integer()
-  if common.to_int() == 1 { return Factors { left, right, common } }
+  if common.to_int() == 1 {
+    return Factors { left: copy left, right: copy right, common }
+  }
+
   Factors { left: divide_exactly(left, common), right: divide_exactly(right, common), common }
 }
 

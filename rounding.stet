@@ -6,7 +6,7 @@ import ./tally { Amount, Place, Tally }
 // What rounding down took off the amount at a place.
 data Remainder { place: Place, value: Fraction }
 
-pub fn to_multiples(exact: Tally, unit: Fraction) -> Tally {
+pub fn to_multiples(exact: Tally, total: Fraction, unit: Fraction) -> Tally {
   var rounded = Tally(), remainders = List<Remainder>()
   for place, amount in exact.amounts {
     if place is :rounding { continue }
@@ -17,7 +17,7 @@ pub fn to_multiples(exact: Tally, unit: Fraction) -> Tally {
 
   // Each remainder is less than a unit, so there are never more units to give back than remainders
   // above 0. An amount that was round already therefore stays as it is.
-  taken = exact.total().sub(exact.value_at(:rounding)).sub(rounded.total())
+  taken = total.sub(exact.value_at(:rounding)).sub(rounded.total())
   spare_units =
     count_units(taken, unit, :half_even).to_int() else panic("each amount lost under a unit")
   remainders.sort_with(is_served_first)
@@ -25,7 +25,7 @@ pub fn to_multiples(exact: Tally, unit: Fraction) -> Tally {
     rounded.add(remainder.place, Amount { value: unit })
   }
 
-  difference = exact.total().sub(rounded.total())
+  difference = total.sub(rounded.total())
   if not difference.is_zero() { rounded.add(:rounding, Amount { value: difference }) }
   rounded
 }
