@@ -10,12 +10,16 @@ import ./figures
 import ./fraction
 import ./problem
 import ./tally { Amount, Place, Tally }
+import ./rational
 
 pub type Fraction = fraction.Fraction
 pub type Figures = figures.Figures
 pub type Figure = figures.Figure
 pub type Unmapped = figures.Unmapped
 pub type Problem = problem.Problem
+
+// The value of a Fraction, for claims.
+pub type Rational = rational.Rational
 
 // The fraction `weight` of the old category `source` goes to the new category `target`.
 pub data Link { source: Text, target: Text, weight: Fraction }

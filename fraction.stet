@@ -4,6 +4,7 @@
 import big { Integer }
 import decimal
 import system
+import ./rational { Rational, ratio }
 
 // It's kept in lowest terms, so `==` compares values.
 pub type Fraction { pub readonly numerator: Integer, pub readonly denominator: Integer }
@@ -11,9 +12,14 @@ pub type Fraction { pub readonly numerator: Integer, pub readonly denominator: I
 
 pub Fraction is Equal
 
+pub spec fn Fraction.exact(self) -> Rational { ratio(@numerator.value(), @denominator.value()) }
+
 // `Fraction(2, 3)` is two thirds, and `Fraction(5)` is five.
 pub fn Fraction.new(numerator: Int, denominator: Int = 1) -> Fraction {
   require denominator != 0
+  claim if denominator > 0 { result.exact() == ratio(numerator, denominator) } by {
+    is_ratio(result, numerator, denominator)
+  }
 
   in_lowest_terms(Integer.from_int(numerator), Integer.from_int(denominator))
 }
@@ -22,7 +28,12 @@ pub fn Fraction.from_integer(take whole: Integer) -> Fraction {
   Fraction { numerator: whole, denominator: Integer.from_int(1) }
 }
 
-pub fn Fraction.is_zero(self) -> Bool { @numerator.is_zero() }
+pub fn Fraction.is_zero(self) -> Bool {
+  claim result == (@exact() == rational.zero())
+
+  proof if @numerator.value() == 0 { rational.equal_ratios(0, @denominator.value(), 0, 1) }
+  @numerator.is_zero()
+}
 
 pub fn Fraction.is_negative(self) -> Bool { @numerator.negative }
 
@@ -32,6 +43,8 @@ pub fn Fraction.compare(self, other: Fraction) -> Int {
 }
 
 pub fn Fraction.add(self, other: Fraction) -> Fraction {
+  claim result.exact() == @exact().add(other.exact()) by { is_sum(result, self, other) }
+
   // Only a factor that the denominators share can cancel in the sum. Looking just there keeps it
   // cheap to add a short fraction to a long running total.
   below = factor(@denominator, other.denominator)
@@ -41,21 +54,46 @@ pub fn Fraction.add(self, other: Fraction) -> Fraction {
 }
 
 pub fn Fraction.neg(self) -> Fraction {
+  claim @exact().add(result.exact()) == rational.zero() by {
+    rational.opposites(@numerator.value(), @denominator.value())
+  }
+
   Fraction { numerator: @numerator.neg(), denominator: @denominator }
 }
 
-pub fn Fraction.sub(self, other: Fraction) -> Fraction { @add(other.neg()) }
+pub fn Fraction.sub(self, other: Fraction) -> Fraction {
+  claim other.exact().add(result.exact()) == @exact()
+
+  opposite = other.neg()
+  proof {
+    rational.commutative(@exact(), opposite.exact())
+    rational.add_is_associative(other.exact(), opposite.exact(), @exact())
+    rational.identities(@exact())
+  }
+
+  @add(opposite)
+}
 
 pub fn Fraction.mul(self, other: Fraction) -> Fraction {
+  claim result.exact() == @exact().mul(other.exact()) by { is_product(result, self, other) }
+
   first = factor(@numerator, other.denominator)
   second = factor(other.numerator, @denominator)
   Fraction { numerator: first.left.mul(second.left), denominator: first.right.mul(second.right) }
 }
 
 // Returns none if `divisor` is 0.
-pub fn Fraction.div(self, divisor: Fraction) -> Fraction? {
-  if divisor.is_zero() { return none }
-  @mul(in_lowest_terms(divisor.denominator, divisor.numerator))
+pub fn Fraction.div(self, divisor: Fraction) -> Fraction? { @mul(try divisor.reciprocal()) }
+
+// Returns none for 0.
+pub fn Fraction.reciprocal(self) -> Fraction? {
+  claim (result is none) == @is_zero()
+  claim if result is some(inverse) { inverse.exact().mul(@exact()) == rational.one() }
+
+  if @is_zero() { return none }
+  inverse = in_lowest_terms(@denominator, @numerator)
+  proof is_product(Fraction(1), inverse, self)
+  inverse
 }
 
 // Rounds to a whole number.
@@ -124,6 +162,7 @@ fn power_of_ten(exponent: Size) -> Integer { Integer.from_int(10).pow(exponent) 
 
 fn in_lowest_terms(numerator: Integer, denominator: Integer) -> Fraction {
   require not denominator.is_zero()
+  claim result.has_ratio(numerator.value(), denominator.value())
 
   Factors { left, right, .. } = factor(numerator, denominator.abs())
   Fraction { numerator: if denominator.negative { left.neg() } else { left }, denominator: right }
@@ -134,6 +173,11 @@ data Factors { left: Integer, right: Integer, common: Integer }
 
 // Takes the greatest common factor out of two numbers, of which the second is positive.
 fn factor(left: Integer, right: Integer) -> Factors {
+  proved require right.value() > 0
+  claim result.left.value() * result.common.value() == left.value()
+  claim result.right.value() * result.common.value() == right.value()
+  claim result.common.value() > 0 and result.right.value() > 0
+
   common = left.magnitude.gcd(right.magnitude).to_integer()
   if common.to_int() == 1 {
     return Factors { left: copy left, right: copy right, common }
@@ -142,8 +186,44 @@ fn factor(left: Integer, right: Integer) -> Factors {
   Factors { left: divide_exactly(left, common), right: divide_exactly(right, common), common }
 }
 
+// The remainder is checked because `gcd` comes with no proof.
 fn divide_exactly(multiple: Integer, divisor: Integer) -> Integer {
   division = multiple.div_rem_floor(divisor) else panic("a common factor isn't 0")
   if not division.remainder.is_zero() { panic("a common factor leaves no remainder") }
   division.quotient
+}
+
+spec fn Fraction.has_ratio(self, above: Int, below: Int) -> Bool {
+  @numerator.value() * below == above * @denominator.value()
+}
+
+proof fn is_ratio(x: Fraction, above: Int, below: Int) {
+  require below > 0, x.has_ratio(above, below)
+  claim x.exact() == ratio(above, below)
+
+  rational.equal_ratios(x.numerator.value(), x.denominator.value(), above, below)
+}
+
+proof fn is_sum(sum: Fraction, x: Fraction, y: Fraction) {
+  (a, b) = (x.numerator.value(), x.denominator.value())
+  (c, d) = (y.numerator.value(), y.denominator.value())
+
+  require sum.has_ratio(a * d + c * b, b * d)
+
+  claim sum.exact() == x.exact().add(y.exact())
+
+  rational.sum_of_ratios(a, b, c, d)
+  is_ratio(sum, a * d + c * b, b * d)
+}
+
+proof fn is_product(product: Fraction, x: Fraction, y: Fraction) {
+  (a, b) = (x.numerator.value(), x.denominator.value())
+  (c, d) = (y.numerator.value(), y.denominator.value())
+
+  require product.has_ratio(a * c, b * d)
+
+  claim product.exact() == x.exact().mul(y.exact())
+
+  rational.product_of_ratios(a, b, c, d)
+  is_ratio(product, a * c, b * d)
 }

@@ -1,0 +1,151 @@
+// The rational numbers and their laws, for claims to use. None of this is compiled.
+
+// It's in lowest terms, so `==` compares values.
+pub spec type Rational { pub readonly above: Int, pub readonly below: Int }
+  claim @below > 0 and reduced(@above, @below) == (@above, @below)
+
+pub spec fn ratio(above: Int, below: Int) -> Rational {
+  opaque
+
+  require below > 0
+  claim result.above * below == above * result.below
+
+  (top, bottom) = reduced(above, below)
+  proof reduce_alike(top, bottom, above, below)
+  Rational { above: top, below: bottom }
+}
+
+pub spec fn zero() -> Rational { ratio(0, 1) }
+
+pub spec fn one() -> Rational { ratio(1, 1) }
+
+pub spec fn Rational.add(self, other: Rational) -> Rational {
+  opaque
+  ratio(@above * other.below + other.above * @below, @below * other.below)
+}
+
+pub spec fn Rational.mul(self, other: Rational) -> Rational {
+  opaque
+  ratio(@above * other.above, @below * other.below)
+}
+
+pub proof fn equal_ratios(a: Int, b: Int, c: Int, d: Int) {
+  require b > 0, d > 0, a * d == c * b
+  claim ratio(a, b) == ratio(c, d)
+
+  unfold ratio(a, b)
+  unfold ratio(c, d)
+  reduce_alike(a, b, c, d)
+}
+
+pub proof fn sum_of_ratios(a: Int, b: Int, c: Int, d: Int) {
+  require b > 0, d > 0
+  claim ratio(a, b).add(ratio(c, d)) == ratio(a * d + c * b, b * d)
+
+  (x, y) = (ratio(a, b), ratio(c, d))
+  unfold x.add(y)
+  equal_ratios(x.above * y.below + y.above * x.below, x.below * y.below, a * d + c * b, b * d)
+}
+
+pub proof fn product_of_ratios(a: Int, b: Int, c: Int, d: Int) {
+  require b > 0, d > 0
+  claim ratio(a, b).mul(ratio(c, d)) == ratio(a * c, b * d)
+
+  (x, y) = (ratio(a, b), ratio(c, d))
+  unfold x.mul(y)
+  equal_ratios(x.above * y.above, x.below * y.below, a * c, b * d)
+}
+
+pub proof fn opposites(above: Int, below: Int) {
+  require below > 0
+  claim ratio(above, below).add(ratio(-above, below)) == zero()
+
+  sum_of_ratios(above, below, -above, below)
+  equal_ratios(0, below * below, 0, 1)
+}
+
+pub proof fn identities(x: Rational) {
+  claim x.add(zero()) == x and zero().add(x) == x
+  claim x.mul(one()) == x and one().mul(x) == x
+  claim x.mul(zero()) == zero() and zero().mul(x) == zero()
+
+  is_own_ratio(x)
+  sum_of_ratios(x.above, x.below, 0, 1)
+  product_of_ratios(x.above, x.below, 1, 1)
+  product_of_ratios(x.above, x.below, 0, 1)
+  equal_ratios(0, x.below, 0, 1)
+  commutative(x, zero())
+  commutative(x, one())
+}
+
+pub proof fn commutative(x: Rational, y: Rational) {
+  claim x.add(y) == y.add(x) and x.mul(y) == y.mul(x)
+}
+
+pub proof fn add_is_associative(x: Rational, y: Rational, z: Rational) {
+  claim x.add(y).add(z) == x.add(y.add(z))
+
+  (a, b, c, d, e, f) = (x.above, x.below, y.above, y.below, z.above, z.below)
+  is_own_ratio(x)
+  is_own_ratio(z)
+  unfold x.add(y)
+  unfold y.add(z)
+  sum_of_ratios(a * d + c * b, b * d, e, f)
+  sum_of_ratios(a, b, c * f + e * d, d * f)
+}
+
+pub proof fn mul_is_associative(x: Rational, y: Rational, z: Rational) {
+  claim x.mul(y).mul(z) == x.mul(y.mul(z))
+
+  (a, b, c, d, e, f) = (x.above, x.below, y.above, y.below, z.above, z.below)
+  is_own_ratio(x)
+  is_own_ratio(z)
+  unfold x.mul(y)
+  unfold y.mul(z)
+  product_of_ratios(a * c, b * d, e, f)
+  product_of_ratios(a, b, c * e, d * f)
+}
+
+pub proof fn distributive(x: Rational, y: Rational, z: Rational) {
+  claim x.mul(y.add(z)) == x.mul(y).add(x.mul(z))
+
+  (a, b, c, d, e, f) = (x.above, x.below, y.above, y.below, z.above, z.below)
+  is_own_ratio(x)
+  unfold y.add(z)
+  unfold x.mul(y)
+  unfold x.mul(z)
+  product_of_ratios(a, b, c * f + e * d, d * f)
+  sum_of_ratios(a * c, b * d, a * e, b * f)
+  equal_ratios(a * (c * f + e * d), b * d * f, a * c * b * f + a * e * b * d, b * d * b * f)
+}
+
+proof fn is_own_ratio(x: Rational) {
+  claim x == ratio(x.above, x.below)
+
+  unfold ratio(x.above, x.below)
+}
+
+// Lowest terms, by way of the continued fraction, which needs no facts about common divisors.
+spec fn reduced(above: Int, below: Int) -> (Int, Int) {
+  opaque
+
+  require below > 0
+  claim result.1 > 0 and result.0 * below == above * result.1
+  decreases below
+
+  whole = above.floor_div(below)
+  rest = above.floor_mod(below)
+  if rest == 0 { return (whole, 1) }
+  (top, bottom) = reduced(below, rest)
+  (whole * top + bottom, top)
+}
+
+proof fn reduce_alike(a: Int, b: Int, c: Int, d: Int) {
+  require b > 0, d > 0, a * d == c * b
+  claim reduced(a, b) == reduced(c, d)
+  decreases b
+
+  prove a.floor_mod(b) * d == c.floor_mod(d) * b
+
+  if a.floor_mod(b) != 0 { reduce_alike(b, a.floor_mod(b), d, c.floor_mod(d)) }
+}
