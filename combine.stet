@@ -40,8 +40,12 @@ pub fn Crosswalk.blend(parts: [(Crosswalk, Fraction)]) -> Crosswalk fails Proble
 }
 
 fn check_blend(parts: [(Crosswalk, Fraction)]) {
+  claim if succeeds { total_weight(parts) == one() }
+
   var total = Fraction(0)
-  for (walk, weight) in parts {
+  for at, (walk, weight) in parts {
+    invariant total.exact() == total_weight(parts[..at])
+
     check_scheme(parts[0].0.from, walk.from)
     check_scheme(parts[0].0.to, walk.to)
     if weight.is_negative() { fail Problem.negative_blend_weight(weight) }
@@ -52,12 +56,21 @@ fn check_blend(parts: [(Crosswalk, Fraction)]) {
 }
 
 fn blended_row(parts: [(Crosswalk, Fraction)], source: Str) -> Tally {
+  claim result.sum() == total_weight(parts)
+
   var row = Tally()
-  for (walk, weight) in parts {
+  for at, (walk, weight) in parts {
+    invariant row.sum() == total_weight(parts[..at])
+
+    proof rational.identities(row.sum())
     if not weight.is_zero() {
       walk.send(:category(source), Amount { value: weight }, edit row)
     }
   }
 
   row
+}
+
+spec fn total_weight(parts: [(Crosswalk, Fraction)]) -> Rational {
+  sum_over(parts, ((_, weight)) => weight.exact())
 }

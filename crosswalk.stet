@@ -9,8 +9,9 @@ import graph
 import ./figures
 import ./fraction
 import ./problem
+import ./rational { one, zero }
+import ./sums { sum_over }
 import ./tally { Amount, Place, Tally }
-import ./rational
 
 pub type Fraction = fraction.Fraction
 pub type Figures = figures.Figures
@@ -36,6 +37,7 @@ pub type Crosswalk {
   rows: Map<Text, Tally>,  // Where one unit of each old category ends up.
   enlarged: Set<Text>,     // New categories that hold something which the old scheme doesn't cover.
 }
+  claim every _, row in @rows { row.sum() == one() }
 
 // Makes a crosswalk from the scheme named `from` to the one named `to`. If a category's weights add
 // up to less than 1, the rest of it is unmapped. A link of weight 0 leads nowhere.
@@ -63,6 +65,9 @@ pub fn Crosswalk.normalized(from: Str, to: Str, links: [Link]) -> Crosswalk fail
 // Restates figures in the new scheme. What was unmapped already stays so, and a category that the
 // crosswalk doesn't know joins it.
 pub fn Crosswalk.apply(self, given: Figures) -> Figures fails Problem {
+  claim fails == (given.scheme != @from)
+  claim if succeeds { result.scheme == @to and result.total() == given.total() }
+
   check_scheme(@from, given.scheme)
   Figures.of_tally(@to, @carry(given.tally), given.total())
 }
@@ -76,6 +81,7 @@ pub fn Crosswalk.targets(self) -> List<Text> { @reached().union(@enlarged).keys(
 // The fraction of an old category that goes to each new one, and the fraction that's unmapped.
 pub fn Crosswalk.shares(self, source: Str) -> Figures {
   var shares = Tally()
+  proof rational.identities(one())
   @send(:category(source), Amount { value: Fraction(1) }, edit shares)
   Figures.of_tally(@to, shares, Fraction(1))
 }
@@ -103,13 +109,26 @@ fn Crosswalk.links(self) -> List<Link> {
 }
 
 fn Crosswalk.carry(self, given: Tally) -> Tally {
+  claim result.sum() == given.sum()
+
   var carried = Tally()
-  for place, amount in given.amounts { @send(place, amount, edit carried) }
+  spec var done = 0
+  for place, amount in given.amounts {
+    invariant 0 <= done and done + _rest.size() == given.amounts.size
+    invariant carried.sum() == sum_over(given.amounts.keys()[..done], each => given.at(each))
+
+    @send(place, amount, edit carried)
+    spec done += 1
+  }
+
   carried
 }
 
 // Carries one amount across, and adds it to `carried`.
 fn Crosswalk.send(self, place: Place, amount: Amount, edit carried: Tally) {
+  claim carried.sum() == (old carried).sum().add(amount.value.exact())
+
+  proof rational.identities(amount.value.exact())
   :category(source) = place else return carried.add(place, amount)
   row = @rows.get(source) else return carried.add(:unmapped(@from, source), amount)
   carried.spread(amount, row)
@@ -136,10 +155,15 @@ fn weights_by_source(links: [Link]) -> Map<Text, Tally> {
 }
 
 fn normalized_row(weights: Tally, scheme: Str, source: Str) -> Tally {
+  claim if succeeds { result.sum() == one() }
+
   weights.proportions() else with_rest_unmapped(weights, scheme, source)
 }
 
 fn with_rest_unmapped(take row: Tally, scheme: Str, source: Str) -> Tally {
+  claim if succeeds { result.sum() == one() }
+
+  proof rational.identities(row.sum())
   total = row.total()
   rest = Fraction(1).sub(total)
   if rest.is_negative() { fail Problem.weights_above_one(source, total) }

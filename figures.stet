@@ -12,11 +12,12 @@ pub data Unmapped { scheme: Text, category: Text, value: Fraction, is_estimated:
 // `==` compares the scheme, the values, the marks and what's unmapped, in any order.
 pub type Figures {
   pub readonly scheme: Text,
-  internal tally: Tally,
+  internal readonly tally: Tally,
 
   // Adding up a restated tally is slow, as its unlike denominators only cancel at the very end.
   grand_total: Fraction,
 }
+  claim @grand_total.exact() == @tally.sum()
 
 pub Figures is Equal
 
@@ -27,6 +28,8 @@ internal fn Figures.of_tally(
   take amounts: Tally,
   take grand_total: Fraction,
 ) -> Figures {
+  proved require grand_total.exact() == amounts.sum()
+
   Figures { scheme, tally: amounts, grand_total }
 }
 
@@ -39,6 +42,8 @@ pub fn Figures.of(scheme: Str, counts: [(Str, Int)]) -> Figures {
 
 // Adds to a category's figure, which is then an estimate if either part is.
 pub fn Figures.add(edit self, category: Str, take value: Fraction, is_estimated: Bool = false) {
+  claim @total().exact() == (old self).total().exact().add((old value).exact())
+
   @grand_total = @grand_total.add(value)
   @tally.add(:category(category), Amount { value, is_estimated })
 }
@@ -78,6 +83,7 @@ pub fn Figures.total(self) -> Fraction { @grand_total }
 // total. Those with the largest remainders go up. Do this last, since it loses exactness.
 pub fn Figures.rounded(self, unit: Fraction = Fraction(1)) -> Figures {
   require not unit.is_negative() and not unit.is_zero()
+  claim result.total() == @total()
 
   Figures.of_tally(@scheme, rounding.to_multiples(@tally, @grand_total, unit), @grand_total)
 }

@@ -119,6 +119,14 @@ pub proof fn distributive(x: Rational, y: Rational, z: Rational) {
   equal_ratios(a * (c * f + e * d), b * d * f, a * c * b * f + a * e * b * d, b * d * b * f)
 }
 
+pub proof fn one_more_part(start: Rational, whole: Rational, earlier: Rational, part: Rational) {
+  claim start.add(whole.mul(earlier)).add(whole.mul(part))
+    == start.add(whole.mul(earlier.add(part)))
+
+  add_is_associative(start, whole.mul(earlier), whole.mul(part))
+  distributive(whole, earlier, part)
+}
+
 proof fn is_own_ratio(x: Rational) {
   claim x == ratio(x.above, x.below)
 

@@ -1,12 +1,15 @@
 // Rounding by largest remainders, which keeps the total.
 
 import ./fraction { Fraction }
+import ./rational
 import ./tally { Amount, Place, Tally }
 
 // What rounding down took off the amount at a place.
 data Remainder { place: Place, value: Fraction }
 
 pub fn to_multiples(exact: Tally, total: Fraction, unit: Fraction) -> Tally {
+  claim result.sum() == total.exact()
+
   var rounded = Tally(), remainders = List<Remainder>()
   for place, amount in exact.amounts {
     if place is :rounding { continue }
@@ -26,6 +29,7 @@ pub fn to_multiples(exact: Tally, total: Fraction, unit: Fraction) -> Tally {
   }
 
   difference = total.sub(rounded.total())
+  proof rational.identities(rounded.sum())
   if not difference.is_zero() { rounded.add(:rounding, Amount { value: difference }) }
   rounded
 }

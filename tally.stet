@@ -2,6 +2,8 @@
 // which says where one unit of an old category ends up.
 
 import ./fraction { Fraction }
+import ./rational { Rational, one, zero }
+import ./sums { sum_over }
 
 pub type Place =
   | category(Text)                          // A category of the current scheme.
@@ -17,9 +19,23 @@ pub fn Amount.plus(self, other: Amount) -> Amount {
 // An amount of 0 keeps its entry, since it may still be an estimate.
 pub type Tally { pub readonly amounts: Map<Place, Amount> }
 
-pub fn Tally.new() -> Tally { Tally { amounts: Map() } }
+pub spec fn Tally.at(self, place: Place) -> Rational {
+  if @amounts.get(place) is some(amount) { amount.value.exact() } else { zero() }
+}
+
+pub spec fn Tally.sum(self) -> Rational { sum_over(@amounts.keys(), place => @at(place)) }
+
+pub fn Tally.new() -> Tally {
+  claim result.amounts.size == 0 and result.sum() == zero()
+
+  Tally { amounts: Map() }
+}
 
 pub fn Tally.add(edit self, place: Place, take amount: Amount) {
+  spec extra = (old amount).value.exact()
+  claim @sum() == (old self).sum().add(extra) by { sum_grows(old self, self, place, extra) }
+
+  proof rational.identities(extra)
   @amounts[place] = if @amounts.get(place) is some(held) { held.plus(amount) } else { amount }
 }
 
@@ -32,16 +48,43 @@ pub fn Tally.categories(self) -> List<Text> {
 }
 
 pub fn Tally.total(self) -> Fraction {
+  claim result.exact() == @sum()
+
   var total = Fraction(0)
-  for _, amount in @amounts { total = total.add(amount.value) }
+  spec var done = 0
+  for place, amount in @amounts {
+    invariant 0 <= done and done + _rest.size() == @amounts.size
+    invariant total.exact() == sum_over(@amounts.keys()[..done], each => @at(each))
+
+    prove place == @amounts.keys()[done]
+    total = total.add(amount.value)
+    spec done += 1
+  }
+
   total
 }
 
 // Divides `amount` among the places of `row`, by the share that each has there.
 pub fn Tally.spread(edit self, amount: Amount, row: Tally) {
+  spec whole = amount.value.exact()
+  claim @sum() == (old self).sum().add(whole.mul(row.sum()))
+
   is_estimated = amount.is_estimated or row.is_split()
+  proof {
+    rational.identities(whole)
+    rational.identities(@sum())
+  }
+
+  spec var done = 0
   for place, share in row.amounts {
+    spec shared = sum_over(row.amounts.keys()[..done], each => row.at(each))
+
+    invariant 0 <= done and done + _rest.size() == row.amounts.size
+    invariant @sum() == (old self).sum().add(whole.mul(shared))
+
+    proof rational.one_more_part((old self).sum(), whole, shared, share.value.exact())
     @add(place, Amount { value: amount.value.mul(share.value), is_estimated })
+    spec done += 1
   }
 }
 
@@ -52,8 +95,27 @@ pub fn Tally.is_split(self) -> Bool {
 
 // Scales the amounts so that they add up to 1. Returns none if they add up to 0.
 pub fn Tally.proportions(self) -> Tally? {
-  scale = try Fraction(1).div(@total())
+  claim if result is some(scaled) { scaled.sum() == one() } by { rational.identities(one()) }
+
+  scale = try @total().reciprocal()
   var shares = Tally()
   shares.spread(Amount { value: scale }, self)
   shares
+}
+
+proof fn sum_grows(before: Tally, after: Tally, place: Place, extra: Rational) {
+  places = before.amounts.keys()
+
+  require after.amounts.keys() == if before.amounts.has(place) { places } else { places + [place] }
+  require after.at(place) == before.at(place).add(extra)
+  require every other in places { other == place or after.at(other) == before.at(other) }
+
+  claim after.sum() == before.sum().add(extra)
+
+  if before.amounts.position(place) is some(at) {
+    sums.one_term_grows(places, at, extra, each => before.at(each), each => after.at(each))
+  } else {
+    sums.same_terms(places, each => before.at(each), each => after.at(each))
+    rational.identities(extra)
+  }
 }
