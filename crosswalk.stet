@@ -3,7 +3,7 @@
 
 pub module
 
-part combine, groups, reverse
+part combine, groups, laws, meaning, reverse
 
 import graph
 import ./figures
@@ -67,6 +67,7 @@ pub fn Crosswalk.normalized(from: Str, to: Str, links: [Link]) -> Crosswalk fail
 pub fn Crosswalk.apply(self, given: Figures) -> Figures fails Problem {
   claim fails == (given.scheme != @from)
   claim if succeeds { result.scheme == @to and result.total() == given.total() }
+  claim if succeeds { @restates(given.tally, result.tally) }
 
   check_scheme(@from, given.scheme)
   Figures.of_tally(@to, @carry(given.tally), given.total())
@@ -110,12 +111,14 @@ fn Crosswalk.links(self) -> List<Link> {
 
 fn Crosswalk.carry(self, given: Tally) -> Tally {
   claim result.sum() == given.sum()
+  claim @restates(given, result)
 
   var carried = Tally()
   spec var done = 0
   for place, amount in given.amounts {
     invariant 0 <= done and done + _rest.size() == given.amounts.size
     invariant carried.sum() == sum_over(given.amounts.keys()[..done], each => given.at(each))
+    invariant @restates_part(given, given.amounts.keys()[..done], carried)
 
     @send(place, amount, edit carried)
     spec done += 1
@@ -127,6 +130,20 @@ fn Crosswalk.carry(self, given: Tally) -> Tally {
 // Carries one amount across, and adds it to `carried`.
 fn Crosswalk.send(self, place: Place, amount: Amount, edit carried: Tally) {
   claim carried.sum() == (old carried).sum().add(amount.value.exact())
+  claim every end: Place {
+    carried.at(end) == (old carried).at(end).add(amount.value.exact().mul(@weight(place, end)))
+  } by {
+    rational.identities((old carried).at(end))
+  }
+
+  claim every end: Place {
+    carried.has(end) == ((old carried).has(end) or @leads(place, end))
+  }
+
+  claim every end: Place {
+    is_marking = @leads(place, end) and (amount.is_estimated or @splits(place))
+    carried.is_marked(end) == ((old carried).is_marked(end) or is_marking)
+  }
 
   proof rational.identities(amount.value.exact())
   :category(source) = place else return carried.add(place, amount)

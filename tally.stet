@@ -23,6 +23,12 @@ pub spec fn Tally.at(self, place: Place) -> Rational {
   if @amounts.get(place) is some(amount) { amount.value.exact() } else { zero() }
 }
 
+pub spec fn Tally.has(self, place: Place) -> Bool { @amounts.has(place) }
+
+pub spec fn Tally.is_marked(self, place: Place) -> Bool {
+  @amounts.get(place) is some(amount) and amount.is_estimated
+}
+
 pub spec fn Tally.sum(self) -> Rational { sum_over(@amounts.keys(), place => @at(place)) }
 
 pub fn Tally.new() -> Tally {
@@ -34,6 +40,15 @@ pub fn Tally.new() -> Tally {
 pub fn Tally.add(edit self, place: Place, take amount: Amount) {
   spec extra = (old amount).value.exact()
   claim @sum() == (old self).sum().add(extra) by { sum_grows(old self, self, place, extra) }
+  claim every each: Place {
+    @at(each) == if each == place { (old self).at(each).add(extra) } else { (old self).at(each) }
+  }
+
+  claim every each: Place { @has(each) == ((old self).has(each) or each == place) }
+  claim every each: Place {
+    @is_marked(each)
+      == ((old self).is_marked(each) or (each == place and (old amount).is_estimated))
+  }
 
   proof rational.identities(extra)
   @amounts[place] = if @amounts.get(place) is some(held) { held.plus(amount) } else { amount }
@@ -67,7 +82,18 @@ pub fn Tally.total(self) -> Fraction {
 // Divides `amount` among the places of `row`, by the share that each has there.
 pub fn Tally.spread(edit self, amount: Amount, row: Tally) {
   spec whole = amount.value.exact()
+  spec is_marking = amount.is_estimated or row.is_split()
   claim @sum() == (old self).sum().add(whole.mul(row.sum()))
+  claim every each: Place {
+    @at(each) == (old self).at(each).add(whole.mul(row.at(each)))
+  } by {
+    rational.identities((old self).at(each))
+  }
+
+  claim every each: Place { @has(each) == ((old self).has(each) or row.has(each)) }
+  claim every each: Place {
+    @is_marked(each) == ((old self).is_marked(each) or (row.has(each) and is_marking))
+  }
 
   is_estimated = amount.is_estimated or row.is_split()
   proof {
@@ -81,6 +107,13 @@ pub fn Tally.spread(edit self, amount: Amount, row: Tally) {
 
     invariant 0 <= done and done + _rest.size() == row.amounts.size
     invariant @sum() == (old self).sum().add(whole.mul(shared))
+    invariant every each: Place {
+      is_done = row.has(each) and not _rest.has(each)
+      held = (old self).at(each)
+      @at(each) == (if is_done { held.add(whole.mul(row.at(each))) } else { held })
+        and @has(each) == ((old self).has(each) or is_done)
+        and @is_marked(each) == ((old self).is_marked(each) or (is_done and is_estimated))
+    }
 
     proof rational.one_more_part((old self).sum(), whole, shared, share.value.exact())
     @add(place, Amount { value: amount.value.mul(share.value), is_estimated })

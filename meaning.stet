@@ -1,0 +1,42 @@
+// What a crosswalk means. The claims are written in these terms, and none of this is compiled.
+
+part of crosswalk
+
+// Each result is the sum of figure times weight. It's there if some figure leads to it, and it's
+// marked if one of those was split, or was an estimate already.
+spec fn Crosswalk.restates(self, given: Tally, carried: Tally) -> Bool {
+  @restates_part(given, given.amounts.keys(), carried)
+}
+
+spec fn Crosswalk.restates_part(self, given: Tally, starts: [Place], carried: Tally) -> Bool {
+  every end: Place {
+    carried.at(end) == sum_over(starts, start => given.at(start).mul(@weight(start, end)))
+      and carried.has(end) == (any start in starts { @leads(start, end) })
+      and carried.is_marked(end) == any start in starts {
+        @leads(start, end) and (given.is_marked(start) or @splits(start))
+      }
+  }
+}
+
+spec fn Crosswalk.weight(self, start: Place, end: Place) -> Rational {
+  if @row_at(start) is some(row) { return row.at(end) }
+  if end == @left_at(start) { one() } else { zero() }
+}
+
+spec fn Crosswalk.leads(self, start: Place, end: Place) -> Bool {
+  if @row_at(start) is some(row) { row.has(end) } else { end == @left_at(start) }
+}
+
+spec fn Crosswalk.splits(self, start: Place) -> Bool {
+  row = @row_at(start) else return false
+  row.amounts.size > 1 or any _, share in row.amounts { share.is_estimated }
+}
+
+spec fn Crosswalk.row_at(self, start: Place) -> Tally? {
+  if start is :category(source) { @rows.get(source) } else { none }
+}
+
+// Where an amount ends up if the crosswalk has no row for it.
+spec fn Crosswalk.left_at(self, start: Place) -> Place {
+  if start is :category(source) { :unmapped(@from, source) } else { start }
+}
