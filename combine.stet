@@ -5,10 +5,22 @@ part of crosswalk
 // The crosswalk that does this one and then `next`. It gives the same values, marks and unmapped
 // amounts as the two in turn, so a split is remembered even if `next` joins its pieces again.
 pub fn Crosswalk.chain(self, next: Crosswalk) -> Crosswalk fails Problem {
+  claim fails == (next.from != @to)
+  claim if succeeds { result.is_chain_of(self, next) }
+
   check_scheme(@to, next.from)
   var rows = Map<Text, Tally>()
-  for source, _ in @rows { rows[source] = next.carry(@shares(source).tally) }
+  for source, _ in @rows { rows[source] = @chained_row(next, source) }
   Crosswalk { from: @from, to: next.to, rows, enlarged: @enlarged_through(next) }
+}
+
+fn Crosswalk.chained_row(self, next: Crosswalk, source: Str) -> Tally {
+  claim result.sum() == one() and is_chained_row(self, next, :category(source), result)
+
+  shares = @shares(source)
+  row = next.carry(shares.tally)
+  proof carried_shares_are_chained(self, next, :category(source), shares.tally, row)
+  row
 }
 
 // A category that first appears midway, such as annexed land, enlarges all that it goes on to.

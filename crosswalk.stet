@@ -3,7 +3,7 @@
 
 pub module
 
-part combine, groups, laws, meaning, reverse
+part combine, groups, laws, meaning, proofs/chain, reverse
 
 import graph
 import ./figures
@@ -81,8 +81,17 @@ pub fn Crosswalk.targets(self) -> List<Text> { @reached().union(@enlarged).keys(
 
 // The fraction of an old category that goes to each new one, and the fraction that's unmapped.
 pub fn Crosswalk.shares(self, source: Str) -> Figures {
+  claim @has_shares(:category(source), result.tally)
+
   var shares = Tally()
   proof rational.identities(one())
+  prove every end: Place {
+    weight = @weight(:category(source), end)
+    zero().add(one().mul(weight)) == weight
+  } by {
+    rational.identities(@weight(:category(source), end))
+  }
+
   @send(:category(source), Amount { value: Fraction(1) }, edit shares)
   Figures.of_tally(@to, shares, Fraction(1))
 }

@@ -1,6 +1,42 @@
-// What follows from the claims of single calls. None of this is compiled.
+// What follows from the claims of single calls. This file is only here for its proofs.
 
 part of crosswalk
+
+// A chained crosswalk gives the same values, marks and unmapped amounts as its steps in turn.
+internal fn chained_and_in_turn(
+  first: Crosswalk,
+  next: Crosswalk,
+  given: Figures,
+) -> (Figures, Figures) {
+  claim succeeds == (given.scheme == first.from and first.to == next.from)
+  claim if succeeds {
+    result.0.scheme == result.1.scheme and are_alike(result.0.tally, result.1.tally)
+  }
+
+  chained = first.chain(next)
+  direct = chained.apply(given)
+  midway = first.apply(given)
+  stepped = next.apply(midway)
+  proof routes_agree(Routes {
+    first,
+    next,
+    chained,
+    given: given.tally,
+    midway: midway.tally,
+    stepped: stepped.tally,
+    direct: direct.tally,
+  })
+
+  (direct, stepped)
+}
+
+spec fn are_alike(a: Tally, b: Tally) -> Bool {
+  every place: Place {
+    a.has(place) == b.has(place)
+      and a.at(place) == b.at(place)
+      and a.is_marked(place) == b.is_marked(place)
+  }
+}
 
 // A result with no mark owes nothing to an assumed weight: each figure that reaches it arrives
 // whole.

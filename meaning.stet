@@ -18,6 +18,43 @@ spec fn Crosswalk.restates_part(self, given: Tally, starts: [Place], carried: Ta
   }
 }
 
+spec fn Crosswalk.has_shares(self, start: Place, shares: Tally) -> Bool {
+  every end: Place {
+    shares.at(end) == @weight(start, end)
+      and shares.has(end) == @leads(start, end)
+      and shares.is_marked(end) == (@leads(start, end) and @splits(start))
+  }
+}
+
+spec fn Crosswalk.is_chain_of(self, first: Crosswalk, next: Crosswalk) -> Bool {
+  @from == first.from
+    and @to == next.to
+    and (every source, _ in first.rows { @rows.has(source) })
+    and every source, row in @rows {
+      first.rows.has(source) and is_chained_row(first, next, :category(source), row)
+    }
+}
+
+spec fn is_chained_row(first: Crosswalk, next: Crosswalk, start: Place, row: Tally) -> Bool {
+  middles = first.ends(start)
+  every end: Place {
+    row.at(end)
+        == sum_over(middles, middle => first.weight(start, middle).mul(next.weight(middle, end)))
+      and row.has(end) == (any middle in middles { next.leads(middle, end) })
+      and row.is_marked(end) == any middle in middles {
+        next.leads(middle, end) and (first.splits(start) or next.splits(middle))
+      }
+  }
+}
+
+spec fn Crosswalk.ends(self, start: Place) -> [Place] {
+  claim sums.is_distinct(result)
+  claim every end in result { @leads(start, end) }
+  claim every end: Place { result.has(end) == @leads(start, end) }
+
+  if @row_at(start) is some(row) { row.amounts.keys() } else { [@left_at(start)] }
+}
+
 spec fn Crosswalk.weight(self, start: Place, end: Place) -> Rational {
   if @row_at(start) is some(row) { return row.at(end) }
   if end == @left_at(start) { one() } else { zero() }

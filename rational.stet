@@ -127,6 +127,16 @@ pub proof fn one_more_part(start: Rational, whole: Rational, earlier: Rational, 
   distributive(whole, earlier, part)
 }
 
+pub proof fn swap_middle(a: Rational, b: Rational, c: Rational, d: Rational) {
+  claim a.add(b).add(c.add(d)) == a.add(c).add(b.add(d))
+
+  add_is_associative(a, b, c.add(d))
+  add_is_associative(b, c, d)
+  commutative(b, c)
+  add_is_associative(c, b, d)
+  add_is_associative(a, c, b.add(d))
+}
+
 proof fn is_own_ratio(x: Rational) {
   claim x == ratio(x.above, x.below)
 

@@ -41,3 +41,122 @@ pub proof fn one_term_grows<T: Exact>(
     rational.commutative(last, extra)
   }
 }
+
+pub proof fn all_zero<T: Exact>(items: [T], term: fn(T) -> Rational) {
+  require every item in items { term(item) == zero() }
+  claim sum_over(items, term) == zero()
+
+  rational.identities(zero())
+  if items.size > 0 { all_zero(items[..items.size - 1], term) }
+}
+
+pub proof fn scaled<T: Exact>(
+  items: [T],
+  factor: Rational,
+  term: fn(T) -> Rational,
+  product: fn(T) -> Rational,
+) {
+  require every item in items { product(item) == factor.mul(term(item)) }
+  claim sum_over(items, product) == factor.mul(sum_over(items, term))
+
+  rational.identities(factor)
+  if items.size > 0 {
+    earlier = items[..items.size - 1]
+    scaled(earlier, factor, term, product)
+    rational.distributive(factor, sum_over(earlier, term), term(items[items.size - 1]))
+  }
+}
+
+proof fn added<T: Exact>(
+  items: [T],
+  f: fn(T) -> Rational,
+  g: fn(T) -> Rational,
+  both: fn(T) -> Rational,
+) {
+  require every item in items { both(item) == f(item).add(g(item)) }
+  claim sum_over(items, both) == sum_over(items, f).add(sum_over(items, g))
+
+  rational.identities(zero())
+  if items.size > 0 {
+    (earlier, last) = (items[..items.size - 1], items[items.size - 1])
+    added(earlier, f, g, both)
+    rational.swap_middle(sum_over(earlier, f), sum_over(earlier, g), f(last), g(last))
+  }
+}
+
+pub proof fn by_rows_or_columns<T: Exact>(
+  rows: [T],
+  columns: [T],
+  cell: fn(T, T) -> Rational,
+  row_sum: fn(T) -> Rational,
+  column_sum: fn(T) -> Rational,
+) {
+  require every row in rows {
+    row_sum(row) == sum_over(columns, column => cell(row, column))
+  }
+
+  require every column in columns {
+    column_sum(column) == sum_over(rows, row => cell(row, column))
+  }
+
+  claim sum_over(rows, row_sum) == sum_over(columns, column_sum)
+
+  swapped(rows, columns, cell)
+  same_terms(rows, row_sum, row => sum_over(columns, column => cell(row, column)))
+  same_terms(columns, column_sum, column => sum_over(rows, row => cell(row, column)))
+}
+
+proof fn swapped<T: Exact>(rows: [T], columns: [T], cell: fn(T, T) -> Rational) {
+  claim sum_over(rows, row => sum_over(columns, column => cell(row, column)))
+    == sum_over(columns, column => sum_over(rows, row => cell(row, column)))
+
+  if rows.size == 0 {
+    all_zero(columns, column => sum_over(rows, row => cell(row, column)))
+  } else {
+    (earlier, last) = (rows[..rows.size - 1], rows[rows.size - 1])
+    swapped(earlier, columns, cell)
+    added(
+      columns,
+      column => sum_over(earlier, row => cell(row, column)),
+      column => cell(last, column),
+      column => sum_over(rows, row => cell(row, column)),
+    )
+  }
+}
+
+pub spec fn is_distinct<T: Exact>(items: [T]) -> Bool {
+  every i in 0..items.size {
+    every j in 0..i { not identical(items[i], items[j]) }
+  }
+}
+
+// Neither the order of the items matters, nor those whose term is 0.
+pub proof fn same_items<T: Exact + Equal>(xs: [T], ys: [T], term: fn(T) -> Rational) {
+  require is_distinct(xs), is_distinct(ys)
+  require every x in xs { ys.has(x) or term(x) == zero() }
+  require every y in ys { xs.has(y) or term(y) == zero() }
+  claim sum_over(xs, term) == sum_over(ys, term)
+
+  prove every x in xs {
+    term(x) == sum_over(ys, y => if x == y { term(x) } else { zero() })
+  } by {
+    picked_out(ys, x, y => if x == y { term(x) } else { zero() })
+  }
+
+  prove every y in ys {
+    term(y) == sum_over(xs, x => if x == y { term(x) } else { zero() })
+  } by {
+    picked_out(xs, y, x => if x == y { term(x) } else { zero() })
+  }
+
+  by_rows_or_columns(xs, ys, (x, y) => if x == y { term(x) } else { zero() }, term, term)
+}
+
+proof fn picked_out<T: Exact + Equal>(items: [T], picked: T, term: fn(T) -> Rational) {
+  require is_distinct(items), every item in items { item == picked or term(item) == zero() }
+  claim sum_over(items, term) == if items.has(picked) { term(picked) } else { zero() }
+
+  rational.identities(term(picked))
+  rational.identities(zero())
+  if items.size > 0 { picked_out(items[..items.size - 1], picked, term) }
+}

@@ -1,0 +1,282 @@
+// Why a chain equals its steps. Both add up figure times weight times weight over every path, one
+// by where the path starts, and the other by where it is midway.
+
+part of crosswalk
+
+// The same figures, taken through a chain and through its steps.
+spec data Routes {
+  first: Crosswalk,
+  next: Crosswalk,
+  chained: Crosswalk,
+  given: Tally,
+  midway: Tally,
+  stepped: Tally,
+  direct: Tally,
+}
+
+spec fn Routes.are_followed(self) -> Bool {
+  @chained.is_chain_of(@first, @next)
+    and @chained.restates(@given, @direct)
+    and @first.restates(@given, @midway)
+    and @next.restates(@midway, @stepped)
+}
+
+spec fn Routes.flow(self, start: Place, middle: Place, end: Place) -> Rational {
+  @given.at(start).mul(@first.weight(start, middle).mul(@next.weight(middle, end)))
+}
+
+proof fn routes_agree(routes: Routes) {
+  require routes.are_followed()
+  claim are_alike(routes.direct, routes.stepped)
+
+  Routes { direct, stepped, .. } = routes
+  prove every end: Place { direct.at(end) == stepped.at(end) } by { values_agree(routes, end) }
+  prove every end: Place {
+    direct.has(end) == stepped.has(end) and direct.is_marked(end) == stepped.is_marked(end)
+  } by {
+    marks_agree(routes, end)
+  }
+}
+
+proof fn values_agree(routes: Routes, end: Place) {
+  require routes.are_followed()
+  claim routes.direct.at(end) == routes.stepped.at(end)
+
+  Routes { next, chained, given, midway, .. } = routes
+  (starts, middles) = (given.amounts.keys(), midway.amounts.keys())
+  prove every start in starts {
+    given.at(start).mul(chained.weight(start, end))
+      == sum_over(middles, middle => routes.flow(start, middle, end))
+  } by {
+    flow_from(routes, start, end)
+  }
+
+  prove every middle in middles {
+    midway.at(middle).mul(next.weight(middle, end))
+      == sum_over(starts, start => routes.flow(start, middle, end))
+  } by {
+    flow_through(routes, middle, end)
+  }
+
+  sums.by_rows_or_columns(
+    starts,
+    middles,
+    (start, middle) => routes.flow(start, middle, end),
+    start => given.at(start).mul(chained.weight(start, end)),
+    middle => midway.at(middle).mul(next.weight(middle, end)),
+  )
+}
+
+proof fn flow_from(routes: Routes, start: Place, end: Place) {
+  (first, next, middles) = (routes.first, routes.next, routes.midway.amounts.keys())
+
+  require routes.are_followed(), routes.given.has(start)
+
+  claim routes.given.at(start).mul(routes.chained.weight(start, end))
+    == sum_over(middles, middle => routes.flow(start, middle, end))
+
+  reaches_its_ends(first, routes.given, routes.midway, start)
+  chained_weight(first, next, routes.chained, start, end)
+  sums.same_items(
+    first.ends(start),
+    middles,
+    middle => first.weight(start, middle).mul(next.weight(middle, end)),
+  )
+  sums.scaled(
+    middles,
+    routes.given.at(start),
+    middle => first.weight(start, middle).mul(next.weight(middle, end)),
+    middle => routes.flow(start, middle, end),
+  )
+}
+
+proof fn flow_through(routes: Routes, middle: Place, end: Place) {
+  (starts, onward) = (routes.given.amounts.keys(), routes.next.weight(middle, end))
+
+  require routes.first.restates(routes.given, routes.midway)
+
+  claim routes.midway.at(middle).mul(onward)
+    == sum_over(starts, start => routes.flow(start, middle, end))
+
+  Routes { first, given, midway, .. } = routes
+  prove every start in starts {
+    routes.flow(start, middle, end) == onward.mul(given.at(start).mul(first.weight(start, middle)))
+  } by {
+    rational.mul_is_associative(given.at(start), first.weight(start, middle), onward)
+    rational.commutative(given.at(start).mul(first.weight(start, middle)), onward)
+  }
+
+  sums.scaled(
+    starts,
+    onward,
+    start => given.at(start).mul(first.weight(start, middle)),
+    start => routes.flow(start, middle, end),
+  )
+  rational.commutative(midway.at(middle), onward)
+}
+
+proof fn chained_weight(
+  first: Crosswalk,
+  next: Crosswalk,
+  chained: Crosswalk,
+  start: Place,
+  end: Place,
+) {
+  require chained.is_chain_of(first, next)
+  claim chained.weight(start, end) == sum_over(
+    first.ends(start),
+    middle => first.weight(start, middle).mul(next.weight(middle, end)),
+  )
+
+  rational.identities(chained.weight(start, end))
+}
+
+proof fn marks_agree(routes: Routes, end: Place) {
+  require routes.are_followed()
+  claim routes.direct.has(end) == routes.stepped.has(end)
+  claim routes.direct.is_marked(end) == routes.stepped.is_marked(end)
+
+  Routes { first, next, chained, given, midway, stepped, direct } = routes
+  if direct.has(end) {
+    start = cause_of(chained, given, direct, end)
+    chained_paths(first, next, chained, start, end)
+    reaches_its_ends(first, given, midway, start)
+    prove every middle in first.ends(start) {
+      if next.leads(middle, end) {
+        stepped.has(end)
+          and (stepped.is_marked(end)
+            or not (first.splits(start) or given.is_marked(start) or next.splits(middle)))
+      }
+    } by {
+      reaches_its_ends(next, midway, stepped, middle)
+    }
+
+    prove stepped.has(end) and (stepped.is_marked(end) or not direct.is_marked(end))
+  }
+
+  if stepped.has(end) {
+    middle = cause_of(next, midway, stepped, end)
+    start = cause_of(first, given, midway, middle)
+    chained_paths(first, next, chained, start, end)
+    prove first.ends(start).has(middle)
+    reaches_its_ends(chained, given, direct, start)
+    prove direct.has(end) and (direct.is_marked(end) or not stepped.is_marked(end))
+  }
+}
+
+// A figure that leads to this result, and accounts for its mark if it has one.
+spec fn cause_of(walk: Crosswalk, given: Tally, carried: Tally, end: Place) -> Place {
+  opaque
+
+  require walk.restates(given, carried), carried.has(end)
+  claim given.has(result) and walk.leads(result, end)
+  claim if carried.is_marked(end) { given.is_marked(result) or walk.splits(result) }
+
+  starts = given.amounts.keys()
+  at = starts.find_where(start => {
+    walk.leads(start, end)
+      and (given.is_marked(start) or walk.splits(start) or not carried.is_marked(end))
+  })
+
+  starts[at else never]
+}
+
+proof fn reaches_its_ends(walk: Crosswalk, given: Tally, carried: Tally, start: Place) {
+  require walk.restates(given, carried), given.has(start)
+  claim every end: Place {
+    if walk.leads(start, end) { carried.has(end) }
+  }
+
+  claim every end: Place {
+    if walk.leads(start, end) and (given.is_marked(start) or walk.splits(start)) {
+      carried.is_marked(end)
+    }
+  }
+
+  prove given.amounts.keys().has(start)
+}
+
+spec fn follows_paths(
+  first: Crosswalk,
+  next: Crosswalk,
+  chained: Crosswalk,
+  start: Place,
+  end: Place,
+) -> Bool {
+  middles = first.ends(start)
+  chained.leads(start, end) == (any middle in middles { next.leads(middle, end) })
+    and (chained.leads(start, end) and chained.splits(start)) == any middle in middles {
+      next.leads(middle, end) and (first.splits(start) or next.splits(middle))
+    }
+}
+
+proof fn chained_paths(
+  first: Crosswalk,
+  next: Crosswalk,
+  chained: Crosswalk,
+  start: Place,
+  end: Place,
+) {
+  require chained.is_chain_of(first, next)
+  claim follows_paths(first, next, chained, start, end)
+
+  if chained.row_at(start) is some(row) and row.has(end) and chained.splits(start) {
+    split_row_is_all_marked(first, next, start, row, end)
+  }
+}
+
+proof fn split_row_is_all_marked(
+  first: Crosswalk,
+  next: Crosswalk,
+  start: Place,
+  row: Tally,
+  end: Place,
+) {
+  require is_chained_row(first, next, start, row), row.has(end)
+  require row.amounts.size > 1 or any _, share in row.amounts { share.is_estimated }
+  claim row.is_marked(end)
+
+  if not row.is_marked(end) {
+    prove not first.splits(start) and first.ends(start).size == 1
+    middle = first.ends(start)[0]
+    prove not next.splits(middle) and next.ends(middle) == [end]
+    prove every place, _ in row.amounts { place == end }
+  }
+}
+
+proof fn carried_shares_are_chained(
+  first: Crosswalk,
+  next: Crosswalk,
+  start: Place,
+  shares: Tally,
+  row: Tally,
+) {
+  require first.has_shares(start, shares), next.restates(shares, row)
+  claim is_chained_row(first, next, start, row)
+
+  prove every middle in first.ends(start) {
+    shares.amounts.keys().has(middle) and shares.is_marked(middle) == first.splits(start)
+  }
+
+  prove every middle in shares.amounts.keys() {
+    first.ends(start).has(middle) and shares.is_marked(middle) == first.splits(start)
+  }
+
+  prove every end: Place {
+    row.at(end) == sum_over(
+      first.ends(start),
+      middle => first.weight(start, middle).mul(next.weight(middle, end)),
+    )
+  } by {
+    sums.same_items(
+      shares.amounts.keys(),
+      first.ends(start),
+      middle => shares.at(middle).mul(next.weight(middle, end)),
+    )
+    sums.same_terms(
+      first.ends(start),
+      middle => shares.at(middle).mul(next.weight(middle, end)),
+      middle => first.weight(start, middle).mul(next.weight(middle, end)),
+    )
+  }
+}
