@@ -31,7 +31,6 @@ pub fn Fraction.from_integer(take whole: Integer) -> Fraction {
 pub fn Fraction.is_zero(self) -> Bool {
   claim result == (@exact() == rational.zero())
 
-  proof if @numerator.value() == 0 { rational.equal_ratios(0, @denominator.value(), 0, 1) }
   @numerator.is_zero()
 }
 
@@ -66,7 +65,6 @@ pub fn Fraction.sub(self, other: Fraction) -> Fraction {
 
   opposite = other.neg()
   proof {
-    rational.commutative(@exact(), opposite.exact())
     rational.add_is_associative(other.exact(), opposite.exact(), @exact())
     rational.identities(@exact())
   }

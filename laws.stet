@@ -60,8 +60,5 @@ proof fn only_amount_is_sum(row: Tally, place: Place) {
   require row.has(place), row.amounts.size == 1
   claim row.at(place) == row.sum()
 
-  prove row.amounts.keys() == [place]
-
-  sums.one_more(row.amounts.keys(), 0, each => row.at(each))
   rational.identities(row.at(place))
 }

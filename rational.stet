@@ -33,8 +33,6 @@ pub proof fn equal_ratios(a: Int, b: Int, c: Int, d: Int) {
   require b > 0, d > 0, a * d == c * b
   claim ratio(a, b) == ratio(c, d)
 
-  unfold ratio(a, b)
-  unfold ratio(c, d)
   reduce_alike(a, b, c, d)
 }
 
@@ -43,7 +41,6 @@ pub proof fn sum_of_ratios(a: Int, b: Int, c: Int, d: Int) {
   claim ratio(a, b).add(ratio(c, d)) == ratio(a * d + c * b, b * d)
 
   (x, y) = (ratio(a, b), ratio(c, d))
-  unfold x.add(y)
   equal_ratios(x.above * y.below + y.above * x.below, x.below * y.below, a * d + c * b, b * d)
 }
 
@@ -52,7 +49,6 @@ pub proof fn product_of_ratios(a: Int, b: Int, c: Int, d: Int) {
   claim ratio(a, b).mul(ratio(c, d)) == ratio(a * c, b * d)
 
   (x, y) = (ratio(a, b), ratio(c, d))
-  unfold x.mul(y)
   equal_ratios(x.above * y.above, x.below * y.below, a * c, b * d)
 }
 
@@ -61,7 +57,6 @@ pub proof fn opposites(above: Int, below: Int) {
   claim ratio(above, below).add(ratio(-above, below)) == zero()
 
   sum_of_ratios(above, below, -above, below)
-  equal_ratios(0, below * below, 0, 1)
 }
 
 pub proof fn identities(x: Rational) {
@@ -74,8 +69,6 @@ pub proof fn identities(x: Rational) {
   product_of_ratios(x.above, x.below, 1, 1)
   product_of_ratios(x.above, x.below, 0, 1)
   equal_ratios(0, x.below, 0, 1)
-  commutative(x, zero())
-  commutative(x, one())
 }
 
 pub proof fn commutative(x: Rational, y: Rational) {
@@ -87,9 +80,6 @@ pub proof fn add_is_associative(x: Rational, y: Rational, z: Rational) {
 
   (a, b, c, d, e, f) = (x.above, x.below, y.above, y.below, z.above, z.below)
   is_own_ratio(x)
-  is_own_ratio(z)
-  unfold x.add(y)
-  unfold y.add(z)
   sum_of_ratios(a * d + c * b, b * d, e, f)
   sum_of_ratios(a, b, c * f + e * d, d * f)
 }
@@ -99,9 +89,6 @@ pub proof fn mul_is_associative(x: Rational, y: Rational, z: Rational) {
 
   (a, b, c, d, e, f) = (x.above, x.below, y.above, y.below, z.above, z.below)
   is_own_ratio(x)
-  is_own_ratio(z)
-  unfold x.mul(y)
-  unfold y.mul(z)
   product_of_ratios(a * c, b * d, e, f)
   product_of_ratios(a, b, c * e, d * f)
 }
@@ -111,9 +98,6 @@ pub proof fn distributive(x: Rational, y: Rational, z: Rational) {
 
   (a, b, c, d, e, f) = (x.above, x.below, y.above, y.below, z.above, z.below)
   is_own_ratio(x)
-  unfold y.add(z)
-  unfold x.mul(y)
-  unfold x.mul(z)
   product_of_ratios(a, b, c * f + e * d, d * f)
   sum_of_ratios(a * c, b * d, a * e, b * f)
   equal_ratios(a * (c * f + e * d), b * d * f, a * c * b * f + a * e * b * d, b * d * b * f)
@@ -130,18 +114,11 @@ pub proof fn one_more_part(start: Rational, whole: Rational, earlier: Rational, 
 pub proof fn swap_middle(a: Rational, b: Rational, c: Rational, d: Rational) {
   claim a.add(b).add(c.add(d)) == a.add(c).add(b.add(d))
 
-  add_is_associative(a, b, c.add(d))
   add_is_associative(b, c, d)
-  commutative(b, c)
   add_is_associative(c, b, d)
-  add_is_associative(a, c, b.add(d))
 }
 
-proof fn is_own_ratio(x: Rational) {
-  claim x == ratio(x.above, x.below)
-
-  unfold ratio(x.above, x.below)
-}
+proof fn is_own_ratio(x: Rational) { claim x == ratio(x.above, x.below) }
 
 // Lowest terms, by way of the continued fraction, which needs no facts about common divisors.
 spec fn reduced(above: Int, below: Int) -> (Int, Int) {

@@ -7,11 +7,6 @@ pub spec fn sum_over<T: Exact>(items: [T], term: fn(T) -> Rational) -> Rational 
   sum_over(items[..items.size - 1], term).add(term(items[items.size - 1]))
 }
 
-pub proof fn one_more<T: Exact>(items: [T], done: Int, term: fn(T) -> Rational) {
-  require 0 <= done < items.size
-  claim sum_over(items[..done + 1], term) == sum_over(items[..done], term).add(term(items[done]))
-}
-
 pub proof fn same_terms<T: Exact>(items: [T], f: fn(T) -> Rational, g: fn(T) -> Rational) {
   require every item in items { f(item) == g(item) }
   claim sum_over(items, f) == sum_over(items, g)
@@ -33,12 +28,9 @@ pub proof fn one_term_grows<T: Exact>(
   earlier = items[..items.size - 1]
   last = before(items[items.size - 1])
   rational.add_is_associative(sum_over(earlier, before), last, extra)
-  if at == items.size - 1 {
-    same_terms(earlier, before, after)
-  } else {
+  if at < items.size - 1 {
     one_term_grows(earlier, at, extra, before, after)
     rational.add_is_associative(sum_over(earlier, before), extra, last)
-    rational.commutative(last, extra)
   }
 }
 
@@ -46,7 +38,6 @@ pub proof fn all_zero<T: Exact>(items: [T], term: fn(T) -> Rational) {
   require every item in items { term(item) == zero() }
   claim sum_over(items, term) == zero()
 
-  rational.identities(zero())
   if items.size > 0 { all_zero(items[..items.size - 1], term) }
 }
 

@@ -67,11 +67,10 @@ pub fn Tally.total(self) -> Fraction {
 
   var total = Fraction(0)
   spec var done = 0
-  for place, amount in @amounts {
+  for _, amount in @amounts {
     invariant 0 <= done and done + _rest.size() == @amounts.size
     invariant total.exact() == sum_over(@amounts.keys()[..done], each => @at(each))
 
-    prove place == @amounts.keys()[done]
     total = total.add(amount.value)
     spec done += 1
   }

@@ -103,7 +103,6 @@ proof fn flow_through(routes: Routes, middle: Place, end: Place) {
     routes.flow(start, middle, end) == onward.mul(given.at(start).mul(first.weight(start, middle)))
   } by {
     rational.mul_is_associative(given.at(start), first.weight(start, middle), onward)
-    rational.commutative(given.at(start).mul(first.weight(start, middle)), onward)
   }
 
   sums.scaled(
@@ -112,7 +111,6 @@ proof fn flow_through(routes: Routes, middle: Place, end: Place) {
     start => given.at(start).mul(first.weight(start, middle)),
     start => routes.flow(start, middle, end),
   )
-  rational.commutative(midway.at(middle), onward)
 }
 
 proof fn chained_weight(
@@ -140,7 +138,6 @@ proof fn marks_agree(routes: Routes, end: Place) {
   if direct.has(end) {
     start = cause_of(chained, given, direct, end)
     chained_paths(first, next, chained, start, end)
-    reaches_its_ends(first, given, midway, start)
     prove every middle in first.ends(start) {
       if next.leads(middle, end) {
         stepped.has(end)
@@ -159,8 +156,9 @@ proof fn marks_agree(routes: Routes, end: Place) {
     start = cause_of(first, given, midway, middle)
     chained_paths(first, next, chained, start, end)
     prove first.ends(start).has(middle)
+
+    // So the chain has this path too, with any mark that it picks up.
     reaches_its_ends(chained, given, direct, start)
-    prove direct.has(end) and (direct.is_marked(end) or not stepped.is_marked(end))
   }
 }
 
@@ -192,8 +190,6 @@ proof fn reaches_its_ends(walk: Crosswalk, given: Tally, carried: Tally, start: 
       carried.is_marked(end)
     }
   }
-
-  prove given.amounts.keys().has(start)
 }
 
 spec fn follows_paths(
