@@ -20,3 +20,24 @@
    restated base back to where it came from.
 6. A comparable group has the same total in both schemes whatever the weights are, and no smaller
    group does.
+
+## Other rules
+- Names of schemes and categories are compared exactly, so "01", "1" and "1 " all differ. Figures or
+  crosswalks from the wrong scheme are refused.
+- A crosswalk is refused if a weight is negative, a link above 0 is given twice, or a category's
+  weights add up to more than 1 and it isn't `normalized`. A link of weight 0 leads nowhere.
+- Figures that are given twice for a category are added. A category with no figure adds nothing in
+  `apply` or `compare`, and a new category that no figure reaches has no result.
+- A category that a blend's crosswalks send to different places is split. If one of them doesn't know
+  it, that one's part is unmapped. A crosswalk of weight 0 has no effect, and a negative one is refused.
+- Reversing needs a base amount, of 0 or more, for each old category that shares a new one with
+  another. A base of 0 gives an estimated 0, and if they're all 0 the new category is unmapped.
+- A category that first appears midway through a chain makes its group incomplete. Going back from a
+  new category that took it in assumes that its part is 0, and is marked as estimated.
+- A restated figure only counts the figures that were given. That its category also covers ground
+  outside their scheme isn't a split, so it shows in `groups()` and not as a mark.
+- Rounding keeps the grand total, but not each group's total, and leaves the marks as they were. Equal
+  remainders go up in order of name, mapped before unmapped. A rounding difference is carried unchanged
+  through later crosswalks.
+- `Fraction.parse` refuses more than 5,000 digits, or an exponent beyond that, unless it's given a
+  higher `max_digits`.

@@ -61,3 +61,33 @@ numerator and its denominator separately.
 
 A `Fraction` is exact and of any size. `Fraction.parse` reads "2/3" or "0.375", and `to_fixed`, `to_int`
 and `to_float` convert one back. A call that's refused fails with a `Problem` that says why.
+
+With 100,000 categories, a third of them split in each revision, each of these calls takes about half
+a second or less. What's slow is adding thousands of unrelated fractions into one number, since its
+denominator grows with each. NOTES.md has the finer rules.
+
+## What's proved
+
+These hold for every call that returns. meaning.stet defines the terms, and laws.stet has the last two.
+
+- In every crosswalk, however it was made, an old category's shares and its unmapped part add up to
+  exactly 1.
+- Figures, their unmapped amounts and any rounding difference add up to exactly `total()`, which neither
+  `apply` nor `rounded` changes.
+- Each result of `apply` is the sum of figure times weight. It's marked exactly when a figure that leads
+  to it was split or was an estimate. A category that the crosswalk doesn't know is unmapped under its
+  own name. Only figures from the wrong scheme are refused.
+- A chain gives the same values, marks and unmapped amounts as its two steps in turn.
+- A result with no mark gets each figure whole or not at all.
+
+## What's only tested
+
+- That a new crosswalk has the weights of its links, that a blend is the weighted average, and that the
+  groups are the smallest. These are compared with plain models on generated schemes.
+- That a reversed crosswalk takes the base back, and the totals of `compare`.
+- That rounding moves each amount by less than a unit, and leaves a difference of at most half a unit.
+- Looking up, listing and printing figures, and reading, printing and reducing fractions.
+
+Two things are checked at run time, and panic if a caller gets them wrong: `Fraction(a, b)` needs a `b`
+other than 0, and `rounded` needs a unit above 0. Each factor that's canceled from a fraction is also
+checked to divide it exactly, which the proofs rely on.
