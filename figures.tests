@@ -12,6 +12,20 @@ test "one estimated part makes a figure an estimate" {
   expect "{sales}" == "coffee: 7\ntea: 13/2 (estimated)"
 }
 
+test "a lookup shows the mark, and needs the exact name" {
+  var sales = Figures.of("2020", [("1", 5), ("a", 1)])
+  sales.add("01", Fraction(0), is_estimated: true)
+  expect sales.get("01") == Figure { category: "01", value: Fraction(0), is_estimated: true }
+  expect sales.get("1") == Figure { category: "1", value: Fraction(5), is_estimated: false }
+  expect sales.get(each("1 ", "A", "")) is none
+}
+
+test "an estimate isn't equal to an exact figure" {
+  var guessed = Figures("2020")
+  guessed.add("tea", Fraction(5), is_estimated: true)
+  expect guessed != Figures.of("2020", [("tea", 5)])
+}
+
 test "equal figures may be in any order, but not in another scheme" {
   sales = Figures.of("2020", [("tea", 5), ("coffee", 7)])
   expect sales == Figures.of("2020", [("coffee", 7), ("tea", 5)])

@@ -19,6 +19,12 @@ test "what's lost midway is shown where it was left" {
     """
 }
 
+test "unmapped amounts are listed by scheme, and then by category" {
+  walk = halves().chain(Crosswalk("v2", "v3", []))
+  left = walk.apply(Figures.of("v1", [("a", 10), ("z", 1), ("b", 1)])).unmapped()
+  expect left.map(item => "{item.scheme} {item.category}") == ["v1 b", "v1 z", "v2 x", "v2 y"]
+}
+
 expect halves().chain(halves()) fails Problem.wrong_scheme("v2", "v1")
 
 test "a chain equals its steps, however it's bracketed" (

@@ -108,6 +108,21 @@ pub fn expect_to_match(figures: Figures, pieces: [Piece]) {
   }
 
   expect found == expected
+  expect_readers_to_agree(figures)
+}
+
+// The lists are in order with no repeats, and a lookup gives just what's listed.
+fn expect_readers_to_agree(figures: Figures) {
+  (mapped, unmapped) = (figures.mapped(), figures.unmapped())
+  for at in 1..mapped.size { expect mapped[at - 1].category < mapped[at].category }
+  for at in 1..unmapped.size {
+    (earlier, later) = (unmapped[at - 1], unmapped[at])
+    expect (earlier.scheme, earlier.category) < (later.scheme, later.category)
+  }
+
+  for code in Code.all {
+    expect figures.get(code.name) == mapped.first_where(figure => figure.category == code.name)
+  }
 }
 
 // Adds up what a user is shown.
