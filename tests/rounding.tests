@@ -11,6 +11,19 @@ test "a tie goes to the first name, whatever the order of the links" {
   expect "{figures.rounded()}" == "x: 34 (estimated)\ny: 33 (estimated)\nz: 33 (estimated)"
 }
 
+test "a tie goes to what's mapped, and then by scheme before category" {
+  quarter = Fraction(1, 4)
+  first = Crosswalk("v1", "v2", ["b", "a", "c"].map(name => Link("y", name, quarter)))
+  walk = first.chain(Crosswalk("v2", "v3", [Link("c", "z")]))
+  count = each(1..=3)
+  expect "{walk.apply(Figures.of("v1", [("y", count)])).rounded()}" == """
+    z: 1 (estimated)
+    unmapped from y in v1: {if count >= 2 { 1 } else { 0 }} (estimated)
+    unmapped from a in v2: {if count >= 3 { 1 } else { 0 }} (estimated)
+    unmapped from b in v2: 0 (estimated)
+    """
+}
+
 test "money is rounded to the cent, along with what's unmapped" {
   figures = hundred_in_thirds(["x", "y"]).rounded(Fraction(1, 100))
   expect figures.mapped().map(figure => figure.value.to_fixed(2)) == ["33.34", "33.33"]
@@ -25,6 +38,18 @@ test "a total that isn't round leaves a difference, which is carried on" {
   restated = Crosswalk("old", "new", [Link("a", "x")]).apply(figures)
   expect restated.rounding_difference() == Fraction(300)
   expect model.shown_total(restated) == Fraction(2300)
+}
+
+test "if the remainders come to half a unit over, an even number of them go up" {
+  expect "{Figures.of("old", [("a", 15)]).rounded(Fraction(10))}" == "a: 10\nrounding difference: 5"
+
+  figures = Figures.of("old", [("a", 5), ("b", 5), ("c", 5)]).rounded(Fraction(10))
+  expect "{figures}" == "a: 10\nb: 10\nc: 0\nrounding difference: -5"
+}
+
+test "rounding again adds to the difference, and doesn't hand it out" {
+  figures = Figures.of("old", [("a", 14)]).rounded(Fraction(10)).rounded(Fraction(3))
+  expect "{figures}" == "a: 9\nrounding difference: 5"
 }
 
 expect Figures("old").rounded() == Figures("old")
@@ -52,6 +77,27 @@ test "rounding keeps the total and the marks, and moves nothing by a whole unit"
   // If two errors were more than a unit apart, moving one unit between them would be closer.
   errors = List.filled_by(before.size, at => after[at].twelfths - before[at].twelfths)
   expect errors.all(error => error.abs() < step and errors.all(other => error - other <= step))
+}
+
+test "the largest remainders go up, and equal ones in the order that they're listed" (
+  draws: [List<Draw>; 2],
+  entries: List<Entry>,
+  quarters: Quarters,
+) {
+  // Whole figures are added midway, so that both schemes leave amounts that often tie.
+  var midway = Grid(draws[0]).built("v1", "v2").apply(model.figures_of("v1", entries)).rounded()
+  for entry in entries { midway.add(entry.code.name, Fraction(entry.value)) }
+  exact = Grid(draws[1]).built("v2", "v3").apply(midway)
+
+  unit = Fraction(quarters, 4)
+  (before, after, step) = (rows(exact), rows(exact.rounded(unit)), twelfths(unit))
+  remainders = before.map(row => row.twelfths.floor_mod(step))
+  queue = List.filled_by(before.size, at => at).sorted_by(at => -remainders[at])
+  spare_units = remainders.sum().mul_div(1, step, :half_even) else panic("the numbers are small")
+  for turn, at in queue {
+    floor = before[at].twelfths - remainders[at]
+    expect after[at].twelfths == if turn < spare_units { floor + step } else { floor }
+  }
 }
 
 data Row { label: (Text, Text, Bool), twelfths: Int }
