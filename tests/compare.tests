@@ -30,6 +30,23 @@ test "an estimate on either side marks its group" {
   expect wards().compare(before, after).groups[0].is_estimated
 }
 
+test "what's left out keeps its marks, what was unmapped and the rounding difference" {
+  var before = Figures.of("2010", [("Hill", 100), ("Moor", 40)])
+  before.add("Isle", Fraction(13), is_estimated: true)
+  rounded = before.rounded(Fraction(10))
+  comparison = wards().compare(rounded, wards().apply(rounded))
+  expect "{comparison.left_out_before}" == "Isle: 10 (estimated)\nMoor: 40\nrounding difference: 3"
+  expect "{comparison.left_out_after}" == """
+    West: 30 (estimated)
+    unmapped from Isle in 2010: 10 (estimated)
+    unmapped from Moor in 2010: 10 (estimated)
+    rounding difference: 3
+    """
+
+  expect comparison.left_out_before.total() == Fraction(53)
+  expect comparison.left_out_after.total() == Fraction(53)
+}
+
 test "each side has to be in its own scheme" {
   expect wards().compare(Figures("2020"), Figures("2020")) fails Problem.wrong_scheme("2010", _)
   expect wards().compare(Figures("2010"), Figures("2010")) fails Problem.wrong_scheme("2020", _)
@@ -50,4 +67,32 @@ test "restating changes no group's total, and both sides add up" (
 
   expect model.shown_total(comparison.left_out_before) == rest
   expect model.shown_total(comparison.left_out_after) == rest
+}
+
+test "each of two unrelated counts is either in its group or left out" (
+  draws: List<Draw>,
+  earlier: List<Entry>,
+  later: List<Entry>,
+) {
+  walk = Grid(draws).built("old", "new")
+  comparison = walk.compare(model.figures_of("old", earlier), model.figures_of("new", later))
+  expect comparison.groups.map(totals => totals.group) == walk.groups().comparable
+
+  var left_before = copy earlier, left_after = copy later
+  for totals in comparison.groups {
+    before = take_out(edit left_before, totals.group.sources)
+    after = take_out(edit left_after, totals.group.targets)
+    expect totals.before == Fraction(before.sum(entry => Int(entry.value)))
+    expect totals.after == Fraction(after.sum(entry => Int(entry.value)))
+    expect totals.is_estimated == (before + after).any(entry => entry.is_estimated)
+  }
+
+  expect comparison.left_out_before == model.figures_of("old", left_before)
+  expect comparison.left_out_after == model.figures_of("new", left_after)
+}
+
+fn take_out(edit entries: List<Entry>, categories: [Text]) -> List<Entry> {
+  taken = entries.filter(entry => categories.has(entry.code.name))
+  entries.retain(entry => not categories.has(entry.code.name))
+  taken
 }
