@@ -33,7 +33,8 @@
 - Reversing needs a base amount, of 0 or more, for each old category that shares a new one with
   another. A base of 0 gives an estimated 0, and if they're all 0 the new category is unmapped.
 - A category that first appears midway through a chain makes its group incomplete. Going back from a
-  new category that took it in assumes that its part is 0, and is marked as estimated.
+  new category that took it in assumes that its part is 0, and is marked as estimated. One that's
+  wholly new has a group of its own, in a reversed crosswalk too, where all of it is unmapped.
 - A restated figure only counts the figures that were given. That its category also covers ground
   outside their scheme isn't a split, so it shows in `groups()` and not as a mark.
 - Rounding keeps the grand total, but not each group's total, and leaves the marks as they were. Equal

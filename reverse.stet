@@ -9,7 +9,7 @@ part of crosswalk
 pub fn Crosswalk.reversed(self, base: Figures) -> Crosswalk fails Problem {
   check_scheme(@from, base.scheme)
   var rows = Map<Text, Tally>()
-  for target, links in @links().group_by(link => link.target) {
+  for target, links in @links_by_target() {
     var origins = origins_of(links, base)
 
     // The base says nothing of the part from outside the old scheme, so it's assumed to be 0.
@@ -22,6 +22,16 @@ pub fn Crosswalk.reversed(self, base: Figures) -> Crosswalk fails Problem {
 
   enlarged = Set.of(@rows.keys().filter(source => @loses_part_of(source)))
   Crosswalk { from: @to, to: @from, rows, enlarged }
+}
+
+// A new category that came wholly from outside the old scheme is here too, with no links.
+fn Crosswalk.links_by_target(self) -> Map<Text, List<Link>> {
+  var by_target = @links().group_by(link => link.target)
+  for target in @enlarged {
+    if not by_target.has(target) { by_target[target] = [] }
+  }
+
+  by_target
 }
 
 // How much each old category put into the new one that these links lead to. One that put in 0 is

@@ -1,5 +1,5 @@
 import crosswalk { Crosswalk, Figures, Fraction, Group, Link }
-import ./model { Code, Draw, Grid }
+import ./model { Code, Draw, Grid, names }
 
 test "groups take in both splits and merges" {
   wards = Crosswalk("2010", "2020", [
@@ -51,6 +51,16 @@ test "going back from a category that gained land is an estimate" {
   expect "{shares}" == "Town: 1 (estimated)\nunmapped from City in v3: 0 (estimated)"
 }
 
+test "a category that's wholly new has a group of its own, in both directions" {
+  walk = Crosswalk("v1", "v2", []).chain(Crosswalk("v2", "v3", [Link("Farm", "Farm")]))
+  expect lines(walk.groups().incomplete) == ["[] -> [Farm]"]
+
+  back = walk.reversed(Figures("v1"))
+  expect lines(back.groups().incomplete) == ["[Farm] -> []"]
+  expect "{back.shares("Farm")}" == "unmapped from Farm in v3: 1"
+  expect back.reversed(Figures("v3")).groups() == walk.groups()
+}
+
 test "reversing doesn't change which groups are comparable" (draws: [List<Draw>; 2]) {
   walk = Grid(draws[0]).built("v1", "v2").chain(Grid(draws[1]).built("v2", "v3"))
   backward = walk.reversed(model.base_of("v1", [1, 2, 3, 4])).groups().comparable
@@ -93,7 +103,5 @@ fn always_match(grid: Grid, sources: [Code], targets: [Code]) -> Bool {
 fn subsets() -> List<List<Code>> {
   List.filled_by(15, at => Code.all.filter(code => ((at + 1) >> Int(code)) % 2 == 1))
 }
-
-fn names(codes: [Code]) -> List<Text> { codes.map(code => "{code.name}") }
 
 fn lines(groups: [Group]) -> List<Text> { groups.map(group => "{group}") }

@@ -9,6 +9,8 @@ pub type Sixths = Int where 0 <= it <= 6
 pub data Draw { source: Code, target: Code, sixths: Sixths, takes_rest: Bool }
 pub data Entry { code: Code, value: i8, is_estimated: Bool }
 
+pub fn names(codes: [Code]) -> List<Text> { codes.map(code => "{code.name}") }
+
 // How many sixths of each old category go to each new one.
 pub data Grid { sixths: [[Int; 4]; 4] }
 

@@ -1,0 +1,228 @@
+// Chains, blends and reversals in any order, against a plain model of SPEC.md and NOTES.md. These
+// reach crosswalks that no list of links can make: ones with shares of 0, splits that were joined
+// again, and ground from outside the old scheme.
+
+import arrays
+import crosswalk { Crosswalk, Figures, Fraction, Group }
+import ./model { Code, Grid }
+
+// What a revision does with one category. Most go whole or nowhere, so that groups stay small.
+type Fate = unknown | kept | moved(Code) | split(Code, Code) | shrunk(Code)
+type Revision = [Fate; 4]
+type Thirds = Int where 0 <= it <= 3
+
+type Step =
+  | append(Revision)
+  | prepend(Revision)
+  | blend_with_chain(Revision, Revision, weight: Thirds)
+  | go_back(base: [Thirds; 4])
+
+type Steps = List<Step> where it.size <= 6
+
+test "any mix of chains, blends and reversals agrees with the model" (
+  first: Revision,
+  steps: Steps,
+) {
+  var (walk, plain) = both_of(first, "first", "second")
+  for at, step in steps {
+    scheme = "v{at}"
+    match step {
+      :append(revision) => {
+        (next, plain_next) = both_of(revision, plain.to, scheme)
+        walk = walk.chain(next)
+        plain = plain.then(plain_next)
+      }
+      :prepend(revision) => {
+        (earlier, plain_earlier) = both_of(revision, scheme, plain.from)
+        walk = earlier.chain(walk)
+        plain = plain_earlier.then(plain)
+      }
+      :blend_with_chain(one, two, thirds) => {
+        (head, plain_head) = both_of(one, plain.from, scheme)
+        (tail, plain_tail) = both_of(two, scheme, plain.to)
+        (kept, added) = (Fraction(3 - thirds, 3), Fraction(thirds, 3))
+        walk = Crosswalk.blend([(walk, kept), (head.chain(tail), added)])
+        plain = mixed([(plain, kept), (plain_head.then(plain_tail), added)])
+      }
+      :go_back(base) => {
+        walk = walk.reversed(model.base_of(plain.from, arrays.map(base, count => u8(count))))
+        plain = plain.turned(base)
+      }
+    }
+
+    expect_same_shares(walk, plain)
+    expect_same_groups(walk, plain)
+  }
+}
+
+// A part of `source` ends up in `end`, or was left there in the scheme `left_in`. A flow with no
+// source is ground from outside the old scheme, and its weight means nothing.
+data Flow { source: Code?, end: Code, left_in: Text?, weight: Fraction, is_split: Bool }
+
+data Flows { from: Text, to: Text, flows: List<Flow> }
+
+fn Flow.new(source: Code?, end: Code, take weight: Fraction, take left_in: Text? = none) -> Flow {
+  Flow { source, end, left_in, weight, is_split: false }
+}
+
+// Adds up flows with the same ends, and marks those of a source that has several.
+fn Flows.new(from: Str, to: Str, parts: [Flow]) -> Flows {
+  var flows = List<Flow>()
+  for _, alike in parts.group_by(flow => (flow.source, flow.end, flow.left_in)) {
+    is_scattered = parts.count(flow => flow.source == alike[0].source) > alike.size
+    is_split = is_scattered or alike.any(flow => flow.is_split)
+    flows.push(Flow { ..alike[0], weight: total_weight(alike), is_split })
+  }
+
+  Flows { from, to, flows }
+}
+
+fn total_weight(flows: [Flow]) -> Fraction {
+  var total = Fraction(0)
+  for flow in flows { total = total.add(flow.weight) }
+  total
+}
+
+fn both_of(revision: Revision, from: Str, to: Str) -> (Crosswalk, Flows) {
+  var grid = Grid([]), flows = List<Flow>()
+  for source in Code.all {
+    shares: List<(Code, Int)> = match revision[Int(source)] {
+      :unknown => continue
+      :kept => [(source, 6)]
+      :moved(target) => [(target, 6)]
+      :split(one, other) => [(one, 2), (other, 4)]
+      :shrunk(target) => [(target, 5)]
+    }
+
+    for (target, sixths) in shares {
+      grid.sixths[Int(source)][Int(target)] += sixths
+      flows.push(Flow(source, target, Fraction(sixths, 6)))
+    }
+
+    if grid.rest(source) > 0 { flows.push(Flow(source, source, Fraction(1, 6), from)) }
+  }
+
+  (grid.built(from, to), Flows(from, to, flows))
+}
+
+fn Flows.knows(self, source: Code) -> Bool { @flows.any(flow => flow.source == source) }
+
+fn Flows.out_of(self, source: Code) -> List<Flow> {
+  if not @knows(source) { return [Flow(source, source, Fraction(1), @from)] }
+  @flows.filter(flow => flow.source == source)
+}
+
+fn Flows.into(self, target: Code) -> List<Flow> {
+  @flows.filter(flow => flow.end == target and flow.left_in is none)
+}
+
+fn Flows.then(self, next: Flows) -> Flows {
+  var flows = @flows.filter(flow => flow.left_in is not none)
+  for middle in Code.all {
+    var arrivals = @into(middle)
+    if arrivals.is_empty() { arrivals.push(Flow(none, middle, Fraction(0))) }
+    for arrival in arrivals {
+      flows += next.out_of(middle).map(onward => Flow {
+        ..onward,
+        source: arrival.source,
+        weight: arrival.weight.mul(onward.weight),
+        is_split: arrival.is_split or onward.is_split,
+      })
+    }
+  }
+
+  Flows(@from, next.to, flows + next.flows.filter(flow => flow.source is none))
+}
+
+fn mixed(parts: [(Flows, Fraction)]) -> Flows {
+  counted = parts.filter(((_, weight)) => weight != Fraction(0))
+  sources = Code.all.filter(source => counted.any(((plain, _)) => plain.knows(source)))
+  var flows = List<Flow>()
+  for (plain, weight) in counted {
+    flows += plain.flows.filter(flow => flow.source is none)
+    for source in sources {
+      flows += plain.out_of(source).map(flow => Flow { ..flow, weight: flow.weight.mul(weight) })
+    }
+  }
+
+  Flows(parts[0].0.from, parts[0].0.to, flows)
+}
+
+fn Flows.turned(self, base: [Thirds; 4]) -> Flows {
+  var flows = Code.all.flat_map(target => @back_from(target, base))
+  for flow in @flows {
+    if flow.left_in is not none and flow.source is some(source) {
+      flows.push(Flow(none, source, Fraction(0)))
+    }
+  }
+
+  Flows(@to, @from, flows)
+}
+
+fn Flows.back_from(self, target: Code, base: [Thirds; 4]) -> List<Flow> {
+  arrivals = @into(target)
+  var flows = arrivals.filter_map(flow => {
+    source = try flow.source
+    some(Flow(target, source, flow.weight.mul(Fraction(base[Int(source)]))))
+  })
+
+  if flows.size == 1 { flows[0].weight = Fraction(1) }
+  total = total_weight(flows)
+  for edit flow in flows { flow.weight = flow.weight.div(total) else Fraction(0) }
+
+  rest = Fraction(1).sub(total_weight(flows))
+  if arrivals.any(flow => flow.source is none or rest != Fraction(0)) {
+    flows.push(Flow(target, target, rest, @to))
+  }
+
+  flows
+}
+
+fn expect_same_shares(walk: Crosswalk, plain: Flows) {
+  expect walk.from == plain.from and walk.to == plain.to
+  for source in Code.all {
+    shares = walk.shares(source.name)
+    found = shares.mapped().map(share => ("", share.category, share.value, share.is_estimated))
+      + shares.unmapped().map(left => (left.scheme, left.category, left.value, left.is_estimated))
+    expected = plain.out_of(source).map(flow => {
+      (flow.left_in else "", "{flow.end.name}", flow.weight, flow.is_split)
+    })
+
+    expect found == expected.sorted_by(share => (share.0[..], share.1[..]))
+  }
+}
+
+fn expect_same_groups(walk: Crosswalk, plain: Flows) {
+  sources = Code.all.filter(source => plain.knows(source))
+  targets = Code.all.filter(target => not plain.into(target).is_empty())
+  expect walk.sources() == model.names(sources) and walk.targets() == model.names(targets)
+
+  var comparable = List<Group>(), incomplete = List<Group>()
+  around = sources.map(source => plain.group_around([source], []))
+    + targets.map(target => plain.group_around([], [target]))
+  for (group, is_complete) in around {
+    if is_complete { comparable.push_unique(group) } else { incomplete.push_unique(group) }
+  }
+
+  expect walk.groups().comparable == comparable
+  expect walk.groups().incomplete == incomplete
+}
+
+// Follows links until there are no more, and says whether the group neither lost nor gained ground.
+fn Flows.group_around(self, take sources: List<Code>, take targets: List<Code>) -> (Group, Bool) {
+  var is_complete = true
+  for _ in 0..2 * Code.all.size {
+    for flow in @flows {
+      starts_here = flow.source is some(source) and sources.has(source)
+      ends_here = flow.left_in is none and targets.has(flow.end)
+      if not starts_here and not ends_here { continue }
+      if flow.source is some(source) { sources.push_unique(source) } else { is_complete = false }
+      if flow.left_in is none { targets.push_unique(flow.end) } else { is_complete = false }
+    }
+  }
+
+  (
+    Group { sources: model.names(sources).sorted(), targets: model.names(targets).sorted() },
+    is_complete,
+  )
+}
