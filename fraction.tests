@@ -49,6 +49,17 @@ test "the limit on digits can be raised" {
   expect Fraction.parse(long, max_digits: 5001) is some(number) and "{number}" == long
 }
 
+test "the limit on digits is 5,000 for each part of a number, unless it was saved" {
+  digits = each(5000, 5001)
+  long = "7".repeat(digits)
+  text = each("{long}", "{long}/2", "2/{long}", ".{long}", "1e{digits}", "1e-{digits}")
+  expect (Fraction.parse(text) is none) == (digits > 5000)
+  expect Fraction.read(text) == Fraction.parse(text)
+  expect Fraction.read_saved(text) is not none
+}
+
+expect Fraction.parse("1e{Int.min_value()}") is none
+expect Fraction.parse("2/-4") == Fraction(-1, 2)
 expect Fraction(2, 3).to_fixed(2) == "0.67"
 expect Fraction(-1, 8).to_fixed(2) == "-0.12"
 expect Fraction(-1, 1000).to_fixed(2) == "0.00"

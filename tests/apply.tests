@@ -66,6 +66,23 @@ test "links that would invent an amount are refused" {
   )
 }
 
+test "scaling doesn't excuse a negative or repeated link" {
+  (whole, negative) = (Link("a", "x"), Link("a", "y", Fraction(-1, 2)))
+  expect Crosswalk.normalized("old", "new", [whole, whole]) fails Problem.repeated_link("a", "x")
+  expect Crosswalk.normalized("old", "new", [whole, negative]) fails Problem.negative_weight("a", _)
+}
+
+test "a link of weight 0 may repeat another" {
+  empty = Link("a", "x", Fraction(0))
+  expect "{Crosswalk("old", "new", [empty, Link("a", "x"), empty]).shares("a")}" == "x: 1"
+}
+
+test "names are compared exactly" {
+  name = each("hill", "Hill ", " Hill")
+  expect restated([(name, 1)]) == "unmapped from {name} in 2010: 1"
+  expect wards().apply(Figures(each("02010", "2010 "))) fails Problem.wrong_scheme("2010", _)
+}
+
 test "applying agrees with the model, and keeps the total" (
   draws: List<Draw>,
   entries: List<Entry>,

@@ -19,6 +19,15 @@ test "a category that one crosswalk lacks is partly unmapped" {
   expect "{shares}" == "x: 1/4 (estimated)\nunmapped from a in old: 3/4 (estimated)"
 }
 
+test "a crosswalk of weight 0 adds no category, and spoils no group" {
+  walk = Crosswalk("old", "new", [Link("a", "x")])
+  annexing = Crosswalk("mid", "new", [Link("b", "y"), Link("annexed", "x")])
+  ignored = Crosswalk("old", "mid", [Link("b", "b")]).chain(annexing)
+  blended = Crosswalk.blend([(ignored, Fraction(0)), (walk, Fraction(1))])
+  expect blended.sources() == ["a"] and blended.targets() == ["x"]
+  expect blended.groups() == walk.groups()
+}
+
 test "a blend needs the same schemes, and weights that add up to 1" {
   walk = Crosswalk("old", "new", [Link("a", "x")])
   half = Fraction(1, 2)
@@ -31,6 +40,9 @@ test "a blend needs the same schemes, and weights that add up to 1" {
 
   other = each(Crosswalk("other", "new", []), Crosswalk("old", "other", []))
   expect Crosswalk.blend([(walk, half), (other, half)]) fails Problem.wrong_scheme(_, "other")
+
+  unused = [(copy walk, Fraction(1)), (other, Fraction(0))]
+  expect Crosswalk.blend(unused) fails Problem.wrong_scheme(_, "other")
 }
 
 test "a blend gives the weighted average" (

@@ -24,6 +24,22 @@ test "giving everything to one side of a merge is still an assumption" {
   expect "{walk.shares("South")}" == "Mill: 1"
 }
 
+test "a share of 0 is still a link" {
+  merge = Crosswalk("old", "new", [Link("a", "x"), Link("b", "x")])
+  walk = merge.reversed(Figures.of("old", [("a", 5), ("b", 0)]))
+  expect walk.groups().comparable.map(group => "{group}") == ["[x] -> [a, b]"]
+
+  again = walk.reversed(Figures("new"))
+  expect "{again.shares("b")}" == "x: 1"
+  expect again.groups() == merge.groups()
+}
+
+test "the base of a category that wasn't merged is ignored" {
+  walk = Crosswalk("old", "new", [Link("a", "x")])
+  base = Figures.of("old", [("a", each(-1, 0, 7)), ("unknown", -1)])
+  expect "{walk.reversed(base).shares("x")}" == "a: 1"
+}
+
 test "a merge with no base at all is unmapped" {
   expect "{back([("Hill", 0), ("Mill", 0)]).shares("North")}" == """
     Hill: 0 (estimated)

@@ -1,0 +1,12 @@
+fn message(problem: Problem) -> Text { "{problem}" }
+
+test message {
+  :wrong_scheme("v1", "v2")               => "expected the scheme v1, but found v2"
+  :negative_weight("a", "x")              => "the link from a to x has a negative weight"
+  :repeated_link("a", "x")                => "the link from a to x is given twice"
+  :weights_above_one("a", Fraction(4, 3)) => "the weights of a add up to 4/3, which is above 1"
+  :negative_blend_weight(Fraction(-1))    => "a blend can't have the negative weight -1"
+  :blend_weights_not_one(Fraction(2))     => "the weights of a blend add up to 2, and not to 1"
+  :missing_base("a")                      => "a was merged with another category, so it needs a base amount"
+  :negative_base("a")                     => "the base amount of a is negative"
+}
