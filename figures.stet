@@ -1,7 +1,11 @@
 // Figures that can be added up, such as people or sales, for the categories of one scheme.
 
+part proofs/listing
+
 import ./fraction { Fraction }
+import ./rational { Rational, ratio, zero }
 import ./rounding
+import ./sums { sum_over }
 import ./tally { Amount, Place, Tally }
 
 pub data Figure { category: Text, value: Fraction, is_estimated: Bool = false }
@@ -21,7 +25,11 @@ pub type Figures {
 
 pub Figures is Equal
 
-pub fn Figures.new(scheme: Str) -> Figures { Figures.of_tally(scheme, Tally(), Fraction(0)) }
+pub fn Figures.new(scheme: Str) -> Figures {
+  claim result.scheme == scheme and result.tally.amounts.size == 0
+
+  Figures.of_tally(scheme, Tally(), Fraction(0))
+}
 
 internal fn Figures.of_tally(
   scheme: Str,
@@ -35,14 +43,35 @@ internal fn Figures.of_tally(
 
 // Makes figures from whole numbers. Those for the same category are added together.
 pub fn Figures.of(scheme: Str, counts: [(Str, Int)]) -> Figures {
+  claim result.scheme == scheme and result.has_counts(counts)
+
   var figures = Figures(scheme)
-  for (category, count) in counts { figures.add(category, Fraction(count)) }
+  for at, (category, count) in counts {
+    invariant figures.scheme == scheme and figures.has_counts(counts[..at])
+
+    prove every place: Place {
+      figures.tally.at(place).add(zero()) == figures.tally.at(place)
+    } by {
+      rational.identities(figures.tally.at(place))
+    }
+
+    figures.add(category, Fraction(count))
+  }
+
   figures
 }
 
 // Adds to a category's figure, which is then an estimate if either part is.
 pub fn Figures.add(edit self, category: Str, take value: Fraction, is_estimated: Bool = false) {
   claim @total().exact() == (old self).total().exact().add((old value).exact())
+  claim @scheme == old @scheme
+  claim every place: Place {
+    (before, is_here) = (old @tally, place == :category(category))
+    @tally.at(place)
+        == (if is_here { before.at(place).add((old value).exact()) } else { before.at(place) })
+      and @tally.has(place) == (before.has(place) or is_here)
+      and @tally.is_marked(place) == (before.is_marked(place) or (is_here and is_estimated))
+  }
 
   @grand_total = @grand_total.add(value)
   @tally.add(:category(category), Amount { value, is_estimated })
@@ -50,29 +79,45 @@ pub fn Figures.add(edit self, category: Str, take value: Fraction, is_estimated:
 
 // Returns none if nothing was added or carried to this category.
 pub fn Figures.get(self, category: Str) -> Figure? {
+  claim (result is not none) == @tally.has(:category(category))
+  claim if result is some(figure) { figure.category == category and @holds(figure) }
+
   amount = try @tally.amounts.get(:category(category))
   Figure { category, value: amount.value, is_estimated: amount.is_estimated }
 }
 
 // The figures in this scheme, sorted by category.
 pub fn Figures.mapped(self) -> List<Figure> {
+  claim @has_mapped(result)
+
   var figures = @tally.amounts.filter_map((place, amount) => {
     :category(category) = place else return none
     some(Figure { category, value: amount.value, is_estimated: amount.is_estimated })
   })
 
+  prove figures.all_distinct(figure => figure.place())
   figures.sort_by(figure => figure.category[..])
+  prove figures.all_distinct(figure => figure.place())
   figures
 }
 
 // What was left behind on the way to this scheme, sorted by scheme and category.
 pub fn Figures.unmapped(self) -> List<Unmapped> {
+  claim @has_unmapped(result)
+
   var left = @tally.amounts.filter_map((place, amount) => {
     :unmapped(scheme, category) = place else return none
     some(Unmapped { scheme, category, value: amount.value, is_estimated: amount.is_estimated })
   })
 
+  prove left.all_distinct(item => item.place())
   left.sort_by(item => (item.scheme[..], item.category[..]))
+  prove left.all_distinct(item => item.place())
+  prove every item in left { @tally.holds(item.place(), item.value, item.is_estimated) }
+  prove every place, _ in @tally.amounts {
+    place is not :unmapped(_, _) or any item in left { item.place() == place }
+  }
+
   left
 }
 
@@ -90,11 +135,22 @@ pub fn Figures.rounded(self, unit: Fraction = Fraction(1)) -> Figures {
 
 // The part of the total that rounded figures can't show. It's 0 unless they were rounded to a unit
 // that the total isn't a multiple of.
-pub fn Figures.rounding_difference(self) -> Fraction { @tally.value_at(:rounding) }
+pub fn Figures.rounding_difference(self) -> Fraction {
+  claim result.exact() == @tally.at(:rounding)
+
+  @tally.value_at(:rounding)
+}
 
 internal fn Figures.sum_of(self, categories: [Text]) -> Amount {
+  claim result.value.exact() == @total_in(categories)
+  claim result.is_estimated == @has_estimate_in(categories)
+
   var sum = Amount { value: Fraction(0) }
-  for category in categories {
+  for at, category in categories {
+    invariant sum.value.exact() == @total_in(categories[..at])
+    invariant sum.is_estimated == @has_estimate_in(categories[..at])
+
+    proof rational.identities(sum.value.exact())
     if @tally.amounts.get(:category(category)) is some(amount) { sum = sum.plus(amount) }
   }
 
@@ -102,13 +158,91 @@ internal fn Figures.sum_of(self, categories: [Text]) -> Amount {
 }
 
 internal fn Figures.without(self, categories: [Text]) -> Figures {
+  claim result.is_rest_of(self, categories)
+
   removed = Set.of(categories.map(category => Place.category(category)))
   var rest = Tally()
   for place, amount in @tally.amounts {
+    invariant every each: Place {
+      is_kept = @tally.has(each) and not _rest.has(each) and not removed.has(each)
+      rest.has(each) == is_kept
+        and rest.at(each) == (if is_kept { @tally.at(each) } else { zero() })
+        and rest.is_marked(each) == (is_kept and @tally.is_marked(each))
+    }
+
+    proof rational.identities(amount.value.exact())
     if not removed.has(place) { rest.add(place, amount) }
   }
 
   Figures.of_tally(@scheme, rest, rest.total())
+}
+
+// What a caller is shown adds up to exactly the grand total.
+pub proof fn shown_amounts_add_up(figures: Figures) {
+  mapped = sum_over(figures.mapped(), figure => figure.value.exact())
+  unmapped = sum_over(figures.unmapped(), item => item.value.exact())
+
+  claim mapped.add(unmapped).add(figures.rounding_difference().exact()) == figures.total().exact()
+
+  lists_add_up(figures, figures.mapped(), figures.unmapped())
+}
+
+spec fn Figures.has_counts(self, counts: [(Str, Int)]) -> Bool {
+  @total().exact() == sum_over(counts, ((_, count)) => ratio(count, 1)) and every place: Place {
+    @tally.at(place) == sum_over(counts, ((category, count)) => {
+      if place is :category(name) and name == category { ratio(count, 1) } else { zero() }
+    }) and not @tally.is_marked(place)
+  }
+}
+
+spec fn Figure.place(self) -> Place { :category(@category) }
+
+spec fn Unmapped.place(self) -> Place { :unmapped(@scheme, @category) }
+
+spec fn Figures.holds(self, figure: Figure) -> Bool {
+  @tally.holds(figure.place(), figure.value, figure.is_estimated)
+}
+
+// The list has each figure once, with its value and its mark, in order.
+spec fn Figures.has_mapped(self, list: [Figure]) -> Bool {
+  (every figure in list { @holds(figure) })
+    and (every place, _ in @tally.amounts {
+      place is not :category(_) or any figure in list { figure.place() == place }
+    })
+    and every i in 0..list.size {
+      every j in 0..i { list[j].category < list[i].category }
+    }
+}
+
+spec fn Figures.has_unmapped(self, list: [Unmapped]) -> Bool {
+  (every item in list { @tally.holds(item.place(), item.value, item.is_estimated) })
+    and (every place, _ in @tally.amounts {
+      place is not :unmapped(_, _) or any item in list { item.place() == place }
+    })
+    and every i in 0..list.size {
+      every j in 0..i {
+        (list[j].scheme, list[j].category) < (list[i].scheme, list[i].category)
+      }
+    }
+}
+
+internal spec fn Figures.total_in(self, categories: [Text]) -> Rational {
+  sum_over(categories, category => @tally.at(:category(category)))
+}
+
+internal spec fn Figures.has_estimate_in(self, categories: [Text]) -> Bool {
+  any category in categories { @tally.is_marked(:category(category)) }
+}
+
+// These are all of `whole` but for `categories`, with the same values and marks.
+internal spec fn Figures.is_rest_of(self, whole: Figures, categories: [Text]) -> Bool {
+  @scheme == whole.scheme and every place: Place {
+    if place is :category(name) and categories.has(name) {
+      not @tally.has(place)
+    } else {
+      @tally.agrees_at(place, whole.tally)
+    }
+  }
 }
 
 pub Figure is Shown {

@@ -14,6 +14,30 @@ pub proof fn same_terms<T: Exact>(items: [T], f: fn(T) -> Rational, g: fn(T) -> 
   if items.size > 0 { same_terms(items[..items.size - 1], f, g) }
 }
 
+pub proof fn paired<T: Exact, U: Exact>(
+  xs: [T],
+  ys: [U],
+  f: fn(T) -> Rational,
+  g: fn(U) -> Rational,
+) {
+  require xs.size == ys.size, every at, x in xs { f(x) == g(ys[at]) }
+  claim sum_over(xs, f) == sum_over(ys, g)
+
+  if xs.size > 0 { paired(xs[..xs.size - 1], ys[..ys.size - 1], f, g) }
+}
+
+pub proof fn joined<T: Exact>(xs: [T], ys: [T], term: fn(T) -> Rational) {
+  claim sum_over(xs + ys, term) == sum_over(xs, term).add(sum_over(ys, term))
+
+  rational.identities(sum_over(xs, term))
+  if ys.size > 0 {
+    earlier = ys[..ys.size - 1]
+    joined(xs, earlier, term)
+    prove identical((xs + ys)[..xs.size + ys.size - 1], xs + earlier)
+    rational.add_is_associative(sum_over(xs, term), sum_over(earlier, term), term(ys[ys.size - 1]))
+  }
+}
+
 pub proof fn one_term_grows<T: Exact>(
   items: [T],
   at: Int,

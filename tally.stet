@@ -29,6 +29,16 @@ pub spec fn Tally.is_marked(self, place: Place) -> Bool {
   @amounts.get(place) is some(amount) and amount.is_estimated
 }
 
+pub spec fn Tally.holds(self, place: Place, value: Fraction, is_estimated: Bool) -> Bool {
+  @has(place) and @at(place) == value.exact() and @is_marked(place) == is_estimated
+}
+
+pub spec fn Tally.agrees_at(self, place: Place, other: Tally) -> Bool {
+  @has(place) == other.has(place)
+    and @at(place) == other.at(place)
+    and @is_marked(place) == other.is_marked(place)
+}
+
 pub spec fn Tally.sum(self) -> Rational { sum_over(@amounts.keys(), place => @at(place)) }
 
 pub fn Tally.new() -> Tally {
