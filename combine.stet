@@ -16,6 +16,7 @@ pub fn Crosswalk.chain(self, next: Crosswalk) -> Crosswalk fails Problem {
 
 fn Crosswalk.chained_row(self, next: Crosswalk, source: Str) -> Tally {
   claim result.sum() == one() and is_chained_row(self, next, :category(source), result)
+  claim result.has_no_negative()
 
   shares = @shares(source)
   row = next.carry(shares.tally)
@@ -52,11 +53,13 @@ pub fn Crosswalk.blend(parts: [(Crosswalk, Fraction)]) -> Crosswalk fails Proble
 }
 
 fn check_blend(parts: [(Crosswalk, Fraction)]) {
-  claim if succeeds { total_weight(parts) == one() }
+  claim if succeeds {
+    total_weight(parts) == one() and has_no_negative_weight(parts)
+  }
 
   var total = Fraction(0)
   for at, (walk, weight) in parts {
-    invariant total.exact() == total_weight(parts[..at])
+    invariant total.exact() == total_weight(parts[..at]) and has_no_negative_weight(parts[..at])
 
     check_scheme(parts[0].0.from, walk.from)
     check_scheme(parts[0].0.to, walk.to)
@@ -68,7 +71,8 @@ fn check_blend(parts: [(Crosswalk, Fraction)]) {
 }
 
 fn blended_row(parts: [(Crosswalk, Fraction)], source: Str) -> Tally {
-  claim result.sum() == total_weight(parts)
+  proved require has_no_negative_weight(parts)
+  claim result.sum() == total_weight(parts) and result.has_no_negative()
 
   var row = Tally()
   for at, (walk, weight) in parts {
@@ -85,4 +89,8 @@ fn blended_row(parts: [(Crosswalk, Fraction)], source: Str) -> Tally {
 
 spec fn total_weight(parts: [(Crosswalk, Fraction)]) -> Rational {
   sum_over(parts, ((_, weight)) => weight.exact())
+}
+
+spec fn has_no_negative_weight(parts: [(Crosswalk, Fraction)]) -> Bool {
+  every (_, weight) in parts { not weight.exact().is_negative() }
 }

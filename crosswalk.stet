@@ -38,6 +38,7 @@ pub type Crosswalk {
   enlarged: Set<Text>,     // New categories that hold something which the old scheme doesn't cover.
 }
   claim every _, row in @rows { row.sum() == one() }
+  claim every _, row in @rows { row.has_no_negative() }
 
 // Makes a crosswalk from the scheme named `from` to the one named `to`. If a category's weights add
 // up to less than 1, the rest of it is unmapped. A link of weight 0 leads nowhere.
@@ -68,6 +69,7 @@ pub fn Crosswalk.apply(self, given: Figures) -> Figures fails Problem {
   claim fails == (given.scheme != @from)
   claim if succeeds { result.scheme == @to and result.total() == given.total() }
   claim if succeeds { @restates(given.tally, result.tally) }
+  claim if succeeds and given.tally.has_no_negative() { result.tally.has_no_negative() }
 
   check_scheme(@from, given.scheme)
   Figures.of_tally(@to, @carry(given.tally), given.total())
@@ -81,7 +83,7 @@ pub fn Crosswalk.targets(self) -> List<Text> { @reached().union(@enlarged).keys(
 
 // The fraction of an old category that goes to each new one, and the fraction that's unmapped.
 pub fn Crosswalk.shares(self, source: Str) -> Figures {
-  claim @has_shares(:category(source), result.tally)
+  claim @has_shares(:category(source), result.tally) and result.tally.has_no_negative()
 
   var shares = Tally()
   proof rational.identities(one())
@@ -108,9 +110,16 @@ fn Crosswalk.loses_part_of(self, source: Str) -> Bool {
 }
 
 fn Crosswalk.links(self) -> List<Link> {
+  claim every link in result { not link.weight.exact().is_negative() }
+
   var links = List<Link>()
   for source, row in @rows {
+    invariant every link in links { not link.weight.exact().is_negative() }
+
     for place, share in row.amounts {
+      invariant every link in links { not link.weight.exact().is_negative() }
+
+      prove not row.at(place).is_negative()
       if place is :category(target) { links.push(Link(source, target, share.value)) }
     }
   }
@@ -121,6 +130,7 @@ fn Crosswalk.links(self) -> List<Link> {
 fn Crosswalk.carry(self, given: Tally) -> Tally {
   claim result.sum() == given.sum()
   claim @restates(given, result)
+  claim if given.has_no_negative() { result.has_no_negative() }
 
   var carried = Tally()
   spec var done = 0
@@ -154,6 +164,10 @@ fn Crosswalk.send(self, place: Place, amount: Amount, edit carried: Tally) {
     carried.is_marked(end) == ((old carried).is_marked(end) or is_marking)
   }
 
+  claim if (old carried).has_no_negative() and not amount.value.is_negative() {
+    carried.has_no_negative()
+  }
+
   proof rational.identities(amount.value.exact())
   :category(source) = place else return carried.add(place, amount)
   row = @rows.get(source) else return carried.add(:unmapped(@from, source), amount)
@@ -165,6 +179,10 @@ fn check_scheme(expected: Str, found: Str) {
 }
 
 fn weights_by_source(links: [Link]) -> Map<Text, Tally> {
+  claim if succeeds {
+    every _, row in result { row.has_no_negative() }
+  }
+
   var rows = Map<Text, Tally>()
   for link in links {
     if link.weight.is_negative() { fail Problem.negative_weight(link.source, link.target) }
@@ -182,12 +200,14 @@ fn weights_by_source(links: [Link]) -> Map<Text, Tally> {
 
 fn normalized_row(weights: Tally, scheme: Str, source: Str) -> Tally {
   claim if succeeds { result.sum() == one() }
+  claim if succeeds and weights.has_no_negative() { result.has_no_negative() }
 
   weights.proportions() else with_rest_unmapped(weights, scheme, source)
 }
 
 fn with_rest_unmapped(take row: Tally, scheme: Str, source: Str) -> Tally {
   claim if succeeds { result.sum() == one() }
+  claim if succeeds and (old row).has_no_negative() { result.has_no_negative() }
 
   proof rational.identities(row.sum())
   total = row.total()

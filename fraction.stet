@@ -34,7 +34,13 @@ pub fn Fraction.is_zero(self) -> Bool {
   @numerator.is_zero()
 }
 
-pub fn Fraction.is_negative(self) -> Bool { @numerator.negative }
+pub fn Fraction.is_negative(self) -> Bool {
+  claim result == @exact().is_negative()
+
+  prove not (@numerator.negative and @numerator.is_zero())
+  prove @numerator.negative == (@numerator.value() < 0)
+  @numerator.negative
+}
 
 // Returns -1, 0 or 1, as this is less than, equal to or greater than `other`.
 pub fn Fraction.compare(self, other: Fraction) -> Int {
@@ -87,6 +93,7 @@ pub fn Fraction.div(self, divisor: Fraction) -> Fraction? { @mul(try divisor.rec
 pub fn Fraction.reciprocal(self) -> Fraction? {
   claim (result is none) == @is_zero()
   claim if result is some(inverse) { inverse.exact().mul(@exact()) == rational.one() }
+  claim if result is some(inverse) { inverse.exact().is_negative() == @exact().is_negative() }
 
   if @is_zero() { return none }
   inverse = in_lowest_terms(@denominator, @numerator)

@@ -29,6 +29,8 @@ pub spec fn Rational.mul(self, other: Rational) -> Rational {
   ratio(@above * other.above, @below * other.below)
 }
 
+pub spec fn Rational.is_negative(self) -> Bool { @above < 0 }
+
 pub proof fn equal_ratios(a: Int, b: Int, c: Int, d: Int) {
   require b > 0, d > 0, a * d == c * b
   claim ratio(a, b) == ratio(c, d)
@@ -116,6 +118,20 @@ pub proof fn swap_middle(a: Rational, b: Rational, c: Rational, d: Rational) {
 
   add_is_associative(b, c, d)
   add_is_associative(c, b, d)
+}
+
+pub proof fn signs(x: Rational, y: Rational) {
+  require not x.is_negative(), not y.is_negative()
+  claim not x.add(y).is_negative() and not x.mul(y).is_negative()
+  claim (x.add(y) == zero()) == (x == zero() and y == zero())
+
+  is_own_ratio(x)
+  is_own_ratio(y)
+  identities(x)
+  sum_of_ratios(x.above, x.below, y.above, y.below)
+  product_of_ratios(x.above, x.below, y.above, y.below)
+  if x.above == 0 { equal_ratios(0, x.below, 0, 1) }
+  if y.above == 0 { equal_ratios(0, y.below, 0, 1) }
 }
 
 proof fn is_own_ratio(x: Rational) { claim x == ratio(x.above, x.below) }

@@ -26,6 +26,10 @@ pub fn Crosswalk.reversed(self, base: Figures) -> Crosswalk fails Problem {
 
 // A new category that came wholly from outside the old scheme is here too, with no links.
 fn Crosswalk.links_by_target(self) -> Map<Text, List<Link>> {
+  claim every _, links in result {
+    every link in links { not link.weight.exact().is_negative() }
+  }
+
   var by_target = @links().group_by(link => link.target)
   for target in @enlarged {
     if not by_target.has(target) { by_target[target] = [] }
@@ -37,8 +41,18 @@ fn Crosswalk.links_by_target(self) -> Map<Text, List<Link>> {
 // How much each old category put into the new one that these links lead to. One that put in 0 is
 // kept, since it's only an assumption that it has no part in other figures.
 fn origins_of(links: [Link], base: Figures) -> Tally {
+  proved require every link in links { not link.weight.exact().is_negative() }
+  claim if succeeds { result.has_no_negative() }
+
   var origins = Tally()
   for link in links {
+    invariant origins.has_no_negative()
+
+    proof {
+      amount = base.tally.at(:category(link.source))
+      if not amount.is_negative() { rational.signs(amount, link.weight.exact()) }
+    }
+
     value = if links.size == 1 { Fraction(1) } else { base_of(link.source, base).mul(link.weight) }
     origins.add(:category(link.source), Amount { value })
   }

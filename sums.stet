@@ -65,6 +65,20 @@ pub proof fn all_zero<T: Exact>(items: [T], term: fn(T) -> Rational) {
   if items.size > 0 { all_zero(items[..items.size - 1], term) }
 }
 
+pub proof fn none_negative<T: Exact>(items: [T], term: fn(T) -> Rational) {
+  require every item in items { not term(item).is_negative() }
+  claim not sum_over(items, term).is_negative()
+  claim if sum_over(items, term) == zero() {
+    every item in items { term(item) == zero() }
+  }
+
+  if items.size > 0 {
+    earlier = items[..items.size - 1]
+    none_negative(earlier, term)
+    rational.signs(sum_over(earlier, term), term(items[items.size - 1]))
+  }
+}
+
 pub proof fn scaled<T: Exact>(
   items: [T],
   factor: Rational,

@@ -39,6 +39,10 @@ pub spec fn Tally.agrees_at(self, place: Place, other: Tally) -> Bool {
     and @is_marked(place) == other.is_marked(place)
 }
 
+pub spec fn Tally.has_no_negative(self) -> Bool {
+  every place: Place { not @at(place).is_negative() }
+}
+
 pub spec fn Tally.sum(self) -> Rational { sum_over(@amounts.keys(), place => @at(place)) }
 
 pub fn Tally.new() -> Tally {
@@ -58,6 +62,10 @@ pub fn Tally.add(edit self, place: Place, take amount: Amount) {
   claim every each: Place {
     @is_marked(each)
       == ((old self).is_marked(each) or (each == place and (old amount).is_estimated))
+  }
+
+  claim if (old self).has_no_negative() and not extra.is_negative() { @has_no_negative() } by {
+    rational.signs((old self).at(place), extra)
   }
 
   proof rational.identities(extra)
@@ -104,6 +112,15 @@ pub fn Tally.spread(edit self, amount: Amount, row: Tally) {
     @is_marked(each) == ((old self).is_marked(each) or (row.has(each) and is_marking))
   }
 
+  claim every each: Place {
+    if (old self).has_no_negative() and row.has_no_negative() and not whole.is_negative() {
+      not @at(each).is_negative()
+    }
+  } by {
+    rational.signs(whole, row.at(each))
+    rational.signs((old self).at(each), whole.mul(row.at(each)))
+  }
+
   is_estimated = amount.is_estimated or row.is_split()
   proof {
     rational.identities(whole)
@@ -138,10 +155,26 @@ pub fn Tally.is_split(self) -> Bool {
 // Scales the amounts so that they add up to 1. Returns none if they add up to 0.
 pub fn Tally.proportions(self) -> Tally? {
   claim if result is some(scaled) { scaled.sum() == one() } by { rational.identities(one()) }
+  claim (result is none) == (@sum() == zero())
+  claim if result is some(scaled) {
+    every place: Place {
+      scaled.at(place).mul(@sum()) == @at(place)
+        and scaled.has(place) == @has(place)
+        and scaled.is_marked(place) == (@has(place) and @is_split())
+    }
+  }
+
+  claim if result is some(scaled) and @has_no_negative() { scaled.has_no_negative() }
 
   scale = try @total().reciprocal()
+  spec factor = scale.exact()
   var shares = Tally()
   shares.spread(Amount { value: scale }, self)
+  prove every place: Place { shares.at(place) == factor.mul(@at(place)) } by {
+    rational.identities(factor.mul(@at(place)))
+  }
+
+  proof divided_by_sum(self, factor, shares)
   shares
 }
 
@@ -159,5 +192,24 @@ proof fn sum_grows(before: Tally, after: Tally, place: Place, extra: Rational) {
   } else {
     sums.same_terms(places, each => before.at(each), each => after.at(each))
     rational.identities(extra)
+  }
+}
+
+proof fn divided_by_sum(whole: Tally, scale: Rational, shares: Tally) {
+  require scale.mul(whole.sum()) == one(), scale.is_negative() == whole.sum().is_negative()
+  require every place: Place { shares.at(place) == scale.mul(whole.at(place)) }
+  claim every place: Place { shares.at(place).mul(whole.sum()) == whole.at(place) } by {
+    rational.commutative(scale, whole.at(place))
+    rational.mul_is_associative(whole.at(place), scale, whole.sum())
+    rational.identities(whole.at(place))
+  }
+
+  claim if whole.has_no_negative() { shares.has_no_negative() }
+
+  if whole.has_no_negative() {
+    sums.none_negative(whole.amounts.keys(), place => whole.at(place))
+    prove every place: Place { not shares.at(place).is_negative() } by {
+      rational.signs(scale, whole.at(place))
+    }
   }
 }
