@@ -3,7 +3,7 @@
 
 pub module
 
-part combine, groups, laws, meaning, proofs/chain, reverse
+part combine, groups, laws, meaning, proofs/chain, proofs/links, reverse
 
 import graph
 import ./figures
@@ -43,9 +43,24 @@ pub type Crosswalk {
 // Makes a crosswalk from the scheme named `from` to the one named `to`. If a category's weights add
 // up to less than 1, the rest of it is unmapped. A link of weight 0 leads nowhere.
 pub fn Crosswalk.new(from: Str, to: Str, links: [Link]) -> Crosswalk fails Problem {
+  claim succeeds
+    == (are_valid(links)
+      and every link in links { not given_total(links, link.source).is_above_one() })
+  claim if succeeds { result.is_made_of(from, to, links) }
+  claim if succeeds {
+    every source, row in result.rows { is_given_row(links, from, source, row) }
+  }
+
+  given = weights_by_source(links)
   var rows = Map<Text, Tally>()
-  for source, weights in weights_by_source(links) {
+  for source, weights in given {
+    invariant every each: Text { rows.has(each) == (given.has(each) and not _rest.has(each)) }
+    invariant every each, row in rows {
+      is_given_row(links, from, each, row) and not given_total(links, each).is_above_one()
+    }
+
     rows[source] = with_rest_unmapped(weights, from, source)
+    proof makes_given_row(links, from, source, weights, rows[source])
   }
 
   Crosswalk { from, to, rows, enlarged: Set() }
@@ -55,9 +70,20 @@ pub fn Crosswalk.new(from: Str, to: Str, links: [Link]) -> Crosswalk fails Probl
 // the sizes of overlaps, or were rounded for publication. A category whose weights are all 0 is
 // unmapped.
 pub fn Crosswalk.normalized(from: Str, to: Str, links: [Link]) -> Crosswalk fails Problem {
+  claim succeeds == are_valid(links)
+  claim if succeeds { result.is_made_of(from, to, links) }
+  claim if succeeds {
+    every source, row in result.rows { is_scaled_row(links, from, source, row) }
+  }
+
+  given = weights_by_source(links)
   var rows = Map<Text, Tally>()
-  for source, weights in weights_by_source(links) {
+  for source, weights in given {
+    invariant every each: Text { rows.has(each) == (given.has(each) and not _rest.has(each)) }
+    invariant every each, row in rows { is_scaled_row(links, from, each, row) }
+
     rows[source] = normalized_row(weights, from, source)
+    proof makes_scaled_row(links, from, source, weights, rows[source])
   }
 
   Crosswalk { from, to, rows, enlarged: Set() }
@@ -179,12 +205,22 @@ fn check_scheme(expected: Str, found: Str) {
 }
 
 fn weights_by_source(links: [Link]) -> Map<Text, Tally> {
+  claim succeeds == are_valid(links)
+  claim if succeeds { has_sources_of(links, result) }
   claim if succeeds {
-    every _, row in result { row.has_no_negative() }
+    every source, row in result {
+      are_given_weights(links, source, row) and row.has_no_negative()
+    }
   }
 
   var rows = Map<Text, Tally>()
-  for link in links {
+  for at, link in links {
+    invariant are_valid(links[..at]) and has_sources_of(links[..at], rows)
+    invariant every _, row in rows { row.has_no_negative() }
+    invariant every source, row in rows { are_given_weights(links[..at], source, row) }
+
+    proof one_more_link(links, at)
+    proof rational.identities(link.weight.exact())
     if link.weight.is_negative() { fail Problem.negative_weight(link.source, link.target) }
     edit row = rows.get_or_insert(link.source, Tally())
     if link.weight.is_zero() { continue }
@@ -199,19 +235,26 @@ fn weights_by_source(links: [Link]) -> Map<Text, Tally> {
 }
 
 fn normalized_row(weights: Tally, scheme: Str, source: Str) -> Tally {
-  claim if succeeds { result.sum() == one() }
+  claim succeeds and result.sum() == one()
+  claim succeeds and is_normalized(weights, :unmapped(scheme, source), result)
+
   claim if succeeds and weights.has_no_negative() { result.has_no_negative() }
 
   weights.proportions() else with_rest_unmapped(weights, scheme, source)
 }
 
 fn with_rest_unmapped(take row: Tally, scheme: Str, source: Str) -> Tally {
-  claim if succeeds { result.sum() == one() }
+  claim fails == (old row).sum().is_above_one()
+  claim if succeeds {
+    result.sum() == one() and is_topped_up(old row, :unmapped(scheme, source), result)
+  }
+
   claim if succeeds and (old row).has_no_negative() { result.has_no_negative() }
 
   proof rational.identities(row.sum())
   total = row.total()
   rest = Fraction(1).sub(total)
+  proof rational.rest_of_one(total.exact(), rest.exact())
   if rest.is_negative() { fail Problem.weights_above_one(source, total) }
   if not rest.is_zero() { row.add(:unmapped(scheme, source), Amount { value: rest }) }
   row

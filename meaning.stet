@@ -77,3 +77,63 @@ spec fn Crosswalk.row_at(self, start: Place) -> Tally? {
 spec fn Crosswalk.left_at(self, start: Place) -> Place {
   if start is :category(source) { :unmapped(@from, source) } else { start }
 }
+
+// No weight is negative, and no link above 0 is given twice.
+spec fn are_valid(links: [Link]) -> Bool {
+  every at, link in links {
+    not link.weight.exact().is_negative()
+      and (link.weight.exact() == zero() or not is_given(links[..at], link.source, link.end()))
+  }
+}
+
+spec fn Link.end(self) -> Place { :category(@target) }
+
+spec fn Link.leaves(self, source: Text) -> Bool { @source == source and @weight.exact() != zero() }
+
+spec fn is_given(links: [Link], source: Text, end: Place) -> Bool {
+  any link in links { link.leaves(source) and link.end() == end }
+}
+
+spec fn given_total(links: [Link], source: Text) -> Rational {
+  sum_over(links, link => if link.source == source { link.weight.exact() } else { zero() })
+}
+
+spec fn has_sources_of(links: [Link], rows: Map<Text, Tally>) -> Bool {
+  (every link in links { rows.has(link.source) }) and every source, _ in rows {
+    any link in links { link.source == source }
+  }
+}
+
+spec fn Crosswalk.is_made_of(self, from: Str, to: Str, links: [Link]) -> Bool {
+  @from == from and @to == to and has_sources_of(links, @rows) and @enlarged.size == 0
+}
+
+// The row has the weight of each of the source's links, and what they leave of 1 is unmapped.
+spec fn is_given_row(links: [Link], from: Str, source: Text, row: Tally) -> Bool {
+  has_given_places(links, from, source, row, given_total(links, source) != one())
+    and every link in links {
+      if link.leaves(source) { row.at(link.end()) == link.weight.exact() }
+    }
+}
+
+// The row has each link's part of the source's total, and is unmapped only if that total is 0.
+spec fn is_scaled_row(links: [Link], from: Str, source: Text, row: Tally) -> Bool {
+  total = given_total(links, source)
+  has_given_places(links, from, source, row, total == zero()) and every link in links {
+    if link.leaves(source) { row.at(link.end()).mul(total) == link.weight.exact() }
+  }
+}
+
+// The row leads nowhere else, and isn't split if it has just one place.
+spec fn has_given_places(
+  links: [Link],
+  from: Str,
+  source: Text,
+  row: Tally,
+  has_rest: Bool,
+) -> Bool {
+  every end: Place {
+    row.has(end) == (is_given(links, source, end) or (has_rest and end == :unmapped(from, source)))
+      and (row.amounts.size > 1 or not row.is_marked(end))
+  }
+}

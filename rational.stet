@@ -31,6 +31,8 @@ pub spec fn Rational.mul(self, other: Rational) -> Rational {
 
 pub spec fn Rational.is_negative(self) -> Bool { @above < 0 }
 
+pub spec fn Rational.is_above_one(self) -> Bool { @above > @below }
+
 pub proof fn equal_ratios(a: Int, b: Int, c: Int, d: Int) {
   require b > 0, d > 0, a * d == c * b
   claim ratio(a, b) == ratio(c, d)
@@ -132,6 +134,19 @@ pub proof fn signs(x: Rational, y: Rational) {
   product_of_ratios(x.above, x.below, y.above, y.below)
   if x.above == 0 { equal_ratios(0, x.below, 0, 1) }
   if y.above == 0 { equal_ratios(0, y.below, 0, 1) }
+}
+
+pub proof fn rest_of_one(x: Rational, rest: Rational) {
+  require x.add(rest) == one()
+  claim rest.is_negative() == x.is_above_one()
+  claim (rest == zero()) == (x == one())
+
+  is_own_ratio(x)
+  is_own_ratio(rest)
+  identities(x)
+  sum_of_ratios(x.above, x.below, rest.above, rest.below)
+  prove x.above * rest.below + rest.above * x.below == x.below * rest.below
+  if rest.above == 0 { equal_ratios(0, rest.below, 0, 1) }
 }
 
 proof fn is_own_ratio(x: Rational) { claim x == ratio(x.above, x.below) }

@@ -45,6 +45,14 @@ pub spec fn Tally.has_no_negative(self) -> Bool {
 
 pub spec fn Tally.sum(self) -> Rational { sum_over(@amounts.keys(), place => @at(place)) }
 
+pub spec fn Tally.has_proportions_of(self, whole: Tally) -> Bool {
+  every place: Place {
+    @at(place).mul(whole.sum()) == whole.at(place)
+      and @has(place) == whole.has(place)
+      and @is_marked(place) == (whole.has(place) and whole.is_split())
+  }
+}
+
 pub fn Tally.new() -> Tally {
   claim result.amounts.size == 0 and result.sum() == zero()
 
@@ -156,14 +164,7 @@ pub fn Tally.is_split(self) -> Bool {
 pub fn Tally.proportions(self) -> Tally? {
   claim if result is some(scaled) { scaled.sum() == one() } by { rational.identities(one()) }
   claim (result is none) == (@sum() == zero())
-  claim if result is some(scaled) {
-    every place: Place {
-      scaled.at(place).mul(@sum()) == @at(place)
-        and scaled.has(place) == @has(place)
-        and scaled.is_marked(place) == (@has(place) and @is_split())
-    }
-  }
-
+  claim if result is some(scaled) { scaled.has_proportions_of(self) }
   claim if result is some(scaled) and @has_no_negative() { scaled.has_no_negative() }
 
   scale = try @total().reciprocal()
@@ -212,4 +213,11 @@ proof fn divided_by_sum(whole: Tally, scale: Rational, shares: Tally) {
       rational.signs(scale, whole.at(place))
     }
   }
+}
+
+pub proof fn sum_of_zero(whole: Tally) {
+  require whole.has_no_negative(), whole.sum() == zero()
+  claim every place: Place { whole.at(place) == zero() }
+
+  sums.none_negative(whole.amounts.keys(), place => whole.at(place))
 }

@@ -1,0 +1,80 @@
+// The stages between a list of links and the rows of a crosswalk.
+
+part of crosswalk
+
+spec fn are_given_weights(links: [Link], source: Text, row: Tally) -> Bool {
+  row.sum() == given_total(links, source)
+    and (every end: Place {
+      row.has(end) == is_given(links, source, end) and not row.is_marked(end)
+    })
+    and every link in links {
+      if link.leaves(source) { row.at(link.end()) == link.weight.exact() }
+    }
+}
+
+// The row is these weights, with anything that they leave of 1 added at `rest`.
+spec fn is_topped_up(weights: Tally, rest: Place, row: Tally) -> Bool {
+  row.has(rest) == (weights.has(rest) or weights.sum() != one())
+    and row.is_marked(rest) == weights.is_marked(rest)
+    and every end: Place { end == rest or row.agrees_at(end, weights) }
+}
+
+spec fn is_normalized(weights: Tally, rest: Place, row: Tally) -> Bool {
+  if weights.sum() == zero() {
+    is_topped_up(weights, rest, row)
+  } else {
+    row.has_proportions_of(weights)
+  }
+}
+
+proof fn one_more_link(links: [Link], at: Int) {
+  require 0 <= at < links.size
+  claim every source: Text {
+    (earlier, link) = (given_total(links[..at], source), links[at])
+    given_total(links[..at + 1], source)
+      == if link.leaves(source) { earlier.add(link.weight.exact()) } else { earlier }
+  } by {
+    rational.identities(given_total(links[..at], source))
+  }
+
+  claim if every link in links[..at] { link.source != links[at].source } {
+    given_total(links[..at], links[at].source) == zero()
+  } by {
+    no_links_no_total(links[..at], links[at].source)
+  }
+}
+
+proof fn no_links_no_total(links: [Link], source: Text) {
+  require every link in links { link.source != source }
+  claim given_total(links, source) == zero()
+
+  sums.all_zero(links, link => if link.source == source { link.weight.exact() } else { zero() })
+}
+
+proof fn makes_given_row(links: [Link], from: Str, source: Text, weights: Tally, row: Tally) {
+  require are_given_weights(links, source, weights),
+    is_topped_up(weights, :unmapped(from, source), row)
+  claim is_given_row(links, from, source, row)
+}
+
+proof fn makes_scaled_row(links: [Link], from: Str, source: Text, weights: Tally, row: Tally) {
+  require are_given_weights(links, source, weights),
+    is_normalized(weights, :unmapped(from, source), row)
+  require weights.has_no_negative()
+  claim is_scaled_row(links, from, source, row)
+
+  if weights.sum() == zero() {
+    tally.sum_of_zero(weights)
+    prove every link in links { not link.leaves(source) }
+  } else {
+    prove every place, share in weights.amounts {
+      not weights.is_marked(place) and not share.is_estimated
+    }
+
+    prove weights.is_split() == (weights.amounts.size > 1)
+    if weights.amounts.size > 1 {
+      places = weights.amounts.keys()
+      prove row.has(places[0]) and row.has(places[1]) and row.amounts.size > 1
+    }
+  }
+}
