@@ -39,12 +39,30 @@ fn Crosswalk.enlarged_through(self, next: Crosswalk) -> Set<Text> {
 // weights have to add up to 1. A category that they send to different places is split, and if one
 // of them doesn't know a category, that one's part of it is unmapped.
 pub fn Crosswalk.blend(parts: [(Crosswalk, Fraction)]) -> Crosswalk fails Problem {
+  claim succeeds == can_blend(parts)
+  claim if succeeds { result.is_blend_of(parts) }
+
   check_blend(parts)
   var rows = Map<Text, Tally>(), enlarged = Set<Text>()
-  for (walk, weight) in parts {
+  for at, (walk, weight) in parts {
+    invariant every name: Text { rows.has(name) == is_source_in(parts[..at], name) }
+    invariant every name: Text { enlarged.has(name) == is_enlarged_in(parts[..at], name) }
+    invariant every each, row in rows {
+      is_blended_row(parts, :category(each), row) and row.sum() == one() and row.has_no_negative()
+    }
+
     if weight.is_zero() { continue }
     enlarged.add_all(walk.enlarged)
     for source, _ in walk.rows {
+      invariant every name: Text {
+        rows.has(name)
+          == (is_source_in(parts[..at], name) or (walk.rows.has(name) and not _rest.has(name)))
+      }
+
+      invariant every each, row in rows {
+        is_blended_row(parts, :category(each), row) and row.sum() == one() and row.has_no_negative()
+      }
+
       if not rows.has(source) { rows[source] = blended_row(parts, source) }
     }
   }
@@ -53,13 +71,12 @@ pub fn Crosswalk.blend(parts: [(Crosswalk, Fraction)]) -> Crosswalk fails Proble
 }
 
 fn check_blend(parts: [(Crosswalk, Fraction)]) {
-  claim if succeeds {
-    total_weight(parts) == one() and has_no_negative_weight(parts)
-  }
+  claim succeeds == can_blend(parts)
 
   var total = Fraction(0)
   for at, (walk, weight) in parts {
     invariant total.exact() == total_weight(parts[..at]) and has_no_negative_weight(parts[..at])
+    invariant have_same_schemes(parts[..at])
 
     check_scheme(parts[0].0.from, walk.from)
     check_scheme(parts[0].0.to, walk.to)
@@ -67,30 +84,31 @@ fn check_blend(parts: [(Crosswalk, Fraction)]) {
     total = total.add(weight)
   }
 
-  if total != Fraction(1) { fail Problem.blend_weights_not_one(total) }
+  if total.compare(Fraction(1)) != 0 { fail Problem.blend_weights_not_one(total) }
 }
 
 fn blended_row(parts: [(Crosswalk, Fraction)], source: Str) -> Tally {
   proved require has_no_negative_weight(parts)
   claim result.sum() == total_weight(parts) and result.has_no_negative()
+  claim is_blended_row(parts, :category(source), result)
 
   var row = Tally()
   for at, (walk, weight) in parts {
     invariant row.sum() == total_weight(parts[..at])
+    invariant is_blended_row(parts[..at], :category(source), row)
 
     proof rational.identities(row.sum())
+    prove every end: Place {
+      row.at(end).add(zero().mul(walk.weight(:category(source), end))) == row.at(end)
+    } by {
+      rational.identities(row.at(end))
+      rational.identities(walk.weight(:category(source), end))
+    }
+
     if not weight.is_zero() {
       walk.send(:category(source), Amount { value: weight }, edit row)
     }
   }
 
   row
-}
-
-spec fn total_weight(parts: [(Crosswalk, Fraction)]) -> Rational {
-  sum_over(parts, ((_, weight)) => weight.exact())
-}
-
-spec fn has_no_negative_weight(parts: [(Crosswalk, Fraction)]) -> Bool {
-  every (_, weight) in parts { not weight.exact().is_negative() }
 }

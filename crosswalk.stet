@@ -3,7 +3,7 @@
 
 pub module
 
-part combine, groups, laws, meaning, proofs/chain, proofs/links, reverse
+part combine, groups, laws, meaning, proofs/blend, proofs/chain, proofs/links, reverse
 
 import graph
 import ./figures
@@ -95,6 +95,10 @@ pub fn Crosswalk.apply(self, given: Figures) -> Figures fails Problem {
   claim fails == (given.scheme != @from)
   claim if succeeds { result.scheme == @to and result.total() == given.total() }
   claim if succeeds { @restates(given.tally, result.tally) }
+  claim if succeeds {
+    every end: Place { result.tally.at(end) == @restated(given.tally, end) }
+  }
+
   claim if succeeds and given.tally.has_no_negative() { result.tally.has_no_negative() }
 
   check_scheme(@from, given.scheme)

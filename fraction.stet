@@ -44,6 +44,16 @@ pub fn Fraction.is_negative(self) -> Bool {
 
 // Returns -1, 0 or 1, as this is less than, equal to or greater than `other`.
 pub fn Fraction.compare(self, other: Fraction) -> Int {
+  claim (result < 0) == @exact().is_below(other.exact())
+  claim (result > 0) == other.exact().is_below(@exact())
+  claim (result == 0) == (@exact() == other.exact())
+
+  proof rational.order_of_ratios(
+    @numerator.value(),
+    @denominator.value(),
+    other.numerator.value(),
+    other.denominator.value(),
+  )
   @numerator.mul(other.denominator).compare(other.numerator.mul(@denominator))
 }
 

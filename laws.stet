@@ -38,6 +38,27 @@ spec fn are_alike(a: Tally, b: Tally) -> Bool {
   }
 }
 
+// A blend gives the weighted average of what its crosswalks give.
+internal fn through_blend(parts: [(Crosswalk, Fraction)], given: Figures) -> Figures {
+  claim succeeds == (can_blend(parts) and every (walk, _) in parts { walk.from == given.scheme })
+  claim if succeeds {
+    every end: Place {
+      result.tally.at(end)
+        == sum_over(parts, ((walk, weight)) => weight.exact().mul(walk.restated(given.tally, end)))
+    }
+  }
+
+  blended = Crosswalk.blend(parts)
+  prove every end: Place {
+    blended.restated(given.tally, end)
+      == sum_over(parts, ((walk, weight)) => weight.exact().mul(walk.restated(given.tally, end)))
+  } by {
+    blend_averages(blended, parts, given.tally, end)
+  }
+
+  blended.apply(given)
+}
+
 // A result with no mark owes nothing to an assumed weight: each figure that reaches it arrives
 // whole.
 pub proof fn unmarked_results_arrive_whole(

@@ -18,6 +18,11 @@ spec fn Crosswalk.restates_part(self, given: Tally, starts: [Place], carried: Ta
   }
 }
 
+// The value that `restates` asks for at one place.
+spec fn Crosswalk.restated(self, given: Tally, end: Place) -> Rational {
+  sum_over(given.amounts.keys(), start => given.at(start).mul(@weight(start, end)))
+}
+
 spec fn Crosswalk.has_shares(self, start: Place, shares: Tally) -> Bool {
   every end: Place {
     shares.at(end) == @weight(start, end)
@@ -136,4 +141,51 @@ spec fn has_given_places(
     row.has(end) == (is_given(links, source, end) or (has_rest and end == :unmapped(from, source)))
       and (row.amounts.size > 1 or not row.is_marked(end))
   }
+}
+
+spec fn can_blend(parts: [(Crosswalk, Fraction)]) -> Bool {
+  have_same_schemes(parts) and has_no_negative_weight(parts) and total_weight(parts) == one()
+}
+
+spec fn have_same_schemes(parts: [(Crosswalk, Fraction)]) -> Bool {
+  every (walk, _) in parts { walk.from == parts[0].0.from and walk.to == parts[0].0.to }
+}
+
+spec fn total_weight(parts: [(Crosswalk, Fraction)]) -> Rational {
+  sum_over(parts, ((_, weight)) => weight.exact())
+}
+
+spec fn has_no_negative_weight(parts: [(Crosswalk, Fraction)]) -> Bool {
+  every (_, weight) in parts { not weight.exact().is_negative() }
+}
+
+// A crosswalk of weight 0 adds nothing, not even the name of a category.
+spec fn Crosswalk.is_blend_of(self, parts: [(Crosswalk, Fraction)]) -> Bool {
+  (every (walk, _) in parts { walk.from == @from and walk.to == @to })
+    and (every name: Text { @rows.has(name) == is_source_in(parts, name) })
+    and (every name: Text { @enlarged.has(name) == is_enlarged_in(parts, name) })
+    and every source, row in @rows { is_blended_row(parts, :category(source), row) }
+}
+
+spec fn is_source_in(parts: [(Crosswalk, Fraction)], name: Text) -> Bool {
+  any (walk, weight) in parts { weight.exact() != zero() and walk.rows.has(name) }
+}
+
+spec fn is_enlarged_in(parts: [(Crosswalk, Fraction)], name: Text) -> Bool {
+  any (walk, weight) in parts { weight.exact() != zero() and walk.enlarged.has(name) }
+}
+
+spec fn is_blended_row(parts: [(Crosswalk, Fraction)], start: Place, row: Tally) -> Bool {
+  every end: Place {
+    row.at(end) == average_weight(parts, start, end)
+      and row.has(end)
+        == (any (walk, weight) in parts { weight.exact() != zero() and walk.leads(start, end) })
+      and row.is_marked(end) == any (walk, weight) in parts {
+        weight.exact() != zero() and walk.leads(start, end) and walk.splits(start)
+      }
+  }
+}
+
+spec fn average_weight(parts: [(Crosswalk, Fraction)], start: Place, end: Place) -> Rational {
+  sum_over(parts, ((walk, weight)) => weight.exact().mul(walk.weight(start, end)))
 }

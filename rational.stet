@@ -33,6 +33,10 @@ pub spec fn Rational.is_negative(self) -> Bool { @above < 0 }
 
 pub spec fn Rational.is_above_one(self) -> Bool { @above > @below }
 
+pub spec fn Rational.is_below(self, other: Rational) -> Bool {
+  @above * other.below < other.above * @below
+}
+
 pub proof fn equal_ratios(a: Int, b: Int, c: Int, d: Int) {
   require b > 0, d > 0, a * d == c * b
   claim ratio(a, b) == ratio(c, d)
@@ -54,6 +58,23 @@ pub proof fn product_of_ratios(a: Int, b: Int, c: Int, d: Int) {
 
   (x, y) = (ratio(a, b), ratio(c, d))
   equal_ratios(x.above * y.above, x.below * y.below, a * c, b * d)
+}
+
+pub proof fn order_of_ratios(a: Int, b: Int, c: Int, d: Int) {
+  require b > 0, d > 0
+  claim ratio(a, b).is_below(ratio(c, d)) == (a * d < c * b)
+  claim ratio(c, d).is_below(ratio(a, b)) == (c * b < a * d)
+  claim (ratio(a, b) == ratio(c, d)) == (a * d == c * b)
+
+  (x, y) = (ratio(a, b), ratio(c, d))
+  prove (x.above * y.below - y.above * x.below) * (b * d) == (a * d - c * b) * (x.below * y.below)
+  same_sign(x.above * y.below - y.above * x.below, b * d, a * d - c * b, x.below * y.below)
+  if a * d == c * b { equal_ratios(a, b, c, d) }
+}
+
+proof fn same_sign(a: Int, b: Int, c: Int, d: Int) {
+  require b > 0, d > 0, a * b == c * d
+  claim (a < 0) == (c < 0) and (a > 0) == (c > 0)
 }
 
 pub proof fn opposites(above: Int, below: Int) {
@@ -120,6 +141,14 @@ pub proof fn swap_middle(a: Rational, b: Rational, c: Rational, d: Rational) {
 
   add_is_associative(b, c, d)
   add_is_associative(c, b, d)
+}
+
+pub proof fn swap_factors(x: Rational, y: Rational, z: Rational) {
+  claim x.mul(y.mul(z)) == y.mul(x.mul(z))
+
+  mul_is_associative(x, y, z)
+  mul_is_associative(y, x, z)
+  commutative(x, y)
 }
 
 pub proof fn signs(x: Rational, y: Rational) {

@@ -113,12 +113,12 @@ proof fn added<T: Exact>(
   }
 }
 
-pub proof fn by_rows_or_columns<T: Exact>(
+pub proof fn by_rows_or_columns<T: Exact, U: Exact>(
   rows: [T],
-  columns: [T],
-  cell: fn(T, T) -> Rational,
+  columns: [U],
+  cell: fn(T, U) -> Rational,
   row_sum: fn(T) -> Rational,
-  column_sum: fn(T) -> Rational,
+  column_sum: fn(U) -> Rational,
 ) {
   require every row in rows {
     row_sum(row) == sum_over(columns, column => cell(row, column))
@@ -135,7 +135,7 @@ pub proof fn by_rows_or_columns<T: Exact>(
   same_terms(columns, column_sum, column => sum_over(rows, row => cell(row, column)))
 }
 
-proof fn swapped<T: Exact>(rows: [T], columns: [T], cell: fn(T, T) -> Rational) {
+proof fn swapped<T: Exact, U: Exact>(rows: [T], columns: [U], cell: fn(T, U) -> Rational) {
   claim sum_over(rows, row => sum_over(columns, column => cell(row, column)))
     == sum_over(columns, column => sum_over(rows, row => cell(row, column)))
 
