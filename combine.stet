@@ -7,6 +7,9 @@ part of crosswalk
 pub fn Crosswalk.chain(self, next: Crosswalk) -> Crosswalk fails Problem {
   claim fails == (next.from != @to)
   claim if succeeds { result.is_chain_of(self, next) }
+  claim if succeeds {
+    every name: Text { result.enlarged.has(name) == gains_ground(self, next, name) }
+  }
 
   check_scheme(@to, next.from)
   var rows = Map<Text, Tally>()
@@ -26,9 +29,19 @@ fn Crosswalk.chained_row(self, next: Crosswalk, source: Str) -> Tally {
 
 // A category that first appears midway, such as annexed land, enlarges all that it goes on to.
 fn Crosswalk.enlarged_through(self, next: Crosswalk) -> Set<Text> {
+  claim every name: Text { result.has(name) == gains_ground(self, next, name) }
+
   covered = @reached().difference(@enlarged)
   var enlarged = copy next.enlarged
   for middle, row in next.rows {
+    invariant every name in enlarged { gains_ground(self, next, name) }
+    invariant every name in next.enlarged { enlarged.has(name) }
+    invariant every each, done in next.rows {
+      every name: Text {
+        _rest.has(each) or covered.has(each) or not done.has(:category(name)) or enlarged.has(name)
+      }
+    }
+
     if not covered.has(middle) { enlarged.extend(row.categories()) }
   }
 

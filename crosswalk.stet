@@ -106,10 +106,20 @@ pub fn Crosswalk.apply(self, given: Figures) -> Figures fails Problem {
 }
 
 // The old categories that the crosswalk knows, sorted.
-pub fn Crosswalk.sources(self) -> List<Text> { @rows.keys().sorted() }
+pub fn Crosswalk.sources(self) -> List<Text> {
+  claim sums.is_distinct(result) and result.is_sorted()
+  claim every name: Text { result.has(name) == @rows.has(name) }
+
+  @rows.keys().sorted()
+}
 
 // The new categories that the crosswalk knows, sorted.
-pub fn Crosswalk.targets(self) -> List<Text> { @reached().union(@enlarged).keys().sorted() }
+pub fn Crosswalk.targets(self) -> List<Text> {
+  claim sums.is_distinct(result) and result.is_sorted()
+  claim every name: Text { result.has(name) == @has_target(name) }
+
+  @reached().union(@enlarged).keys().sorted()
+}
 
 // The fraction of an old category that goes to each new one, and the fraction that's unmapped.
 pub fn Crosswalk.shares(self, source: Str) -> Figures {
@@ -130,12 +140,26 @@ pub fn Crosswalk.shares(self, source: Str) -> Figures {
 
 // The new categories that some old one is linked to.
 fn Crosswalk.reached(self) -> Set<Text> {
+  claim every name: Text { result.has(name) == @reaches(name) }
+
   var reached = Set<Text>()
-  for _, row in @rows { reached.extend(row.categories()) }
+  for _, row in @rows {
+    invariant every name in reached { @reaches(name) }
+    invariant every source, done in @rows {
+      every name: Text {
+        _rest.has(source) or not done.has(:category(name)) or reached.has(name)
+      }
+    }
+
+    reached.extend(row.categories())
+  }
+
   reached
 }
 
 fn Crosswalk.loses_part_of(self, source: Str) -> Bool {
+  claim result == @loses(source)
+
   @rows[source].amounts.any((place, _) => place is not :category(_))
 }
 

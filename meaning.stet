@@ -83,6 +83,24 @@ spec fn Crosswalk.left_at(self, start: Place) -> Place {
   if start is :category(source) { :unmapped(@from, source) } else { start }
 }
 
+spec fn Crosswalk.reaches(self, target: Text) -> Bool {
+  any _, row in @rows { row.has(:category(target)) }
+}
+
+spec fn Crosswalk.has_target(self, name: Text) -> Bool { @reaches(name) or @enlarged.has(name) }
+
+spec fn Crosswalk.loses(self, source: Str) -> Bool {
+  row = @rows.get(source) else return true
+  any end, _ in row.amounts { end is not :category(_) }
+}
+
+// Whether a category at the end of a chain holds something that the first scheme doesn't cover.
+spec fn gains_ground(first: Crosswalk, next: Crosswalk, target: Text) -> Bool {
+  next.enlarged.has(target) or any middle, row in next.rows {
+    row.has(:category(target)) and (first.enlarged.has(middle) or not first.reaches(middle))
+  }
+}
+
 // No weight is negative, and no link above 0 is given twice.
 spec fn are_valid(links: [Link]) -> Bool {
   every at, link in links {

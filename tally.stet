@@ -85,6 +85,8 @@ pub fn Tally.value_at(self, place: Place) -> Fraction {
 }
 
 pub fn Tally.categories(self) -> List<Text> {
+  claim every name: Text { result.has(name) == @has(:category(name)) }
+
   @amounts.filter_map((place, _) => if place is :category(name) { some(name) } else { none })
 }
 
