@@ -3,7 +3,15 @@
 
 pub module
 
-part combine, groups, laws, meaning, proofs/blend, proofs/chain, proofs/links, reverse
+part combine
+part groups
+part laws
+part meaning
+part proofs/blend
+part proofs/chain
+part proofs/groups
+part proofs/links
+part reverse
 
 import graph
 import ./figures

@@ -16,11 +16,18 @@ pub data Groups {
 }
 
 pub fn Crosswalk.groups(self) -> Groups {
+  claim @has_groups(result)
+
+  linked = @linked_groups()
   var groups = Groups { comparable: [], incomplete: [] }
-  for group in @linked_groups() {
+  for at, group in linked {
+    invariant groups.comparable == linked[..at].filter(each => @covers_same_ground(each))
+    invariant groups.incomplete == linked[..at].filter(each => not @covers_same_ground(each))
+
     if @is_complete(group) { groups.comparable.push(group) } else { groups.incomplete.push(group) }
   }
 
+  proof sorted_out(self, linked, groups)
   groups
 }
 
@@ -51,30 +58,88 @@ fn totals_of(group: Group, before: Figures, after: Figures) -> GroupTotals {
 }
 
 fn Crosswalk.is_complete(self, group: Group) -> Bool {
+  claim result == @covers_same_ground(group)
+
   not group.sources.any(source => @loses_part_of(source))
     and not group.targets.any(target => @enlarged.has(target))
 }
 
 fn Crosswalk.linked_groups(self) -> List<Group> {
-  // The sources are numbered first, and then the targets.
-  sources = @sources()
-  var target_numbers = Map<Text, Size>()
-  for at, target in @targets() { target_numbers[target] = sources.size + at }
+  claim @is_divided_into(result)
+
+  (sources, targets) = (@sources(), @targets())
+  labels = @labels(sources, targets)
+  groups = grouped_by(labels, sources, targets)
+  proof labels_divide(self, sources, targets, labels, groups)
+  groups.values()
+}
+
+// A number for each source and then each target, which is the same for those that links connect.
+fn Crosswalk.labels(self, sources: [Text], targets: [Text]) -> List<Size> {
+  proved require @has_categories(sources, targets)
+  claim @has_labels(sources, targets, result)
+
+  var positions = Map<Text, Size>()
+  for at, target in targets {
+    invariant every j in 0..at { positions.get(targets[j]) == j }
+
+    positions[target] = at
+  }
 
   var linked = graph.UnionFind()
   for number, source in sources {
-    for target in @rows[source].categories() { _ = linked.union(number, target_numbers[target]) }
+    invariant @joins_links(sources, targets, linked, number)
+    invariant @joins_only_links(sources, targets, linked)
+
+    ends = @rows[source].categories()
+    for at, target in ends {
+      invariant @joins_links(sources, targets, linked, number)
+      invariant @joins_only_links(sources, targets, linked)
+      invariant every j, name in targets {
+        if ends[..at].has(name) { are_joined(linked, number, sources.size + j) }
+      }
+
+      spec before = linked
+      prove @is_linked(source, target) and targets.has(target)
+      prove positions.has(target)
+        and positions[target] < targets.size
+        and targets[positions[target]] == target
+      _ = linked.union(number, sources.size + positions[target])
+      proof one_more_union(self, sources, targets, before, linked, number, positions[target])
+    }
   }
+
+  linked.labels(sources.size + targets.size)
+}
+
+fn grouped_by(labels: [Size], sources: [Text], targets: [Text]) -> Map<Size, Group> {
+  proved require labels.size == sources.size + targets.size
+  proved require sums.is_distinct(sources), sums.is_distinct(targets)
+  claim are_grouped_by(labels, sources, targets, result)
 
   var groups = Map<Size, Group>()
   empty = Group { sources: [], targets: [] }
-  for number, source in sources {
-    groups.get_or_insert(linked.find(number), empty).sources.push(source)
+  for at, source in sources {
+    invariant every label: Size { groups.has(label) == labels[..at].has(label) }
+    invariant every label, group in groups {
+      group.targets.size == 0 and are_labeled(group.sources, sources, labels, 0, at, label)
+    }
+
+    groups.get_or_insert(labels[at], empty).sources.push(source)
   }
 
-  for target, number in target_numbers {
-    groups.get_or_insert(linked.find(number), empty).targets.push(target)
+  for at, target in targets {
+    invariant every label: Size { groups.has(label) == labels[..sources.size + at].has(label) }
+    invariant every label, group in groups {
+      are_labeled(group.sources, sources, labels, 0, sources.size, label)
+    }
+
+    invariant every label, group in groups {
+      are_labeled(group.targets, targets, labels, sources.size, at, label)
+    }
+
+    groups.get_or_insert(labels[sources.size + at], empty).targets.push(target)
   }
 
-  groups.values()
+  groups
 }

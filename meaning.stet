@@ -207,3 +207,77 @@ spec fn is_blended_row(parts: [(Crosswalk, Fraction)], start: Place, row: Tally)
 spec fn average_weight(parts: [(Crosswalk, Fraction)], start: Place, end: Place) -> Rational {
   sum_over(parts, ((walk, weight)) => weight.exact().mul(walk.weight(start, end)))
 }
+
+// A share of 0 is a link too.
+spec fn Crosswalk.is_linked(self, source: Text, target: Text) -> Bool {
+  @rows.get(source) is some(row) and row.has(:category(target))
+}
+
+spec fn Crosswalk.has_groups(self, groups: Groups) -> Bool {
+  @is_divided_into(groups.comparable + groups.incomplete)
+    and (every group in groups.comparable { @covers_same_ground(group) })
+    and every group in groups.incomplete { not @covers_same_ground(group) }
+}
+
+spec fn Crosswalk.covers_same_ground(self, group: Group) -> Bool {
+  (every source in group.sources { not @loses(source) })
+    and every target in group.targets { not @enlarged.has(target) }
+}
+
+// Each category is in exactly one group, no link leaves a group, and no group can be cut in two.
+spec fn Crosswalk.is_divided_into(self, groups: [Group]) -> Bool {
+  (every group in groups {
+    @knows_all(group) and @is_closed(group) and @is_smallest(group)
+  })
+    and are_apart(groups)
+    and (every name: Text {
+      if @rows.has(name) {
+        any group in groups { group.sources.has(name) }
+      }
+    })
+    and every name: Text {
+      if @has_target(name) {
+        any group in groups { group.targets.has(name) }
+      }
+    }
+}
+
+spec fn are_apart(groups: [Group]) -> Bool {
+  every i in 0..groups.size {
+    every j in 0..i { not groups[i].overlaps(groups[j]) }
+  }
+}
+
+spec fn Crosswalk.knows_all(self, group: Group) -> Bool {
+  sums.is_distinct(group.sources)
+    and sums.is_distinct(group.targets)
+    and (every source in group.sources { @rows.has(source) })
+    and every target in group.targets { @has_target(target) }
+}
+
+spec fn Crosswalk.is_closed(self, group: Group) -> Bool {
+  opaque
+  every source: Text {
+    every target: Text {
+      if @is_linked(source, target) { group.sources.has(source) == group.targets.has(target) }
+    }
+  }
+}
+
+spec fn Crosswalk.is_smallest(self, group: Group) -> Bool {
+  opaque
+  group.sources.size + group.targets.size > 0 and every other: Group {
+    if @is_closed(other) and group.overlaps(other) { group.is_inside(other) }
+  }
+}
+
+spec fn Group.overlaps(self, other: Group) -> Bool {
+  opaque
+  (any source in @sources { other.sources.has(source) })
+    or any target in @targets { other.targets.has(target) }
+}
+
+spec fn Group.is_inside(self, other: Group) -> Bool {
+  (every source in @sources { other.sources.has(source) })
+    and every target in @targets { other.targets.has(target) }
+}
