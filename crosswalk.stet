@@ -3,15 +3,8 @@
 
 pub module
 
-part combine
-part groups
-part laws
-part meaning
-part proofs/blend
-part proofs/chain
-part proofs/groups
-part proofs/links
-part reverse
+part combine, groups, laws, meaning, reverse
+part proofs/blend, proofs/chain, proofs/compare, proofs/groups, proofs/links
 
 import graph
 import ./figures

@@ -40,6 +40,12 @@ pub data Comparison { groups: List<GroupTotals>, left_out_before: Figures, left_
 // Sets figures in the old scheme beside figures in the new one, for each comparable group. A
 // category that has no figure adds nothing.
 pub fn Crosswalk.compare(self, before: Figures, after: Figures) -> Comparison fails Problem {
+  claim succeeds == (before.scheme == @from and after.scheme == @to)
+  claim if succeeds { result.is_by(@groups().comparable, before, after) }
+  claim if succeeds { result.adds_up_to(before, after) } by {
+    sides_add_up(self, @groups(), before, after, result)
+  }
+
   check_scheme(@from, before.scheme)
   check_scheme(@to, after.scheme)
   comparable = @groups().comparable
@@ -51,6 +57,8 @@ pub fn Crosswalk.compare(self, before: Figures, after: Figures) -> Comparison fa
 }
 
 fn totals_of(group: Group, before: Figures, after: Figures) -> GroupTotals {
+  claim result.are_of(group, before, after)
+
   earlier = before.sum_of(group.sources)
   later = after.sum_of(group.targets)
   is_estimated = earlier.is_estimated or later.is_estimated

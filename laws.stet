@@ -59,6 +59,26 @@ internal fn through_blend(parts: [(Crosswalk, Fraction)], given: Figures) -> Fig
   blended.apply(given)
 }
 
+// A comparable group has the same total in both schemes, whatever the weights are.
+internal fn grouped_and_restated(walk: Crosswalk, given: Figures) -> (Groups, Figures) {
+  claim succeeds == (given.scheme == walk.from)
+  claim if succeeds {
+    every group in result.0.comparable {
+      result.1.total_in(group.targets) == given.total_in(group.sources)
+    }
+  }
+
+  (groups, carried) = (walk.groups(), walk.apply(given))
+  proof comparable_are_apart(walk, groups)
+  prove every group in groups.comparable {
+    carried.total_in(group.targets) == given.total_in(group.sources)
+  } by {
+    closed_group_keeps_total(walk, group, given, carried)
+  }
+
+  (groups, carried)
+}
+
 // A result with no mark owes nothing to an assumed weight: each figure that reaches it arrives
 // whole.
 pub proof fn unmarked_results_arrive_whole(

@@ -281,3 +281,25 @@ spec fn Group.is_inside(self, other: Group) -> Bool {
   (every source in @sources { other.sources.has(source) })
     and every target in @targets { other.targets.has(target) }
 }
+
+spec fn Comparison.is_by(self, groups: [Group], before: Figures, after: Figures) -> Bool {
+  @groups.size == groups.size
+    and (every at, group in groups { @groups[at].are_of(group, before, after) })
+    and @left_out_before.is_rest_of(before, groups.flat_map(group => group.sources))
+    and @left_out_after.is_rest_of(after, groups.flat_map(group => group.targets))
+}
+
+spec fn GroupTotals.are_of(self, group: Group, before: Figures, after: Figures) -> Bool {
+  @group == group
+    and @before.exact() == before.total_in(group.sources)
+    and @after.exact() == after.total_in(group.targets)
+    and @is_estimated
+      == (before.has_estimate_in(group.sources) or after.has_estimate_in(group.targets))
+}
+
+spec fn Comparison.adds_up_to(self, before: Figures, after: Figures) -> Bool {
+  earlier = sum_over(@groups, totals => totals.before.exact())
+  later = sum_over(@groups, totals => totals.after.exact())
+  earlier.add(@left_out_before.total().exact()) == before.total().exact()
+    and later.add(@left_out_after.total().exact()) == after.total().exact()
+}
