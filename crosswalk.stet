@@ -4,7 +4,7 @@
 pub module
 
 part combine, groups, laws, meaning, reverse
-part proofs/blend, proofs/chain, proofs/compare, proofs/groups, proofs/links
+part proofs/blend, proofs/chain, proofs/compare, proofs/groups, proofs/links, proofs/reverse
 
 import graph
 import ./figures
@@ -165,21 +165,29 @@ fn Crosswalk.loses_part_of(self, source: Str) -> Bool {
 }
 
 fn Crosswalk.links(self) -> List<Link> {
-  claim every link in result { not link.weight.exact().is_negative() }
+  claim @are_own_links(result)
+  claim every source, row in @rows { has_links_of(source, row, result) }
 
   var links = List<Link>()
   for source, row in @rows {
-    invariant every link in links { not link.weight.exact().is_negative() }
+    invariant @are_own_links(links) and every link in links { not _rest.has(link.source) }
+    invariant every each, done in @rows { _rest.has(each) or has_links_of(each, done, links) }
 
-    for place, share in row.amounts {
-      invariant every link in links { not link.weight.exact().is_negative() }
-
-      prove not row.at(place).is_negative()
-      if place is :category(target) { links.push(Link(source, target, share.value)) }
-    }
+    more = links_of(source, row)
+    proof more_links(self, links, source, more)
+    links.append(more)
   }
 
   links
+}
+
+fn links_of(source: Text, row: Tally) -> List<Link> {
+  claim are_links_in(source, row, result) and has_links_of(source, row, result)
+
+  row.amounts.filter_map((place, share) => {
+    :category(target) = place else return none
+    some(Link(source, target, share.value))
+  })
 }
 
 fn Crosswalk.carry(self, given: Tally) -> Tally {

@@ -303,3 +303,66 @@ spec fn Comparison.adds_up_to(self, before: Figures, after: Figures) -> Bool {
   earlier.add(@left_out_before.total().exact()) == before.total().exact()
     and later.add(@left_out_after.total().exact()) == after.total().exact()
 }
+
+spec fn Crosswalk.is_reverse_of(self, walk: Crosswalk, base: Tally) -> Bool {
+  @from == walk.to
+    and @to == walk.from
+    and (every name: Text { @rows.has(name) == walk.has_target(name) })
+    and (every name: Text {
+      @enlarged.has(name) == (walk.rows.has(name) and walk.loses(name))
+    })
+    and every target, row in @rows { walk.is_reversed_row(target, base, row) }
+}
+
+// The row goes back along every link, and gives each source the part of the base that it put in.
+spec fn Crosswalk.is_reversed_row(self, target: Text, base: Tally, row: Tally) -> Bool {
+  opaque
+  total = @restated(base, :category(target))
+  has_rest = @enlarged.has(target) or (@is_merged(target) and total == zero())
+  @goes_back(target, row, has_rest)
+    and (every end: Place { row.amounts.size > 1 or not row.is_marked(end) })
+    and every source: Text {
+      share = row.at(:category(source))
+      if not @is_merged(target) {
+        not @is_linked(source, target) or share == one()
+      } else if total == zero() {
+        share == zero()
+      } else {
+        share.mul(total) == @moved(base, source, target)
+      }
+    }
+}
+
+spec fn Crosswalk.goes_back(self, target: Text, row: Tally, has_rest: Bool) -> Bool {
+  every end: Place {
+    row.has(end)
+      == if end is :category(source) {
+        @is_linked(source, target)
+      } else {
+        has_rest and end == :unmapped(@to, target)
+      }
+  }
+}
+
+spec fn Crosswalk.moved(self, given: Tally, source: Text, target: Text) -> Rational {
+  given.at(:category(source)).mul(@weight(:category(source), :category(target)))
+}
+
+spec fn Crosswalk.is_merged(self, target: Text) -> Bool {
+  opaque
+  any source, _ in @rows {
+    any other, _ in @rows {
+      source != other and @is_linked(source, target) and @is_linked(other, target)
+    }
+  }
+}
+
+spec fn Crosswalk.can_divide(self, target: Text, base: Tally) -> Bool {
+  every source: Text {
+    if @is_merged(target) and @is_linked(source, target) { has_base(source, base) }
+  }
+}
+
+spec fn has_base(source: Text, base: Tally) -> Bool {
+  base.has(:category(source)) and not base.at(:category(source)).is_negative()
+}

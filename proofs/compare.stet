@@ -130,10 +130,6 @@ proof fn closed_group_keeps_total(walk: Crosswalk, group: Group, given: Figures,
   )
 }
 
-spec fn Crosswalk.moved(self, given: Tally, source: Text, target: Text) -> Rational {
-  given.at(:category(source)).mul(@weight(:category(source), :category(target)))
-}
-
 proof fn goes_to(walk: Crosswalk, targets: [Text], given: Tally, source: Text) {
   require sums.is_distinct(targets), not walk.loses(source)
   require every target: Text {

@@ -67,14 +67,22 @@ proof fn makes_scaled_row(links: [Link], from: Str, source: Text, weights: Tally
     tally.sum_of_zero(weights)
     prove every link in links { not link.leaves(source) }
   } else {
-    prove every place, share in weights.amounts {
-      not weights.is_marked(place) and not share.is_estimated
-    }
+    marked_only_if_split(weights, row)
+  }
+}
 
-    prove weights.is_split() == (weights.amounts.size > 1)
-    if weights.amounts.size > 1 {
-      places = weights.amounts.keys()
-      prove row.has(places[0]) and row.has(places[1]) and row.amounts.size > 1
-    }
+proof fn marked_only_if_split(weights: Tally, row: Tally) {
+  require row.has_proportions_of(weights), every end: Place { not weights.is_marked(end) }
+  claim every end: Place { row.amounts.size > 1 or not row.is_marked(end) }
+
+  prove every place, share in weights.amounts {
+    not weights.is_marked(place) and not share.is_estimated
+  }
+
+  prove weights.is_split() == (weights.amounts.size > 1)
+
+  if weights.amounts.size > 1 {
+    places = weights.amounts.keys()
+    prove row.has(places[0]) and row.has(places[1]) and row.amounts.size > 1
   }
 }

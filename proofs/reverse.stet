@@ -1,0 +1,161 @@
+// The stages between a crosswalk's links and the rows of its reverse.
+
+part of crosswalk
+
+spec fn Link.is_in(self, row: Tally) -> Bool {
+  row.has(@end()) and row.at(@end()) == @weight.exact()
+}
+
+spec fn Crosswalk.has_link(self, link: Link) -> Bool {
+  @rows.get(link.source) is some(row) and link.is_in(row)
+}
+
+spec fn Crosswalk.are_own_links(self, links: [Link]) -> Bool {
+  links.all_distinct(link => (link.source, link.target)) and every link in links { @has_link(link) }
+}
+
+spec fn are_links_in(source: Text, row: Tally, links: [Link]) -> Bool {
+  links.all_distinct(link => link.end())
+    and every link in links { link.source == source and link.is_in(row) }
+}
+
+spec fn has_links_of(source: Text, row: Tally, links: [Link]) -> Bool {
+  every target: Text {
+    if row.has(:category(target)) {
+      any link in links { link.source == source and link.target == target }
+    }
+  }
+}
+
+spec fn Crosswalk.are_links_into(self, target: Text, links: [Link]) -> Bool {
+  links.all_distinct(link => link.source)
+    and (every link in links { link.target == target and @has_link(link) })
+    and every source: Text {
+      if @is_linked(source, target) {
+        any link in links { link.source == source }
+      }
+    }
+}
+
+proof fn more_links(walk: Crosswalk, links: [Link], source: Text, more: [Link]) {
+  require walk.are_own_links(links), every link in links { link.source != source }
+  require walk.rows.get(source) is some(row) and are_links_in(source, row, more)
+  claim walk.are_own_links(links + more)
+}
+
+proof fn filtered_links(walk: Crosswalk, all: [Link], target: Text, links: [Link]) {
+  require walk.are_own_links(all), every source, row in walk.rows { has_links_of(source, row, all) }
+  require identical(links, all.filter(link => link.target == target))
+  claim walk.are_links_into(target, links)
+
+  prove links.all_distinct(link => (link.source, link.target))
+}
+
+spec fn Link.put_in(self, is_alone: Bool, base: Tally) -> Rational {
+  if is_alone { one() } else { base.at(:category(@source)).mul(@weight.exact()) }
+}
+
+spec fn are_origins(links: [Link], is_alone: Bool, base: Tally, origins: Tally) -> Bool {
+  origins.sum() == sum_over(links, link => link.put_in(is_alone, base))
+    and (every link in links {
+      origins.at(:category(link.source)) == link.put_in(is_alone, base)
+    })
+    and every end: Place {
+      not origins.is_marked(end)
+        and origins.has(end) == any link in links { end == :category(link.source) }
+    }
+}
+
+// The same as `are_origins`, in terms of the crosswalk.
+spec fn Crosswalk.are_origins_of(
+  self,
+  target: Text,
+  base: Tally,
+  origins: Tally,
+  has_rest: Bool,
+) -> Bool {
+  @goes_back(target, origins, has_rest)
+    and (every end: Place { not origins.is_marked(end) })
+    and (not @is_merged(target) or origins.sum() == @restated(base, :category(target)))
+    and every source: Text {
+      amount = origins.at(:category(source))
+      if @is_merged(target) {
+        amount == @moved(base, source, target)
+      } else {
+        not @is_linked(source, target) or (amount == one() and origins.sum() == one())
+      }
+    }
+}
+
+proof fn merged_by_links(walk: Crosswalk, target: Text, links: [Link], base: Tally) {
+  require walk.are_links_into(target, links)
+  claim walk.is_merged(target) == (links.size > 1)
+  claim every link in links { not link.weight.exact().is_negative() }
+  claim walk.can_divide(target, base)
+    == (links.size == 1 or every link in links { has_base(link.source, base) })
+
+  prove every link in links { walk.is_linked(link.source, target) }
+
+  if links.size > 1 {
+    prove links[0].source != links[1].source
+      and walk.is_linked(links[0].source, target)
+      and walk.is_linked(links[1].source, target)
+  }
+
+  prove walk.is_merged(target) == (links.size > 1)
+}
+
+proof fn origins_by_source(
+  walk: Crosswalk,
+  target: Text,
+  links: [Link],
+  base: Tally,
+  origins: Tally,
+) {
+  require walk.are_links_into(target, links), are_origins(links, links.size == 1, base, origins)
+  claim walk.are_origins_of(target, base, origins, false)
+
+  merged_by_links(walk, target, links, base)
+  prove walk.goes_back(target, origins, false)
+  if links.size > 1 {
+    sources = links.map(link => link.source)
+    comes_from(walk, sources, base, target)
+    sums.paired(
+      links,
+      sources,
+      link => link.put_in(links.size == 1, base),
+      source => walk.moved(base, source, target),
+    )
+    prove every source: Text {
+      origins.at(:category(source)) == walk.moved(base, source, target)
+    } by {
+      rational.identities(base.at(:category(source)))
+    }
+  } else {
+    rational.identities(one())
+  }
+}
+
+proof fn makes_reversed_row(
+  walk: Crosswalk,
+  target: Text,
+  base: Tally,
+  origins: Tally,
+  row: Tally,
+) {
+  require walk.are_origins_of(target, base, origins, walk.enlarged.has(target))
+  require origins.has_no_negative(), is_normalized(origins, :unmapped(walk.to, target), row)
+  require walk.has_target(target)
+  claim walk.is_reversed_row(target, base, row)
+
+  if origins.sum() == zero() {
+    tally.sum_of_zero(origins)
+    prove walk.is_merged(target)
+      or every source, _ in walk.rows { not walk.is_linked(source, target) }
+  } else {
+    marked_only_if_split(origins, row)
+    prove every end: Place { row.at(end).mul(one()) == row.at(end) } by {
+      rational.identities(row.at(end))
+    }
+  }
+}
