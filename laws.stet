@@ -59,6 +59,28 @@ internal fn through_blend(parts: [(Crosswalk, Fraction)], given: Figures) -> Fig
   blended.apply(given)
 }
 
+// A reversed crosswalk takes the restated base back to each category that lost nothing on the way.
+internal fn there_and_back(walk: Crosswalk, base: Figures) -> Figures {
+  claim succeeds
+    == (base.scheme == walk.from and every target: Text { walk.can_divide(target, base.tally) })
+  claim if succeeds {
+    every source: Text {
+      walk.loses(source) or result.tally.at(:category(source)) == base.tally.at(:category(source))
+    }
+  }
+
+  (back, carried) = (walk.reversed(base), walk.apply(base))
+  prove every source: Text {
+    if not walk.loses(source) {
+      back.restated(carried.tally, :category(source)) == base.tally.at(:category(source))
+    }
+  } by {
+    base_comes_back(walk, back, base.tally, carried.tally, source)
+  }
+
+  back.apply(carried)
+}
+
 // A comparable group has the same total in both schemes, whatever the weights are.
 internal fn grouped_and_restated(walk: Crosswalk, given: Figures) -> (Groups, Figures) {
   claim succeeds == (given.scheme == walk.from)

@@ -1,4 +1,4 @@
-// The stages between a crosswalk's links and the rows of its reverse.
+// The stages between a crosswalk's links and the rows of its reverse, and why the base comes back.
 
 part of crosswalk
 
@@ -157,5 +157,61 @@ proof fn makes_reversed_row(
     prove every end: Place { row.at(end).mul(one()) == row.at(end) } by {
       rational.identities(row.at(end))
     }
+  }
+}
+
+proof fn base_comes_back(
+  walk: Crosswalk,
+  back: Crosswalk,
+  base: Tally,
+  carried: Tally,
+  source: Text,
+) {
+  require back.is_reverse_of(walk, base), not walk.loses(source)
+  require every target: Text { walk.can_divide(target, base) }
+  require every end: Place { carried.at(end) == walk.restated(base, end) }
+  claim back.restated(carried, :category(source)) == base.at(:category(source))
+
+  targets = back.rows.keys()
+  prove every target in targets {
+    back.moved(carried, target, source) == walk.moved(base, source, target)
+  } by {
+    part_comes_back(walk, base, source, target, back.rows[target])
+  }
+
+  comes_from(back, targets, carried, source)
+  sums.same_terms(
+    targets,
+    target => back.moved(carried, target, source),
+    target => walk.moved(base, source, target),
+  )
+  goes_to(walk, targets, base, source)
+}
+
+proof fn part_comes_back(walk: Crosswalk, base: Tally, source: Text, target: Text, row: Tally) {
+  (start, end) = (Place.category(source), Place.category(target))
+
+  require walk.is_reversed_row(target, base, row), walk.can_divide(target, base)
+
+  claim walk.restated(base, end).mul(row.at(start)) == walk.moved(base, source, target)
+
+  total = walk.restated(base, end)
+  rational.identities(total)
+  if not walk.is_linked(source, target) {
+    rational.identities(base.at(start))
+  } else if not walk.is_merged(target) {
+    comes_from(walk, [source], base, target)
+    rational.identities(walk.moved(base, source, target))
+  } else if total == zero() {
+    // No part is negative, so parts that add up to 0 are all 0.
+    prove every each: Place { not base.at(each).mul(walk.weight(each, end)).is_negative() } by {
+      rational.identities(base.at(each))
+      if walk.leads(each, end) { rational.signs(base.at(each), walk.weight(each, end)) }
+    }
+
+    sums.none_negative(base.amounts.keys(), each => base.at(each).mul(walk.weight(each, end)))
+    rational.identities(walk.weight(start, end))
+  } else {
+    rational.commutative(total, row.at(start))
   }
 }
