@@ -128,7 +128,8 @@ pub fn Figures.total(self) -> Fraction { @grand_total }
 // total. Those with the largest remainders go up. Do this last, since it loses exactness.
 pub fn Figures.rounded(self, unit: Fraction = Fraction(1)) -> Figures {
   require not unit.is_negative() and not unit.is_zero()
-  claim result.total() == @total()
+  claim result.scheme == @scheme and result.total() == @total()
+  claim rounding.is_rounding_of(result.tally, @tally, unit.exact())
 
   Figures.of_tally(@scheme, rounding.to_multiples(@tally, @grand_total, unit), @grand_total)
 }

@@ -97,7 +97,18 @@ pub fn Fraction.mul(self, other: Fraction) -> Fraction {
 }
 
 // Returns none if `divisor` is 0.
-pub fn Fraction.div(self, divisor: Fraction) -> Fraction? { @mul(try divisor.reciprocal()) }
+pub fn Fraction.div(self, divisor: Fraction) -> Fraction? {
+  claim (result is none) == (divisor.exact() == rational.zero())
+  claim if result is some(quotient) { quotient.exact().mul(divisor.exact()) == @exact() }
+
+  inverse = try divisor.reciprocal()
+  proof {
+    rational.mul_is_associative(@exact(), inverse.exact(), divisor.exact())
+    rational.identities(@exact())
+  }
+
+  @mul(inverse)
+}
 
 // Returns none for 0.
 pub fn Fraction.reciprocal(self) -> Fraction? {
@@ -113,7 +124,19 @@ pub fn Fraction.reciprocal(self) -> Fraction? {
 
 // Rounds to a whole number.
 pub fn Fraction.round(self, rounding: Round) -> Fraction {
+  claim if rounding is :floor { result.exact() == ratio(@exact().floor(), 1) }
+
   whole = @numerator.div_rounded(@denominator, rounding) else panic("a denominator isn't 0")
+  proof rational.same_floor(
+    @exact().above,
+    @exact().below,
+    @numerator.value(),
+    @denominator.value(),
+  )
+  prove if rounding is :floor {
+    whole.value() == @numerator.value().floor_div(@denominator.value())
+  }
+
   Fraction.from_integer(whole)
 }
 

@@ -37,6 +37,15 @@ pub spec fn Rational.is_below(self, other: Rational) -> Bool {
   @above * other.below < other.above * @below
 }
 
+pub spec fn Rational.floor(self) -> Int { @above.floor_div(@below) }
+
+// The greatest multiple of `unit` that isn't above this. The unit has to be above 0.
+pub spec fn Rational.rounded_down(self, unit: Rational) -> Rational {
+  opaque
+  if unit.above <= 0 { return self }
+  ratio((@above * unit.below).floor_div(@below * unit.above), 1).mul(unit)
+}
+
 pub proof fn equal_ratios(a: Int, b: Int, c: Int, d: Int) {
   require b > 0, d > 0, a * d == c * b
   claim ratio(a, b) == ratio(c, d)
@@ -176,6 +185,26 @@ pub proof fn rest_of_one(x: Rational, rest: Rational) {
   sum_of_ratios(x.above, x.below, rest.above, rest.below)
   prove x.above * rest.below + rest.above * x.below == x.below * rest.below
   if rest.above == 0 { equal_ratios(0, rest.below, 0, 1) }
+}
+
+pub proof fn same_floor(a: Int, b: Int, c: Int, d: Int) {
+  require b > 0, d > 0, a * d == c * b
+  claim a.floor_div(b) == c.floor_div(d)
+
+  whole = a.floor_div(b)
+  same_sign(a - whole * b, d, c - whole * d, b)
+  same_sign(a - (whole + 1) * b, d, c - (whole + 1) * d, b)
+}
+
+pub proof fn whole_units(units: Rational, unit: Rational) {
+  require not unit.is_negative(), unit != zero()
+  claim units.mul(unit).rounded_down(unit) == ratio(units.floor(), 1).mul(unit)
+
+  x = units.mul(unit)
+  is_own_ratio(unit)
+  if unit.above == 0 { equal_ratios(0, unit.below, 0, 1) }
+  prove x == ratio(units.above * unit.above, units.below * unit.below)
+  same_floor(x.above * unit.below, x.below * unit.above, units.above, units.below)
 }
 
 proof fn is_own_ratio(x: Rational) { claim x == ratio(x.above, x.below) }

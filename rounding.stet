@@ -1,19 +1,36 @@
 // Rounding by largest remainders, which keeps the total.
 
 import ./fraction { Fraction }
-import ./rational
+import ./rational { Rational }
 import ./tally { Amount, Place, Tally }
 
 // What rounding down took off the amount at a place.
 data Remainder { place: Place, value: Fraction }
 
 pub fn to_multiples(exact: Tally, total: Fraction, unit: Fraction) -> Tally {
+  proved require not unit.exact().is_negative()
   claim result.sum() == total.exact()
+  claim is_rounding_of(result, exact, unit.exact())
 
   var rounded = Tally(), remainders = List<Remainder>()
   for place, amount in exact.amounts {
+    invariant every each: Place {
+      rounded.has(each) == (exact.has(each) and not _rest.has(each) and each is not :rounding)
+    }
+
+    invariant every each: Place {
+      if rounded.has(each) {
+        rounded.at(each) == exact.at(each).rounded_down(unit.exact())
+          and rounded.is_marked(each) == exact.is_marked(each)
+      }
+    }
+
+    invariant remainders.all_distinct(each => each.place)
+      and every each in remainders { rounded.has(each.place) }
+
     if place is :rounding { continue }
-    floor = count_units(amount.value, unit, :floor).mul(unit)
+    floor = rounded_down(amount.value, unit)
+    proof rational.identities(floor.exact())
     rounded.add(place, Amount { ..amount, value: floor })
     remainders.push(Remainder { place, value: amount.value.sub(floor) })
   }
@@ -22,9 +39,20 @@ pub fn to_multiples(exact: Tally, total: Fraction, unit: Fraction) -> Tally {
   // above 0. An amount that was round already therefore stays as it is.
   taken = total.sub(exact.value_at(:rounding)).sub(rounded.total())
   spare_units =
-    count_units(taken, unit, :half_even).to_int() else panic("each amount lost under a unit")
+    in_units(taken, unit).round(:half_even).to_int() else panic("each amount lost under a unit")
   remainders.sort_with(is_served_first)
-  for remainder in remainders[..spare_units] {
+  spec floors = rounded
+  prove remainders.all_distinct(each => each.place)
+    and every each in remainders { rounded.has(each.place) }
+  for at, remainder in remainders[..spare_units] {
+    invariant every each: Place {
+      is_served = any earlier in remainders[..at] { earlier.place == each }
+      rounded.at(each)
+          == (if is_served { floors.at(each).add(unit.exact()) } else { floors.at(each) })
+        and rounded.has(each) == floors.has(each)
+        and rounded.is_marked(each) == floors.is_marked(each)
+    }
+
     rounded.add(remainder.place, Amount { value: unit })
   }
 
@@ -51,7 +79,29 @@ fn sort_key(place: Place) -> (Int, Str, Str) {
   }
 }
 
-fn count_units(value: Fraction, unit: Fraction, rounding: Round) -> Fraction {
-  units = value.div(unit) else panic("a unit is above 0")
-  units.round(rounding)
+fn rounded_down(value: Fraction, unit: Fraction) -> Fraction {
+  proved require not unit.exact().is_negative()
+  claim result.exact() == value.exact().rounded_down(unit.exact())
+
+  units = in_units(value, unit)
+  proof rational.whole_units(units.exact(), unit.exact())
+  units.round(:floor).mul(unit)
+}
+
+fn in_units(value: Fraction, unit: Fraction) -> Fraction {
+  value.div(unit) else panic("a unit is above 0")
+}
+
+// Each amount keeps its place and its mark, and is the multiple at or below it, or the next one.
+pub spec fn is_rounding_of(rounded: Tally, exact: Tally, unit: Rational) -> Bool {
+  every place: Place {
+    floor = exact.at(place).rounded_down(unit)
+    if place is not :rounding {
+      rounded.has(place) == exact.has(place)
+        and rounded.is_marked(place) == exact.is_marked(place)
+        and (not exact.has(place)
+          or rounded.at(place) == floor
+          or rounded.at(place) == floor.add(unit))
+    }
+  }
 }
