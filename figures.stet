@@ -192,7 +192,10 @@ spec fn Figures.has_counts(self, counts: [(Str, Int)]) -> Bool {
   @total().exact() == sum_over(counts, ((_, count)) => ratio(count, 1)) and every place: Place {
     @tally.at(place) == sum_over(counts, ((category, count)) => {
       if place is :category(name) and name == category { ratio(count, 1) } else { zero() }
-    }) and not @tally.is_marked(place)
+    })
+      and @tally.has(place)
+        == (any (category, _) in counts { place is :category(name) and name == category })
+      and not @tally.is_marked(place)
   }
 }
 
