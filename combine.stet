@@ -60,9 +60,6 @@ pub fn Crosswalk.blend(parts: [(Crosswalk, Fraction)]) -> Crosswalk fails Proble
   for at, (walk, weight) in parts {
     invariant every name: Text { rows.has(name) == is_source_in(parts[..at], name) }
     invariant every name: Text { enlarged.has(name) == is_enlarged_in(parts[..at], name) }
-    invariant every each, row in rows {
-      is_blended_row(parts, :category(each), row) and row.sum() == one() and row.has_no_negative()
-    }
 
     if weight.is_zero() { continue }
     enlarged.add_all(walk.enlarged)

@@ -171,11 +171,8 @@ fn Crosswalk.links(self) -> List<Link> {
   var links = List<Link>()
   for source, row in @rows {
     invariant @are_own_links(links) and every link in links { not _rest.has(link.source) }
-    invariant every each, done in @rows { _rest.has(each) or has_links_of(each, done, links) }
 
-    more = links_of(source, row)
-    proof more_links(self, links, source, more)
-    links.append(more)
+    links.append(links_of(source, row))
   }
 
   links
@@ -288,7 +285,6 @@ fn with_rest_unmapped(take row: Tally, scheme: Str, source: Str) -> Tally {
 
   claim if succeeds and (old row).has_no_negative() { result.has_no_negative() }
 
-  proof rational.identities(row.sum())
   total = row.total()
   rest = Fraction(1).sub(total)
   proof rational.rest_of_one(total.exact(), rest.exact())

@@ -112,8 +112,6 @@ pub fn Figures.unmapped(self) -> List<Unmapped> {
 
   prove left.all_distinct(item => item.place())
   left.sort_by(item => (item.scheme[..], item.category[..]))
-  prove left.all_distinct(item => item.place())
-  prove every item in left { @tally.holds(item.place(), item.value, item.is_estimated) }
   prove every place, _ in @tally.amounts {
     place is not :unmapped(_, _) or any item in left { item.place() == place }
   }

@@ -91,7 +91,6 @@ internal fn grouped_and_restated(walk: Crosswalk, given: Figures) -> (Groups, Fi
   }
 
   (groups, carried) = (walk.groups(), walk.apply(given))
-  proof comparable_are_apart(walk, groups)
   prove every group in groups.comparable {
     carried.total_in(group.targets) == given.total_in(group.sources)
   } by {

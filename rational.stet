@@ -75,9 +75,6 @@ pub proof fn order_of_ratios(a: Int, b: Int, c: Int, d: Int) {
   claim ratio(c, d).is_below(ratio(a, b)) == (c * b < a * d)
   claim (ratio(a, b) == ratio(c, d)) == (a * d == c * b)
 
-  (x, y) = (ratio(a, b), ratio(c, d))
-  prove (x.above * y.below - y.above * x.below) * (b * d) == (a * d - c * b) * (x.below * y.below)
-  same_sign(x.above * y.below - y.above * x.below, b * d, a * d - c * b, x.below * y.below)
   if a * d == c * b { equal_ratios(a, b, c, d) }
 }
 
@@ -157,7 +154,6 @@ pub proof fn swap_factors(x: Rational, y: Rational, z: Rational) {
 
   mul_is_associative(x, y, z)
   mul_is_associative(y, x, z)
-  commutative(x, y)
 }
 
 pub proof fn signs(x: Rational, y: Rational) {
@@ -165,12 +161,7 @@ pub proof fn signs(x: Rational, y: Rational) {
   claim not x.add(y).is_negative() and not x.mul(y).is_negative()
   claim (x.add(y) == zero()) == (x == zero() and y == zero())
 
-  is_own_ratio(x)
-  is_own_ratio(y)
-  identities(x)
-  sum_of_ratios(x.above, x.below, y.above, y.below)
   product_of_ratios(x.above, x.below, y.above, y.below)
-  if x.above == 0 { equal_ratios(0, x.below, 0, 1) }
   if y.above == 0 { equal_ratios(0, y.below, 0, 1) }
 }
 
@@ -201,9 +192,6 @@ pub proof fn whole_units(units: Rational, unit: Rational) {
   claim units.mul(unit).rounded_down(unit) == ratio(units.floor(), 1).mul(unit)
 
   x = units.mul(unit)
-  is_own_ratio(unit)
-  if unit.above == 0 { equal_ratios(0, unit.below, 0, 1) }
-  prove x == ratio(units.above * unit.above, units.below * unit.below)
   same_floor(x.above * unit.below, x.below * unit.above, units.above, units.below)
 }
 

@@ -45,7 +45,6 @@ fn Crosswalk.reversed_row(self, target: Text, links: [Link], base: Figures) -> T
   // The base says nothing of the part from outside the old scheme, so it's assumed to be 0.
   if @enlarged.has(target) {
     proof rational.identities(origins.sum())
-    proof rational.identities(zero())
     origins.add(:unmapped(@to, target), Amount { value: Fraction(0) })
   }
 

@@ -33,7 +33,6 @@ pub proof fn joined<T: Exact>(xs: [T], ys: [T], term: fn(T) -> Rational) {
   if ys.size > 0 {
     earlier = ys[..ys.size - 1]
     joined(xs, earlier, term)
-    prove identical((xs + ys)[..xs.size + ys.size - 1], xs + earlier)
     rational.add_is_associative(sum_over(xs, term), sum_over(earlier, term), term(ys[ys.size - 1]))
   }
 }
@@ -105,7 +104,6 @@ proof fn added<T: Exact>(
   require every item in items { both(item) == f(item).add(g(item)) }
   claim sum_over(items, both) == sum_over(items, f).add(sum_over(items, g))
 
-  rational.identities(zero())
   if items.size > 0 {
     (earlier, last) = (items[..items.size - 1], items[items.size - 1])
     added(earlier, f, g, both)

@@ -89,7 +89,6 @@ proof fn blended_weight(
       part.1.exact().mul(part.0.weight(start, end)) == share.mul(part.1.exact())
     } by {
       rational.commutative(share, part.1.exact())
-      rational.identities(share)
       rational.identities(part.0.weight(start, end))
     }
 
@@ -99,6 +98,5 @@ proof fn blended_weight(
       ((_, weight)) => weight.exact(),
       ((walk, weight)) => weight.exact().mul(walk.weight(start, end)),
     )
-    rational.identities(share)
   }
 }

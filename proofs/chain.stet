@@ -147,8 +147,6 @@ proof fn marks_agree(routes: Routes, end: Place) {
     } by {
       reaches_its_ends(next, midway, stepped, middle)
     }
-
-    prove stepped.has(end) and (stepped.is_marked(end) or not direct.is_marked(end))
   }
 
   if stepped.has(end) {

@@ -11,16 +11,6 @@ spec fn places_of(names: [Text]) -> [Place] {
   names.map(name => Place.category(name))
 }
 
-proof fn comparable_are_apart(walk: Crosswalk, groups: Groups) {
-  require walk.has_groups(groups)
-  claim are_apart(groups.comparable)
-  claim every group in groups.comparable { walk.knows_all(group) and walk.is_closed(group) }
-
-  prove every at, group in groups.comparable {
-    identical(group, (groups.comparable + groups.incomplete)[at])
-  }
-}
-
 proof fn sides_add_up(
   walk: Crosswalk,
   all: Groups,
@@ -32,7 +22,6 @@ proof fn sides_add_up(
   claim comparison.adds_up_to(before, after)
 
   groups = all.comparable
-  comparable_are_apart(walk, all)
   side_adds_up(groups, group => group.sources, before, comparison.left_out_before)
   sums.paired(
     comparison.groups,
@@ -80,7 +69,6 @@ proof fn flattened(groups: [Group], side: fn(Group) -> List<Text>, whole: Figure
   if groups.size > 0 {
     (earlier, last) = (groups[..groups.size - 1], groups[groups.size - 1])
     flattened(earlier, side, whole)
-    prove groups.flat_map(side) == earlier.flat_map(side) + side(last)
     prove every name in side(last) { not earlier.flat_map(side).has(name) }
     sums.joined(earlier.flat_map(side), side(last), name => whole.tally.at(:category(name)))
   }

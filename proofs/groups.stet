@@ -125,6 +125,7 @@ proof fn one_more_union(
 
   claim walk.joins_only_links(sources, targets, after)
 
+  // A set that no link leaves has both ends of this link or neither, and so both roots or neither.
   prove every other: Group {
     if walk.is_closed(other) {
       other.has_number(sources, targets, a) == other.has_number(sources, targets, b)
@@ -154,7 +155,6 @@ proof fn labels_divide(
   prove every i in 0..all.size {
     walk.knows_all(all[i]) and walk.is_closed(all[i]) and walk.is_smallest(all[i])
   } by {
-    label_is_closed(walk, sources, targets, labels, keys[i], all[i])
     label_is_smallest(walk, sources, targets, labels, keys[i], all[i])
   }
 
@@ -176,25 +176,6 @@ proof fn labels_divide(
   }
 }
 
-proof fn label_is_closed(
-  walk: Crosswalk,
-  sources: [Text],
-  targets: [Text],
-  labels: [Size],
-  label: Size,
-  group: Group,
-) {
-  require walk.has_categories(sources, targets), walk.has_labels(sources, targets, labels)
-  require is_group_of(label, labels, sources, targets, group)
-  claim walk.knows_all(group) and walk.is_closed(group)
-
-  prove every source: Text {
-    every target: Text {
-      if walk.is_linked(source, target) { sources.has(source) and targets.has(target) }
-    }
-  }
-}
-
 proof fn label_is_smallest(
   walk: Crosswalk,
   sources: [Text],
@@ -206,23 +187,6 @@ proof fn label_is_smallest(
   require walk.has_labels(sources, targets, labels), labels.has(label)
   require is_group_of(label, labels, sources, targets, group)
   claim walk.is_smallest(group)
-
-  prove group.has_number(sources, targets, labels.find(label) else never)
-  prove every other: Group {
-    if walk.is_closed(other) and group.overlaps(other) { group.is_inside(other) }
-  } by {
-    has_label = other.has_number(sources, targets, label)
-    prove every i, name in sources {
-      other.has_number(sources, targets, i) == other.sources.has(name)
-    }
-
-    prove every j, name in targets {
-      other.has_number(sources, targets, sources.size + j) == other.targets.has(name)
-    }
-
-    prove every name in group.sources { other.sources.has(name) == has_label }
-    prove every name in group.targets { other.targets.has(name) == has_label }
-  }
 }
 
 proof fn sorted_out(walk: Crosswalk, linked: [Group], groups: Groups) {
@@ -232,13 +196,6 @@ proof fn sorted_out(walk: Crosswalk, linked: [Group], groups: Groups) {
   claim walk.has_groups(groups)
 
   both = groups.comparable + groups.incomplete
-  permutation_partition(
-    linked,
-    each => walk.covers_same_ground(each),
-    each => not walk.covers_same_ground(each),
-  )
-  prove is_permutation(both, linked)
-  permutation_has_same_items(both, linked)
   prove every a in linked {
     every b in linked { a.overlaps(b) == b.overlaps(a) }
   }

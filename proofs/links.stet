@@ -47,8 +47,6 @@ proof fn one_more_link(links: [Link], at: Int) {
 proof fn no_links_no_total(links: [Link], source: Text) {
   require every link in links { link.source != source }
   claim given_total(links, source) == zero()
-
-  sums.all_zero(links, link => if link.source == source { link.weight.exact() } else { zero() })
 }
 
 proof fn makes_given_row(links: [Link], from: Str, source: Text, weights: Tally, row: Tally) {
@@ -65,7 +63,6 @@ proof fn makes_scaled_row(links: [Link], from: Str, source: Text, weights: Tally
 
   if weights.sum() == zero() {
     tally.sum_of_zero(weights)
-    prove every link in links { not link.leaves(source) }
   } else {
     marked_only_if_split(weights, row)
   }
@@ -74,12 +71,6 @@ proof fn makes_scaled_row(links: [Link], from: Str, source: Text, weights: Tally
 proof fn marked_only_if_split(weights: Tally, row: Tally) {
   require row.has_proportions_of(weights), every end: Place { not weights.is_marked(end) }
   claim every end: Place { row.amounts.size > 1 or not row.is_marked(end) }
-
-  prove every place, share in weights.amounts {
-    not weights.is_marked(place) and not share.is_estimated
-  }
-
-  prove weights.is_split() == (weights.amounts.size > 1)
 
   if weights.amounts.size > 1 {
     places = weights.amounts.keys()

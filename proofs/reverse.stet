@@ -37,18 +37,10 @@ spec fn Crosswalk.are_links_into(self, target: Text, links: [Link]) -> Bool {
     }
 }
 
-proof fn more_links(walk: Crosswalk, links: [Link], source: Text, more: [Link]) {
-  require walk.are_own_links(links), every link in links { link.source != source }
-  require walk.rows.get(source) is some(row) and are_links_in(source, row, more)
-  claim walk.are_own_links(links + more)
-}
-
 proof fn filtered_links(walk: Crosswalk, all: [Link], target: Text, links: [Link]) {
   require walk.are_own_links(all), every source, row in walk.rows { has_links_of(source, row, all) }
   require identical(links, all.filter(link => link.target == target))
   claim walk.are_links_into(target, links)
-
-  prove links.all_distinct(link => (link.source, link.target))
 }
 
 spec fn Link.put_in(self, is_alone: Bool, base: Tally) -> Rational {
@@ -94,15 +86,11 @@ proof fn merged_by_links(walk: Crosswalk, target: Text, links: [Link], base: Tal
   claim walk.can_divide(target, base)
     == (links.size == 1 or every link in links { has_base(link.source, base) })
 
-  prove every link in links { walk.is_linked(link.source, target) }
-
   if links.size > 1 {
     prove links[0].source != links[1].source
       and walk.is_linked(links[0].source, target)
       and walk.is_linked(links[1].source, target)
   }
-
-  prove walk.is_merged(target) == (links.size > 1)
 }
 
 proof fn origins_by_source(
@@ -150,8 +138,6 @@ proof fn makes_reversed_row(
 
   if origins.sum() == zero() {
     tally.sum_of_zero(origins)
-    prove walk.is_merged(target)
-      or every source, _ in walk.rows { not walk.is_linked(source, target) }
   } else {
     marked_only_if_split(origins, row)
     prove every end: Place { row.at(end).mul(one()) == row.at(end) } by {
