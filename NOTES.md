@@ -38,7 +38,9 @@
 - A restated figure only counts the figures that were given. That its category also covers ground
   outside their scheme isn't a split, so it shows in `groups()` and not as a mark.
 - Rounding keeps the grand total, but not each group's total, and leaves the marks as they were. Equal
-  remainders go up in order of name, mapped before unmapped. A rounding difference is carried unchanged
-  through later crosswalks.
+  remainders go up in the order that they're listed: mapped ones by category, and then unmapped ones by
+  scheme and then category. If the remainders come to exactly half a unit over, an even number go up.
+- A rounding difference is carried unchanged through later crosswalks, and `compare` shows it with
+  what's left out. Rounding again adds to it, so it can then be more than half a unit.
 - `Fraction.parse` refuses more than 5,000 digits, or an exponent beyond that, unless it's given a
   higher `max_digits`.

@@ -68,26 +68,57 @@ denominator grows with each. NOTES.md has the finer rules.
 
 ## What's proved
 
-These hold for every call that returns. meaning.stet defines the terms, and laws.stet has the last two.
+These hold for every call that returns. It isn't proved that a call never panics. meaning.stet defines
+the terms, and laws.stet has the rules that take several calls.
 
-- In every crosswalk, however it was made, an old category's shares and its unmapped part add up to
-  exactly 1.
-- Figures, their unmapped amounts and any rounding difference add up to exactly `total()`, which neither
-  `apply` nor `rounded` changes.
-- Each result of `apply` is the sum of figure times weight. It's marked exactly when a figure that leads
-  to it was split or was an estimate. A category that the crosswalk doesn't know is unmapped under its
-  own name. Only figures from the wrong scheme are refused.
-- A chain gives the same values, marks and unmapped amounts as its two steps in turn.
-- A result with no mark gets each figure whole or not at all.
+- **Totals.** In every crosswalk, however it was made, an old category's shares and its unmapped part
+  add up to exactly 1, and none is negative. `mapped()`, `unmapped()` and `rounding_difference()` add up
+  to exactly `total()`, which neither `apply` nor `rounded` changes.
+- **Figures.** `of` and `add` store the values and marks that they're given, and `get`, `mapped` and
+  `unmapped` show them. The lists have each amount once, in order of scheme and then category.
+- **Links.** A new crosswalk has the weights of its links, or if it's `normalized`, their proportions.
+  The rest is unmapped under the category's own name. Links are refused exactly if one is negative, if
+  one above 0 is repeated, or, unless they're normalized, if a category's add up to more than 1.
+- **Applying.** Each result is the sum of figure times weight. It's marked exactly when a figure that
+  leads to it was split or was an estimate, and a result with no mark gets each figure whole or not at
+  all. No result is negative unless an amount that was given is. A category that the crosswalk doesn't
+  know is unmapped under its own name. Only figures from the wrong scheme are refused.
+- **Chaining.** A chain gives the same values, marks and unmapped amounts as its two steps in turn. It
+  records each category that gained ground midway.
+- **Blending.** A blend gives the weighted average of what its crosswalks give. A category is split if
+  one of them splits it, or they send it to different places. One of weight 0 adds no share, mark,
+  category or gained ground. Only unlike schemes, or weights that are negative or don't add up to 1, are
+  refused.
+- **Reversing.** Every link is turned around, even a share of 0, and a merged category is divided as
+  its base was made up. The restated base comes back exactly to each category that had no unmapped part.
+  A base is refused only if it's from the wrong scheme, or a merged category's is missing or negative.
+- **Groups.** Each of `sources()` and `targets()` is in exactly one group. No link leaves a group, and
+  no group can be divided without cutting one. A group is comparable exactly if it neither lost nor
+  gained ground, and `apply` then keeps its total, whatever the weights and figures are.
+- **Comparing.** Each comparable group has the totals of its own figures, and is marked exactly if one
+  of them is. Everything else is left out with its value and mark, so each side adds up to its total.
+- **Rounding.** Each figure and unmapped amount keeps its name and mark, and becomes either the multiple
+  of the unit at or below it, or the next one. Which of the two is only tested.
+- **Fractions** add, subtract, multiply, divide and `compare` exactly.
+
+The proofs take the claims of Stet's own libraries as given, such as those of big integers and sorting.
 
 ## What's only tested
 
-- That a new crosswalk has the weights of its links, that a blend is the weighted average, and that the
-  groups are the smallest. These are compared with plain models on generated schemes.
-- That a reversed crosswalk takes the base back, and the totals of `compare`.
-- That rounding moves each amount by less than a unit, and leaves a difference of at most half a unit.
-- Looking up, listing and printing figures, and reading, printing and reducing fractions.
+- That the largest remainders are rounded up, and how ties go. That an amount which is round already
+  stays so, and that one rounding adds at most half a unit to the difference.
+- The order of the groups, and of the names in each.
+- That a category with an unmapped part gets the rest of its base back, and that reversing by a base
+  above 0 doesn't change which groups are comparable.
+- Which `Problem` a refusal gives, and all printed text.
+- Reading and converting fractions, and that they're in lowest terms. `==` on fractions and on figures
+  relies on that.
 
-Two things are checked at run time, and panic if a caller gets them wrong: `Fraction(a, b)` needs a `b`
-other than 0, and `rounded` needs a unit above 0. Each factor that's canceled from a fraction is also
-checked to divide it exactly, which the proofs rely on.
+tests/ also compares the proved calls with plain models on generated schemes, including chains, blends
+and reversals in any order, and test/large.stet runs them on 100,000 categories.
+
+## What's checked at run time
+
+Two things panic if a caller gets them wrong: `Fraction(a, b)` needs a `b` other than 0, and `rounded`
+needs a unit above 0. Each factor that's canceled from a fraction is checked to divide it exactly, and
+rounding checks that it has no more units to hand out than amounts. The proofs rely on both.

@@ -2,6 +2,8 @@
 
 part of crosswalk
 
+// ### Applying and chaining
+
 // Each result is the sum of figure times weight. It's there if some figure leads to it, and it's
 // marked if one of those was split, or was an estimate already.
 spec fn Crosswalk.restates(self, given: Tally, carried: Tally) -> Bool {
@@ -83,6 +85,8 @@ spec fn Crosswalk.left_at(self, start: Place) -> Place {
   if start is :category(source) { :unmapped(@from, source) } else { start }
 }
 
+// ### Ground that's covered, lost or gained
+
 spec fn Crosswalk.reaches(self, target: Text) -> Bool {
   any _, row in @rows { row.has(:category(target)) }
 }
@@ -100,6 +104,8 @@ spec fn gains_ground(first: Crosswalk, next: Crosswalk, target: Text) -> Bool {
     row.has(:category(target)) and (first.enlarged.has(middle) or not first.reaches(middle))
   }
 }
+
+// ### Making a crosswalk from links
 
 // No weight is negative, and no link above 0 is given twice.
 spec fn are_valid(links: [Link]) -> Bool {
@@ -161,6 +167,8 @@ spec fn has_given_places(
   }
 }
 
+// ### Blending
+
 spec fn can_blend(parts: [(Crosswalk, Fraction)]) -> Bool {
   have_same_schemes(parts) and has_no_negative_weight(parts) and total_weight(parts) == one()
 }
@@ -207,6 +215,8 @@ spec fn is_blended_row(parts: [(Crosswalk, Fraction)], start: Place, row: Tally)
 spec fn average_weight(parts: [(Crosswalk, Fraction)], start: Place, end: Place) -> Rational {
   sum_over(parts, ((walk, weight)) => weight.exact().mul(walk.weight(start, end)))
 }
+
+// ### Groups
 
 // A share of 0 is a link too.
 spec fn Crosswalk.is_linked(self, source: Text, target: Text) -> Bool {
@@ -282,6 +292,8 @@ spec fn Group.is_inside(self, other: Group) -> Bool {
     and every target in @targets { other.targets.has(target) }
 }
 
+// ### Comparing
+
 spec fn Comparison.is_by(self, groups: [Group], before: Figures, after: Figures) -> Bool {
   @groups.size == groups.size
     and (every at, group in groups { @groups[at].are_of(group, before, after) })
@@ -303,6 +315,8 @@ spec fn Comparison.adds_up_to(self, before: Figures, after: Figures) -> Bool {
   earlier.add(@left_out_before.total().exact()) == before.total().exact()
     and later.add(@left_out_after.total().exact()) == after.total().exact()
 }
+
+// ### Reversing
 
 spec fn Crosswalk.is_reverse_of(self, walk: Crosswalk, base: Tally) -> Bool {
   @from == walk.to
