@@ -2,7 +2,6 @@
 // reach crosswalks that no list of links can make: ones with shares of 0, splits that were joined
 // again, and ground from outside the old scheme.
 
-import arrays
 import crosswalk { Crosswalk, Figures, Fraction, Group }
 import ./model { Code, Grid }
 
@@ -10,12 +9,13 @@ import ./model { Code, Grid }
 type Fate = unknown | kept | moved(Code) | split(Code, Code) | shrunk(Code)
 type Revision = [Fate; 4]
 type Thirds = Int where 0 <= it <= 3
+type Count = Int where 0 <= it <= 3  // So that a base is often 0.
 
 type Step =
   | append(Revision)
   | prepend(Revision)
   | blend_with_chain(Revision, Revision, weight: Thirds)
-  | go_back(base: [Thirds; 4])
+  | go_back(base: [Count; 4])
 
 type Steps = List<Step> where it.size <= 6
 
@@ -45,7 +45,8 @@ test "any mix of chains, blends and reversals agrees with the model" (
         plain = mixed([(plain, kept), (plain_head.then(plain_tail), added)])
       }
       :go_back(base) => {
-        walk = walk.reversed(model.base_of(plain.from, arrays.map(base, count => u8(count))))
+        counts = Code.all.map(code => (code.name, Int(base[Int(code)])))
+        walk = walk.reversed(Figures.of(plain.from, counts))
         plain = plain.turned(base)
       }
     }
@@ -148,7 +149,7 @@ fn mixed(parts: [(Flows, Fraction)]) -> Flows {
   Flows(parts[0].0.from, parts[0].0.to, flows)
 }
 
-fn Flows.turned(self, base: [Thirds; 4]) -> Flows {
+fn Flows.turned(self, base: [Count; 4]) -> Flows {
   var flows = Code.all.flat_map(target => @back_from(target, base))
   for flow in @flows {
     if flow.left_in is not none and flow.source is some(source) {
@@ -159,7 +160,7 @@ fn Flows.turned(self, base: [Thirds; 4]) -> Flows {
   Flows(@to, @from, flows)
 }
 
-fn Flows.back_from(self, target: Code, base: [Thirds; 4]) -> List<Flow> {
+fn Flows.back_from(self, target: Code, base: [Count; 4]) -> List<Flow> {
   arrivals = @into(target)
   var flows = arrivals.filter_map(flow => {
     source = try flow.source
