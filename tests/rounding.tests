@@ -47,6 +47,24 @@ test "if the remainders come to half a unit over, an even number of them go up" 
   expect "{figures}" == "a: 10\nb: 10\nc: 0\nrounding difference: -5"
 }
 
+test "an exact figure is rounded alike however another one is split" {
+  part = each(1..14)
+  walk = Crosswalk("old", "new", [
+    Link("a", "x"),
+    Link("b", "y", Fraction(part, 14)),
+    Link("b", "z", Fraction(14 - part, 14)),
+  ])
+
+  rounded = walk.apply(Figures.of("old", [("a", 44), ("b", 14)])).rounded(Fraction(10))
+  expect "{rounded.mapped()[0]}" == "x: 40"
+}
+
+test "a total that's halfway is rounded alike however it's split" {
+  walk = Crosswalk("old", "new", [Link("a", "x", Fraction(each(1..=15), 15))])
+  rounded = walk.apply(Figures.of("old", [("a", 15)])).rounded(Fraction(10))
+  expect "{rounded.rounding_difference()}" == "-5"
+}
+
 test "rounding again adds to the difference, and doesn't hand it out" {
   figures = Figures.of("old", [("a", 14)]).rounded(Fraction(10)).rounded(Fraction(3))
   expect "{figures}" == "a: 9\nrounding difference: 5"
