@@ -15,7 +15,7 @@
 2. What has nowhere to go is shown as unmapped, under the scheme and category where it was left.
 3. A chained crosswalk gives me the same figures, marks and unmapped amounts as its steps in turn.
 4. A result is marked as estimated if any part of it came through a split, or from an estimate, and
-   not otherwise.
+   not otherwise. One with no mark is the same whatever weights were assumed, even after rounding.
 5. A blend gives the weighted average of what its crosswalks give, and a reversed crosswalk takes the
    restated base back to where it came from.
 6. A comparable group has the same total in both schemes whatever the weights are, and no smaller
@@ -39,7 +39,9 @@
   outside their scheme isn't a split, so it shows in `groups()` and not as a mark.
 - Rounding keeps the grand total, but not each group's total, and leaves the marks as they were. Equal
   remainders go up in the order that they're listed: mapped ones by category, and then unmapped ones by
-  scheme and then category. If the remainders come to exactly half a unit over, an even number go up.
+  scheme and then category. If the remainders come to exactly half a unit over, one more goes up.
+- Amounts with no mark are rounded among themselves, to the multiple nearest their own total. The
+  estimates share the units that are left.
 - A rounding difference is carried unchanged through later crosswalks, and `compare` shows it with
   what's left out. Rounding again adds to it, so it can then be more than half a unit.
 - `Fraction.parse` refuses more than 5,000 digits, or an exponent beyond that, unless it's given a

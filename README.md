@@ -54,7 +54,7 @@ with `stet build demo/main.stet -o tmp/demo`, and run `tmp/demo`.
 | `Figures.of(scheme, counts)` | Makes figures from whole numbers. For others, start from `Figures(scheme)` and call `add(category, value)`. |
 | `get(category)`, `mapped()`, `unmapped()` | Give each `value`, and whether it `is_estimated`. |
 | `total()` | The grand total, including what's unmapped. |
-| `rounded(unit)` | Rounds by largest remainders, to whole numbers or a unit such as `Fraction(1, 100)`. If the total isn't a multiple of the unit, the rest is in `rounding_difference()`. |
+| `rounded(unit)` | Rounds by largest remainders, to whole numbers or a unit such as `Fraction(1, 100)`. Estimates are ranked apart from the rest. If the total isn't a multiple of the unit, the rest is in `rounding_difference()`. |
 
 Figures have to be amounts that add up, and may be negative. For a rate or an average, restate its
 numerator and its denominator separately.
@@ -107,6 +107,7 @@ The proofs take the claims of Stet's own libraries as given, such as those of bi
 
 - That the largest remainders are rounded up, and how ties go. That an amount which is round already
   stays so, and that one rounding adds at most half a unit to the difference.
+- That a rounded result with no mark, and the rounding difference, don't depend on any weight.
 - The order of the groups, and of the names in each.
 - That a category with an unmapped part gets the rest of its base back, and that reversing by a base
   above 0 doesn't change which groups are comparable.

@@ -123,7 +123,8 @@ pub fn Figures.unmapped(self) -> List<Unmapped> {
 pub fn Figures.total(self) -> Fraction { @grand_total }
 
 // Rounds each figure and each unmapped amount up or down to a multiple of `unit`, and keeps the
-// total. Those with the largest remainders go up. Do this last, since it loses exactness.
+// total. Those with the largest remainders go up, but estimates are ranked apart from the rest, so
+// that no result without a mark depends on a split. Do this last, since it loses exactness.
 pub fn Figures.rounded(self, unit: Fraction = Fraction(1)) -> Figures {
   require not unit.is_negative() and not unit.is_zero()
   claim result.scheme == @scheme and result.total() == @total()

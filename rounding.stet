@@ -12,7 +12,7 @@ pub fn to_multiples(exact: Tally, total: Fraction, unit: Fraction) -> Tally {
   claim result.sum() == total.exact()
   claim is_rounding_of(result, exact, unit.exact())
 
-  var rounded = Tally(), remainders = List<Remainder>()
+  var rounded = Tally(), unmarked = List<Remainder>(), marked = List<Remainder>()
   for place, amount in exact.amounts {
     invariant every each: Place {
       rounded.has(each) == (exact.has(each) and not _rest.has(each) and each is not :rounding)
@@ -25,26 +25,61 @@ pub fn to_multiples(exact: Tally, total: Fraction, unit: Fraction) -> Tally {
       }
     }
 
-    invariant remainders.all_distinct(each => each.place)
-      and every each in remainders { rounded.has(each.place) }
+    invariant unmarked.all_distinct(each => each.place)
+      and every each in unmarked { rounded.has(each.place) and not exact.is_marked(each.place) }
+
+    invariant marked.all_distinct(each => each.place)
+      and every each in marked { rounded.has(each.place) and exact.is_marked(each.place) }
 
     if place is :rounding { continue }
     floor = rounded_down(amount.value, unit)
     proof rational.identities(floor.exact())
     rounded.add(place, Amount { ..amount, value: floor })
-    remainders.push(Remainder { place, value: amount.value.sub(floor) })
+    remainder = Remainder { place, value: amount.value.sub(floor) }
+    if amount.is_estimated { marked.push(remainder) } else { unmarked.push(remainder) }
   }
 
-  // Each remainder is less than a unit, so there are never more units to give back than remainders
-  // above 0. An amount that was round already therefore stays as it is.
-  taken = total.sub(exact.value_at(:rounding)).sub(rounded.total())
-  spare_units =
-    in_units(taken, unit).round(:half_even).to_int() else panic("each amount lost under a unit")
+  // Amounts with no mark share only the units that they lost themselves. If they competed with
+  // estimates, an assumed split would decide which way they go.
+  var taken_from_unmarked = Fraction(0)
+  for remainder in unmarked {
+    taken_from_unmarked = taken_from_unmarked.add(remainder.value)
+  }
+
+  unmarked_units = nearest_units(taken_from_unmarked, unit)
+  all_units = nearest_units(total.sub(exact.value_at(:rounding)).sub(rounded.total()), unit)
+  give_back(edit rounded, unmarked, unmarked_units, unit)
+  give_back(edit rounded, marked, all_units - unmarked_units, unit)
+
+  difference = total.sub(rounded.total())
+  proof rational.identities(rounded.sum())
+  if not difference.is_zero() { rounded.add(:rounding, Amount { value: difference }) }
+  rounded
+}
+
+// Half a unit always goes up. If it went to an even count, a split could change the rounded total.
+fn nearest_units(taken: Fraction, unit: Fraction) -> Int {
+  in_units(taken, unit).round(:half_up).to_int() else panic("each amount lost under a unit")
+}
+
+// Adds a unit to the `count` amounts with the largest remainders. Each remainder is less than a
+// unit, so there are never more units than remainders above 0, and a round amount stays as it is.
+fn give_back(edit rounded: Tally, take remainders: List<Remainder>, count: Int, unit: Fraction) {
+  proved require remainders.all_distinct(each => each.place)
+  proved require every each in remainders { rounded.has(each.place) }
+  claim every each: Place {
+    (floors, is_listed) = (old rounded, any listed in old remainders { listed.place == each })
+    rounded.has(each) == floors.has(each)
+      and rounded.is_marked(each) == floors.is_marked(each)
+      and (rounded.at(each) == floors.at(each)
+        or (is_listed and rounded.at(each) == floors.at(each).add(unit.exact())))
+  }
+
   remainders.sort_with(is_served_first)
   spec floors = rounded
   prove remainders.all_distinct(each => each.place)
     and every each in remainders { rounded.has(each.place) }
-  for at, remainder in remainders[..spare_units] {
+  for at, remainder in remainders[..count] {
     invariant every each: Place {
       is_served = any earlier in remainders[..at] { earlier.place == each }
       rounded.at(each)
@@ -55,11 +90,6 @@ pub fn to_multiples(exact: Tally, total: Fraction, unit: Fraction) -> Tally {
 
     rounded.add(remainder.place, Amount { value: unit })
   }
-
-  difference = total.sub(rounded.total())
-  proof rational.identities(rounded.sum())
-  if not difference.is_zero() { rounded.add(:rounding, Amount { value: difference }) }
-  rounded
 }
 
 // Ties go by name, so that equal figures round alike whatever order they were put together in.

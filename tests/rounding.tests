@@ -40,8 +40,10 @@ test "a total that isn't round leaves a difference, which is carried on" {
   expect model.shown_total(restated) == Fraction(2300)
 }
 
-test "if the remainders come to half a unit over, an even number of them go up" {
-  expect "{Figures.of("old", [("a", 15)]).rounded(Fraction(10))}" == "a: 10\nrounding difference: 5"
+test "if the remainders come to half a unit over, one more of them goes up" {
+  count = each(-25, -15, 15, 25)
+  rounded = Figures.of("old", [("a", count)]).rounded(Fraction(10))
+  expect "{rounded}" == "a: {count + 5}\nrounding difference: -5"
 
   figures = Figures.of("old", [("a", 5), ("b", 5), ("c", 5)]).rounded(Fraction(10))
   expect "{figures}" == "a: 10\nb: 10\nc: 0\nrounding difference: -5"
@@ -92,12 +94,18 @@ test "rounding keeps the total and the marks, and moves nothing by a whole unit"
   expect after.map(row => row.label) == before.map(row => row.label)
   expect after.all(row => row.twelfths % step == 0)
 
-  // If two errors were more than a unit apart, moving one unit between them would be closer.
   errors = List.filled_by(before.size, at => after[at].twelfths - before[at].twelfths)
-  expect errors.all(error => error.abs() < step and errors.all(other => error - other <= step))
+  expect errors.all(error => error.abs() < step)
+
+  // If two errors were more than a unit apart, moving one unit between them would be closer.
+  for i, one in before {
+    for j, other in before {
+      if one.is_estimated() == other.is_estimated() { expect errors[i] - errors[j] <= step }
+    }
+  }
 }
 
-test "the largest remainders go up, and equal ones in the order that they're listed" (
+test "the largest remainders of each kind go up, and equal ones in the order that they're listed" (
   draws: [List<Draw>; 2],
   entries: List<Entry>,
   quarters: Quarters,
@@ -111,14 +119,20 @@ test "the largest remainders go up, and equal ones in the order that they're lis
   (before, after, step) = (rows(exact), rows(exact.rounded(unit)), twelfths(unit))
   remainders = before.map(row => row.twelfths.floor_mod(step))
   queue = List.filled_by(before.size, at => at).sorted_by(at => -remainders[at])
-  spare_units = remainders.sum().mul_div(1, step, :half_even) else panic("the numbers are small")
-  for turn, at in queue {
-    floor = before[at].twelfths - remainders[at]
-    expect after[at].twelfths == if turn < spare_units { floor + step } else { floor }
+  unmarked = queue.filter(at => not before[at].is_estimated())
+  marked = queue.filter(at => before[at].is_estimated())
+  all_units = (2 * remainders.sum() + step) / (2 * step)
+  unmarked_units = (2 * unmarked.sum(at => remainders[at]) + step) / (2 * step)
+  raised = unmarked[..unmarked_units] + marked[..all_units - unmarked_units]
+  for at, row in before {
+    floor = row.twelfths - remainders[at]
+    expect after[at].twelfths == if raised.has(at) { floor + step } else { floor }
   }
 }
 
 data Row { label: (Text, Text, Bool), twelfths: Int }
+
+fn Row.is_estimated(self) -> Bool { @label.2 }
 
 fn rows(figures: Figures) -> List<Row> {
   mapped = figures.mapped().map(figure => Row {
