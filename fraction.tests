@@ -1,3 +1,5 @@
+import bytes
+
 type Divisor = i16 where it != 0
 
 test "a fraction is kept in lowest terms" (above: i16, below: Divisor) {
@@ -58,6 +60,12 @@ test "the limit on digits is 5,000 for each part of a number, unless it was save
   expect Fraction.read_saved(text) is not none
 }
 
+test "a saved number with a digit damaged into an exponent is refused" {
+  saved = bytes.encode(Fraction(12_999_999_999))
+  expect bytes.try_decode<Fraction>(saved.replace("2", "e")) is none
+}
+
+expect Fraction.read_saved("1.5e-99999999999999999999") is none
 expect Fraction.parse("1e{Int.min_value()}") is none
 expect Fraction.parse("2/-4") == Fraction(-1, 2)
 expect Fraction(2, 3).to_fixed(2) == "0.67"
