@@ -60,6 +60,23 @@ test "the limit on digits is 5,000 for each part of a number, unless it was save
   expect Fraction.read_saved(text) is not none
 }
 
+test "no reader makes a number far longer than its text" (whole: Int, places: u8?, exponent: i16) {
+  text = if places is some(digits) { "{whole}.{digits}e{exponent}" } else { "{whole}e{exponent}" }
+  for answer in [Fraction.parse(text), Fraction.read(text), Fraction.read_saved(text)] {
+    if answer is some(number) {
+      expect max("{number.numerator}".size, "{number.denominator}".size) <= text.size + 5000
+    } else {
+      expect Int(exponent).abs() > 5000
+    }
+  }
+}
+
+test "what's saved reads back, however long it is" (above: Int, below: Divisor, zeros: [u8; 2]) {
+  scales = zeros.map(hundreds => power_of_ten(Int(hundreds) * 100))
+  number = in_lowest_terms(scales[0].mul_int(above), scales[1].mul_int(below))
+  expect bytes.try_decode<Fraction>(bytes.encode(number)) == number
+}
+
 test "a saved number with a digit damaged into an exponent is refused" {
   saved = bytes.encode(Fraction(12_999_999_999))
   expect bytes.try_decode<Fraction>(saved.replace("2", "e")) is none
