@@ -45,4 +45,5 @@
 - A rounding difference is carried unchanged through later crosswalks, and `compare` shows it with
   what's left out. Rounding again adds to it, so it can then be more than half a unit.
 - `Fraction.parse` refuses more than 5,000 digits, or an exponent beyond that, unless it's given a
-  higher `max_digits`.
+  higher `max_digits`. For a fraction that's read back from bytes or SQL, the limit is the length of
+  its text, if that's more.

@@ -3,7 +3,6 @@
 
 import big { Integer }
 import decimal
-import system
 import ./rational { Rational, ratio }
 
 // It's kept in lowest terms, so `==` compares values.
@@ -178,7 +177,10 @@ pub Fraction is Shown, FromText {
 
   fn read(text: Str) -> Fraction? { Fraction.parse(text) }
 
-  fn read_saved(text: Str) -> Fraction? { Fraction.parse(text, system.no_limit) }
+  // What's saved may be of any length, but it has no exponent, so that's still limited.
+  fn read_saved(text: Str) -> Fraction? {
+    Fraction.parse(text, max(text.size, big.max_decimal_digits))
+  }
 }
 
 fn Fraction.is_whole(self) -> Bool { @denominator.to_int() == 1 }

@@ -51,13 +51,13 @@ test "the limit on digits can be raised" {
   expect Fraction.parse(long, max_digits: 5001) is some(number) and "{number}" == long
 }
 
-test "the limit on digits is 5,000 for each part of a number, unless it was saved" {
+test "the limit on digits is 5,000 for each part of a number, unless they were saved" {
   digits = each(5000, 5001)
   long = "7".repeat(digits)
   text = each("{long}", "{long}/2", "2/{long}", ".{long}", "1e{digits}", "1e-{digits}")
   expect (Fraction.parse(text) is none) == (digits > 5000)
   expect Fraction.read(text) == Fraction.parse(text)
-  expect Fraction.read_saved(text) is not none
+  expect (Fraction.read_saved(text) is none) == (digits > 5000 and text.contains("e"))
 }
 
 test "no reader makes a number far longer than its text" (whole: Int, places: u8?, exponent: i16) {
