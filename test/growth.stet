@@ -11,13 +11,16 @@ const stride = 38_197  // It shares no factor with `size`.
 const max_ratio = 25
 
 data Mismatch { what: Text }
-data TooSlow { what: Text, took: Duration, limit: Duration }
+data TooSlow { calls: List<Text> }
+data Trial { total: Fraction, limit: Duration, slow_calls: List<Text> = [] }
 
-fn check(what: Str, limit: Duration, holds: fn() -> Bool fails crosswalk.Problem) {
+// `call` has to give the grand total, and in time.
+fn Trial.check(edit self, what: Str, call: fn() -> Fraction fails crosswalk.Problem) {
   start = Clock.monotonic()
-  if not holds() { fail Mismatch { what } }
+  if call() != @total { fail Mismatch { what } }
   took = Clock.monotonic() - start
-  if took > limit { fail TooSlow { what, took, limit } }
+  Console.print("{what}: {took.ms()} ms, of {@limit.ms()} allowed")
+  if took > @limit { @slow_calls.push(what) }
 }
 
 // Each category gives a part to one whose code is far away, and they're all in one group.
@@ -38,10 +41,18 @@ fn main() {
 
   start = Clock.monotonic()
   walk = ring(edit rng)
-  limit = (Clock.monotonic() - start) * max_ratio
+  var trial = Trial { total: before.total(), limit: (Clock.monotonic() - start) * max_ratio }
 
   after = walk.apply(before)
-  check("totaling a large group", limit, () => {
-    walk.compare(before, after).groups[0].after == before.total()
-  })
+  country = Crosswalk("new", "country", walk.targets().map(target => Link(target, "all")))
+  empty = Crosswalk("old", "new", [])
+
+  trial.check("applying", () => walk.apply(before).total())
+  trial.check("rounding", () => after.rounded().total())
+  trial.check("going back", () => walk.reversed(before).apply(after).total())
+  trial.check("totaling a large group", () => walk.compare(before, after).groups[0].after)
+  trial.check("totaling what's left out", () => empty.compare(before, after).left_out_after.total())
+  trial.check("merging by a chain", () => walk.chain(country).apply(before).mapped()[0].value)
+  trial.check("merging what was restated", () => country.apply(after).mapped()[0].value)
+  if not trial.slow_calls.is_empty() { fail TooSlow { calls: trial.slow_calls } }
 }
