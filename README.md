@@ -63,8 +63,10 @@ A `Fraction` is exact and of any size. `Fraction.parse` reads "2/3" or "0.375", 
 and `to_float` convert one back. A call that's refused fails with a `Problem` that says why.
 
 With 100,000 categories, a third of them split in each revision, each of these calls takes about half
-a second or less. What's slow is adding thousands of unrelated fractions into one number, since its
-denominator grows with each. NOTES.md has the finer rules.
+a second or less. Adding many unrelated fractions into one number is slower, since its denominator
+grows with each. If areas are the weights, `compare` or `apply` takes up to 6 seconds to total 100,000
+restated figures, and about three times as long for twice as many. Passing each of them to `add` takes
+20 seconds or more, so add tables together before you restate them. NOTES.md has the finer rules.
 
 ## What's proved
 
@@ -116,7 +118,8 @@ The proofs take the claims of Stet's own libraries as given, such as those of bi
   relies on that.
 
 tests/ also compares the proved calls with plain models on generated schemes, including chains, blends
-and reversals in any order, and test/large.stet runs them on 100,000 categories.
+and reversals in any order, and test/large.stet runs them on 100,000 categories. test/growth.stet times
+the calls that add many fractions together.
 
 ## What's checked at run time
 

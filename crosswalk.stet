@@ -192,15 +192,45 @@ fn Crosswalk.carry(self, given: Tally) -> Tally {
   claim @restates(given, result)
   claim if given.has_no_negative() { result.has_no_negative() }
 
-  var carried = Tally()
-  spec var done = 0
-  for place, amount in given.amounts {
-    invariant 0 <= done and done + _rest.size() == given.amounts.size
-    invariant carried.sum() == sum_over(given.amounts.keys()[..done], each => given.at(each))
-    invariant @restates_part(given, given.amounts.keys()[..done], carried)
+  @carry_part(given, given.amounts.keys())
+}
 
-    @send(place, amount, edit carried)
-    spec done += 1
+// Up to this many amounts are carried one by one. It only affects the speed.
+const batch_size = 1024
+
+// Goes by halves for the reason that `Fraction.sum` does, since many amounts may end in one place.
+fn Crosswalk.carry_part(self, given: Tally, starts: [Place]) -> Tally {
+  claim result.sum() == sum_over(starts, start => given.at(start))
+  claim @restates_part(given, starts, result)
+  claim if given.has_no_negative() { result.has_no_negative() }
+  decreases starts.size
+
+  if starts.size <= batch_size { return @carry_batch(given, starts) }
+  (front, back) = (starts[..starts.size / 2], starts[starts.size / 2..])
+  var carried = @carry_part(given, front)
+  carried.add_all(@carry_part(given, back))
+  prove starts == front + back
+  proof sums.joined(front, back, start => given.at(start))
+  prove every end: Place {
+    carried.at(end) == sum_over(starts, start => given.at(start).mul(@weight(start, end)))
+  } by {
+    sums.joined(front, back, start => given.at(start).mul(@weight(start, end)))
+  }
+
+  carried
+}
+
+fn Crosswalk.carry_batch(self, given: Tally, starts: [Place]) -> Tally {
+  claim result.sum() == sum_over(starts, start => given.at(start))
+  claim @restates_part(given, starts, result)
+  claim if given.has_no_negative() { result.has_no_negative() }
+
+  var carried = Tally()
+  for at, start in starts {
+    invariant carried.sum() == sum_over(starts[..at], each => given.at(each))
+    invariant @restates_part(given, starts[..at], carried)
+
+    @send(start, given.amounts[start], edit carried)
   }
 
   carried

@@ -145,16 +145,15 @@ internal fn Figures.sum_of(self, categories: [Text]) -> Amount {
   claim result.value.exact() == @total_in(categories)
   claim result.is_estimated == @has_estimate_in(categories)
 
-  var sum = Amount { value: Fraction(0) }
-  for at, category in categories {
-    invariant sum.value.exact() == @total_in(categories[..at])
-    invariant sum.is_estimated == @has_estimate_in(categories[..at])
-
-    proof rational.identities(sum.value.exact())
-    if @tally.amounts.get(:category(category)) is some(amount) { sum = sum.plus(amount) }
-  }
-
-  sum
+  values = categories.map(category => @tally.value_at(:category(category)))
+  proof sums.paired(
+    values,
+    categories,
+    value => value.exact(),
+    category => @tally.at(:category(category)),
+  )
+  is_estimated = categories.any(category => @get(category) is some(figure) and figure.is_estimated)
+  Amount { value: Fraction.sum(values), is_estimated }
 }
 
 internal fn Figures.without(self, categories: [Text]) -> Figures {

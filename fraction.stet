@@ -4,6 +4,7 @@
 import big { Integer }
 import decimal
 import ./rational { Rational, ratio }
+import ./sums { sum_over }
 
 // It's kept in lowest terms, so `==` compares values.
 pub type Fraction { pub readonly numerator: Integer, pub readonly denominator: Integer }
@@ -65,6 +66,20 @@ pub fn Fraction.add(self, other: Fraction) -> Fraction {
   sum = @numerator.mul(below.right).add(other.numerator.mul(below.left))
   above = factor(sum, below.common)
   Fraction { numerator: above.left, denominator: below.left.mul(below.right).mul(above.right) }
+}
+
+// Adds up each half first. A running total's denominator would grow with each unrelated fraction,
+// so that nearly every addition would be a long one.
+internal fn Fraction.sum(values: [Fraction]) -> Fraction {
+  claim result.exact() == sum_over(values, value => value.exact())
+  decreases values.size
+
+  if values.is_empty() { return Fraction(0) }
+  proof rational.identities(values[0].exact())
+  if values.size == 1 { return values[0] }
+  middle = values.size / 2
+  proof sums.joined(values[..middle], values[middle..], value => value.exact())
+  Fraction.sum(values[..middle]).add(Fraction.sum(values[middle..]))
 }
 
 pub fn Fraction.neg(self) -> Fraction {

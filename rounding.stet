@@ -41,12 +41,7 @@ pub fn to_multiples(exact: Tally, total: Fraction, unit: Fraction) -> Tally {
 
   // Amounts with no mark share only the units that they lost themselves. If they competed with
   // estimates, an assumed split would decide which way they go.
-  var taken_from_unmarked = Fraction(0)
-  for remainder in unmarked {
-    taken_from_unmarked = taken_from_unmarked.add(remainder.value)
-  }
-
-  unmarked_units = nearest_units(taken_from_unmarked, unit)
+  unmarked_units = nearest_units(Fraction.sum(unmarked.map(each => each.value)), unit)
   all_units = nearest_units(total.sub(exact.value_at(:rounding)).sub(rounded.total()), unit)
   give_back(edit rounded, unmarked, unmarked_units, unit)
   give_back(edit rounded, marked, all_units - unmarked_units, unit)

@@ -80,6 +80,41 @@ pub fn Tally.add(edit self, place: Place, take amount: Amount) {
   @amounts[place] = if @amounts.get(place) is some(held) { held.plus(amount) } else { amount }
 }
 
+pub fn Tally.add_all(edit self, other: Tally) {
+  claim @sum() == (old self).sum().add(other.sum())
+  claim every each: Place { @at(each) == (old self).at(each).add(other.at(each)) } by {
+    rational.identities((old self).at(each))
+  }
+
+  claim every each: Place { @has(each) == ((old self).has(each) or other.has(each)) }
+  claim every each: Place {
+    @is_marked(each) == ((old self).is_marked(each) or other.is_marked(each))
+  }
+
+  claim if (old self).has_no_negative() and other.has_no_negative() { @has_no_negative() }
+
+  proof rational.identities(@sum())
+  spec var done = 0
+  for place, amount in other.amounts {
+    spec added = sum_over(other.amounts.keys()[..done], each => other.at(each))
+
+    invariant 0 <= done and done + _rest.size() == other.amounts.size
+    invariant @sum() == (old self).sum().add(added)
+    invariant if (old self).has_no_negative() and other.has_no_negative() { @has_no_negative() }
+    invariant every each: Place {
+      is_done = other.has(each) and not _rest.has(each)
+      held = (old self).at(each)
+      @at(each) == (if is_done { held.add(other.at(each)) } else { held })
+        and @has(each) == ((old self).has(each) or is_done)
+        and @is_marked(each) == ((old self).is_marked(each) or (is_done and other.is_marked(each)))
+    }
+
+    proof rational.add_is_associative((old self).sum(), added, amount.value.exact())
+    @add(place, amount)
+    spec done += 1
+  }
+}
+
 pub fn Tally.value_at(self, place: Place) -> Fraction {
   @amounts.get(place)?.value else Fraction(0)
 }
@@ -93,17 +128,9 @@ pub fn Tally.categories(self) -> List<Text> {
 pub fn Tally.total(self) -> Fraction {
   claim result.exact() == @sum()
 
-  var total = Fraction(0)
-  spec var done = 0
-  for _, amount in @amounts {
-    invariant 0 <= done and done + _rest.size() == @amounts.size
-    invariant total.exact() == sum_over(@amounts.keys()[..done], each => @at(each))
-
-    total = total.add(amount.value)
-    spec done += 1
-  }
-
-  total
+  values = @amounts.map((_, amount) => amount.value)
+  proof sums.paired(values, @amounts.keys(), value => value.exact(), place => @at(place))
+  Fraction.sum(values)
 }
 
 // Divides `amount` among the places of `row`, by the share that each has there.

@@ -7,8 +7,9 @@ import random
 const size = 100_000
 const stride = 38_197  // It shares no factor with `size`.
 
-// The slowest call takes about 5 times as long, and one that adds to a running sum over 100.
-const max_ratio = 25
+// As `stet test` builds this, the slowest call takes about 20 times as long. With a running sum it
+// takes over 100.
+const max_ratio = 60
 
 data Mismatch { what: Text }
 data TooSlow { calls: List<Text> }
