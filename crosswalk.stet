@@ -124,6 +124,7 @@ pub fn Crosswalk.targets(self) -> List<Text> {
 
 // The fraction of an old category that goes to each new one, and the fraction that's unmapped.
 pub fn Crosswalk.shares(self, source: Str) -> Figures {
+  claim result.scheme == @to
   claim @has_shares(:category(source), result.tally) and result.tally.has_no_negative()
 
   var shares = Tally()

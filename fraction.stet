@@ -21,6 +21,10 @@ pub fn Fraction.new(numerator: Int, denominator: Int = 1) -> Fraction {
     is_ratio(result, numerator, denominator)
   }
 
+  claim if denominator < 0 { result.exact() == ratio(-numerator, -denominator) } by {
+    is_ratio(result, -numerator, -denominator)
+  }
+
   in_lowest_terms(Integer.from_int(numerator), Integer.from_int(denominator))
 }
 

@@ -19,6 +19,19 @@ test "arithmetic follows the school rules" (p: i16, q: Divisor, r: i16, s: Divis
   if c == 0 { expect x.div(y) is none } else { expect x.div(y) == Fraction(a * d, b * c) }
 }
 
+test "each way of rounding agrees with Int's" (above: i16, below: Divisor, rounding: Round) {
+  expect Fraction(above, below).round(rounding).to_int() == Int(above).mul_div(1, below, rounding)
+}
+
+test "a decimal or a float is the nearest one" (above: i16, below: Divisor) {
+  places = each(0..=5)
+  scale = 10.pow(places)
+  units = Int(above).mul_div(scale, below, :half_even) else panic("the numbers are small")
+  fraction = Fraction(above, below)
+  expect Fraction.parse(fraction.to_fixed(places)) == Fraction(units, scale)
+  expect fraction.to_float() == F64(above) / F64(below)
+}
+
 test "numbers can outgrow an Int" {
   large = Fraction(Int.min_value(), -1)
   expect "{large.mul(large)}" == "85070591730234615865843651857942052864"

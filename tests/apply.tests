@@ -52,6 +52,8 @@ test "weights can be scaled to add up to 1" {
   expect "{walk.shares("c")}" == "unmapped from c in old: 1"
 }
 
+expect wards().shares(each("Mill", "Isle")).scheme == "2020"
+
 test "figures from another scheme are refused" {
   expect wards().apply(Figures("2020")) fails Problem.wrong_scheme("2010", "2020")
 }
