@@ -8,6 +8,20 @@
   and otherwise a chain and its steps would mark different results.
 - **May a category's weights add up to less than 1?** Here they may. The rest is unmapped, and that
   counts as a split.
+- **Should a figure that covers only part of its category say so?** If 3/4 of Moor became West, then 90
+  in West goes back as "Moor: 90", with no mark, though Moor's other quarter is unknown. Only `groups()`
+  shows it. The alternative is a second mark, for partial figures.
+- **Should going back set aside ground that was annexed?** If Town and the annexed Farm became City,
+  all of City goes back to Town, as an estimate, however large Farm is. To set Farm aside today, reverse
+  each step by its own base, and chain those. The alternative is to refuse such a reversal.
+- **Is a missing figure 0?** `compare` takes it so, and a group with no later figures shows a fall to
+  0, with no mark. That suits sparse tables. The alternative is to leave such a group out.
+- **Should rounding keep each comparable group's total?** Here it keeps only the grand total, so two
+  groups of 1 that are each split in half are rounded to 2 and 0, as estimates.
+- **Should rounding again hand out the earlier difference?** Here 14, rounded to tens and then to ones,
+  is 10 and a difference of 4. Handing that out would move figures that are round already.
+- **Does a link of weight 0 say that two categories overlap?** Here it doesn't, so a new category with
+  only such links is in no group, and counts as annexed in a chain. If it did, groups would be larger.
 
 ## Rules that must always hold
 1. Nothing is lost or invented: the restated figures and what's shown separately add up to exactly the
@@ -31,7 +45,8 @@
 - A category that a blend's crosswalks send to different places is split. If one of them doesn't know
   it, that one's part is unmapped. A crosswalk of weight 0 has no effect, and a negative one is refused.
 - Reversing needs a base amount, of 0 or more, for each old category that shares a new one with
-  another. A base of 0 gives an estimated 0, and if they're all 0 the new category is unmapped.
+  another. A base of 0 gives an estimated 0, and if they're all 0 the new category is unmapped, and
+  its group is incomplete.
 - A category that first appears midway through a chain makes its group incomplete. Going back from a
   new category that took it in assumes that its part is 0, and is marked as estimated. One that's
   wholly new has a group of its own, in a reversed crosswalk too, where all of it is unmapped.

@@ -92,8 +92,9 @@ the terms, and laws.stet has the rules that take several calls.
   category or gained ground. Only unlike schemes, or weights that are negative or don't add up to 1, are
   refused.
 - **Reversing.** Every link is turned around, even a share of 0, and a merged category is divided as
-  its base was made up. The restated base comes back exactly to each category that had no unmapped part.
-  A base is refused only if it's from the wrong scheme, or a merged category's is missing or negative.
+  its base was made up, or is unmapped if that's 0. The restated base comes back exactly to each
+  category that had no unmapped part. A base is refused only if it's from the wrong scheme, or a merged
+  category's is missing or negative.
 - **Groups.** Each of `sources()` and `targets()` is in exactly one group. No link leaves a group, and
   no group can be divided without cutting one. A group is comparable exactly if it neither lost nor
   gained ground, and `apply` then keeps its total, whatever the weights and figures are.
@@ -114,8 +115,8 @@ The proofs take the claims of Stet's own libraries as given, such as those of bi
 - That a category with an unmapped part gets the rest of its base back, and that reversing by a base
   above 0 doesn't change which groups are comparable.
 - Which `Problem` a refusal gives, and all printed text.
-- Reading and converting fractions, and that they're in lowest terms. `==` on fractions and on figures
-  relies on that.
+- Reading and converting fractions, rounding one other than to its floor, and that they're in lowest
+  terms. `==` on fractions and on figures relies on that.
 
 tests/ also compares the proved calls with plain models on generated schemes, including chains, blends
 and reversals in any order, and test/large.stet runs them on 100,000 categories. test/growth.stet times

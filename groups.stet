@@ -9,7 +9,8 @@ pub Group is Shown {
   fn text(self) -> Text { "[{@sources.join(", ")}] -> [{@targets.join(", ")}]" }
 }
 
-// Each category that a crosswalk knows is in exactly one of these groups. Both lists are sorted.
+// Each category that a crosswalk knows is in exactly one of these groups. They're in order of their
+// first source, and those with no source come last.
 pub data Groups {
   comparable: List<Group>,  // Both sides cover the same ground, whatever the weights are.
   incomplete: List<Group>,  // One side has something that the other scheme doesn't cover.
