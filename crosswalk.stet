@@ -210,7 +210,6 @@ fn Crosswalk.carry_part(self, given: Tally, starts: [Place]) -> Tally {
   (front, back) = (starts[..starts.size / 2], starts[starts.size / 2..])
   var carried = @carry_part(given, front)
   carried.add_all(@carry_part(given, back))
-  prove starts == front + back
   proof sums.joined(front, back, start => given.at(start))
   prove every end: Place {
     carried.at(end) == sum_over(starts, start => given.at(start).mul(@weight(start, end)))

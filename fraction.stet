@@ -17,9 +17,7 @@ pub spec fn Fraction.exact(self) -> Rational { ratio(@numerator.value(), @denomi
 // `Fraction(2, 3)` is two thirds, and `Fraction(5)` is five.
 pub fn Fraction.new(numerator: Int, denominator: Int = 1) -> Fraction {
   require denominator != 0
-  claim if denominator > 0 { result.exact() == ratio(numerator, denominator) } by {
-    is_ratio(result, numerator, denominator)
-  }
+  claim if denominator > 0 { result.exact() == ratio(numerator, denominator) }
 
   claim if denominator < 0 { result.exact() == ratio(-numerator, -denominator) } by {
     is_ratio(result, -numerator, -denominator)

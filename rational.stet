@@ -161,7 +161,6 @@ pub proof fn signs(x: Rational, y: Rational) {
   claim not x.add(y).is_negative() and not x.mul(y).is_negative()
   claim (x.add(y) == zero()) == (x == zero() and y == zero())
 
-  product_of_ratios(x.above, x.below, y.above, y.below)
   if y.above == 0 { equal_ratios(0, y.below, 0, 1) }
 }
 

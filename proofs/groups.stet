@@ -130,9 +130,6 @@ proof fn one_more_union(
     if walk.is_closed(other) {
       other.has_number(sources, targets, a) == other.has_number(sources, targets, b)
     }
-  } by {
-    prove other.has_number(sources, targets, i)
-      == other.has_number(sources, targets, sources.size + j)
   }
 }
 
@@ -195,6 +192,7 @@ proof fn sorted_out(walk: Crosswalk, linked: [Group], groups: Groups) {
   require groups.incomplete == linked.filter(each => not walk.covers_same_ground(each))
   claim walk.has_groups(groups)
 
+  // The two lists hold the same groups in another order, so they're still apart.
   both = groups.comparable + groups.incomplete
   prove every a in linked {
     every b in linked { a.overlaps(b) == b.overlaps(a) }
