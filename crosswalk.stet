@@ -103,7 +103,7 @@ pub fn Crosswalk.apply(self, given: Figures) -> Figures fails Problem {
   claim if succeeds and given.tally.has_no_negative() { result.tally.has_no_negative() }
 
   check_scheme(@from, given.scheme)
-  Figures.of_tally(@to, @carry(given.tally), given.total())
+  Figures.of_tally(@to, @carry(given.tally), Set(), given.total())
 }
 
 // The old categories that the crosswalk knows, sorted.
@@ -137,7 +137,7 @@ pub fn Crosswalk.shares(self, source: Str) -> Figures {
   }
 
   @send(:category(source), Amount { value: Fraction(1) }, edit shares)
-  Figures.of_tally(@to, shares, Fraction(1))
+  Figures.of_tally(@to, shares, Set(), Fraction(1))
 }
 
 // The new categories that some old one is linked to.

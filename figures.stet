@@ -8,7 +8,12 @@ import ./rounding
 import ./sums { sum_over }
 import ./tally { Amount, Place, Tally }
 
-pub data Figure { category: Text, value: Fraction, is_estimated: Bool = false }
+pub data Figure {
+  category: Text,
+  value: Fraction,
+  is_estimated: Bool = false,  // Some of it came through a split.
+  is_partial: Bool = false,    // It leaves out a part of its category.
+}
 
 // An amount that had nowhere to go, under the last scheme and category that it reached.
 pub data Unmapped { scheme: Text, category: Text, value: Fraction, is_estimated: Bool = false }
@@ -18,32 +23,38 @@ pub type Figures {
   pub readonly scheme: Text,
   internal readonly tally: Tally,
 
+  // The categories whose figures are partial. Nothing else in a tally can have this mark.
+  internal readonly partial: Set<Text>,
+
   // Adding up a restated tally is slow, as its unlike denominators only cancel at the very end.
   grand_total: Fraction,
 }
   claim @grand_total.exact() == @tally.sum()
+  claim every category in @partial { @tally.has(:category(category)) }
 
 pub Figures is Equal
 
 pub fn Figures.new(scheme: Str) -> Figures {
-  claim result.scheme == scheme and result.tally.amounts.size == 0
+  claim result.scheme == scheme and result.tally.amounts.size == 0 and result.partial.size == 0
 
-  Figures.of_tally(scheme, Tally(), Fraction(0))
+  Figures.of_tally(scheme, Tally(), Set(), Fraction(0))
 }
 
 internal fn Figures.of_tally(
   scheme: Str,
   take amounts: Tally,
+  take partial: Set<Text>,
   take grand_total: Fraction,
 ) -> Figures {
   proved require grand_total.exact() == amounts.sum()
+  proved require every category in partial { amounts.has(:category(category)) }
 
-  Figures { scheme, tally: amounts, grand_total }
+  Figures { scheme, tally: amounts, partial, grand_total }
 }
 
 // Makes figures from whole numbers. Those for the same category are added together.
 pub fn Figures.of(scheme: Str, counts: [(Str, Int)]) -> Figures {
-  claim result.scheme == scheme and result.has_counts(counts)
+  claim result.scheme == scheme and result.has_counts(counts) and result.partial.size == 0
 
   var figures = Figures(scheme)
   for at, (category, count) in counts {
@@ -61,8 +72,14 @@ pub fn Figures.of(scheme: Str, counts: [(Str, Int)]) -> Figures {
   figures
 }
 
-// Adds to a category's figure, which is then an estimate if either part is.
-pub fn Figures.add(edit self, category: Str, take value: Fraction, is_estimated: Bool = false) {
+// Adds to a category's figure, which then has any mark that either part has.
+pub fn Figures.add(
+  edit self,
+  category: Str,
+  take value: Fraction,
+  is_estimated: Bool = false,
+  is_partial: Bool = false,
+) {
   claim @total().exact() == (old self).total().exact().add((old value).exact())
   claim @scheme == old @scheme
   claim every place: Place {
@@ -73,8 +90,13 @@ pub fn Figures.add(edit self, category: Str, take value: Fraction, is_estimated:
       and @tally.is_marked(place) == (before.is_marked(place) or (is_here and is_estimated))
   }
 
+  claim every name: Text {
+    @partial.has(name) == ((old @partial).has(name) or (name == category and is_partial))
+  }
+
   @grand_total = @grand_total.add(value)
   @tally.add(:category(category), Amount { value, is_estimated })
+  if is_partial { @partial.add(category) }
 }
 
 // Returns none if nothing was added or carried to this category.
@@ -83,7 +105,7 @@ pub fn Figures.get(self, category: Str) -> Figure? {
   claim if result is some(figure) { figure.category == category and @holds(figure) }
 
   amount = try @tally.amounts.get(:category(category))
-  Figure { category, value: amount.value, is_estimated: amount.is_estimated }
+  @figure(category, amount)
 }
 
 // The figures in this scheme, sorted by category.
@@ -92,13 +114,18 @@ pub fn Figures.mapped(self) -> List<Figure> {
 
   var figures = @tally.amounts.filter_map((place, amount) => {
     :category(category) = place else return none
-    some(Figure { category, value: amount.value, is_estimated: amount.is_estimated })
+    some(@figure(category, amount))
   })
 
   prove figures.all_distinct(figure => figure.place())
   figures.sort_by(figure => figure.category[..])
   prove figures.all_distinct(figure => figure.place())
   figures
+}
+
+fn Figures.figure(self, category: Str, amount: Amount) -> Figure {
+  Amount { value, is_estimated } = amount
+  Figure { category, value, is_estimated, is_partial: @partial.has(category) }
 }
 
 // What was left behind on the way to this scheme, sorted by scheme and category.
@@ -124,13 +151,15 @@ pub fn Figures.total(self) -> Fraction { @grand_total }
 
 // Rounds each figure and each unmapped amount up or down to a multiple of `unit`, and keeps the
 // total. Those with the largest remainders go up, but estimates are ranked apart from the rest, so
-// that no result without a mark depends on a split. Do this last, since it loses exactness.
+// that only estimates depend on a split. Do this last, since it loses exactness.
 pub fn Figures.rounded(self, unit: Fraction = Fraction(1)) -> Figures {
   require not unit.is_negative() and not unit.is_zero()
   claim result.scheme == @scheme and result.total() == @total()
   claim rounding.is_rounding_of(result.tally, @tally, unit.exact())
+  claim identical(result.partial, @partial)
 
-  Figures.of_tally(@scheme, rounding.to_multiples(@tally, @grand_total, unit), @grand_total)
+  multiples = rounding.to_multiples(@tally, @grand_total, unit)
+  Figures.of_tally(@scheme, multiples, @partial, @grand_total)
 }
 
 // The part of the total that rounded figures can't show. It's 0 unless they were rounded to a unit
@@ -173,7 +202,8 @@ internal fn Figures.without(self, categories: [Text]) -> Figures {
     if not removed.has(place) { rest.add(place, amount) }
   }
 
-  Figures.of_tally(@scheme, rest, rest.total())
+  partial = @partial.filter(category => not removed.has(:category(category)))
+  Figures.of_tally(@scheme, rest, partial, rest.total())
 }
 
 // What a caller is shown adds up to exactly the grand total.
@@ -203,9 +233,10 @@ spec fn Unmapped.place(self) -> Place { :unmapped(@scheme, @category) }
 
 spec fn Figures.holds(self, figure: Figure) -> Bool {
   @tally.holds(figure.place(), figure.value, figure.is_estimated)
+    and figure.is_partial == @partial.has(figure.category)
 }
 
-// The list has each figure once, with its value and its mark, in order.
+// The list has each figure once, with its value and its marks, in order.
 spec fn Figures.has_mapped(self, list: [Figure]) -> Bool {
   (every figure in list { @holds(figure) })
     and (every place, _ in @tally.amounts {
@@ -238,22 +269,26 @@ internal spec fn Figures.has_estimate_in(self, categories: [Text]) -> Bool {
 
 // These are all of `whole` but for `categories`, with the same values and marks.
 internal spec fn Figures.is_rest_of(self, whole: Figures, categories: [Text]) -> Bool {
-  @scheme == whole.scheme and every place: Place {
-    if place is :category(name) and categories.has(name) {
-      not @tally.has(place)
-    } else {
-      @tally.agrees_at(place, whole.tally)
+  @scheme == whole.scheme
+    and (every name: Text {
+      @partial.has(name) == (whole.partial.has(name) and not categories.has(name))
+    })
+    and every place: Place {
+      if place is :category(name) and categories.has(name) {
+        not @tally.has(place)
+      } else {
+        @tally.agrees_at(place, whole.tally)
+      }
     }
-  }
 }
 
 pub Figure is Shown {
-  fn text(self) -> Text { "{@category}: {@value}{mark(@is_estimated)}" }
+  fn text(self) -> Text { "{@category}: {@value}{marks(@is_estimated, @is_partial)}" }
 }
 
 pub Unmapped is Shown {
   fn text(self) -> Text {
-    "unmapped from {@category} in {@scheme}: {@value}{mark(@is_estimated)}"
+    "unmapped from {@category} in {@scheme}: {@value}{marks(@is_estimated, is_partial: false)}"
   }
 }
 
@@ -267,6 +302,9 @@ pub Figures is Shown {
   }
 }
 
-fn mark(is_estimated: Bool) -> Str {
-  if is_estimated { " (estimated)" } else { "" }
+table marks(is_estimated: Bool, is_partial: Bool) -> Str {
+  false | false => ""
+  true  | false => " (estimated)"
+  false | true  => " (partial)"
+  true  | true  => " (estimated, partial)"
 }

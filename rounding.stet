@@ -39,8 +39,8 @@ pub fn to_multiples(exact: Tally, total: Fraction, unit: Fraction) -> Tally {
     if amount.is_estimated { marked.push(remainder) } else { unmarked.push(remainder) }
   }
 
-  // Amounts with no mark share only the units that they lost themselves. If they competed with
-  // estimates, an assumed split would decide which way they go.
+  // Amounts that aren't estimated share only the units that they lost themselves. If they competed
+  // with estimates, an assumed split would decide which way they go.
   unmarked_units = nearest_units(Fraction.sum(unmarked.map(each => each.value)), unit)
   all_units = nearest_units(total.sub(exact.value_at(:rounding)).sub(rounded.total()), unit)
   give_back(edit rounded, unmarked, unmarked_units, unit)

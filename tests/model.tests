@@ -7,7 +7,7 @@ import crosswalk { Crosswalk, Figures, Fraction, Link }
 pub type Code = a | b | c | d
 pub type Sixths = Int where 0 <= it <= 6
 pub data Draw { source: Code, target: Code, sixths: Sixths, takes_rest: Bool }
-pub data Entry { code: Code, value: i8, is_estimated: Bool }
+pub data Entry { code: Code, value: i8, is_estimated: Bool, is_partial: Bool }
 
 pub fn names(codes: [Code]) -> List<Text> { codes.map(code => "{code.name}") }
 
@@ -43,7 +43,7 @@ pub fn Grid.built(self, from: Str, to: Str) -> Crosswalk {
 pub fn figures_of(scheme: Str, entries: [Entry]) -> Figures {
   var figures = Figures(scheme)
   for entry in entries {
-    figures.add(entry.code.name, Fraction(entry.value), entry.is_estimated)
+    figures.add(entry.code.name, Fraction(entry.value), entry.is_estimated, entry.is_partial)
   }
 
   figures

@@ -40,6 +40,14 @@ test "the base of a category that wasn't merged is ignored" {
   expect "{walk.reversed(base).shares("x")}" == "a: 1"
 }
 
+test "a partial base is used like any other" {
+  merge = Crosswalk("old", "new", [Link("a", "x"), Link("b", "x")])
+  var base = Figures.of("old", [("a", 1)])
+  base.add("b", Fraction(3), is_partial: true)
+  returned = merge.reversed(base).apply(Figures.of("new", [("x", 8)]))
+  expect "{returned}" == "a: 2 (estimated)\nb: 6 (estimated)"
+}
+
 test "a merge with no base at all is unmapped" {
   expect "{back([("Hill", 0), ("Mill", 0)]).shares("North")}" == """
     Hill: 0 (estimated)

@@ -72,6 +72,12 @@ test "rounding again adds to the difference, and doesn't hand it out" {
   expect "{figures}" == "a: 9\nrounding difference: 5"
 }
 
+test "a partial figure stays so, and competes with the whole ones" {
+  var figures = Figures.of("old", [("B", 14)])
+  figures.add("A", Fraction(13), is_partial: true)
+  expect "{figures.rounded(Fraction(10))}" == "A: 10 (partial)\nB: 20\nrounding difference: -3"
+}
+
 expect Figures("old").rounded() == Figures("old")
 
 type Quarters = Int where 1 <= it <= 12
@@ -112,7 +118,10 @@ test "the largest remainders of each kind go up, and equal ones in the order tha
 ) {
   // Whole figures are added midway, so that both schemes leave amounts that often tie.
   var midway = Grid(draws[0]).built("v1", "v2").apply(model.figures_of("v1", entries)).rounded()
-  for entry in entries { midway.add(entry.code.name, Fraction(entry.value)) }
+  for entry in entries {
+    midway.add(entry.code.name, Fraction(entry.value), is_partial: entry.is_partial)
+  }
+
   exact = Grid(draws[1]).built("v2", "v3").apply(midway)
 
   unit = Fraction(quarters, 4)
@@ -130,18 +139,18 @@ test "the largest remainders of each kind go up, and equal ones in the order tha
   }
 }
 
-data Row { label: (Text, Text, Bool), twelfths: Int }
+data Row { label: (Text, Text, Bool, Bool), twelfths: Int }
 
 fn Row.is_estimated(self) -> Bool { @label.2 }
 
 fn rows(figures: Figures) -> List<Row> {
   mapped = figures.mapped().map(figure => Row {
-    label: (figures.scheme, figure.category, figure.is_estimated),
+    label: (figures.scheme, figure.category, figure.is_estimated, figure.is_partial),
     twelfths: twelfths(figure.value),
   })
 
   mapped + figures.unmapped().map(left => Row {
-    label: (left.scheme, left.category, left.is_estimated),
+    label: (left.scheme, left.category, left.is_estimated, false),
     twelfths: twelfths(left.value),
   })
 }
