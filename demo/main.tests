@@ -18,7 +18,7 @@ test "the demo restates both censuses, and compares them" {
     Dock: 417 (estimated)
     Hill: 1330 (estimated)
     Mill: 1220 (estimated)
-    Moor: 90
+    Moor: 90 (partial)
     Pier: 288 (estimated)
     total: 3345
 
