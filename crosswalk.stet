@@ -95,7 +95,10 @@ pub fn Crosswalk.normalized(from: Str, to: Str, links: [Link]) -> Crosswalk fail
 pub fn Crosswalk.apply(self, given: Figures) -> Figures fails Problem {
   claim fails == (given.scheme != @from)
   claim if succeeds { result.scheme == @to and result.total() == given.total() }
-  claim if succeeds { @restates(given.tally, result.tally) }
+  claim if succeeds {
+    @restates(given.tally, result.tally) and @marks_partial(given, result)
+  }
+
   claim if succeeds {
     every end: Place { result.tally.at(end) == @restated(given.tally, end) }
   }
@@ -124,7 +127,7 @@ pub fn Crosswalk.targets(self) -> List<Text> {
 
 // The fraction of an old category that goes to each new one, and the fraction that's unmapped.
 pub fn Crosswalk.shares(self, source: Str) -> Figures {
-  claim result.scheme == @to
+  claim result.scheme == @to and result.partial.size == 0
   claim @has_shares(:category(source), result.tally) and result.tally.has_no_negative()
 
   var shares = Tally()

@@ -259,6 +259,11 @@ spec fn Figures.has_unmapped(self, list: [Unmapped]) -> Bool {
     }
 }
 
+// The category has a figure, and it isn't partial.
+internal spec fn Figures.is_whole(self, category: Text) -> Bool {
+  @tally.has(:category(category)) and not @partial.has(category)
+}
+
 internal spec fn Figures.total_in(self, categories: [Text]) -> Rational {
   sum_over(categories, category => @tally.at(:category(category)))
 }

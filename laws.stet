@@ -13,6 +13,10 @@ internal fn chained_and_in_turn(
     result.0.scheme == result.1.scheme and are_alike(result.0.tally, result.1.tally)
   }
 
+  claim if succeeds {
+    every name: Text { result.0.partial.has(name) == result.1.partial.has(name) }
+  }
+
   chained = first.chain(next)
   direct = chained.apply(given)
   midway = first.apply(given)
@@ -69,6 +73,15 @@ internal fn there_and_back(walk: Crosswalk, base: Figures) -> Figures {
     }
   }
 
+  // So whatever comes back short says so.
+  claim if succeeds {
+    every source: Text {
+      if result.is_whole(source) {
+        result.tally.at(:category(source)) == base.tally.at(:category(source))
+      }
+    }
+  }
+
   (back, carried) = (walk.reversed(base), walk.apply(base))
   prove every source: Text {
     if not walk.loses(source) {
@@ -100,8 +113,30 @@ internal fn grouped_and_restated(walk: Crosswalk, given: Figures) -> (Groups, Fi
   (groups, carried)
 }
 
-// A result with no mark owes nothing to an assumed weight: each figure that reaches it arrives
-// whole.
+// A result that isn't partial is final: it stays the same when the missing figures are filled in,
+// and the partial ones are corrected.
+pub proof fn whole_results_are_final(
+  walk: Crosswalk,
+  given: Figures,
+  completed: Figures,
+  target: Text,
+) {
+  end = Place.category(target)
+
+  require given.scheme == walk.from, completed.scheme == walk.from
+  require every source: Text {
+    if given.is_whole(source) {
+      completed.tally.at(:category(source)) == given.tally.at(:category(source))
+    }
+  }
+
+  require walk.apply(given).is_whole(target)
+
+  claim walk.apply(completed).tally.at(end) == walk.apply(given).tally.at(end)
+}
+
+// A result that isn't estimated owes nothing to an assumed weight: each figure that reaches it
+// arrives whole.
 pub proof fn unmarked_results_arrive_whole(
   walk: Crosswalk,
   given: Figures,

@@ -105,6 +105,19 @@ spec fn gains_ground(first: Crosswalk, next: Crosswalk, target: Text) -> Bool {
   }
 }
 
+// Whether the given figures leave out any of a new category.
+spec fn Crosswalk.lacks_part_of(self, target: Text, given: Figures) -> Bool {
+  @enlarged.has(target)
+    or any source, row in @rows { row.has(:category(target)) and not given.is_whole(source) }
+}
+
+spec fn Crosswalk.marks_partial(self, given: Figures, carried: Figures) -> Bool {
+  every name: Text {
+    carried.partial.has(name)
+      == (carried.tally.has(:category(name)) and @lacks_part_of(name, given))
+  }
+}
+
 // ### Making a crosswalk from links
 
 // No weight is negative, and no link above 0 is given twice.

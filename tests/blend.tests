@@ -61,7 +61,7 @@ fn averaged(parts: [(Grid, Int)], piece: Piece) -> List<Piece> {
   var cuts = List<Piece>()
   for (grid, sixths) in parts {
     if sixths > 0 {
-      cuts += grid.cut("old", [Piece { ..piece, grains: piece.grains * sixths / 6 }])
+      cuts += grid.cut_one("old", Piece { ..piece, grains: piece.grains * sixths / 6 })
     }
   }
 

@@ -1,4 +1,4 @@
-// What a mark is for: a result that has none is the same whatever weights were assumed.
+// What the estimated mark is for: a result without it is the same whatever weights were assumed.
 
 import crosswalk { Crosswalk, Figures, Fraction }
 import ./model { Code, Entry, Grid }
@@ -10,7 +10,7 @@ type Revision = [Fate; 4]
 type Route = direct | chained(Revision) | blended(Revision, Guesses) | reversed(bases: [Guesses; 4])
 type Unit = Int where 1 <= it <= 10
 
-test "nothing that's shown without a mark depends on a weight or a base" (
+test "nothing that's shown as exact depends on a weight or a base" (
   revision: Revision,
   route: Route,
   entries: List<Entry>,
@@ -29,7 +29,7 @@ test "nothing that's shown without a mark depends on a weight or a base" (
 }
 
 fn unmarked_lines(figures: Figures) -> Text {
-  "{figures}".lines().filter(line => not line.ends_with("(estimated)")).join("\n")
+  "{figures}".lines().filter(line => not line.contains("(estimated")).join("\n")
 }
 
 fn along(route: Route, first: Revision, person: Int) -> Crosswalk {

@@ -3,7 +3,7 @@
 // again, and ground from outside the old scheme.
 
 import crosswalk { Crosswalk, Figures, Fraction, Group }
-import ./model { Code, Grid }
+import ./model { Code, Entry, Grid }
 
 // What a revision does with one category. Most go whole or nowhere, so that groups stay small.
 type Fate = unknown | kept | moved(Code) | split(Code, Code) | shrunk(Code)
@@ -22,6 +22,7 @@ type Steps = List<Step> where it.size <= 6
 test "any mix of chains, blends and reversals agrees with the model" (
   first: Revision,
   steps: Steps,
+  entries: List<Entry>,
 ) {
   var (walk, plain) = both_of(first, "first", "second")
   for at, step in steps {
@@ -29,12 +30,12 @@ test "any mix of chains, blends and reversals agrees with the model" (
     match step {
       :append(revision) => {
         (next, plain_next) = both_of(revision, plain.to, scheme)
-        walk = walk.chain(next)
+        walk = checked_chain(walk, next, entries)
         plain = plain.then(plain_next)
       }
       :prepend(revision) => {
         (earlier, plain_earlier) = both_of(revision, scheme, plain.from)
-        walk = earlier.chain(walk)
+        walk = checked_chain(earlier, walk, entries)
         plain = plain_earlier.then(plain)
       }
       :blend_with_chain(one, two, thirds) => {
@@ -53,7 +54,14 @@ test "any mix of chains, blends and reversals agrees with the model" (
 
     expect_same_shares(walk, plain)
     expect_same_groups(walk, plain)
+    expect_same_partial_marks(walk, plain, entries)
   }
+}
+
+fn checked_chain(first: Crosswalk, next: Crosswalk, entries: [Entry]) -> Crosswalk {
+  (chained, given) = (first.chain(next), model.figures_of(first.from, entries))
+  expect chained.apply(given) == next.apply(first.apply(given))
+  chained
 }
 
 // A part of `source` ends up in `end`, or was left there in the scheme `left_in`. A flow with no
@@ -183,6 +191,7 @@ fn expect_same_shares(walk: Crosswalk, plain: Flows) {
   expect walk.from == plain.from and walk.to == plain.to
   for source in Code.all {
     shares = walk.shares(source.name)
+    expect not shares.mapped().any(share => share.is_partial)
     found = shares.mapped().map(share => ("", share.category, share.value, share.is_estimated))
       + shares.unmapped().map(left => (left.scheme, left.category, left.value, left.is_estimated))
     expected = plain.out_of(source).map(flow => {
@@ -190,6 +199,17 @@ fn expect_same_shares(walk: Crosswalk, plain: Flows) {
     })
 
     expect found == expected.sorted_by(share => (share.0[..], share.1[..]))
+  }
+}
+
+fn expect_same_partial_marks(walk: Crosswalk, plain: Flows, entries: [Entry]) {
+  restated = walk.apply(model.figures_of(plain.from, entries))
+  for target in Code.all {
+    // The entries behind each flow. Ground from outside the old scheme has none.
+    parts = plain.into(target).map(flow => entries.filter(entry => entry.code == flow.source))
+    is_partial = parts.any(given => given.is_empty() or given.any(entry => entry.is_partial))
+    expected = if parts.all(given => given.is_empty()) { none } else { some(is_partial) }
+    expect restated.get(target.name)?.is_partial == expected
   }
 }
 

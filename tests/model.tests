@@ -56,21 +56,38 @@ pub fn base_of(scheme: Str, counts: [u8; 4]) -> Figures {
 // Small enough that a figure can be cut into sixths three times.
 const grains_per_unit = 216
 
-pub data Piece { code: Code, grains: Int, is_estimated: Bool, left_in: Text? = none }
+// A gap stands for what's missing from a category, and travels just as a piece of a figure does.
+pub data Piece {
+  code: Code,
+  grains: Int,
+  is_estimated: Bool,
+  left_in: Text? = none,
+  is_gap: Bool = false,
+}
+
+fn gap(code: Code) -> Piece { Piece { code, grains: 0, is_estimated: false, is_gap: true } }
 
 pub fn pieces_of(entries: [Entry]) -> List<Piece> {
-  entries.map(entry => Piece {
+  pieces = entries.map(entry => Piece {
     code: entry.code,
     grains: Int(entry.value) * grains_per_unit,
     is_estimated: entry.is_estimated,
   })
+
+  with_gaps(pieces + entries.filter(entry => entry.is_partial).map(entry => gap(entry.code)))
+}
+
+fn with_gaps(pieces: [Piece]) -> List<Piece> {
+  empty =
+    Code.all.filter(code => not pieces.any(piece => piece.code == code and piece.left_in is none))
+  pieces + empty.map(code => gap(code))
 }
 
 pub fn Grid.cut(self, scheme: Str, pieces: [Piece]) -> List<Piece> {
-  pieces.flat_map(piece => @cut_one(scheme, piece))
+  with_gaps(pieces).flat_map(piece => @cut_one(scheme, piece))
 }
 
-fn Grid.cut_one(self, scheme: Str, piece: Piece) -> List<Piece> {
+pub fn Grid.cut_one(self, scheme: Str, piece: Piece) -> List<Piece> {
   if piece.left_in is not none { return [piece] }
   var parts = List<Piece>()
   for target in Code.all {
@@ -95,18 +112,21 @@ fn portion(piece: Piece, sixths: Int) -> Piece {
 }
 
 pub fn expect_to_match(figures: Figures, pieces: [Piece]) {
-  var found = Map<(Text?, Text), (Fraction, Bool)>(), expected = copy found
+  var found = Map<(Text?, Text), (Fraction, Bool, Bool)>(), expected = copy found
   for figure in figures.mapped() {
-    found[(none, figure.category)] = (figure.value, figure.is_estimated)
+    found[(none, figure.category)] = (figure.value, figure.is_estimated, figure.is_partial)
   }
 
   for left in figures.unmapped() {
-    found[(some(left.scheme), left.category)] = (left.value, left.is_estimated)
+    found[(some(left.scheme), left.category)] = (left.value, left.is_estimated, false)
   }
 
   for (left_in, code), heap in pieces.group_by(piece => (piece.left_in, piece.code)) {
-    value = Fraction(heap.sum(piece => piece.grains), grains_per_unit)
-    expected[(left_in, code.name)] = (value, heap.any(piece => piece.is_estimated))
+    known = heap.filter(piece => not piece.is_gap)
+    if known.is_empty() { continue }
+    value = Fraction(known.sum(piece => piece.grains), grains_per_unit)
+    is_partial = left_in is none and known.size < heap.size
+    expected[(left_in, code.name)] = (value, known.any(piece => piece.is_estimated), is_partial)
   }
 
   expect found == expected
