@@ -14,7 +14,7 @@ pub fn Crosswalk.chain(self, next: Crosswalk) -> Crosswalk fails Problem {
   check_scheme(@to, next.from)
   var rows = Map<Text, Tally>()
   for source, _ in @rows { rows[source] = @chained_row(next, source) }
-  Crosswalk { from: @from, to: next.to, rows, enlarged: @enlarged_through(next) }
+  Crosswalk.of_rows(@from, next.to, rows, @enlarged_through(next))
 }
 
 fn Crosswalk.chained_row(self, next: Crosswalk, source: Str) -> Tally {
@@ -77,7 +77,7 @@ pub fn Crosswalk.blend(parts: [(Crosswalk, Fraction)]) -> Crosswalk fails Proble
     }
   }
 
-  Crosswalk { from: parts[0].0.from, to: parts[0].0.to, rows, enlarged }
+  Crosswalk.of_rows(parts[0].0.from, parts[0].0.to, rows, enlarged)
 }
 
 fn check_blend(parts: [(Crosswalk, Fraction)]) {

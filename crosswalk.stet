@@ -1,5 +1,5 @@
 // Weighted mappings from one classification to another. They carry figures across exactly, and mark
-// each result that depends on an assumed split.
+// each result that depends on an assumed split, or leaves out a part of its category.
 
 pub module
 
@@ -37,9 +37,26 @@ pub type Crosswalk {
   pub readonly to: Text,
   rows: Map<Text, Tally>,  // Where one unit of each old category ends up.
   enlarged: Set<Text>,     // New categories that hold something which the old scheme doesn't cover.
+
+  // The old categories that lead to each new one. Without it, restating even one figure would take
+  // a search of every row, to see what's missing.
+  sources_by_target: Map<Text, List<Text>>,
 }
   claim every _, row in @rows { row.sum() == one() }
   claim every _, row in @rows { row.has_no_negative() }
+  claim are_sources_by_target(@rows, @sources_by_target)
+
+fn Crosswalk.of_rows(
+  from: Str,
+  to: Str,
+  take rows: Map<Text, Tally>,
+  take enlarged: Set<Text>,
+) -> Crosswalk {
+  proved require every _, row in rows { row.sum() == one() and row.has_no_negative() }
+
+  sources_by_target = sources_by_target_in(rows)
+  Crosswalk { from, to, rows, enlarged, sources_by_target }
+}
 
 // Makes a crosswalk from the scheme named `from` to the one named `to`. If a category's weights add
 // up to less than 1, the rest of it is unmapped. A link of weight 0 leads nowhere.
@@ -64,7 +81,7 @@ pub fn Crosswalk.new(from: Str, to: Str, links: [Link]) -> Crosswalk fails Probl
     proof makes_given_row(links, from, source, weights, rows[source])
   }
 
-  Crosswalk { from, to, rows, enlarged: Set() }
+  Crosswalk.of_rows(from, to, rows, enlarged: Set())
 }
 
 // Like `new`, but scales each old category's weights so that they add up to 1. Use it when they're
@@ -87,11 +104,12 @@ pub fn Crosswalk.normalized(from: Str, to: Str, links: [Link]) -> Crosswalk fail
     proof makes_scaled_row(links, from, source, weights, rows[source])
   }
 
-  Crosswalk { from, to, rows, enlarged: Set() }
+  Crosswalk.of_rows(from, to, rows, enlarged: Set())
 }
 
 // Restates figures in the new scheme. What was unmapped already stays so, and a category that the
-// crosswalk doesn't know joins it.
+// crosswalk doesn't know joins it. A result is partial if its category gained ground, or if one
+// that leads to it has no figure or a partial one. So where a missing figure means none, give a 0.
 pub fn Crosswalk.apply(self, given: Figures) -> Figures fails Problem {
   claim fails == (given.scheme != @from)
   claim if succeeds { result.scheme == @to and result.total() == given.total() }
@@ -106,7 +124,18 @@ pub fn Crosswalk.apply(self, given: Figures) -> Figures fails Problem {
   claim if succeeds and given.tally.has_no_negative() { result.tally.has_no_negative() }
 
   check_scheme(@from, given.scheme)
-  Figures.of_tally(@to, @carry(given.tally), Set(), given.total())
+  carried = @carry(given.tally)
+  partial = Set.of(carried.categories().filter(target => not @is_covered(target, given)))
+  Figures.of_tally(@to, carried, partial, given.total())
+}
+
+// Whether the given figures account for all of a new category that one of them reaches.
+fn Crosswalk.is_covered(self, target: Text, given: Figures) -> Bool {
+  proved require @reaches(target)
+  claim result == not @lacks_part_of(target, given)
+
+  not @enlarged.has(target)
+    and @sources_by_target[target].all(source => given.has_whole_figure(source))
 }
 
 // The old categories that the crosswalk knows, sorted.
@@ -147,19 +176,7 @@ pub fn Crosswalk.shares(self, source: Str) -> Figures {
 fn Crosswalk.reached(self) -> Set<Text> {
   claim every name: Text { result.has(name) == @reaches(name) }
 
-  var reached = Set<Text>()
-  for _, row in @rows {
-    invariant every name in reached { @reaches(name) }
-    invariant every source, done in @rows {
-      every name: Text {
-        _rest.has(source) or not done.has(:category(name)) or reached.has(name)
-      }
-    }
-
-    reached.extend(row.categories())
-  }
-
-  reached
+  Set.of(@sources_by_target.keys())
 }
 
 fn Crosswalk.loses_part_of(self, source: Str) -> Bool {
@@ -269,6 +286,19 @@ fn Crosswalk.send(self, place: Place, amount: Amount, edit carried: Tally) {
 
 fn check_scheme(expected: Str, found: Str) {
   if found != expected { fail Problem.wrong_scheme(expected, found) }
+}
+
+fn sources_by_target_in(rows: Map<Text, Tally>) -> Map<Text, List<Text>> {
+  claim are_sources_by_target(rows, result)
+
+  var sources = Map<Text, List<Text>>()
+  for source, row in rows {
+    for place, _ in row.amounts {
+      if place is :category(target) { sources.get_or_insert(target, []).push(source) }
+    }
+  }
+
+  sources
 }
 
 fn weights_by_source(links: [Link]) -> Map<Text, Tally> {

@@ -170,6 +170,12 @@ pub fn Figures.rounding_difference(self) -> Fraction {
   @tally.value_at(:rounding)
 }
 
+internal fn Figures.has_whole_figure(self, category: Str) -> Bool {
+  claim result == @is_whole(category)
+
+  @tally.amounts.has(:category(category)) and not @partial.has(category)
+}
+
 internal fn Figures.sum_of(self, categories: [Text]) -> Amount {
   claim result.value.exact() == @total_in(categories)
   claim result.is_estimated == @has_estimate_in(categories)
@@ -260,7 +266,7 @@ spec fn Figures.has_unmapped(self, list: [Unmapped]) -> Bool {
 }
 
 // The category has a figure, and it isn't partial.
-internal spec fn Figures.is_whole(self, category: Text) -> Bool {
+internal spec fn Figures.is_whole(self, category: Str) -> Bool {
   @tally.has(:category(category)) and not @partial.has(category)
 }
 

@@ -91,6 +91,16 @@ spec fn Crosswalk.reaches(self, target: Text) -> Bool {
   any _, row in @rows { row.has(:category(target)) }
 }
 
+spec fn are_sources_by_target(rows: Map<Text, Tally>, sources: Map<Text, List<Text>>) -> Bool {
+  opaque
+  (every _, listed in sources { listed.size > 0 }) and every source: Text {
+    every target: Text {
+      (sources.get(target) is some(listed) and listed.has(source))
+        == (rows.get(source) is some(row) and row.has(:category(target)))
+    }
+  }
+}
+
 spec fn Crosswalk.has_target(self, name: Text) -> Bool { @reaches(name) or @enlarged.has(name) }
 
 spec fn Crosswalk.loses(self, source: Str) -> Bool {

@@ -29,7 +29,7 @@ pub fn Crosswalk.reversed(self, base: Figures) -> Crosswalk fails Problem {
   }
 
   enlarged = Set.of(@rows.keys().filter(source => @loses_part_of(source)))
-  Crosswalk { from: @to, to: @from, rows, enlarged }
+  Crosswalk.of_rows(@to, @from, rows, enlarged)
 }
 
 fn Crosswalk.reversed_row(self, target: Text, links: [Link], base: Figures) -> Tally {

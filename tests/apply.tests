@@ -15,7 +15,7 @@ fn wards() -> Crosswalk {
 fn restated(counts: [(Str, Int)]) -> Text { "{wards().apply(Figures.of("2010", counts))}" }
 
 test "renaming and merging are exact" {
-  expect restated([("Hill", 10), ("Dock", 5), ("Pier", 7)]) == "Harbor: 12\nNorth: 10"
+  expect restated([("Hill", 10), ("Dock", 5), ("Pier", 7)]) == "Harbor: 12\nNorth: 10 (partial)"
 }
 
 test "a result is estimated if any part of it was split" {
