@@ -33,7 +33,14 @@ pub fn Crosswalk.groups(self) -> Groups {
 }
 
 // No weight goes into these totals, so they're estimated only if one of the given figures was.
-pub data GroupTotals { group: Group, before: Fraction, after: Fraction, is_estimated: Bool }
+pub data GroupTotals {
+  group: Group,
+  before: Fraction,
+  after: Fraction,
+  is_estimated: Bool,
+  // One of its categories, on either side, has no figure or a partial one.
+  is_partial: Bool = false,
+}
 
 // Whatever isn't in a comparable group is left out, so each side still adds up to its grand total.
 pub data Comparison { groups: List<GroupTotals>, left_out_before: Figures, left_out_after: Figures }

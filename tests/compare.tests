@@ -30,6 +30,20 @@ test "an estimate on either side marks its group" {
   expect wards().compare(before, after).groups[0].is_estimated
 }
 
+test "a missing figure on either side makes its group partial, and a figure of 0 doesn't" {
+  both = [("Dock", 450), ("Pier", 310)]
+  expect harbor_totals(both, []) == "760, then 0, partial"
+  expect harbor_totals(both, [("Harbor", 0)]) == "760, then 0"
+  expect harbor_totals([("Dock", 450)], [("Harbor", 705)]) == "450, then 705, partial"
+}
+
+fn harbor_totals(before: [(Str, Int)], after: [(Str, Int)]) -> Text {
+  walk = Crosswalk("2000", "2010", [Link("Dock", "Harbor"), Link("Pier", "Harbor")])
+  groups = walk.compare(Figures.of("2000", before), Figures.of("2010", after)).groups
+  expect groups.size == 1 and not groups[0].is_estimated
+  "{groups[0].before}, then {groups[0].after}{if groups[0].is_partial { ", partial" } else { "" }}"
+}
+
 test "what's left out keeps its marks, what was unmapped and the rounding difference" {
   var before = Figures.of("2010", [("Hill", 100), ("Moor", 40)])
   before.add("Isle", Fraction(13), is_estimated: true)
