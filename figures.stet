@@ -278,6 +278,10 @@ internal spec fn Figures.has_estimate_in(self, categories: [Text]) -> Bool {
   any category in categories { @tally.is_marked(:category(category)) }
 }
 
+internal spec fn Figures.is_whole_in(self, categories: [Text]) -> Bool {
+  every category in categories { @is_whole(category) }
+}
+
 // These are all of `whole` but for `categories`, with the same values and marks.
 internal spec fn Figures.is_rest_of(self, whole: Figures, categories: [Text]) -> Bool {
   @scheme == whole.scheme

@@ -330,6 +330,7 @@ spec fn GroupTotals.are_of(self, group: Group, before: Figures, after: Figures) 
     and @after.exact() == after.total_in(group.targets)
     and @is_estimated
       == (before.has_estimate_in(group.sources) or after.has_estimate_in(group.targets))
+    and @is_partial == not (before.is_whole_in(group.sources) and after.is_whole_in(group.targets))
 }
 
 spec fn Comparison.adds_up_to(self, before: Figures, after: Figures) -> Bool {

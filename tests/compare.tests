@@ -1,5 +1,5 @@
 import crosswalk { Crosswalk, Figures, Fraction, Link, Problem }
-import ./model { Draw, Entry, Grid }
+import ./model { Code, Draw, Entry, Grid }
 
 fn wards() -> Crosswalk {
   Crosswalk("2010", "2020", [
@@ -99,10 +99,37 @@ test "each of two unrelated counts is either in its group or left out" (
     expect totals.before == Fraction(before.sum(entry => Int(entry.value)))
     expect totals.after == Fraction(after.sum(entry => Int(entry.value)))
     expect totals.is_estimated == (before + after).any(entry => entry.is_estimated)
+
+    given =
+      Set.of(before.map(entry => entry.code)).size + Set.of(after.map(entry => entry.code)).size
+    is_missing = given < totals.group.sources.size + totals.group.targets.size
+    expect totals.is_partial == (is_missing or (before + after).any(entry => entry.is_partial))
   }
 
   expect comparison.left_out_before == model.figures_of("old", left_before)
   expect comparison.left_out_after == model.figures_of("new", left_after)
+}
+
+test "totals that aren't partial stay the same when the gaps in both tables are filled" (
+  draws: List<Draw>,
+  earlier: List<Entry>,
+  later: List<Entry>,
+) {
+  walk = Grid(draws).built("old", "new")
+  (before, after) = (model.figures_of("old", earlier), model.figures_of("new", later))
+  completed = walk.compare(with_gaps_filled(before), with_gaps_filled(after)).groups
+  for at, totals in walk.compare(before, after).groups {
+    is_changed = totals.before != completed[at].before or totals.after != completed[at].after
+    expect totals.is_partial == is_changed
+  }
+}
+
+fn with_gaps_filled(take figures: Figures) -> Figures {
+  for code in Code.all {
+    if figures.get(code.name)?.is_partial != false { figures.add(code.name, Fraction(1)) }
+  }
+
+  figures
 }
 
 fn take_out(edit entries: List<Entry>, categories: [Text]) -> List<Entry> {
