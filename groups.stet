@@ -33,12 +33,12 @@ pub fn Crosswalk.groups(self) -> Groups {
 }
 
 // No weight goes into these totals, so they're estimated only if one of the given figures was.
+// They're partial if one of the group's categories, on either side, has no figure or a partial one.
 pub data GroupTotals {
   group: Group,
   before: Fraction,
   after: Fraction,
   is_estimated: Bool,
-  // One of its categories, on either side, has no figure or a partial one.
   is_partial: Bool = false,
 }
 
@@ -46,7 +46,7 @@ pub data GroupTotals {
 pub data Comparison { groups: List<GroupTotals>, left_out_before: Figures, left_out_after: Figures }
 
 // Sets figures in the old scheme beside figures in the new one, for each comparable group. A
-// category that has no figure adds nothing.
+// category that has no figure adds nothing, and makes its group partial.
 pub fn Crosswalk.compare(self, before: Figures, after: Figures) -> Comparison fails Problem {
   claim succeeds == (before.scheme == @from and after.scheme == @to)
   claim if succeeds { result.is_by(@groups().comparable, before, after) }
@@ -70,7 +70,9 @@ fn totals_of(group: Group, before: Figures, after: Figures) -> GroupTotals {
   earlier = before.sum_of(group.sources)
   later = after.sum_of(group.targets)
   is_estimated = earlier.is_estimated or later.is_estimated
-  GroupTotals { group, before: earlier.value, after: later.value, is_estimated }
+  is_partial = group.sources.any(source => not before.has_whole_figure(source))
+    or group.targets.any(target => not after.has_whole_figure(target))
+  GroupTotals { group, before: earlier.value, after: later.value, is_estimated, is_partial }
 }
 
 fn Crosswalk.is_complete(self, group: Group) -> Bool {
