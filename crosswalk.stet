@@ -9,7 +9,7 @@ part proofs/blend, proofs/chain, proofs/compare, proofs/groups, proofs/links, pr
 import graph
 import ./figures
 import ./fraction
-import ./problem
+import ./problem { check_scheme }
 import ./rational { one, zero }
 import ./sums { sum_over }
 import ./tally { Amount, Place, Tally }
@@ -282,10 +282,6 @@ fn Crosswalk.send(self, place: Place, amount: Amount, edit carried: Tally) {
   :category(source) = place else return carried.add(place, amount)
   row = @rows.get(source) else return carried.add(:unmapped(@from, source), amount)
   carried.spread(amount, row)
-}
-
-fn check_scheme(expected: Str, found: Str) {
-  if found != expected { fail Problem.wrong_scheme(expected, found) }
 }
 
 fn sources_by_target_in(rows: Map<Text, Tally>) -> Map<Text, List<Text>> {

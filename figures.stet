@@ -3,6 +3,7 @@
 part proofs/listing
 
 import ./fraction { Fraction }
+import ./problem { Problem, check_scheme }
 import ./rational { Rational, ratio, zero }
 import ./rounding
 import ./sums { sum_over }
@@ -97,6 +98,30 @@ pub fn Figures.add(
   @grand_total = @grand_total.add(value)
   @tally.add(:category(category), Amount { value, is_estimated })
   if is_partial { @partial.add(category) }
+}
+
+// Adds two tables of the same scheme: their figures, what's unmapped and their rounding
+// differences. Each sum has any mark that either part has, and what's in only one table is kept as
+// it is.
+pub fn Figures.plus(self, other: Figures) -> Figures fails Problem {
+  claim fails == (other.scheme != @scheme)
+  claim if succeeds { result.is_sum_of(self, other) }
+  claim if succeeds {
+    result.total().exact() == @total().exact().add(other.total().exact())
+  }
+
+  check_scheme(@scheme, other.scheme)
+  var amounts = copy @tally
+  amounts.add_all(other.tally)
+
+  // Differences that cancel leave no entry, or `==` would tell apart tables that show the same.
+  amounts.remove_if_zero(:rounding)
+  Figures.of_tally(
+    @scheme,
+    amounts,
+    @partial.union(other.partial),
+    @grand_total.add(other.grand_total),
+  )
 }
 
 // Returns none if nothing was added or carried to this category.
@@ -231,6 +256,22 @@ spec fn Figures.has_counts(self, counts: [(Str, Int)]) -> Bool {
         == (any (category, _) in counts { place is :category(name) and name == category })
       and not @tally.is_marked(place)
   }
+}
+
+spec fn Figures.is_sum_of(self, a: Figures, b: Figures) -> Bool {
+  @scheme == a.scheme
+    and (every name: Text {
+      @partial.has(name) == (a.partial.has(name) or b.partial.has(name))
+    })
+    and every place: Place {
+      @tally.at(place) == a.tally.at(place).add(b.tally.at(place))
+        and if place is :rounding {
+          @tally.has(place) == (@tally.at(place) != zero())
+        } else {
+          @tally.has(place) == (a.tally.has(place) or b.tally.has(place))
+            and @tally.is_marked(place) == (a.tally.is_marked(place) or b.tally.is_marked(place))
+        }
+    }
 }
 
 spec fn Figure.place(self) -> Place { :category(@category) }

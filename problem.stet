@@ -12,6 +12,10 @@ pub type Problem =
   | missing_base(source: Text)
   | negative_base(source: Text)
 
+pub fn check_scheme(expected: Str, found: Str) {
+  if found != expected { fail Problem.wrong_scheme(expected, found) }
+}
+
 pub Problem is Shown {
   fn text(self) -> Text {
     match self {

@@ -115,6 +115,14 @@ pub fn Tally.add_all(edit self, other: Tally) {
   }
 }
 
+pub fn Tally.remove_if_zero(edit self, place: Place) {
+  claim @sum() == (old self).sum()
+  claim @at(place) == (old self).at(place) and @has(place) == (@at(place) != zero())
+  claim every each: Place { each == place or @agrees_at(each, old self) }
+
+  if @value_at(place).is_zero() { @amounts.swap_remove(place) }
+}
+
 pub fn Tally.value_at(self, place: Place) -> Fraction {
   @amounts.get(place)?.value else Fraction(0)
 }
