@@ -56,6 +56,16 @@ fn main() {
   restated = chained.apply(before)
   check("a chain equals its steps", restated == second.apply(first.apply(before)))
   check("a chain keeps the total", rounded_sum(restated) == before.total())
+  check(
+    "a full table has no partial result",
+    not restated.mapped().any(figure => figure.is_partial),
+  )
+
+  half = census("v1", size / 2, edit rng)
+  with_gaps = chained.apply(half)
+  check("a chain marks what its steps do", with_gaps == second.apply(first.apply(half)))
+  pooled = with_gaps.plus(direct.apply(before))
+  check("a sum keeps both totals", rounded_sum(pooled) == half.total().add(before.total()))
 
   blended = Crosswalk.blend([(chained, Fraction(2, 3)), (direct, Fraction(1, 3))])
   check("a blend keeps the total", rounded_sum(blended.apply(before)) == before.total())
