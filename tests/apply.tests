@@ -39,6 +39,11 @@ test "a link of weight 0 isn't a split" {
   expect "{walk.shares("b")}" == "unmapped from b in old: 1"
 }
 
+test "a link of weight 0 from a category with no figure doesn't make a result partial" {
+  walk = Crosswalk("old", "new", [Link("a", "x"), Link("b", "x", Fraction(0))])
+  expect "{walk.apply(Figures.of("old", [("a", 5)]))}" == "x: 5"
+}
+
 test "weights can be scaled to add up to 1" {
   walk = Crosswalk.normalized("old", "new", [
     Link("a", "x", Fraction(5001, 10_000)),

@@ -56,6 +56,37 @@ test "a merge with no base at all is unmapped" {
     """
 }
 
+test "annexed ground goes back to the old category, unless each step is reversed by its own base" {
+  first = Crosswalk("2000", "2010", [Link("Town", "Town")])
+  next = Crosswalk("2010", "2020", [Link("Town", "City"), Link("Farm", "City")])
+  earliest = Figures.of("2000", [("Town", 100)])
+  midway = Figures.of("2010", [("Town", 100), ("Farm", 50)])
+  latest = Figures.of("2020", [("City", 300)])
+  expect "{first.chain(next).reversed(earliest).apply(latest)}" == """
+    Town: 300 (estimated)
+    unmapped from City in 2020: 0 (estimated)
+    """
+
+  expect "{next.reversed(midway).chain(first.reversed(earliest)).apply(latest)}" == """
+    Town: 200 (estimated)
+    unmapped from Farm in 2010: 100 (estimated)
+    """
+}
+
+test "a share of 0 from a category with no figure still makes a result partial" {
+  walk = back([("Hill", 300), ("Mill", 0)])
+  expect "{walk.apply(Figures.of("2020", [("South", 50)]))}" == "Mill: 50 (partial)"
+}
+
+test "a merge with no base at all gives estimates, which aren't partial" {
+  walk = back([("Hill", 0), ("Mill", 0)])
+  expect "{walk.apply(Figures.of("2020", [("North", 90), ("South", 50)]))}" == """
+    Hill: 0 (estimated)
+    Mill: 50 (estimated)
+    unmapped from North in 2020: 90 (estimated)
+    """
+}
+
 test "a base that's missing, negative or from another scheme is refused" {
   expect back([("Hill", 300)]) fails Problem.missing_base("Mill")
   expect back([("Hill", 300), ("Mill", -1)]) fails Problem.negative_base("Mill")
