@@ -4,7 +4,8 @@
 pub module
 
 part combine, groups, laws, meaning, reverse
-part proofs/blend, proofs/chain, proofs/compare, proofs/groups, proofs/links, proofs/reverse
+part proofs/blend, proofs/chain, proofs/compare, proofs/groups, proofs/links, proofs/partial
+part proofs/reverse
 
 import graph
 import ./figures
@@ -125,8 +126,30 @@ pub fn Crosswalk.apply(self, given: Figures) -> Figures fails Problem {
 
   check_scheme(@from, given.scheme)
   carried = @carry(given.tally)
-  partial = Set.of(carried.categories().filter(target => not @is_covered(target, given)))
+  partial = @partial_results(given, carried)
   Figures.of_tally(@to, carried, partial, given.total())
+}
+
+fn Crosswalk.partial_results(self, given: Figures, carried: Tally) -> Set<Text> {
+  proved require every name: Text {
+    if carried.has(:category(name)) { @reaches(name) }
+  }
+
+  claim every name: Text {
+    result.has(name) == (carried.has(:category(name)) and @lacks_part_of(name, given))
+  }
+
+  var partial = Set<Text>()
+  for place, _ in carried.amounts {
+    invariant every name: Text {
+      is_done = carried.has(:category(name)) and not _rest.has(:category(name))
+      partial.has(name) == (is_done and @lacks_part_of(name, given))
+    }
+
+    if place is :category(target) and not @is_covered(target, given) { partial.add(target) }
+  }
+
+  partial
 }
 
 // Whether the given figures account for all of a new category that one of them reaches.
@@ -176,6 +199,7 @@ pub fn Crosswalk.shares(self, source: Str) -> Figures {
 fn Crosswalk.reached(self) -> Set<Text> {
   claim every name: Text { result.has(name) == @reaches(name) }
 
+  proof listed_targets_are_reached(self)
   Set.of(@sources_by_target.keys())
 }
 
@@ -289,12 +313,40 @@ fn sources_by_target_in(rows: Map<Text, Tally>) -> Map<Text, List<Text>> {
 
   var sources = Map<Text, List<Text>>()
   for source, row in rows {
-    for place, _ in row.amounts {
-      if place is :category(target) { sources.get_or_insert(target, []).push(source) }
+    invariant every _, listed in sources { listed.size > 0 }
+    invariant every each: Text {
+      every target: Text {
+        is_listed(sources, each, target) == (has_share(rows, each, target) and not _rest.has(each))
+      }
     }
+
+    list_source(source, row, edit sources)
   }
 
   sources
+}
+
+fn list_source(source: Text, row: Tally, edit sources: Map<Text, List<Text>>) {
+  proved require every _, listed in sources { listed.size > 0 }
+  claim every _, listed in sources { listed.size > 0 }
+  claim every each: Text {
+    every target: Text {
+      is_listed(sources, each, target)
+        == (is_listed(old sources, each, target) or (each == source and row.has(:category(target))))
+    }
+  }
+
+  for place, _ in row.amounts {
+    invariant every _, listed in sources { listed.size > 0 }
+    invariant every each: Text {
+      every target: Text {
+        is_done = each == source and row.has(:category(target)) and not _rest.has(:category(target))
+        is_listed(sources, each, target) == (is_listed(old sources, each, target) or is_done)
+      }
+    }
+
+    if place is :category(target) { sources.get_or_insert(target, []).push(source) }
+  }
 }
 
 fn weights_by_source(links: [Link]) -> Map<Text, Tally> {

@@ -31,6 +31,10 @@ internal fn chained_and_in_turn(
     direct: direct.tally,
   })
 
+  prove every name: Text { direct.partial.has(name) == stepped.partial.has(name) } by {
+    gaps_agree(first, next, chained, given, midway, name)
+  }
+
   (direct, stepped)
 }
 
@@ -91,7 +95,14 @@ internal fn there_and_back(walk: Crosswalk, base: Figures) -> Figures {
     base_comes_back(walk, back, base.tally, carried.tally, source)
   }
 
-  back.apply(carried)
+  returned = back.apply(carried)
+  prove every source: Text {
+    if returned.is_whole(source) { not walk.loses(source) }
+  } by {
+    whole_result_lost_nothing(walk, back, base.tally, carried, returned, source)
+  }
+
+  returned
 }
 
 // A comparable group has the same total in both schemes, whatever the weights are.
@@ -115,24 +126,34 @@ internal fn grouped_and_restated(walk: Crosswalk, given: Figures) -> (Groups, Fi
 
 // A result that isn't partial is final: it stays the same when the missing figures are filled in,
 // and the partial ones are corrected.
-pub proof fn whole_results_are_final(
+internal fn given_and_completed(
   walk: Crosswalk,
   given: Figures,
   completed: Figures,
-  target: Text,
-) {
-  end = Place.category(target)
+) -> (Figures, Figures) {
+  proved require completes(completed, given)
+  claim succeeds == (given.scheme == walk.from and completed.scheme == walk.from)
+  claim if succeeds { completes(result.1, result.0) }
 
-  require given.scheme == walk.from, completed.scheme == walk.from
-  require every source: Text {
-    if given.is_whole(source) {
-      completed.tally.at(:category(source)) == given.tally.at(:category(source))
+  (early, final) = (walk.apply(given), walk.apply(completed))
+  prove every target: Text {
+    if early.is_whole(target) {
+      final.tally.at(:category(target)) == early.tally.at(:category(target))
     }
+  } by {
+    same_figures_same_result(walk, given, completed, target)
   }
 
-  require walk.apply(given).is_whole(target)
+  (early, final)
+}
 
-  claim walk.apply(completed).tally.at(end) == walk.apply(given).tally.at(end)
+// The completed table may differ in anything but the values of the whole figures.
+spec fn completes(completed: Figures, given: Figures) -> Bool {
+  every name: Text {
+    if given.is_whole(name) {
+      completed.tally.at(:category(name)) == given.tally.at(:category(name))
+    }
+  }
 }
 
 // A result that isn't estimated owes nothing to an assumed weight: each figure that reaches it

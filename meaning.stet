@@ -95,10 +95,17 @@ spec fn are_sources_by_target(rows: Map<Text, Tally>, sources: Map<Text, List<Te
   opaque
   (every _, listed in sources { listed.size > 0 }) and every source: Text {
     every target: Text {
-      (sources.get(target) is some(listed) and listed.has(source))
-        == (rows.get(source) is some(row) and row.has(:category(target)))
+      is_listed(sources, source, target) == has_share(rows, source, target)
     }
   }
+}
+
+spec fn is_listed(sources: Map<Text, List<Text>>, source: Text, target: Text) -> Bool {
+  sources.get(target) is some(listed) and listed.has(source)
+}
+
+spec fn has_share(rows: Map<Text, Tally>, source: Text, target: Text) -> Bool {
+  rows.get(source) is some(row) and row.has(:category(target))
 }
 
 spec fn Crosswalk.has_target(self, name: Text) -> Bool { @reaches(name) or @enlarged.has(name) }

@@ -116,7 +116,11 @@ pub fn Tally.add_all(edit self, other: Tally) {
 }
 
 pub fn Tally.remove_if_zero(edit self, place: Place) {
-  claim @sum() == (old self).sum()
+  claim @sum() == (old self).sum() by {
+    sums.same_terms(@amounts.keys(), each => @at(each), each => (old self).at(each))
+    sums.same_items(@amounts.keys(), (old @amounts).keys(), each => (old self).at(each))
+  }
+
   claim @at(place) == (old self).at(place) and @has(place) == (@at(place) != zero())
   claim every each: Place { each == place or @agrees_at(each, old self) }
 
