@@ -99,7 +99,6 @@ pub fn Crosswalk.normalized(from: Str, to: Str, links: [Link]) -> Crosswalk fail
   var rows = Map<Text, Tally>()
   for source, weights in given {
     invariant every each: Text { rows.has(each) == (given.has(each) and not _rest.has(each)) }
-    invariant every each, row in rows { is_scaled_row(links, from, each, row) }
 
     rows[source] = normalized_row(weights, from, source)
     proof makes_scaled_row(links, from, source, weights, rows[source])
@@ -313,7 +312,6 @@ fn sources_by_target_in(rows: Map<Text, Tally>) -> Map<Text, List<Text>> {
 
   var sources = Map<Text, List<Text>>()
   for source, row in rows {
-    invariant every _, listed in sources { listed.size > 0 }
     invariant every each: Text {
       every target: Text {
         is_listed(sources, each, target) == (has_share(rows, each, target) and not _rest.has(each))

@@ -160,8 +160,6 @@ pub proof fn signs(x: Rational, y: Rational) {
   require not x.is_negative(), not y.is_negative()
   claim not x.add(y).is_negative() and not x.mul(y).is_negative()
   claim (x.add(y) == zero()) == (x == zero() and y == zero())
-
-  if y.above == 0 { equal_ratios(0, y.below, 0, 1) }
 }
 
 pub proof fn rest_of_one(x: Rational, rest: Rational) {

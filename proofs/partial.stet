@@ -7,13 +7,6 @@ proof fn listed_targets_are_reached(walk: Crosswalk) {
 
   prove every name, listed in walk.sources_by_target { walk.reaches(name) } by {
     prove is_listed(walk.sources_by_target, listed[0], name)
-    prove has_share(walk.rows, listed[0], name)
-  }
-
-  prove every source, row in walk.rows {
-    every name: Text {
-      if row.has(:category(name)) { is_listed(walk.sources_by_target, source, name) }
-    }
   }
 }
 
@@ -22,11 +15,7 @@ proof fn when_whole(walk: Crosswalk, given: Figures, carried: Figures, target: T
   require walk.restates(given.tally, carried.tally), walk.marks_partial(given, carried)
   claim carried.is_whole(target) == (walk.reaches(target) and not walk.lacks_part_of(target, given))
 
-  if carried.tally.has(:category(target)) {
-    start = cause_of(walk, given.tally, carried.tally, :category(target))
-    prove walk.row_at(start) is not none
-    prove walk.reaches(target)
-  } else {
+  if not carried.tally.has(:category(target)) {
     prove every source, row in walk.rows {
       if row.has(:category(target)) { not given.tally.has(:category(source)) }
     } by {
@@ -55,7 +44,6 @@ proof fn chained_link(
       chained.is_linked(source, target)
     }
   } by {
-    prove first.ends(:category(source)).has(:category(middle))
     prove next.leads(:category(middle), :category(target))
   }
 }
@@ -97,9 +85,9 @@ proof fn gaps_agree(
         if earlier.has(:category(middle)) { given.is_whole(source) }
       } by {
         chained_link(first, next, chained, source, target)
-        prove chained.is_linked(source, target)
       }
 
+      // Nor did it gain ground, or the chain would have.
       when_whole(first, given, midway, middle)
     }
   }
@@ -120,17 +108,7 @@ proof fn whole_result_lost_nothing(
   when_whole(back, carried, returned, source)
   prove every target, row in back.rows {
     if row.has(:category(source)) { walk.is_linked(source, target) }
-  } by {
-    prove walk.is_reversed_row(target, base, row)
-    prove walk.goes_back(
-      target,
-      row,
-      walk.enlarged.has(target)
-        or (walk.is_merged(target) and walk.restated(base, :category(target)) == zero()),
-    )
   }
-
-  prove walk.rows.has(source)
 }
 
 proof fn same_figures_same_result(
