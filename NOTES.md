@@ -39,8 +39,8 @@
 - A category that a blend's crosswalks send to different places is split. If one of them doesn't know
   it, that one's part is unmapped. A crosswalk of weight 0 has no effect, and a negative one is refused.
 - Reversing needs a base amount, of 0 or more, for each old category that shares a new one with
-  another. A partial base is used like any other. A base of 0 gives an estimated 0, which is partial if
-  the new category has no figure. If they're all 0 the new category is unmapped and its group is
+  another. A partial base is used like any other. A base of 0 gives an estimated share of 0, which
+  still leads to its category. If they're all 0 the new category is unmapped and its group is
   incomplete, but that doesn't make the old ones partial, since their part is assumed to be 0.
 - A category that first appears midway through a chain makes its group incomplete. Going back from a
   new category that took it in gives that ground to the old categories, as an estimate. One that's

@@ -2,8 +2,9 @@
 
 A Stet package that restates figures when a classification is revised, as district boundaries and
 product codes are. A *crosswalk* says what exact fraction of each old category goes to each new one.
-The grand total survives exactly, anything unmapped is shown separately, and a result is marked as
-estimated if any part of it came through a split.
+The grand total survives exactly, and anything unmapped is shown separately. A result is marked as
+*estimated* if any part of it came through a split, and as *partial* if it leaves out a part of its
+category.
 
 Add it to your project with `stet add DIR local/crosswalk`, where DIR is this folder.
 
@@ -44,20 +45,30 @@ with `stet build demo/main.stet -o tmp/demo`, and run `tmp/demo`.
 | `walk.chain(next)` | Does one revision and then the next. |
 | `Crosswalk.blend([(walk, weight), …])` | Averages crosswalks between the same schemes, by weights that add up to 1. |
 | `walk.reversed(base)` | Goes back, dividing each merged category by known amounts in the old scheme. |
-| `walk.apply(figures)` | Restates figures, with no rounding. |
+| `walk.apply(figures)` | Restates figures, with no rounding. A result is partial if its category covers ground that the old scheme doesn't, or if one that leads to it has no figure or a partial one. |
 | `walk.groups()` | Finds the smallest groups that are `comparable` with no splitting. A group that lost or gained ground is `incomplete`. |
-| `walk.compare(before, after)` | Totals figures from both schemes by comparable group, and shows what that leaves out. |
+| `walk.compare(before, after)` | Totals figures from both schemes by comparable group, and shows what that leaves out. A group `is_partial` if one of its categories has no figure or a partial one. |
 | `walk.sources()`, `targets()`, `shares(source)` | List the categories, and show where one goes. |
 
 | Figures | |
 |-|-|
-| `Figures.of(scheme, counts)` | Makes figures from whole numbers. For others, start from `Figures(scheme)` and call `add(category, value)`. |
-| `get(category)`, `mapped()`, `unmapped()` | Give each `value`, and whether it `is_estimated`. |
+| `Figures.of(scheme, counts)` | Makes figures from whole numbers. For others, start from `Figures(scheme)` and call `add(category, value)`, which can also give `is_estimated` and `is_partial`. |
+| `get(category)`, `mapped()`, `unmapped()` | Give each `value`, and whether it `is_estimated`. A mapped figure also says whether it `is_partial`. |
+| `a.plus(b)` | Adds two tables of one scheme, along with what's unmapped and any rounding differences. Each sum has any mark that either part has. |
 | `total()` | The grand total, including what's unmapped. |
 | `rounded(unit)` | Rounds by largest remainders, to whole numbers or a unit such as `Fraction(1, 100)`. Estimates are ranked apart from the rest. If the total isn't a multiple of the unit, the rest is in `rounding_difference()`. |
 
 Figures have to be amounts that add up, and may be negative. For a rate or an average, restate its
 numerator and its denominator separately.
+
+A missing figure is taken as unknown. If Dock and Pier became Harbor, a table with only Dock gives
+"Harbor: 450 (partial)". Where a missing figure means none, give a 0.
+
+Going back to a category that lost ground gives a partial figure, such as "Moor: 90 (partial)". Going
+back through a chain has a limit: it gives annexed ground to the old category, as an estimate. If Town
+and the annexed Farm became City, all of City goes back to Town, however large Farm is. To avoid that,
+reverse each step by its own base, as in `next.reversed(midway_base).chain(first.reversed(base))`.
+Farm's part is then unmapped.
 
 A `Fraction` is exact and of any size. `Fraction.parse` reads "2/3" or "0.375", and `to_fixed`, `to_int`
 and `to_float` convert one back. A call that's refused fails with a `Problem` that says why.
@@ -66,7 +77,8 @@ With 100,000 categories, a third of them split in each revision, each of these c
 a second or less. Adding many unrelated fractions into one number is slower, since its denominator
 grows with each. If areas are the weights, `compare` or `apply` takes up to 6 seconds to total 100,000
 restated figures, and about three times as long for twice as many. Passing each of them to `add` takes
-20 seconds or more, so add tables together before you restate them. NOTES.md has the finer rules.
+14 seconds or more, so add whole tables with `plus`, which takes about as long as `apply`, or
+less. NOTES.md has the finer rules.
 
 ## What's proved
 
@@ -78,30 +90,38 @@ the terms, and laws.stet has the rules that take several calls.
   to exactly `total()`, which neither `apply` nor `rounded` changes.
 - **Figures.** `of` and `add` store the values and marks that they're given, and `get`, `mapped` and
   `unmapped` show them. The lists have each amount once, in order of scheme and then category.
+- **Adding tables.** `plus` gives every figure and unmapped amount that's in either table, and no other,
+  with the sum of their values and any mark that either has. Its rounding difference and its total are
+  the sums of theirs. Only unlike schemes are refused.
 - **Links.** A new crosswalk has the weights of its links, or if it's `normalized`, their proportions.
   The rest is unmapped under the category's own name. Links are refused exactly if one is negative, if
   one above 0 is repeated, or, unless they're normalized, if a category's add up to more than 1.
-- **Applying.** Each result is the sum of figure times weight. It's marked exactly when a figure that
-  leads to it was split or was an estimate, and a result with no mark gets each figure whole or not at
+- **Applying.** Each result is the sum of figure times weight. It's estimated exactly when a figure that
+  leads to it was split or was an estimate, and any other result gets each figure whole or not at
   all. No result is negative unless an amount that was given is. A category that the crosswalk doesn't
   know is unmapped under its own name. Only figures from the wrong scheme are refused.
-- **Chaining.** A chain gives the same values, marks and unmapped amounts as its two steps in turn. It
-  records each category that gained ground midway.
+- **Partial results.** A result is partial exactly if its category gained ground midway through a chain
+  or, going back, had lost some, or if one that leads to it has no figure or a partial one. Any other
+  result keeps its value however the missing figures are filled in, or the partial ones corrected.
+  Shares are never partial, and an unmapped amount can't be.
+- **Chaining.** A chain gives the same values, marks of both kinds and unmapped amounts as its two steps
+  in turn. It records each category that gained ground midway.
 - **Blending.** A blend gives the weighted average of what its crosswalks give. A category is split if
   one of them splits it, or they send it to different places. One of weight 0 adds no share, mark,
   category or gained ground. Only unlike schemes, or weights that are negative or don't add up to 1, are
   refused.
 - **Reversing.** Every link is turned around, even a share of 0, and a merged category is divided as
   its base was made up, or is unmapped if that's 0. The restated base comes back exactly to each
-  category that had no unmapped part. A base is refused only if it's from the wrong scheme, or a merged
-  category's is missing or negative.
+  category that had no unmapped part, and a figure that comes back with another value is partial. A
+  base is refused only if it's from the wrong scheme, or a merged category's is missing or negative.
 - **Groups.** Each of `sources()` and `targets()` is in exactly one group. No link leaves a group, and
   no group can be divided without cutting one. A group is comparable exactly if it neither lost nor
   gained ground, and `apply` then keeps its total, whatever the weights and figures are.
-- **Comparing.** Each comparable group has the totals of its own figures, and is marked exactly if one
-  of them is. Everything else is left out with its value and mark, so each side adds up to its total.
-- **Rounding.** Each figure and unmapped amount keeps its name and mark, and becomes either the multiple
-  of the unit at or below it, or the next one. Which of the two is only tested.
+- **Comparing.** Each comparable group has the totals of its own figures, and is estimated exactly if
+  one of them is. It's partial exactly if one of its categories, on either side, has no figure or a
+  partial one. Everything else is left out with its value and marks, so each side adds up to its total.
+- **Rounding.** Each figure and unmapped amount keeps its name and marks, and becomes either the
+  multiple of the unit at or below it, or the next one. Which of the two is only tested.
 - **Fractions** add, subtract, multiply, divide and `compare` exactly.
 
 The proofs take the claims of Stet's own libraries as given, such as those of big integers and sorting.
@@ -110,7 +130,8 @@ The proofs take the claims of Stet's own libraries as given, such as those of bi
 
 - That the largest remainders are rounded up, and how ties go. That an amount which is round already
   stays so, and that one rounding adds at most half a unit to the difference.
-- That a rounded result with no mark, and the rounding difference, don't depend on any weight.
+- That a rounded result which isn't estimated, and the rounding difference, don't depend on any weight.
+- That being partial has no say in which amounts go up, or in how a base divides a category.
 - The order of the groups, and of the names in each.
 - That a category with an unmapped part gets the rest of its base back, and that reversing by a base
   above 0 doesn't change which groups are comparable.
@@ -120,7 +141,7 @@ The proofs take the claims of Stet's own libraries as given, such as those of bi
 
 tests/ also compares the proved calls with plain models on generated schemes, including chains, blends
 and reversals in any order, and test/large.stet runs them on 100,000 categories. test/growth.stet times
-the calls that add many fractions together.
+the calls that add many fractions together, `plus`, and restating small tables by a large crosswalk.
 
 ## What's checked at run time
 

@@ -108,8 +108,9 @@ pub fn Crosswalk.normalized(from: Str, to: Str, links: [Link]) -> Crosswalk fail
 }
 
 // Restates figures in the new scheme. What was unmapped already stays so, and a category that the
-// crosswalk doesn't know joins it. A result is partial if its category gained ground, or if one
-// that leads to it has no figure or a partial one. So where a missing figure means none, give a 0.
+// crosswalk doesn't know joins it. A result is partial if its category covers ground that the old
+// scheme doesn't, or if one that leads to it has no figure or a partial one. So where a missing
+// figure means none, give a 0.
 pub fn Crosswalk.apply(self, given: Figures) -> Figures fails Problem {
   claim fails == (given.scheme != @from)
   claim if succeeds { result.scheme == @to and result.total() == given.total() }
