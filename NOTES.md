@@ -1,5 +1,11 @@
 # Notes
 
+## Open questions
+- Should a region's total be rounded too? Ranges have to hold "rounded or not", but only a table has a
+  rule for its rounded values. So a region's total stays exact, and its range can be rounded outward.
+  Adding up a region's rounded results can give a number outside that range, since rounding doesn't
+  keep each group's total.
+
 ## Rules that must always hold
 1. Nothing is lost or invented: the restated figures and what's shown separately add up to exactly the
    total that I put in, even after rounding.
@@ -15,6 +21,11 @@
 7. A restated figure that isn't marked partial leaves out no part of its category that the crosswalks
    know of.
 8. The sum of two tables shows everything that was in either, and its total is exactly their two totals.
+9. Under every allowed split, a result or a region lies within its range, rounded or not. Before
+   rounding, some allowed split reaches each end.
+10. Ranges and regions have the values and marks that restating gives, and a region's parts add up to
+    its total.
+11. A comparable group's range, if it has one, is a single value.
 
 ## Other rules
 - Names of schemes and categories are compared exactly, so "01", "1" and "1 " all differ. Figures or
@@ -52,6 +63,23 @@
   The estimates share the units that are left. Being partial has no say in which amounts go up.
 - A rounding difference is carried unchanged through later crosswalks, and `compare` shows it with
   what's left out. Rounding again doesn't hand it out but adds to it, so it can be over half a unit.
+- With no factor, an allowed split divides an old figure in any shares, none negative, among the places
+  that it leads to, of which an unmapped part is one. With a factor, each share is multiplied by any
+  number from 1 to the factor, and all are scaled to add up to 1. A factor below 1 is refused.
+- A share of 0 is a piece of unknown size, so no factor limits a category that has one, not even 1.
+- Each old category varies on its own. A chained, blended or reversed crosswalk is judged by its own
+  shares, so pieces that a chain joins again add no doubt, even if one of them was a share of 0.
+- Whatever a given estimate leads to has no range, even by a share of 0, and nor has an estimate that
+  was unmapped already. Other amounts are taken as exact, even if they're partial or were rounded. A
+  partial result's range covers only what was given, and a rounding difference has no range.
+- Rounded ranges have the rounded table's values and difference. Each low goes down to a multiple of
+  the unit, and each high goes up.
+- A region is estimated if one of its results is, and partial if one is partial or missing. A repeated
+  name counts once, and an empty region is a plain 0, from 0 to 0. The first name that isn't in
+  `targets()` is refused.
+- A region's parts are the old categories that lead to it, even by a share of 0. One with no figure has
+  no amount or range, and adds nothing to the region's. Parts with no range come first, and then the
+  widest ranges. Ties go by name.
 - `Fraction.parse` refuses more than 5,000 digits, or an exponent beyond that, unless it's given a
   higher `max_digits`. For a fraction that's read back from bytes or SQL, the limit is the length of
   its text, if that's more.
