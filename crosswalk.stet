@@ -3,11 +3,12 @@
 
 pub module
 
-part combine, groups, laws, meaning, reverse
+part combine, groups, laws, meaning, ranges, reverse
 part proofs/blend, proofs/chain, proofs/compare, proofs/groups, proofs/links, proofs/partial
 part proofs/reverse
 
 import graph
+import ./bounds
 import ./figures
 import ./fraction
 import ./problem { check_scheme }
@@ -19,6 +20,10 @@ pub type Fraction = fraction.Fraction
 pub type Figures = figures.Figures
 pub type Figure = figures.Figure
 pub type Unmapped = figures.Unmapped
+pub type Range = bounds.Range
+pub type Ranges = bounds.Ranges
+pub type RangedFigure = bounds.RangedFigure
+pub type RangedUnmapped = bounds.RangedUnmapped
 pub type Problem = problem.Problem
 
 // The value of a Fraction, for claims.

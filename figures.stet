@@ -351,11 +351,15 @@ pub Unmapped is Shown {
 // A line for each figure, each unmapped amount and any rounding difference.
 pub Figures is Shown {
   fn text(self) -> Text {
-    var lines = @mapped().map(figure => "{figure}") + @unmapped().map(left => "{left}")
-    difference = @rounding_difference()
-    if not difference.is_zero() { lines.push("rounding difference: {difference}") }
-    lines.join("\n")
+    @text_of(@mapped().map(figure => "{figure}") + @unmapped().map(left => "{left}"))
   }
+}
+
+// Joins the lines for a table's amounts, and one for any rounding difference.
+internal fn Figures.text_of(self, take lines: List<Text>) -> Text {
+  difference = @rounding_difference()
+  if not difference.is_zero() { lines.push("rounding difference: {difference}") }
+  lines.join("\n")
 }
 
 table marks(is_estimated: Bool, is_partial: Bool) -> Str {
