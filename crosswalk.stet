@@ -47,6 +47,10 @@ pub type Crosswalk {
   // The old categories that lead to each new one. Without it, restating even one figure would take
   // a search of every row, to see what's missing.
   sources_by_target: Map<Text, List<Text>>,
+
+  // The old categories with a piece of unknown size, which no factor limits. A row may be as long
+  // as the new scheme, so it isn't searched again for each of its places.
+  with_zero_share: Set<Text>,
 }
   claim every _, row in @rows { row.sum() == one() }
   claim every _, row in @rows { row.has_no_negative() }
@@ -61,7 +65,8 @@ fn Crosswalk.of_rows(
   proved require every _, row in rows { row.sum() == one() and row.has_no_negative() }
 
   sources_by_target = sources_by_target_in(rows)
-  Crosswalk { from, to, rows, enlarged, sources_by_target }
+  with_zero_share = sources_with_zero_share(rows)
+  Crosswalk { from, to, rows, enlarged, sources_by_target, with_zero_share }
 }
 
 // Makes a crosswalk from the scheme named `from` to the one named `to`. If a category's weights add
@@ -351,6 +356,15 @@ fn list_source(source: Text, row: Tally, edit sources: Map<Text, List<Text>>) {
 
     if place is :category(target) { sources.get_or_insert(target, []).push(source) }
   }
+}
+
+fn sources_with_zero_share(rows: Map<Text, Tally>) -> Set<Text> {
+  var sources = Set<Text>()
+  for source, row in rows {
+    if row.amounts.any((_, share) => share.value.is_zero()) { sources.add(source) }
+  }
+
+  sources
 }
 
 fn weights_by_source(links: [Link]) -> Map<Text, Tally> {

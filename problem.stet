@@ -11,6 +11,7 @@ pub type Problem =
   | blend_weights_not_one(total: Fraction)
   | missing_base(source: Text)
   | negative_base(source: Text)
+  | factor_below_one(factor: Fraction)
 
 pub fn check_scheme(expected: Str, found: Str) {
   if found != expected { fail Problem.wrong_scheme(expected, found) }
@@ -29,6 +30,7 @@ pub Problem is Shown {
       :missing_base(source) =>
         "{source} was merged with another category, so it needs a base amount"
       :negative_base(source) => "the base amount of {source} is negative"
+      :factor_below_one(factor) => "the factor {factor} is below 1"
     }
   }
 }

@@ -9,4 +9,5 @@ test message {
   :blend_weights_not_one(Fraction(2))     => "the weights of a blend add up to 2, and not to 1"
   :missing_base("a")                      => "a was merged with another category, so it needs a base amount"
   :negative_base("a")                     => "the base amount of a is negative"
+  :factor_below_one(Fraction(1, 2))       => "the factor 1/2 is below 1"
 }

@@ -71,3 +71,77 @@ test "what's left in a place is added to what was left there before" {
     unmapped from x in a: 12 (estimated), from 7 to 17
     """
 }
+
+test "a factor limits how much more crowded one piece is than another" {
+  expect "{wards().ranges(census(), Fraction(2))}" == """
+    Harbor: 45, from 45 to 45
+    North: 460/3 (estimated), from 140 to 170
+    South: 200/3 (estimated), from 50 to 80
+    unmapped from Isle in 2010: 7, from 7 to 7
+    """
+
+  expect "{wards().ranges(census(), Fraction(1)).mapped()[1]}"
+    == "North: 460/3 (estimated), from 460/3 to 460/3"
+}
+
+test "a factor below 1 is refused, even if nothing is split" {
+  factor = each(Fraction(1, 2), Fraction(0), Fraction(-2))
+  expect wards().ranges(each(census(), Figures("2010")), factor) fails Problem.factor_below_one(
+    factor
+  )
+}
+
+test "a negative figure brings the least when its share is the most" {
+  expect "{wards().ranges(Figures.of("2010", [("Hill", 120), ("Mill", -100)]), Fraction(2))}" == """
+    North: 260/3 (estimated), from 70 to 100
+    South: -200/3 (estimated), from -80 to -50
+    """
+}
+
+test "an unmapped part varies like any other piece" {
+  walk = Crosswalk("2000", "2010", [Link("Moor", "West", Fraction(3, 4))])
+  expect "{walk.ranges(Figures.of("2000", [("Moor", 84)]), Fraction(2))}" == """
+    West: 63 (estimated), from 252/5 to 72
+    unmapped from Moor in 2000: 21 (estimated), from 12 to 168/5
+    """
+}
+
+test "a blend is judged by its own shares" {
+  north = Crosswalk("2010", "2020", [Link("Mill", "North")])
+  south = Crosswalk("2010", "2020", [Link("Mill", "South")])
+  blended = Crosswalk.blend([(north, Fraction(1, 4)), (south, Fraction(3, 4))])
+  expect "{blended.ranges(Figures.of("2010", [("Mill", 100)]), Fraction(3))}" == """
+    North: 25 (estimated), from 10 to 50
+    South: 75 (estimated), from 50 to 90
+    """
+}
+
+fn back_from_north(park_base: Int) -> Crosswalk {
+  walk = Crosswalk("2010", "2020", [Link("Hill", "North"), Link("Park", "North")])
+  walk.reversed(Figures.of("2010", [("Hill", 120), ("Park", park_base)]))
+}
+
+test "a reversed crosswalk is judged by its own shares" {
+  expect "{back_from_north(60).ranges(Figures.of("2020", [("North", 90)]), Fraction(2))}" == """
+    Hill: 60 (estimated), from 45 to 72
+    Park: 30 (estimated), from 18 to 45
+    """
+}
+
+test "no factor limits a category that has a share of 0" {
+  expect "{back_from_north(0).ranges(Figures.of("2020", [("North", 90)]), Fraction(each(1, 2)))}"
+    == """
+      Hill: 90 (estimated), from 0 to 90
+      Park: 0 (estimated), from 0 to 90
+      """
+}
+
+test "going back through a chain, annexed ground is a piece of unknown size" {
+  first = Crosswalk("2000", "2010", [Link("Town", "Town")])
+  next = Crosswalk("2010", "2020", [Link("Town", "City"), Link("Farm", "City")])
+  back = first.chain(next).reversed(Figures.of("2000", [("Town", 100)]))
+  expect "{back.ranges(Figures.of("2020", [("City", 150)]), Fraction(2))}" == """
+    Town: 150 (estimated), from 0 to 150
+    unmapped from City in 2020: 0 (estimated), from 0 to 150
+    """
+}
