@@ -2,10 +2,18 @@
 
 import ./figures { Figure, Figures, Unmapped }
 import ./fraction { Fraction }
+import ./rounding
 import ./tally { Place }
 
 // The lowest and the highest that an amount could be.
 pub data Range { low: Fraction, high: Fraction }
+
+// Widens it to multiples of `unit`: the low goes down, and the high goes up.
+pub fn Range.rounded(self, unit: Fraction = Fraction(1)) -> Range {
+  require not unit.is_negative() and not unit.is_zero()
+
+  Range { low: rounding.rounded_down(@low, unit), high: rounding.rounded_up(@high, unit) }
+}
 
 internal fn Range.exactly(value: Fraction) -> Range { Range { low: value, high: value } }
 
@@ -58,6 +66,15 @@ pub fn Ranges.unmapped(self) -> List<RangedUnmapped> {
     unmapped: left,
     range: @by_place.get(:unmapped(left.scheme, left.category)),
   })
+}
+
+// Rounds the figures as `Figures.rounded` does, and widens each range to multiples of `unit`.
+pub fn Ranges.rounded(self, unit: Fraction = Fraction(1)) -> Ranges {
+  require not unit.is_negative() and not unit.is_zero()
+
+  var by_place = Map<Place, Range>()
+  for place, range in @by_place { by_place[place] = range.rounded(unit) }
+  Ranges { figures: @figures.rounded(unit), by_place }
 }
 
 pub Range is Shown {

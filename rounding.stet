@@ -104,13 +104,20 @@ fn sort_key(place: Place) -> (Int, Str, Str) {
   }
 }
 
-fn rounded_down(value: Fraction, unit: Fraction) -> Fraction {
+pub fn rounded_down(value: Fraction, unit: Fraction) -> Fraction {
   proved require not unit.exact().is_negative()
   claim result.exact() == value.exact().rounded_down(unit.exact())
 
   units = in_units(value, unit)
   proof rational.whole_units(units.exact(), unit.exact())
   units.round(:floor).mul(unit)
+}
+
+pub fn rounded_up(value: Fraction, unit: Fraction) -> Fraction {
+  proved require not unit.exact().is_negative()
+
+  floor = rounded_down(value, unit)
+  if floor.compare(value) == 0 { floor } else { floor.add(unit) }
 }
 
 fn in_units(value: Fraction, unit: Fraction) -> Fraction {

@@ -1,4 +1,4 @@
-import crosswalk { Crosswalk, Figures, Fraction, Link, Problem }
+import crosswalk { Crosswalk, Figures, Fraction, Link, Problem, Range }
 import ./town { between, census, wards }
 
 test "with no factor, a split figure may go to any of its places" {
@@ -145,3 +145,28 @@ test "going back through a chain, annexed ground is a piece of unknown size" {
     unmapped from City in 2020: 0 (estimated), from 0 to 150
     """
 }
+
+test "rounded ranges have the rounded table's values, and are widened to the unit" {
+  ranges = wards().ranges(census(), Fraction(3))
+  expect ranges.get("North")?.range == Range { low: Fraction(940, 7), high: Fraction(180) }
+  expect ranges.get("South")?.range == Range { low: Fraction(40), high: Fraction(600, 7) }
+  expect "{ranges.rounded(Fraction(10))}" == """
+    Harbor: 40, from 40 to 50
+    North: 150 (estimated), from 130 to 180
+    South: 70 (estimated), from 40 to 90
+    unmapped from Isle in 2010: 10, from 0 to 10
+    rounding difference: 2
+    """
+}
+
+test "a negative low is rounded away from 0, and no range stays none" {
+  var people = Figures.of("2010", [("Mill", -100)])
+  people.add("Hill", Fraction(120), is_estimated: true)
+  expect "{wards().ranges(people, Fraction(3)).rounded()}" == """
+    North: 87 (estimated), no range
+    South: -67 (estimated), from -86 to -40
+    """
+}
+
+expect Range { low: Fraction(-2, 3), high: Fraction(-1, 3) }.rounded(Fraction(1, 4))
+  == Range { low: Fraction(-3, 4), high: Fraction(-1, 4) }
