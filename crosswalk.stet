@@ -3,7 +3,7 @@
 
 pub module
 
-part combine, groups, laws, meaning, ranges, reverse
+part combine, groups, laws, meaning, ranges, regions, reverse
 part proofs/blend, proofs/chain, proofs/compare, proofs/groups, proofs/links, proofs/partial
 part proofs/reverse
 

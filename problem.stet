@@ -12,6 +12,7 @@ pub type Problem =
   | missing_base(source: Text)
   | negative_base(source: Text)
   | factor_below_one(factor: Fraction)
+  | unknown_target(name: Text)
 
 pub fn check_scheme(expected: Str, found: Str) {
   if found != expected { fail Problem.wrong_scheme(expected, found) }
@@ -31,6 +32,7 @@ pub Problem is Shown {
         "{source} was merged with another category, so it needs a base amount"
       :negative_base(source) => "the base amount of {source} is negative"
       :factor_below_one(factor) => "the factor {factor} is below 1"
+      :unknown_target(name) => "{name} isn't one of the crosswalk's new categories"
     }
   }
 }

@@ -10,4 +10,5 @@ test message {
   :missing_base("a")                      => "a was merged with another category, so it needs a base amount"
   :negative_base("a")                     => "the base amount of a is negative"
   :factor_below_one(Fraction(1, 2))       => "the factor 1/2 is below 1"
+  :unknown_target("Nort")                 => "Nort isn't one of the crosswalk's new categories"
 }
