@@ -3,6 +3,7 @@
 // again, and ground from outside the old scheme.
 
 import crosswalk { Crosswalk, Figures, Fraction, Group }
+import ./corners
 import ./model { Code, Entry, Grid }
 
 // What a revision does with one category. Most go whole or nowhere, so that groups stay small.
@@ -23,6 +24,8 @@ test "any mix of chains, blends and reversals agrees with the model" (
   first: Revision,
   steps: Steps,
   entries: List<Entry>,
+  region: List<Code>,
+  limit: corners.Limit,
 ) {
   var (walk, plain) = both_of(first, "first", "second")
   for at, step in steps {
@@ -56,6 +59,11 @@ test "any mix of chains, blends and reversals agrees with the model" (
     expect_same_groups(walk, plain)
     expect_same_partial_marks(walk, plain, entries)
   }
+
+  // That model starts from the shares, which have just been checked.
+  given = model.figures_of(plain.from, entries)
+  corners.expect_ranges(walk, given, limit)
+  corners.expect_region(walk, given, region, limit)
 }
 
 fn checked_chain(first: Crosswalk, next: Crosswalk, entries: [Entry]) -> Crosswalk {
