@@ -2,11 +2,26 @@
 
 import ./figures { Figure, Figures, Unmapped }
 import ./fraction { Fraction }
+import ./rational { Rational, zero }
 import ./rounding
+import ./sums { sum_over }
 import ./tally { Place }
 
 // The lowest and the highest that an amount could be.
 pub data Range { low: Fraction, high: Fraction }
+
+internal spec type Side = low | high
+
+// The end of a range, or 0 if there's none.
+internal spec fn end_of(range: Range?, side: Side) -> Rational {
+  known = range else return zero()
+  if side is :low { known.low.exact() } else { known.high.exact() }
+}
+
+// A negative amount brings the least when its share is the most.
+internal spec fn Side.for_share_of(self, amount: Rational) -> Side {
+  if (self is :low) != amount.is_negative() { :low } else { :high }
+}
 
 // Widens it to multiples of `unit`: the low goes down, and the high goes up.
 pub fn Range.rounded(self, unit: Fraction = Fraction(1)) -> Range {
@@ -18,6 +33,10 @@ pub fn Range.rounded(self, unit: Fraction = Fraction(1)) -> Range {
 internal fn Range.exactly(value: Fraction) -> Range { Range { low: value, high: value } }
 
 internal fn Range.times(self, value: Fraction) -> Range {
+  claim every side: Side {
+    end_of(result, side) == value.exact().mul(end_of(self, side.for_share_of(value.exact())))
+  }
+
   (first, second) = (value.mul(@low), value.mul(@high))
   if value.is_negative() {
     Range { low: second, high: first }
@@ -28,11 +47,17 @@ internal fn Range.times(self, value: Fraction) -> Range {
 
 // The range of a sum of amounts that vary on their own. It has none if one of them has none.
 internal fn Range.sum(pieces: [Range?]) -> Range? {
-  if pieces.any(piece => piece is none) { return none }
-  Range {
-    low: Fraction.sum(pieces.filter_map(piece => piece?.low)),
-    high: Fraction.sum(pieces.filter_map(piece => piece?.high)),
+  claim (result is none) == any piece in pieces { piece is none }
+  claim every side: Side {
+    result is none or end_of(result, side) == sum_over(pieces, piece => end_of(piece, side))
   }
+
+  if pieces.any(piece => piece is none) { return none }
+  lows = pieces.map(piece => piece?.low else panic("each piece has a range"))
+  highs = pieces.map(piece => piece?.high else panic("each piece has a range"))
+  proof sums.paired(lows, pieces, low => low.exact(), piece => end_of(piece, :low))
+  proof sums.paired(highs, pieces, high => high.exact(), piece => end_of(piece, :high))
+  Range { low: Fraction.sum(lows), high: Fraction.sum(highs) }
 }
 
 // There's no range if an amount that leads here was an estimate already.
@@ -44,15 +69,25 @@ pub type Ranges { pub readonly figures: Figures, by_place: Map<Place, Range> }
 
 pub Ranges is Equal
 
+internal spec fn Ranges.at(self, place: Place) -> Range? { @by_place.get(place) }
+
 internal fn Ranges.of(take restated: Figures, take by_place: Map<Place, Range>) -> Ranges {
   Ranges { figures: restated, by_place }
 }
 
 // Returns none if nothing was carried to this category.
-pub fn Ranges.get(self, category: Str) -> RangedFigure? { @ranged(try @figures.get(category)) }
+pub fn Ranges.get(self, category: Str) -> RangedFigure? {
+  claim result?.figure == @figures.get(category)
+  claim if result is some(ranged) { ranged.range == @at(:category(category)) }
+
+  @ranged(try @figures.get(category))
+}
 
 // The figures in the new scheme, sorted by category.
 pub fn Ranges.mapped(self) -> List<RangedFigure> {
+  claim result.map(ranged => ranged.figure) == @figures.mapped()
+  claim every ranged in result { ranged.range == @at(:category(ranged.figure.category)) }
+
   @figures.mapped().map(figure => @ranged(figure))
 }
 
@@ -62,6 +97,11 @@ fn Ranges.ranged(self, figure: Figure) -> RangedFigure {
 
 // What was left behind, sorted by scheme and category.
 pub fn Ranges.unmapped(self) -> List<RangedUnmapped> {
+  claim result.map(ranged => ranged.unmapped) == @figures.unmapped()
+  claim every ranged in result {
+    ranged.range == @at(:unmapped(ranged.unmapped.scheme, ranged.unmapped.category))
+  }
+
   @figures.unmapped().map(left => RangedUnmapped {
     unmapped: left,
     range: @by_place.get(:unmapped(left.scheme, left.category)),

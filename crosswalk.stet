@@ -5,10 +5,10 @@ pub module
 
 part combine, groups, laws, meaning, ranges, regions, reverse
 part proofs/blend, proofs/chain, proofs/compare, proofs/groups, proofs/links, proofs/partial
-part proofs/reverse
+part proofs/ranges, proofs/reverse
 
 import graph
-import ./bounds
+import ./bounds { Side, end_of }
 import ./figures
 import ./fraction
 import ./problem { check_scheme }
@@ -55,6 +55,7 @@ pub type Crosswalk {
   claim every _, row in @rows { row.sum() == one() }
   claim every _, row in @rows { row.has_no_negative() }
   claim are_sources_by_target(@rows, @sources_by_target)
+  claim every source, row in @rows { @with_zero_share.has(source) == has_zero_share(row) }
 
 fn Crosswalk.of_rows(
   from: Str,
@@ -359,8 +360,14 @@ fn list_source(source: Text, row: Tally, edit sources: Map<Text, List<Text>>) {
 }
 
 fn sources_with_zero_share(rows: Map<Text, Tally>) -> Set<Text> {
+  claim every source, row in rows { result.has(source) == has_zero_share(row) }
+
   var sources = Set<Text>()
   for source, row in rows {
+    invariant every each, done in rows {
+      sources.has(each) == (not _rest.has(each) and has_zero_share(done))
+    }
+
     if row.amounts.any((_, share) => share.value.is_zero()) { sources.add(source) }
   }
 

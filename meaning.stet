@@ -411,3 +411,104 @@ spec fn Crosswalk.can_divide(self, target: Text, base: Tally) -> Bool {
 spec fn has_base(source: Text, base: Tally) -> Bool {
   base.has(:category(source)) and not base.at(:category(source)).is_negative()
 }
+
+// ### Ranges
+
+spec fn has_zero_share(row: Tally) -> Bool {
+  opaque
+  any _, share in row.amounts { share.value.exact() == zero() }
+}
+
+spec fn is_factor(factor: Fraction?) -> Bool {
+  limit = factor else return true
+  not limit.exact().is_below(one())
+}
+
+// The factor that limits how an old category is split, if any does.
+spec fn Crosswalk.limit_on(self, start: Place, factor: Fraction?) -> Rational? {
+  limit = factor else return none
+  if @row_at(start) is some(row) and has_zero_share(row) { none } else { limit.exact() }
+}
+
+// A range is about some places, `inside`, which are one result or a region.
+spec fn Crosswalk.leads_into(self, start: Place, inside: [Place]) -> Bool {
+  any end in inside { @leads(start, end) }
+}
+
+spec fn Crosswalk.stays_in(self, start: Place, inside: [Place]) -> Bool {
+  every end in @ends(start) { inside.has(end) }
+}
+
+spec fn Crosswalk.share_in(self, start: Place, inside: [Place]) -> Rational {
+  sum_over(@ends(start), end => if inside.has(end) { @weight(start, end) } else { zero() })
+}
+
+// This is how ranges are worked out. laws.stet says why they're right.
+spec fn Crosswalk.is_range_of(
+  self,
+  range: Range?,
+  given: Tally,
+  inside: [Place],
+  factor: Fraction?,
+) -> Bool {
+  (range is none) == @takes_estimate(given, given.amounts.keys(), inside) and every side: Side {
+    range is none
+      or end_of(range, side) == @bound(given, given.amounts.keys(), inside, factor, side)
+  }
+}
+
+spec fn Crosswalk.takes_estimate(self, given: Tally, starts: [Place], inside: [Place]) -> Bool {
+  any start in starts { given.is_marked(start) and @leads_into(start, inside) }
+}
+
+spec fn Crosswalk.bound(
+  self,
+  given: Tally,
+  starts: [Place],
+  inside: [Place],
+  factor: Fraction?,
+  side: Side,
+) -> Rational {
+  sum_over(starts, start => @amount_bound(given.at(start), start, inside, factor, side))
+}
+
+spec fn Crosswalk.amount_bound(
+  self,
+  amount: Rational,
+  start: Place,
+  inside: [Place],
+  factor: Fraction?,
+  side: Side,
+) -> Rational {
+  amount.mul(@share_bound(start, inside, factor, side.for_share_of(amount)))
+}
+
+spec fn Crosswalk.share_bound(
+  self,
+  start: Place,
+  inside: [Place],
+  factor: Fraction?,
+  side: Side,
+) -> Rational {
+  opaque
+  if not @leads_into(start, inside) { return zero() }
+  if @stays_in(start, inside) { return one() }
+  limit = @limit_on(start, factor) else return if side is :low { zero() } else { one() }
+  limited_bound(@share_in(start, inside), limit, side)
+}
+
+spec fn limited_bound(share: Rational, limit: Rational, side: Side) -> Rational {
+  if side is :low {
+    share.part_beside(share.rest().mul(limit))
+  } else {
+    share.mul(limit).part_beside(share.rest())
+  }
+}
+
+spec fn Crosswalk.has_ranges(self, ranges: Ranges, given: Tally, factor: Fraction?) -> Bool {
+  every end: Place {
+    if ranges.figures.tally.has(end) and end is not :rounding {
+      @is_range_of(ranges.at(end), given, [end], factor)
+    }
+  }
+}

@@ -2,20 +2,32 @@
 
 part of crosswalk
 
+// The range of each amount that comes to a place. They're added up at the end, since there may be
+// many and a running sum would be slow.
+type Pieces = Map<Place, List<Range?>>
+
 // Restates figures as `apply` does, and gives the lowest and the highest that each result could be
 // under another split. With no factor, an old figure may be divided in any way among the places
 // that it leads to. With one, a piece may be up to `factor` times as crowded as another. Whatever a
 // given estimate leads to has no range, since its error is unknown.
 pub fn Crosswalk.ranges(self, given: Figures, factor: Fraction? = none) -> Ranges fails Problem {
+  claim succeeds == (given.scheme == @from and is_factor(factor))
+  claim if succeeds { identical(result.figures, @apply(given)) }
+  claim if succeeds { @has_ranges(result, given.tally, factor) }
+
   check_factor(factor)
   restated = @apply(given)
-
-  // They're kept until the end, since many may come to one place and a running sum would be slow.
-  var pieces = Map<Place, List<Range?>>()
-  for start, amount in given.tally.amounts { @send_ranges(start, amount, factor, edit pieces) }
-
+  pieces = @pieces_of(given.tally, factor)
   var by_place = Map<Place, Range>()
   for end, arrived in pieces {
+    invariant every each: Place {
+      if pieces.has(each) and not _rest.has(each) and each is not :rounding {
+        @is_range_of(by_place.get(each), given.tally, [each], factor)
+      } else {
+        not by_place.has(each)
+      }
+    }
+
     if end is not :rounding and Range.sum(arrived) is some(range) { by_place[end] = range }
   }
 
@@ -23,9 +35,28 @@ pub fn Crosswalk.ranges(self, given: Figures, factor: Fraction? = none) -> Range
 }
 
 fn check_factor(factor: Fraction?) {
+  claim succeeds == is_factor(factor)
+
   if factor is some(limit) and limit.compare(Fraction(1)) < 0 {
     fail Problem.factor_below_one(limit)
   }
+}
+
+fn Crosswalk.pieces_of(self, given: Tally, factor: Fraction?) -> Pieces {
+  proved require is_factor(factor)
+  claim @are_pieces(result, given, given.amounts.keys(), factor)
+
+  var pieces = Pieces()
+  starts = given.amounts.keys()
+  for at, start in starts {
+    invariant @are_pieces(pieces, given, starts[..at], factor)
+
+    spec before = pieces
+    @send_ranges(start, given.amounts[start], factor, edit pieces)
+    proof one_more_start(self, before, pieces, given, starts, at, factor)
+  }
+
+  pieces
 }
 
 // Adds a piece to each place that one amount leads to, with the range of what it brings there.
@@ -34,18 +65,53 @@ fn Crosswalk.send_ranges(
   start: Place,
   amount: Amount,
   factor: Fraction?,
-  edit pieces: Map<Place, List<Range?>>,
+  edit pieces: Pieces,
 ) {
+  proved require is_factor(factor)
+  claim every end: Place {
+    if @leads(start, end) {
+      @adds_piece(old pieces, pieces, start, amount, end, factor)
+    } else {
+      keeps_pieces(old pieces, pieces, end)
+    }
+  }
+
+  proof if @row_at(start) is none { goes_whole(self, start, factor) }
   :category(source) = start else return add_whole(start, amount, edit pieces)
   row = @rows.get(source) else return add_whole(:unmapped(@from, source), amount, edit pieces)
   for end, share in row.amounts {
+    invariant every each: Place {
+      if row.has(each) and not _rest.has(each) {
+        @adds_piece(old pieces, pieces, start, amount, each, factor)
+      } else {
+        keeps_pieces(old pieces, pieces, each)
+      }
+    }
+
+    proof one_place_inside(self, source, end)
     shares = @share_range(source, share.value, is_all: row.amounts.size == 1, factor)
-    pieces.get_or_insert(end, []).push(brought(amount, shares))
+    prove every side: Side {
+      end_of(shares, side) == @share_bound(start, [end], factor, side)
+    }
+
+    add_piece(end, brought(amount, shares), edit pieces)
   }
 }
 
-fn add_whole(end: Place, amount: Amount, edit pieces: Map<Place, List<Range?>>) {
-  pieces.get_or_insert(end, []).push(brought(amount, Range.exactly(Fraction(1))))
+fn add_whole(end: Place, amount: Amount, edit pieces: Pieces) {
+  add_piece(end, brought(amount, Range.exactly(Fraction(1))), edit pieces)
+}
+
+fn add_piece(end: Place, take piece: Range?, edit pieces: Pieces) {
+  claim every each: Place { each == end or keeps_pieces(old pieces, pieces, each) }
+  claim pieces.has(end)
+    and lacks_range(pieces, end) == (lacks_range(old pieces, end) or old piece is none)
+  claim every side: Side {
+    piece_total(pieces, end, side)
+      == piece_total(old pieces, end, side).add(end_of(old piece, side))
+  }
+
+  pieces.get_or_insert(end, []).push(piece)
 }
 
 // The least and the most of an old category that could go to some of its places, which have `share`
@@ -57,6 +123,8 @@ fn Crosswalk.share_range(
   is_all: Bool,
   factor: Fraction?,
 ) -> Range {
+  proved require is_factor(factor), is_share(share.exact())
+
   if is_all { return Range.exactly(Fraction(1)) }
   if factor is some(limit) and not @with_zero_share.has(source) { return limited(share, limit) }
   Range { low: Fraction(0), high: Fraction(1) }
@@ -64,11 +132,23 @@ fn Crosswalk.share_range(
 
 // A share is least when only the rest is multiplied by the factor, and most when only it is.
 fn limited(share: Fraction, factor: Fraction) -> Range {
+  proved require is_factor(factor), is_share(share.exact())
+  claim every side: Side {
+    end_of(result, side) == limited_bound(share.exact(), factor.exact(), side)
+  }
+
   rest = Fraction(1).sub(share)
+  proof rational.only_rest(share.exact(), rest.exact())
+  proof crowded_is_positive(share.exact(), factor.exact())
   Range { low: part_of(share, rest.mul(factor)), high: part_of(share.mul(factor), rest) }
 }
 
 fn part_of(piece: Fraction, rest: Fraction) -> Fraction {
+  proved require piece.exact().add(rest.exact()).is_positive()
+  claim result.exact() == piece.exact().part_beside(rest.exact()) by {
+    rational.only_part(piece.exact(), rest.exact(), result.exact())
+  }
+
   piece.div(piece.add(rest)) else panic("the shares add up to at least 1")
 }
 

@@ -37,6 +37,22 @@ pub spec fn Rational.is_below(self, other: Rational) -> Bool {
   @above * other.below < other.above * @below
 }
 
+// What this leaves of 1.
+pub spec fn Rational.rest(self) -> Rational {
+  opaque
+  ratio(@below - @above, @below)
+}
+
+// This as a part of itself and `other` together, which have to come to more than 0.
+pub spec fn Rational.part_beside(self, other: Rational) -> Rational {
+  opaque
+  whole = @add(other)
+  if whole.above <= 0 { return zero() }
+  @mul(ratio(whole.below, whole.above))
+}
+
+pub spec fn Rational.is_positive(self) -> Bool { @above > 0 }
+
 pub spec fn Rational.floor(self) -> Int { @above.floor_div(@below) }
 
 // The greatest multiple of `unit` that isn't above this. The unit has to be above 0.
@@ -162,6 +178,13 @@ pub proof fn signs(x: Rational, y: Rational) {
   claim (x.add(y) == zero()) == (x == zero() and y == zero())
 }
 
+pub proof fn positives(x: Rational, y: Rational) {
+  require not x.is_negative(), not y.is_negative()
+  claim not x.add(y).is_negative() and not x.mul(y).is_negative()
+  claim x.add(y).is_positive() == (x.is_positive() or y.is_positive())
+  claim x.mul(y).is_positive() == (x.is_positive() and y.is_positive())
+}
+
 pub proof fn rest_of_one(x: Rational, rest: Rational) {
   require x.add(rest) == one()
   claim rest.is_negative() == x.is_above_one()
@@ -173,6 +196,34 @@ pub proof fn rest_of_one(x: Rational, rest: Rational) {
   sum_of_ratios(x.above, x.below, rest.above, rest.below)
   prove x.above * rest.below + rest.above * x.below == x.below * rest.below
   if rest.above == 0 { equal_ratios(0, rest.below, 0, 1) }
+}
+
+pub proof fn only_rest(x: Rational, rest: Rational) {
+  claim (x.add(rest) == one()) == (rest == x.rest())
+
+  is_own_ratio(x)
+  is_own_ratio(rest)
+  sum_of_ratios(x.above, x.below, rest.above, rest.below)
+  order_of_ratios(x.above * rest.below + rest.above * x.below, x.below * rest.below, 1, 1)
+  order_of_ratios(rest.above, rest.below, x.below - x.above, x.below)
+}
+
+pub proof fn only_part(x: Rational, other: Rational, part: Rational) {
+  whole = x.add(other)
+
+  require whole.is_positive()
+
+  claim (part.mul(whole) == x) == (part == x.part_beside(other))
+
+  inverse = ratio(whole.below, whole.above)
+  is_own_ratio(whole)
+  product_of_ratios(whole.below, whole.above, whole.above, whole.below)
+  equal_ratios(whole.below * whole.above, whole.above * whole.below, 1, 1)
+  commutative(whole, inverse)
+  mul_is_associative(x, inverse, whole)
+  mul_is_associative(part, whole, inverse)
+  identities(x)
+  identities(part)
 }
 
 pub proof fn same_floor(a: Int, b: Int, c: Int, d: Int) {

@@ -95,7 +95,7 @@ pub proof fn scaled<T: Exact>(
   }
 }
 
-proof fn added<T: Exact>(
+pub proof fn added<T: Exact>(
   items: [T],
   f: fn(T) -> Rational,
   g: fn(T) -> Rational,
@@ -179,7 +179,7 @@ pub proof fn same_items<T: Exact + Equal>(xs: [T], ys: [T], term: fn(T) -> Ratio
   by_rows_or_columns(xs, ys, (x, y) => if x == y { term(x) } else { zero() }, term, term)
 }
 
-proof fn picked_out<T: Exact + Equal>(items: [T], picked: T, term: fn(T) -> Rational) {
+pub proof fn picked_out<T: Exact + Equal>(items: [T], picked: T, term: fn(T) -> Rational) {
   require is_distinct(items), every item in items { item == picked or term(item) == zero() }
   claim sum_over(items, term) == if items.has(picked) { term(picked) } else { zero() }
 
