@@ -493,8 +493,13 @@ spec fn Crosswalk.share_bound(
   opaque
   if not @leads_into(start, inside) { return zero() }
   if @stays_in(start, inside) { return one() }
-  limit = @limit_on(start, factor) else return if side is :low { zero() } else { one() }
-  limited_bound(@share_in(start, inside), limit, side)
+  split_bound(@share_in(start, inside), @limit_on(start, factor), side)
+}
+
+spec fn split_bound(share: Rational, limit: Rational?, side: Side) -> Rational {
+  opaque
+  if limit is some(known) { return limited_bound(share, known, side) }
+  if side is :low { zero() } else { one() }
 }
 
 spec fn limited_bound(share: Rational, limit: Rational, side: Side) -> Rational {
@@ -511,4 +516,75 @@ spec fn Crosswalk.has_ranges(self, ranges: Ranges, given: Tally, factor: Fractio
       @is_range_of(ranges.at(end), given, [end], factor)
     }
   }
+}
+
+// ### Regions
+
+spec fn Crosswalk.has_region(self, given: Figures, names: [Text], factor: Fraction?) -> Bool {
+  given.scheme == @from and is_factor(factor) and every name in names { @has_target(name) }
+}
+
+spec fn Crosswalk.is_region_of(
+  self,
+  region: Region,
+  given: Figures,
+  names: [Text],
+  factor: Fraction?,
+) -> Bool {
+  (starts, inside) = (given.tally.amounts.keys(), places_of(names))
+  region.value.exact() == @brought_into(given.tally, inside)
+    and region.is_estimated == (any start in starts {
+      @leads_into(start, inside) and @is_estimate_from(start, given.tally)
+    })
+    and region.is_partial == (any name in names { @lacks_part_of(name, given) })
+    and @is_range_of(region.range, given.tally, inside, factor)
+    and @are_parts(region.parts, given.tally, inside, factor)
+}
+
+spec fn Crosswalk.brought_into(self, given: Tally, inside: [Place]) -> Rational {
+  sum_over(given.amounts.keys(), start => given.at(start).mul(@share_in(start, inside)))
+}
+
+spec fn Crosswalk.is_estimate_from(self, start: Place, given: Tally) -> Bool {
+  given.has(start) and (given.is_marked(start) or @splits(start))
+}
+
+// Each old category that leads to the region is listed once, and no other is.
+spec fn Crosswalk.are_parts(
+  self,
+  parts: [RegionPart],
+  given: Tally,
+  inside: [Place],
+  factor: Fraction?,
+) -> Bool {
+  parts.all_distinct(part => part.source)
+    and (every part in parts { @is_part(part, given, inside, factor) })
+    and every source, _ in @rows {
+      if @leads_into(:category(source), inside) {
+        any part in parts { part.source == source }
+      }
+    }
+}
+
+spec fn Crosswalk.is_part(
+  self,
+  part: RegionPart,
+  given: Tally,
+  inside: [Place],
+  factor: Fraction?,
+) -> Bool {
+  start = Place.category(part.source)
+  @leads_into(start, inside)
+    and part.share.exact() == @share_in(start, inside)
+    and (part.amount is none) == not given.has(start)
+    and (part.amount is none or part.brings() == given.at(start).mul(part.share.exact()))
+    and (part.range is none) == (not given.has(start) or given.is_marked(start))
+    and every side: Side {
+      part.range is none
+        or end_of(part.range, side) == @amount_bound(given.at(start), start, inside, factor, side)
+    }
+}
+
+spec fn RegionPart.brings(self) -> Rational {
+  if @amount is some(amount) { amount.exact() } else { zero() }
 }

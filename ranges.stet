@@ -123,7 +123,11 @@ fn Crosswalk.share_range(
   is_all: Bool,
   factor: Fraction?,
 ) -> Range {
-  proved require is_factor(factor), is_share(share.exact())
+  proved require is_factor(factor), is_share(share.exact()), @rows.has(source)
+  claim every side: Side {
+    limit = @limit_on(:category(source), factor)
+    end_of(result, side) == if is_all { one() } else { split_bound(share.exact(), limit, side) }
+  }
 
   if is_all { return Range.exactly(Fraction(1)) }
   if factor is some(limit) and not @with_zero_share.has(source) { return limited(share, limit) }
