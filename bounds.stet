@@ -18,6 +18,10 @@ internal spec fn end_of(range: Range?, side: Side) -> Rational {
   if side is :low { known.low.exact() } else { known.high.exact() }
 }
 
+internal spec fn Range.holds(self, value: Rational) -> Bool {
+  @low.exact().is_at_most(value) and value.is_at_most(@high.exact())
+}
+
 // A negative amount brings the least when its share is the most.
 internal spec fn Side.for_share_of(self, amount: Rational) -> Side {
   if (self is :low) != amount.is_negative() { :low } else { :high }

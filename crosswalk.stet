@@ -5,7 +5,7 @@ pub module
 
 part combine, groups, laws, meaning, ranges, regions, reverse
 part proofs/blend, proofs/chain, proofs/compare, proofs/groups, proofs/links, proofs/partial
-part proofs/ranges, proofs/regions, proofs/reverse
+part proofs/ranges, proofs/regions, proofs/reverse, proofs/splits
 
 import graph
 import ./bounds { Side, end_of }

@@ -180,3 +180,41 @@ proof fn only_amount_is_sum(row: Tally, place: Place) {
 
   rational.identities(row.at(place))
 }
+
+// Under every allowed split, a result or a region lies within its range.
+internal proof fn every_split_is_in_range(
+  walk: Crosswalk,
+  range: Range,
+  given: Tally,
+  inside: [Place],
+  factor: Fraction?,
+  split: fn(Place, Place) -> Rational,
+) {
+  starts = given.amounts.keys()
+
+  require is_factor(factor), walk.is_range_of(range, given, inside, factor)
+  require every start in starts { walk.allows(split, start, factor) }
+
+  claim range.holds(walk.outcome(split, given, inside))
+
+  prove every start in starts {
+    amount = given.at(start).mul(walk.share_under(split, start, inside))
+    walk.amount_bound(given.at(start), start, inside, factor, :low).is_at_most(amount)
+      and amount.is_at_most(walk.amount_bound(given.at(start), start, inside, factor, :high))
+  } by {
+    amount_is_bounded(walk, split, given.at(start), start, inside, factor)
+  }
+
+  sums.in_order(
+    starts,
+    start => walk.amount_bound(given.at(start), start, inside, factor, :low),
+    start => given.at(start).mul(walk.share_under(split, start, inside)),
+  )
+  sums.in_order(
+    starts,
+    start => given.at(start).mul(walk.share_under(split, start, inside)),
+    start => walk.amount_bound(given.at(start), start, inside, factor, :high),
+  )
+  prove end_of(range, :low) == walk.bound(given, starts, inside, factor, :low)
+  prove end_of(range, :high) == walk.bound(given, starts, inside, factor, :high)
+}

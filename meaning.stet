@@ -430,6 +430,50 @@ spec fn Crosswalk.limit_on(self, start: Place, factor: Fraction?) -> Rational? {
   if @row_at(start) is some(row) and has_zero_share(row) { none } else { limit.exact() }
 }
 
+// `split(start, end)` is the share of an old category that goes to a place. An allowed split gives
+// all of it to the places that it leads to, and no share is negative. Under a limit, each share is
+// the crosswalk's own, times a number from 1 to the limit, times a scale that they all have.
+spec fn Crosswalk.allows(
+  self,
+  split: fn(Place, Place) -> Rational,
+  start: Place,
+  factor: Fraction?,
+) -> Bool {
+  ends = @ends(start)
+  sum_over(ends, end => split(start, end)) == one()
+    and (every end in ends { not split(start, end).is_negative() })
+    and if @limit_on(start, factor) is some(limit) {
+      any scale: Rational {
+        every end in ends {
+          is_within(split(start, end), scale.mul(@weight(start, end)), limit)
+        }
+      }
+    }
+}
+
+spec fn is_within(share: Rational, least: Rational, limit: Rational) -> Bool {
+  least.is_at_most(share) and share.is_at_most(limit.mul(least))
+}
+
+// What the given amounts would bring to the places `inside` under a split.
+spec fn Crosswalk.outcome(
+  self,
+  split: fn(Place, Place) -> Rational,
+  given: Tally,
+  inside: [Place],
+) -> Rational {
+  sum_over(given.amounts.keys(), start => given.at(start).mul(@share_under(split, start, inside)))
+}
+
+spec fn Crosswalk.share_under(
+  self,
+  split: fn(Place, Place) -> Rational,
+  start: Place,
+  inside: [Place],
+) -> Rational {
+  sum_over(@ends(start), end => if inside.has(end) { split(start, end) } else { zero() })
+}
+
 // A range is about some places, `inside`, which are one result or a region.
 spec fn Crosswalk.leads_into(self, start: Place, inside: [Place]) -> Bool {
   any end in inside { @leads(start, end) }

@@ -37,19 +37,25 @@ pub spec fn Rational.is_below(self, other: Rational) -> Bool {
   @above * other.below < other.above * @below
 }
 
+pub spec fn Rational.is_at_most(self, other: Rational) -> Bool {
+  opaque
+  not other.is_below(self)
+}
+
 // What this leaves of 1.
 pub spec fn Rational.rest(self) -> Rational {
   opaque
   ratio(@below - @above, @below)
 }
 
-// This as a part of itself and `other` together, which have to come to more than 0.
-pub spec fn Rational.part_beside(self, other: Rational) -> Rational {
+// 1 divided by this, which has to be above 0.
+pub spec fn Rational.inverse(self) -> Rational {
   opaque
-  whole = @add(other)
-  if whole.above <= 0 { return zero() }
-  @mul(ratio(whole.below, whole.above))
+  if @is_positive() { ratio(@below, @above) } else { zero() }
 }
+
+// This as a part of itself and `other` together, which have to come to more than 0.
+pub spec fn Rational.part_beside(self, other: Rational) -> Rational { @mul(@add(other).inverse()) }
 
 pub spec fn Rational.is_positive(self) -> Bool { @above > 0 }
 
@@ -208,22 +214,65 @@ pub proof fn only_rest(x: Rational, rest: Rational) {
   order_of_ratios(rest.above, rest.below, x.below - x.above, x.below)
 }
 
+pub proof fn inverts(x: Rational) {
+  require x.is_positive()
+  claim x.inverse().mul(x) == one() and x.mul(x.inverse()) == one() and x.inverse().is_positive()
+
+  is_own_ratio(x)
+  product_of_ratios(x.below, x.above, x.above, x.below)
+  equal_ratios(x.below * x.above, x.above * x.below, 1, 1)
+  commutative(x, x.inverse())
+}
+
 pub proof fn only_part(x: Rational, other: Rational, part: Rational) {
-  whole = x.add(other)
+  (whole, inverse) = (x.add(other), x.add(other).inverse())
 
   require whole.is_positive()
 
   claim (part.mul(whole) == x) == (part == x.part_beside(other))
 
-  inverse = ratio(whole.below, whole.above)
-  is_own_ratio(whole)
-  product_of_ratios(whole.below, whole.above, whole.above, whole.below)
-  equal_ratios(whole.below * whole.above, whole.above * whole.below, 1, 1)
-  commutative(whole, inverse)
+  inverts(whole)
   mul_is_associative(x, inverse, whole)
   mul_is_associative(part, whole, inverse)
   identities(x)
   identities(part)
+}
+
+pub proof fn order_is_total(x: Rational, y: Rational) {
+  claim x.is_at_most(y) or y.is_at_most(x)
+  claim (x.is_at_most(y) and y.is_at_most(x)) == (x == y)
+
+  is_own_ratio(x)
+  is_own_ratio(y)
+  order_of_ratios(x.above, x.below, y.above, y.below)
+}
+
+pub proof fn order_is_transitive(x: Rational, y: Rational, z: Rational) {
+  require x.is_at_most(y), y.is_at_most(z)
+  claim x.is_at_most(z)
+
+  prove x.above * y.below * z.below <= y.above * x.below * z.below
+  prove y.above * z.below * x.below <= z.above * y.below * x.below
+}
+
+pub proof fn adding_keeps_order(x: Rational, y: Rational, extra: Rational) {
+  claim extra.add(x).is_at_most(extra.add(y)) == x.is_at_most(y)
+
+  (a, b, c, d, e, f) = (x.above, x.below, y.above, y.below, extra.above, extra.below)
+  order_of_ratios(e * b + a * f, f * b, e * d + c * f, f * d)
+  same_sign((e * b + a * f) * (f * d) - (e * d + c * f) * (f * b), 1, a * d - c * b, f * f)
+}
+
+pub proof fn scaling_keeps_order(x: Rational, y: Rational, scale: Rational) {
+  claim if scale.is_positive() { scale.mul(x).is_at_most(scale.mul(y)) == x.is_at_most(y) }
+  claim if x.is_at_most(y) and not scale.is_negative() { scale.mul(x).is_at_most(scale.mul(y)) }
+  claim if x.is_at_most(y) and scale.is_negative() { scale.mul(y).is_at_most(scale.mul(x)) }
+
+  (a, b, c, d, e, f) = (x.above, x.below, y.above, y.below, scale.above, scale.below)
+  order_of_ratios(e * a, f * b, e * c, f * d)
+  gap = (e * a) * (f * d) - (e * c) * (f * b)
+  if e > 0 { same_sign(gap, 1, a * d - c * b, e * f) }
+  if e < 0 { same_sign(-gap, 1, a * d - c * b, -e * f) }
 }
 
 pub proof fn same_floor(a: Int, b: Int, c: Int, d: Int) {
