@@ -4,7 +4,13 @@
 pub module
 
 part combine, groups, laws, meaning, ranges, regions, reverse
-part proofs/blend, proofs/chain, proofs/compare, proofs/groups, proofs/links, proofs/partial
+part proofs/blend
+part proofs/chain
+part proofs/compare
+part proofs/extremes
+part proofs/groups
+part proofs/links
+part proofs/partial
 part proofs/ranges, proofs/regions, proofs/reverse, proofs/splits
 
 import graph

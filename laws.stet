@@ -218,3 +218,45 @@ internal proof fn every_split_is_in_range(
   prove end_of(range, :low) == walk.bound(given, starts, inside, factor, :low)
   prove end_of(range, :high) == walk.bound(given, starts, inside, factor, :high)
 }
+
+// Each end of a range is reached by some allowed split, which is the one that `extreme` gives.
+internal proof fn each_end_is_reached(
+  walk: Crosswalk,
+  range: Range,
+  given: Tally,
+  inside: [Place],
+  factor: Fraction?,
+  side: Side,
+) {
+  starts = given.amounts.keys()
+
+  require is_factor(factor), walk.is_range_of(range, given, inside, factor)
+
+  claim every each in starts {
+    walk.allows((start, end) => walk.extreme(given, inside, factor, side, start, end), each, factor)
+  } by {
+    extreme_is_allowed(
+      walk,
+      (start, end) => walk.extreme(given, inside, factor, side, start, end),
+      each,
+      inside,
+      factor,
+      side.for_share_of(given.at(each)),
+    )
+  }
+
+  claim end_of(range, side) == walk.outcome(
+    (start, end) => walk.extreme(given, inside, factor, side, start, end),
+    given,
+    inside,
+  ) by {
+    extreme_outcome(
+      walk,
+      (start, end) => walk.extreme(given, inside, factor, side, start, end),
+      given,
+      inside,
+      factor,
+      side,
+    )
+  }
+}

@@ -160,6 +160,18 @@ proof fn in_and_out(ends: [Place], inside: [Place], share: fn(Place) -> Rational
 
   claim is_share(within) and without == within.rest()
 
+  in_plus_out(ends, inside, share)
+  sums.none_negative(ends, end => if inside.has(end) { share(end) } else { zero() })
+  sums.none_negative(ends, end => if inside.has(end) { zero() } else { share(end) })
+  rational.only_rest(within, without)
+}
+
+proof fn in_plus_out(ends: [Place], inside: [Place], share: fn(Place) -> Rational) {
+  within = sum_over(ends, end => if inside.has(end) { share(end) } else { zero() })
+  without = sum_over(ends, end => if inside.has(end) { zero() } else { share(end) })
+
+  claim within.add(without) == sum_over(ends, share)
+
   prove every end in ends {
     share(end).add(zero()) == share(end) and zero().add(share(end)) == share(end)
   } by {
@@ -172,9 +184,6 @@ proof fn in_and_out(ends: [Place], inside: [Place], share: fn(Place) -> Rational
     end => if inside.has(end) { zero() } else { share(end) },
     share,
   )
-  sums.none_negative(ends, end => if inside.has(end) { share(end) } else { zero() })
-  sums.none_negative(ends, end => if inside.has(end) { zero() } else { share(end) })
-  rational.only_rest(within, without)
 }
 
 proof fn crowded_is_positive(share: Rational, limit: Rational) {
