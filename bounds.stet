@@ -30,6 +30,16 @@ internal spec fn Side.for_share_of(self, amount: Rational) -> Side {
 // Widens it to multiples of `unit`: the low goes down, and the high goes up.
 pub fn Range.rounded(self, unit: Fraction = Fraction(1)) -> Range {
   require not unit.is_negative() and not unit.is_zero()
+  claim result.low.exact() == @low.exact().rounded_down(unit.exact())
+  claim result.high.exact() == @high.exact().rounded_up(unit.exact())
+  claim every value: Rational {
+    if @holds(value) { result.holds(value) }
+  } by {
+    rational.between_multiples(@low.exact(), unit.exact())
+    rational.between_multiples(@high.exact(), unit.exact())
+    rational.order_is_transitive(result.low.exact(), @low.exact(), value)
+    rational.order_is_transitive(value, @high.exact(), result.high.exact())
+  }
 
   Range { low: rounding.rounded_down(@low, unit), high: rounding.rounded_up(@high, unit) }
 }
@@ -115,6 +125,10 @@ pub fn Ranges.unmapped(self) -> List<RangedUnmapped> {
 // Rounds the figures as `Figures.rounded` does, and widens each range to multiples of `unit`.
 pub fn Ranges.rounded(self, unit: Fraction = Fraction(1)) -> Ranges {
   require not unit.is_negative() and not unit.is_zero()
+  claim identical(result.figures, @figures.rounded(unit))
+  claim every place: Place {
+    result.at(place) == @at(place).map(range => range.rounded(unit))
+  }
 
   var by_place = Map<Place, Range>()
   for place, range in @by_place { by_place[place] = range.rounded(unit) }

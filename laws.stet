@@ -219,6 +219,46 @@ internal proof fn every_split_is_in_range(
   prove end_of(range, :high) == walk.bound(given, starts, inside, factor, :high)
 }
 
+// So if the truth is another crosswalk, which divides each figure in an allowed way, what that one
+// restates is within these ranges.
+internal fn ranged_and_true(
+  walk: Crosswalk,
+  truth: Crosswalk,
+  given: Figures,
+  factor: Fraction?,
+) -> (Ranges, Figures) {
+  proved require every start: Place {
+    walk.allows((from, to) => truth.weight(from, to), start, factor)
+      and every end: Place { walk.leads(start, end) or truth.weight(start, end) == zero() }
+  }
+
+  claim succeeds == (given.scheme == walk.from and given.scheme == truth.from and is_factor(factor))
+  claim if succeeds {
+    every end: Place {
+      if result.0.at(end) is some(range) { range.holds(result.1.tally.at(end)) }
+    }
+  }
+
+  (ranges, carried) = (walk.ranges(given, factor), truth.apply(given))
+  prove every end: Place {
+    if ranges.at(end) is some(range) { range.holds(truth.restated(given.tally, end)) }
+  } by {
+    if ranges.at(end) is some(range) {
+      every_split_is_in_range(
+        walk,
+        range,
+        given.tally,
+        [end],
+        factor,
+        (from, to) => truth.weight(from, to),
+      )
+      outcome_is_restated(walk, truth, given.tally, end)
+    }
+  }
+
+  (ranges, carried)
+}
+
 // Each end of a range is reached by some allowed split, which is the one that `extreme` gives.
 internal proof fn each_end_is_reached(
   walk: Crosswalk,
@@ -259,4 +299,46 @@ internal proof fn each_end_is_reached(
       side,
     )
   }
+}
+
+// A region has the total of the results that restating gives, each counted once, and their marks.
+internal fn region_and_restated(
+  walk: Crosswalk,
+  given: Figures,
+  names: [Text],
+  distinct: [Text],
+  factor: Fraction?,
+) -> (Region, Figures) {
+  proved require sums.is_distinct(distinct),
+    every name: Text { distinct.has(name) == names.has(name) }
+  claim succeeds == walk.has_region(given, names, factor)
+  claim if succeeds {
+    (region, carried) = result
+    region.value.exact() == carried.total_in(distinct)
+      and region.is_estimated == carried.has_estimate_in(names)
+      and region.is_partial == not carried.is_whole_in(names)
+  }
+
+  (region, carried) = (walk.region(given, names, factor), walk.apply(given))
+  proof results_add_up(walk, given.tally, carried, names, distinct)
+  proof results_have_marks(walk, given, carried, names)
+  (region, carried)
+}
+
+// A comparable group's range, if it has one, is a single value.
+internal fn region_of_group(
+  walk: Crosswalk,
+  given: Figures,
+  at: Size,
+  factor: Fraction?,
+) -> Region {
+  require at < walk.groups().comparable.size
+  claim succeeds == (given.scheme == walk.from and is_factor(factor))
+  claim if succeeds { end_of(result.range, :low) == end_of(result.range, :high) }
+
+  groups = walk.groups()
+  group = groups.comparable[at]
+  prove (groups.comparable + groups.incomplete)[at] == group
+  proof closed_group_has_no_doubt(walk, group, given.tally, factor)
+  walk.region(given, group.targets, factor)
 }

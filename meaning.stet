@@ -558,6 +558,8 @@ spec fn Crosswalk.has_ranges(self, ranges: Ranges, given: Tally, factor: Fractio
   every end: Place {
     if ranges.figures.tally.has(end) and end is not :rounding {
       @is_range_of(ranges.at(end), given, [end], factor)
+    } else {
+      ranges.at(end) is none
     }
   }
 }

@@ -68,6 +68,11 @@ pub spec fn Rational.rounded_down(self, unit: Rational) -> Rational {
   ratio((@above * unit.below).floor_div(@below * unit.above), 1).mul(unit)
 }
 
+// The least multiple of `unit` that isn't below this.
+pub spec fn Rational.rounded_up(self, unit: Rational) -> Rational {
+  if @rounded_down(unit) == self { self } else { @rounded_down(unit).add(unit) }
+}
+
 pub proof fn equal_ratios(a: Int, b: Int, c: Int, d: Int) {
   require b > 0, d > 0, a * d == c * b
   claim ratio(a, b) == ratio(c, d)
@@ -290,6 +295,26 @@ pub proof fn whole_units(units: Rational, unit: Rational) {
 
   x = units.mul(unit)
   same_floor(x.above * unit.below, x.below * unit.above, units.above, units.below)
+}
+
+pub proof fn between_multiples(x: Rational, unit: Rational) {
+  floor = x.rounded_down(unit)
+
+  require not unit.is_negative(), unit != zero()
+
+  claim floor.is_at_most(x) and x.is_at_most(floor.add(unit))
+
+  (a, b, c, d) = (x.above, x.below, unit.above, unit.below)
+  is_own_ratio(x)
+  is_own_ratio(unit)
+  order_of_ratios(c, d, 0, 1)
+  count = (a * d).floor_div(b * c)
+  prove count * (b * c) <= a * d < (count + 1) * (b * c)
+  product_of_ratios(count, 1, c, d)
+  order_of_ratios(count * c, d, a, b)
+  sum_of_ratios(count * c, d, c, d)
+  order_of_ratios(count * c * d + c * d, d * d, a, b)
+  same_sign((count * c * d + c * d) * b - a * d * d, 1, (count + 1) * (b * c) - a * d, d)
 }
 
 proof fn is_own_ratio(x: Rational) { claim x == ratio(x.above, x.below) }

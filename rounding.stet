@@ -115,6 +115,7 @@ pub fn rounded_down(value: Fraction, unit: Fraction) -> Fraction {
 
 pub fn rounded_up(value: Fraction, unit: Fraction) -> Fraction {
   proved require not unit.exact().is_negative()
+  claim result.exact() == value.exact().rounded_up(unit.exact())
 
   floor = rounded_down(value, unit)
   if floor.compare(value) == 0 { floor } else { floor.add(unit) }

@@ -223,3 +223,103 @@ proof fn parts_have_marks(
     prove inside.has(:category(name))
   }
 }
+
+proof fn results_add_up(
+  walk: Crosswalk,
+  given: Tally,
+  carried: Figures,
+  names: [Text],
+  distinct: [Text],
+) {
+  (starts, inside, ends) = (given.amounts.keys(), places_of(names), places_of(distinct))
+
+  require sums.is_distinct(distinct), every name: Text { distinct.has(name) == names.has(name) }
+  require every end: Place { carried.tally.at(end) == walk.restated(given, end) }
+
+  claim walk.brought_into(given, inside) == carried.total_in(distinct)
+
+  prove every start in starts {
+    given.at(start).mul(walk.share_in(start, inside))
+      == sum_over(ends, end => given.at(start).mul(walk.weight(start, end)))
+  } by {
+    sums.same_terms(
+      walk.ends(start),
+      end => if inside.has(end) { walk.weight(start, end) } else { zero() },
+      end => if ends.has(end) { walk.weight(start, end) } else { zero() },
+    )
+    share_by_places(walk, start, ends)
+    sums.scaled(
+      ends,
+      given.at(start),
+      end => walk.weight(start, end),
+      end => given.at(start).mul(walk.weight(start, end)),
+    )
+  }
+
+  sums.by_rows_or_columns(
+    starts,
+    ends,
+    (start, end) => given.at(start).mul(walk.weight(start, end)),
+    start => given.at(start).mul(walk.share_in(start, inside)),
+    end => carried.tally.at(end),
+  )
+  sums.paired(
+    distinct,
+    ends,
+    name => carried.tally.at(:category(name)),
+    end => carried.tally.at(end),
+  )
+}
+
+proof fn results_have_marks(walk: Crosswalk, given: Figures, carried: Figures, names: [Text]) {
+  inside = places_of(names)
+
+  require walk.restates(given.tally, carried.tally), walk.marks_partial(given, carried)
+  require every name in names { walk.has_target(name) }
+
+  claim carried.has_estimate_in(names) == any start in given.tally.amounts.keys() {
+    walk.leads_into(start, inside) and walk.is_estimate_from(start, given.tally)
+  }
+
+  claim carried.is_whole_in(names) == not any name in names { walk.lacks_part_of(name, given) }
+
+  prove every name in names {
+    inside.has(:category(name)) and carried.is_whole(name) == not walk.lacks_part_of(name, given)
+  } by {
+    when_whole(walk, given, carried, name)
+  }
+
+  prove every start in given.tally.amounts.keys() {
+    if walk.leads_into(start, inside) and walk.is_estimate_from(start, given.tally) {
+      carried.has_estimate_in(names)
+    }
+  } by {
+    reaches_its_ends(walk, given.tally, carried.tally, start)
+  }
+}
+
+proof fn closed_group_has_no_doubt(walk: Crosswalk, group: Group, given: Tally, factor: Fraction?) {
+  (starts, inside) = (given.amounts.keys(), places_of(group.targets))
+
+  require walk.is_closed(group), walk.covers_same_ground(group)
+
+  claim walk.bound(given, starts, inside, factor, :low)
+    == walk.bound(given, starts, inside, factor, :high)
+
+  prove every start in starts {
+    if walk.leads_into(start, inside) { walk.stays_in(start, inside) }
+  } by {
+    if start is :category(source) {
+      prove group.sources.has(source)
+      prove every end in walk.ends(start) {
+        end is :category(target) and walk.is_linked(source, target)
+      }
+    }
+  }
+
+  sums.same_terms(
+    starts,
+    start => walk.amount_bound(given.at(start), start, inside, factor, :low),
+    start => walk.amount_bound(given.at(start), start, inside, factor, :high),
+  )
+}

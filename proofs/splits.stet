@@ -222,3 +222,26 @@ proof fn part_by_odds(piece: Rational, other: Rational, share: Rational) {
   rational.adding_keeps_order(other.mul(share), piece.mul(share.rest()), piece.mul(share))
   rational.adding_keeps_order(piece.mul(share.rest()), other.mul(share), piece.mul(share))
 }
+
+proof fn outcome_is_restated(walk: Crosswalk, truth: Crosswalk, given: Tally, end: Place) {
+  require every start: Place { walk.leads(start, end) or truth.weight(start, end) == zero() }
+  claim walk.outcome((from, to) => truth.weight(from, to), given, [end])
+    == truth.restated(given, end)
+
+  prove every start: Place {
+    walk.share_under((from, to) => truth.weight(from, to), start, [end]) == truth.weight(start, end)
+  } by {
+    sums.picked_out(walk.ends(start), end, each => if [end].has(each) {
+      truth.weight(start, each)
+    } else {
+      zero()
+    })
+  }
+
+  sums.same_terms(
+    given.amounts.keys(),
+    start => given.at(start)
+      .mul(walk.share_under((from, to) => truth.weight(from, to), start, [end])),
+    start => given.at(start).mul(truth.weight(start, end)),
+  )
+}
