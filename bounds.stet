@@ -37,6 +37,8 @@ pub fn Range.rounded(self, unit: Fraction = Fraction(1)) -> Range {
   } by {
     rational.between_multiples(@low.exact(), unit.exact())
     rational.between_multiples(@high.exact(), unit.exact())
+
+    // Each end only moves outward.
     rational.order_is_transitive(result.low.exact(), @low.exact(), value)
     rational.order_is_transitive(value, @high.exact(), result.high.exact())
   }

@@ -338,7 +338,6 @@ internal fn region_of_group(
 
   groups = walk.groups()
   group = groups.comparable[at]
-  prove (groups.comparable + groups.incomplete)[at] == group
   proof closed_group_has_no_doubt(walk, group, given.tally, factor)
   walk.region(given, group.targets, factor)
 }

@@ -49,6 +49,7 @@ fn Crosswalk.pieces_of(self, given: Tally, factor: Fraction?) -> Pieces {
   var pieces = Pieces()
   starts = given.amounts.keys()
   for at, start in starts {
+    // At each place, the pieces so far add up to the bounds of the amounts that have been sent.
     invariant @are_pieces(pieces, given, starts[..at], factor)
 
     spec before = pieces

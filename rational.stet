@@ -212,9 +212,6 @@ pub proof fn rest_of_one(x: Rational, rest: Rational) {
 pub proof fn only_rest(x: Rational, rest: Rational) {
   claim (x.add(rest) == one()) == (rest == x.rest())
 
-  is_own_ratio(x)
-  is_own_ratio(rest)
-  sum_of_ratios(x.above, x.below, rest.above, rest.below)
   order_of_ratios(x.above * rest.below + rest.above * x.below, x.below * rest.below, 1, 1)
   order_of_ratios(rest.above, rest.below, x.below - x.above, x.below)
 }
@@ -226,7 +223,6 @@ pub proof fn inverts(x: Rational) {
   is_own_ratio(x)
   product_of_ratios(x.below, x.above, x.above, x.below)
   equal_ratios(x.below * x.above, x.above * x.below, 1, 1)
-  commutative(x, x.inverse())
 }
 
 pub proof fn only_part(x: Rational, other: Rational, part: Rational) {
@@ -247,17 +243,12 @@ pub proof fn order_is_total(x: Rational, y: Rational) {
   claim x.is_at_most(y) or y.is_at_most(x)
   claim (x.is_at_most(y) and y.is_at_most(x)) == (x == y)
 
-  is_own_ratio(x)
-  is_own_ratio(y)
   order_of_ratios(x.above, x.below, y.above, y.below)
 }
 
 pub proof fn order_is_transitive(x: Rational, y: Rational, z: Rational) {
   require x.is_at_most(y), y.is_at_most(z)
   claim x.is_at_most(z)
-
-  prove x.above * y.below * z.below <= y.above * x.below * z.below
-  prove y.above * z.below * x.below <= z.above * y.below * x.below
 }
 
 pub proof fn adding_keeps_order(x: Rational, y: Rational, extra: Rational) {
@@ -277,7 +268,6 @@ pub proof fn scaling_keeps_order(x: Rational, y: Rational, scale: Rational) {
   order_of_ratios(e * a, f * b, e * c, f * d)
   gap = (e * a) * (f * d) - (e * c) * (f * b)
   if e > 0 { same_sign(gap, 1, a * d - c * b, e * f) }
-  if e < 0 { same_sign(-gap, 1, a * d - c * b, -e * f) }
 }
 
 pub proof fn same_floor(a: Int, b: Int, c: Int, d: Int) {
@@ -305,16 +295,12 @@ pub proof fn between_multiples(x: Rational, unit: Rational) {
   claim floor.is_at_most(x) and x.is_at_most(floor.add(unit))
 
   (a, b, c, d) = (x.above, x.below, unit.above, unit.below)
-  is_own_ratio(x)
   is_own_ratio(unit)
-  order_of_ratios(c, d, 0, 1)
   count = (a * d).floor_div(b * c)
-  prove count * (b * c) <= a * d < (count + 1) * (b * c)
   product_of_ratios(count, 1, c, d)
   order_of_ratios(count * c, d, a, b)
   sum_of_ratios(count * c, d, c, d)
   order_of_ratios(count * c * d + c * d, d * d, a, b)
-  same_sign((count * c * d + c * d) * b - a * d * d, 1, (count + 1) * (b * c) - a * d, d)
 }
 
 proof fn is_own_ratio(x: Rational) { claim x == ratio(x.above, x.below) }

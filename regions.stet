@@ -101,7 +101,6 @@ fn Crosswalk.links_into(self, targets: Set<Text>) -> Map<Text, Set<Text>> {
 
   var linked = Map<Text, Set<Text>>()
   for target in targets {
-    invariant every _, found in linked { found.size > 0 }
     invariant every source: Text {
       every name: Text {
         is_found(linked, source, name)
@@ -184,9 +183,7 @@ fn by_doubt(parts: [RegionPart]) -> List<RegionPart> {
 
   var ranked =
     parts.map(part => Ranked { part, width: part.range.map(range => range.high.sub(range.low)) })
-  prove ranked.all_distinct(each => each.part.source)
   ranked.sort_with(is_more_doubtful)
-  prove ranked.all_distinct(each => each.part.source)
   ranked.map(each => each.part)
 }
 

@@ -82,7 +82,6 @@ pub proof fn in_order<T: Exact>(items: [T], lesser: fn(T) -> Rational, greater: 
   require every item in items { lesser(item).is_at_most(greater(item)) }
   claim sum_over(items, lesser).is_at_most(sum_over(items, greater))
 
-  rational.order_is_total(zero(), zero())
   if items.size > 0 {
     (earlier, last) = (items[..items.size - 1], items[items.size - 1])
     (less, more) = (sum_over(earlier, lesser), sum_over(earlier, greater))
@@ -90,7 +89,6 @@ pub proof fn in_order<T: Exact>(items: [T], lesser: fn(T) -> Rational, greater: 
     rational.adding_keeps_order(lesser(last), greater(last), less)
     rational.adding_keeps_order(less, more, greater(last))
     rational.commutative(less, greater(last))
-    rational.commutative(more, greater(last))
     rational.order_is_transitive(
       less.add(lesser(last)),
       less.add(greater(last)),

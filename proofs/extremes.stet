@@ -100,7 +100,6 @@ proof fn extreme_is_allowed(
     }
 
     crowded_adds_up(walk, split, start, inside, limit, side)
-    weights_are_split(walk, start)
     prove every end in walk.ends(start) {
       not split(start, end).is_negative()
         and is_within(split(start, end), scale.mul(walk.weight(start, end)), limit)
@@ -109,10 +108,6 @@ proof fn extreme_is_allowed(
       multiples_are_within(scale.mul(walk.weight(start, end)), limit)
     }
   } else {
-    prove every end: Place {
-      split(start, end) == if end == walk.favorite(start, inside, side) { one() } else { zero() }
-    }
-
     favorite_takes_all(walk, split, start, inside, side)
   }
 
@@ -151,9 +146,7 @@ proof fn multiples_are_within(least: Rational, limit: Rational) {
   claim not one().mul(least).is_negative() and not limit.mul(least).is_negative()
 
   rational.identities(least)
-  rational.commutative(least, limit)
   rational.scaling_keeps_order(one(), limit, least)
-  rational.signs(limit, least)
 }
 
 proof fn crowded_adds_up(
@@ -217,5 +210,4 @@ proof fn twice_scaled(
   sums.scaled(ends, scale, own, end => scale.mul(own(end)))
   sums.scaled(ends, times, end => scale.mul(own(end)), share)
   rational.swap_factors(times, scale, sum_over(ends, own))
-  rational.commutative(times, sum_over(ends, own))
 }

@@ -172,12 +172,6 @@ proof fn in_plus_out(ends: [Place], inside: [Place], share: fn(Place) -> Rationa
 
   claim within.add(without) == sum_over(ends, share)
 
-  prove every end in ends {
-    share(end).add(zero()) == share(end) and zero().add(share(end)) == share(end)
-  } by {
-    rational.identities(share(end))
-  }
-
   sums.added(
     ends,
     end => if inside.has(end) { share(end) } else { zero() },
@@ -191,9 +185,8 @@ proof fn crowded_is_positive(share: Rational, limit: Rational) {
   claim share.add(share.rest().mul(limit)).is_positive()
   claim share.mul(limit).add(share.rest()).is_positive()
 
-  rational.only_rest(share, share.rest())
-  rational.identities(zero())
   prove limit.is_positive()
+
   rational.positives(share, limit)
   rational.positives(share.rest(), limit)
   rational.positives(share, share.rest())

@@ -84,10 +84,6 @@ proof fn parts_are_starts(
   claim every start: Place {
     starts_of(parts).has(start) == walk.leads_into(start, inside)
   }
-
-  prove every start: Place {
-    if walk.leads_into(start, inside) { start is :category(source) and walk.rows.has(source) }
-  }
 }
 
 proof fn parts_add_up(
@@ -113,7 +109,6 @@ proof fn parts_add_up(
     ends_add_up(walk, parts, given, inside, factor, side)
   }
 
-  parts_are_starts(walk, parts, given, inside, factor)
   amounts_add_up(walk, parts, given, inside, factor)
 }
 
@@ -293,8 +288,6 @@ proof fn results_have_marks(walk: Crosswalk, given: Figures, carried: Figures, n
     if walk.leads_into(start, inside) and walk.is_estimate_from(start, given.tally) {
       carried.has_estimate_in(names)
     }
-  } by {
-    reaches_its_ends(walk, given.tally, carried.tally, start)
   }
 }
 
@@ -309,12 +302,7 @@ proof fn closed_group_has_no_doubt(walk: Crosswalk, group: Group, given: Tally, 
   prove every start in starts {
     if walk.leads_into(start, inside) { walk.stays_in(start, inside) }
   } by {
-    if start is :category(source) {
-      prove group.sources.has(source)
-      prove every end in walk.ends(start) {
-        end is :category(target) and walk.is_linked(source, target)
-      }
-    }
+    if start is :category(source) { prove group.sources.has(source) }
   }
 
   sums.same_terms(

@@ -116,7 +116,6 @@ proof fn scaled_share_is_limited(
   share_and_rest(walk, start, inside)
   rational.identities(scale)
   rational.identities(limit)
-  rational.order_is_total(zero(), zero())
   sum_is_within(
     ends,
     end => if inside.has(end) { split(start, end) } else { zero() },
@@ -156,8 +155,6 @@ proof fn within_is_limited(share: Rational, own: Rational, scale: Rational, limi
     is_within(share.rest(), scale.mul(own.rest()), limit)
   claim is_limited(share, own, limit)
 
-  prove limit.is_positive()
-
   crowded_is_positive(own, limit)
   odds_are_limited(share, share.rest(), own, own.rest(), scale, limit)
   odds_are_limited(share.rest(), share, own.rest(), own, scale, limit)
@@ -181,9 +178,7 @@ proof fn odds_are_limited(
   middle = own_other.mul(limit.mul(scale.mul(own)))
   prove middle == own.mul(limit).mul(scale.mul(own_other)) by {
     rational.swap_factors(own_other, limit, scale.mul(own))
-    rational.swap_factors(own_other, scale, own)
     rational.commutative(own_other, own)
-    rational.swap_factors(scale, own, own_other)
     rational.swap_factors(limit, own, scale.mul(own_other))
     rational.mul_is_associative(own, limit, scale.mul(own_other))
   }
@@ -204,7 +199,6 @@ proof fn part_by_odds(piece: Rational, other: Rational, share: Rational) {
 
   prove whole.mul(part) == piece.mul(share).add(piece.mul(share.rest())) by {
     rational.only_part(piece, other, part)
-    rational.commutative(whole, part)
     rational.only_rest(share, share.rest())
     rational.distributive(piece, share, share.rest())
     rational.identities(piece)
@@ -212,9 +206,6 @@ proof fn part_by_odds(piece: Rational, other: Rational, share: Rational) {
 
   prove whole.mul(share) == piece.mul(share).add(other.mul(share)) by {
     rational.distributive(share, piece, other)
-    rational.commutative(share, whole)
-    rational.commutative(share, piece)
-    rational.commutative(share, other)
   }
 
   rational.scaling_keeps_order(share, part, whole)
