@@ -4,7 +4,7 @@ A Stet package that restates figures when a classification is revised, as distri
 product codes are. A *crosswalk* says what exact fraction of each old category goes to each new one.
 The grand total survives exactly, and anything unmapped is shown separately. A result is marked as
 *estimated* if any part of it came through a split, and as *partial* if it leaves out a part of its
-category.
+category. A *range* says how far an estimate could be off.
 
 Add it to your project with `stet add DIR local/crosswalk`, where DIR is this folder.
 
@@ -36,6 +36,43 @@ unmapped from Isle in 2010: 7
 demo/main.stet reads a crosswalk from CSV, and then blends, chains, reverses and compares. Build it
 with `stet build demo/main.stet -o tmp/demo`, and run `tmp/demo`.
 
+## How far an estimate could be off
+
+`ranges` gives the lowest and the highest that each result could be under another split. `region` does
+so for the total of several new categories, where a split inside doesn't matter, and lists the old
+categories behind it, with the most doubtful first. With the wards and people above:
+
+```stet
+  Console.print("{wards.ranges(people, factor: Fraction(2)).rounded()}")
+
+  coast = wards.region(people, ["North", "Harbor"], factor: Fraction(2))
+  if coast.range is some(range) { Console.print("North and Harbor: {coast.value}, {range}") }
+  for part in coast.parts {
+    if part.range is some(range) { Console.print("  {part.share} of {part.source}: {range}") }
+  }
+```
+```text
+Harbor: 45, from 45 to 45
+North: 153 (estimated), from 140 to 170
+South: 67 (estimated), from 50 to 80
+unmapped from Isle in 2010: 7, from 7 to 7
+North and Harbor: 595/3, from 185 to 215
+  1/3 of Mill: from 20 to 50
+  1 of Dock: from 45 to 45
+  1 of Hill: from 120 to 120
+```
+
+A factor of 2 allows one piece of an old category to be twice as crowded as another. With no factor, a
+figure may be divided in any way among the places that it leads to, so North is from 120 to 220.
+
+- Ranges trust the links. If an overlap was left out of the crosswalk, the truth can be outside them.
+- They assume that each piece has its figure's sign. That may not hold for a net amount, such as profit
+  or migration, so restate its gains and its losses separately.
+- A given estimate has an unknown error, so whatever it leads to has "no range". Across several
+  revisions, chain the crosswalks and give the original table.
+- A partial result's range covers only what was given.
+- A share of 0, as going back can give, is a piece of unknown size. No factor limits its old category.
+
 ## Calls
 
 | Crosswalks | |
@@ -46,6 +83,8 @@ with `stet build demo/main.stet -o tmp/demo`, and run `tmp/demo`.
 | `Crosswalk.blend([(walk, weight), …])` | Averages crosswalks between the same schemes, by weights that add up to 1. |
 | `walk.reversed(base)` | Goes back, dividing each merged category by known amounts in the old scheme. |
 | `walk.apply(figures)` | Restates figures, with no rounding. A result is partial if its category covers ground that the old scheme doesn't, or if one that leads to it has no figure or a partial one. |
+| `walk.ranges(figures, factor)` | Restates figures, and gives each result and unmapped amount its range. The factor is optional, and can't be below 1. |
+| `walk.region(figures, names, factor)` | Gives the `value`, marks and `range` of several new categories together. Each of its `parts` has a `source`, the `share` that the region gets, and that `amount` and its `range`. |
 | `walk.groups()` | Finds the smallest groups that are `comparable` with no splitting. A group that lost or gained ground is `incomplete`. |
 | `walk.compare(before, after)` | Totals figures from both schemes by comparable group, and shows what that leaves out. A group `is_partial` if one of its categories has no figure or a partial one. |
 | `walk.sources()`, `targets()`, `shares(source)` | List the categories, and show where one goes. |
@@ -57,6 +96,12 @@ with `stet build demo/main.stet -o tmp/demo`, and run `tmp/demo`.
 | `a.plus(b)` | Adds two tables of one scheme, along with what's unmapped and any rounding differences. Each sum has any mark that either part has. |
 | `total()` | The grand total, including what's unmapped. |
 | `rounded(unit)` | Rounds by largest remainders, to whole numbers or a unit such as `Fraction(1, 100)`. Estimates are ranked apart from the rest. If the total isn't a multiple of the unit, the rest is in `rounding_difference()`. |
+
+| Ranges | |
+|-|-|
+| `get(category)`, `mapped()`, `unmapped()` | Give each `figure` or `unmapped` amount, and its `range`, which is a `low` and a `high` or else none. |
+| `figures` | The restated table, with its total and any rounding difference. |
+| `rounded(unit)` | Rounds that table. Each low goes down to a multiple of the unit, and each high goes up. A single range, such as a region's, has `rounded` too. |
 
 Figures have to be amounts that add up, and may be negative. For a rate or an average, restate its
 numerator and its denominator separately.
@@ -78,7 +123,13 @@ a second or less. Adding many unrelated fractions into one number is slower, sin
 grows with each. If areas are the weights, `compare` or `apply` takes up to 6 seconds to total 100,000
 restated figures, and about three times as long for twice as many. Passing each of them to `add` takes
 14 seconds or more, so add whole tables with `plus`, which takes about as long as `apply`, or
-less. NOTES.md has the finer rules.
+less.
+
+`ranges` takes about twice as long as `apply`, or 3 to 4 times with a factor. It can take more if tens
+of thousands of split figures end in one place, since a factor turns even round weights into unrelated
+fractions: 100,000 figures that are split in millionths between two categories take about 3 seconds. A
+region's time goes by the links that lead to it, and 10,000 regions of ten categories take about a
+second. NOTES.md has the finer rules.
 
 ## What's proved
 
@@ -122,6 +173,17 @@ the terms, and laws.stet has the rules that take several calls.
   partial one. Everything else is left out with its value and marks, so each side adds up to its total.
 - **Rounding.** Each figure and unmapped amount keeps its name and marks, and becomes either the
   multiple of the unit at or below it, or the next one. Which of the two is only tested.
+- **Ranges.** `ranges` has just the table that `apply` gives. Under every allowed split, each result,
+  unmapped amount and region is within its range, and some allowed split reaches each end. There's no
+  range exactly if a given estimate leads there. Only a wrong scheme or a factor below 1 is refused.
+- **Rounded ranges** have the rounded table's figures. Each low goes down to a multiple of the unit and
+  each high goes up, so they still hold the exact result of every allowed split. That they hold its
+  rounded result is only tested.
+- **Regions.** A region's value is the total of its results, each counted once. It's estimated exactly
+  if one of them is, and partial exactly if one is partial or missing. Its parts list each old category
+  that leads to it once, with its share, and their amounts add up to its value. A comparable group's
+  range, if it has one, is a single value. A region is refused exactly as `ranges` is, or if a name
+  isn't in `targets()`.
 - **Fractions** add, subtract, multiply, divide and `compare` exactly.
 
 The proofs take the claims of Stet's own libraries as given, such as those of big integers and sorting.
@@ -132,7 +194,8 @@ The proofs take the claims of Stet's own libraries as given, such as those of bi
   stays so, and that one rounding adds at most half a unit to the difference.
 - That a rounded result which isn't estimated, and the rounding difference, don't depend on any weight.
 - That being partial has no say in which amounts go up, or in how a base divides a category.
-- The order of the groups, and of the names in each.
+- The order of the groups, and of the names in each. The order of a region's parts.
+- That a result which is rounded under another allowed split is within the rounded range.
 - That a category with an unmapped part gets the rest of its base back, and that reversing by a base
   above 0 doesn't change which groups are comparable.
 - Which `Problem` a refusal gives, and all printed text.
@@ -142,6 +205,7 @@ The proofs take the claims of Stet's own libraries as given, such as those of bi
 tests/ also compares the proved calls with plain models on generated schemes, including chains, blends
 and reversals in any order, and test/large.stet runs them on 100,000 categories. test/growth.stet times
 the calls that add many fractions together, `plus`, and restating small tables by a large crosswalk.
+test/doubt.stet checks and times ranges and regions on 100,000 categories.
 
 ## What's checked at run time
 
