@@ -1,10 +1,10 @@
 # Notes
 
 ## Open questions
-- Should a region's total be rounded too? Ranges have to hold "rounded or not", but only a table has a
-  rule for its rounded values. So a region's total stays exact, and its range can be rounded outward.
-  Adding up a region's rounded results can give a number outside that range, since rounding doesn't
-  keep each group's total.
+- What if an old category's slivers have no link to go to? It may be cut into many small pieces, or be
+  unmapped but for one sliver, or have only links with a share of 0 left. The ticket bars the unmapped
+  part from taking the share, and rule 1 bars losing it. So that category is left as it is, with its
+  slivers, and they still split it and join groups.
 
 ## Rules that must always hold
 1. Nothing is lost or invented: the restated figures and what's shown separately add up to exactly the
@@ -21,11 +21,14 @@
 7. A restated figure that isn't marked partial leaves out no part of its category that the crosswalks
    know of.
 8. The sum of two tables shows everything that was in either, and its total is exactly their two totals.
-9. Under every allowed split, a result or a region lies within its range, rounded or not. Before
-   rounding, some allowed split reaches each end.
+9. Under every allowed split, a result, rounded or not, and a region's exact total lie within their
+   ranges. Before rounding, some allowed split reaches each end.
 10. Ranges and regions have the values and marks that restating gives, and a region's parts add up to
     its total.
 11. A comparable group's range, if it has one, is a single value.
+12. A crosswalk without its slivers has the same old and new categories, and no link that the given one
+    lacks.
+13. An old category with no sliver keeps its shares, and no link that stays gets a smaller one.
 
 ## Other rules
 - Names of schemes and categories are compared exactly, so "01", "1" and "1 " all differ. Figures or
@@ -77,9 +80,20 @@
 - A region is estimated if one of its results is, and partial if one is partial or missing. A repeated
   name counts once, and an empty region is a plain 0, from 0 to 0. The first name that isn't in
   `targets()` is refused.
+- A region's total is never rounded, though its range can be.
 - A region's parts are the old categories that lead to it, even by a share of 0. One with no figure has
   no amount or range, and adds nothing to the region's. Parts with no range come first, and then the
   widest ranges. Ties go by name.
+- A sliver is a link whose share is below the limit, into a new category that has a link at or above
+  it. Links are judged once, by the crosswalk's own shares. A limit below 0 or above 1/2 is refused.
+- A sliver's share goes to its old category's remaining links, in proportion to their shares, and an
+  unmapped part stays as it was. A link that's spared because it may be a village takes its part too,
+  even if it's the only one left.
+- A share of 0 is below any limit but 0, so it can be a sliver. It needs no link to go to.
+- A dropped sliver doesn't split its old category, join groups, widen a range or make a result partial.
+  Any other split still counts, even if a chain joined its pieces again in the one link that's left.
+- A sliver in one step of a chain isn't a link of the chain. So if its piece was joined again, or was
+  annexed ground, it still marks the result unless it's dropped from that step first.
 - `Fraction.parse` refuses more than 5,000 digits, or an exponent beyond that, unless it's given a
   higher `max_digits`. For a fraction that's read back from bytes or SQL, the limit is the length of
   its text, if that's more.
