@@ -72,6 +72,8 @@ figure may be divided in any way among the places that it leads to, so North is 
   revisions, chain the crosswalks and give the original table.
 - A partial result's range covers only what was given.
 - A share of 0, as going back can give, is a piece of unknown size. No factor limits its old category.
+- A region's total stays exact, and only its range can be rounded. A sum of rounded results can fall
+  outside that range, since rounding keeps the grand total but not each region's.
 
 ## Calls
 

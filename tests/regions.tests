@@ -78,3 +78,19 @@ test "a share of 1 isn't certain if a share of 0 lies outside the region" {
   expect back.region(people, [each("Hill", "Park")], Fraction(2)).range == between(0, 90)
   expect back.region(people, ["Hill", "Park"], Fraction(2)).range == between(90, 90)
 }
+
+test "a sum of rounded results can fall outside the region's rounded range" {
+  half = Fraction(1, 2)
+  walk = Crosswalk("old", "new", [
+    Link("a", "w", half),
+    Link("a", "x", half),
+    Link("b", "y", half),
+    Link("b", "z", half),
+  ])
+
+  given = Figures.of("old", [("a", 1), ("b", 1)])
+  region = walk.region(given, ["w", "x"])
+  expect region.value == Fraction(1) and region.range?.rounded() == between(1, 1)
+  expect walk.apply(given).rounded().mapped().map(figure => "{figure.value}")
+    == ["1", "1", "0", "0"]
+}
