@@ -18,13 +18,37 @@ pub fn Crosswalk.chain(self, next: Crosswalk) -> Crosswalk fails Problem {
 }
 
 fn Crosswalk.chained_row(self, next: Crosswalk, source: Str) -> Tally {
+  proved require @rows.has(source)
   claim result.sum() == one() and is_chained_row(self, next, :category(source), result)
   claim result.has_no_negative()
 
-  shares = @shares(source)
-  row = next.carry(shares.tally)
-  proof carried_shares_are_chained(self, next, :category(source), shares.tally, row)
+  shares = @rows[source]
+  var row = next.carry(shares)
+  proof carried_shares_are_chained(self, next, :category(source), shares, row)
+  row.mark_only(next.rejoined_ends(shares))
   row
+}
+
+// The places where pieces of a row meet again, in this crosswalk or before it. They stay estimated
+// even if the row's other places turn out to be slivers.
+fn Crosswalk.rejoined_ends(self, shares: Tally) -> Set<Place> {
+  var arrivals = Arrivals {}
+  for middle, share in shares.amounts { @trace(middle, share.is_estimated, edit arrivals) }
+  arrivals.rejoined
+}
+
+// Follows one piece across, as `send` does.
+fn Crosswalk.trace(self, place: Place, is_rejoined: Bool, edit arrivals: Arrivals) {
+  :category(source) = place else return arrivals.add(place, is_rejoined)
+  row = @rows.get(source) else return arrivals.add(:unmapped(@from, source), is_rejoined)
+  for end, share in row.amounts { arrivals.add(end, is_rejoined or share.is_estimated) }
+}
+
+data Arrivals { reached: Set<Place> = Set(), rejoined: Set<Place> = Set() }
+
+fn Arrivals.add(edit self, end: Place, is_rejoined: Bool) {
+  is_first = @reached.add(end)
+  if is_rejoined or not is_first { @rejoined.add(end) }
 }
 
 // A category that first appears midway, such as annexed land, enlarges all that it goes on to.
@@ -115,8 +139,11 @@ fn blended_row(parts: [(Crosswalk, Fraction)], source: Str) -> Tally {
       rational.identities(walk.weight(:category(source), end))
     }
 
-    if not weight.is_zero() {
-      walk.send(:category(source), Amount { value: weight }, edit row)
+    if weight.is_zero() { continue }
+    if walk.rows.get(source) is some(shares) {
+      row.spread(weight, shares)
+    } else {
+      row.add(:unmapped(walk.from, source), Amount { value: weight })
     }
   }
 

@@ -322,7 +322,7 @@ fn Crosswalk.send(self, place: Place, amount: Amount, edit carried: Tally) {
   proof rational.identities(amount.value.exact())
   :category(source) = place else return carried.add(place, amount)
   row = @rows.get(source) else return carried.add(:unmapped(@from, source), amount)
-  carried.spread(amount, row)
+  carried.spread(amount.value, row, amount.is_estimated or row.is_split())
 }
 
 fn sources_by_target_in(rows: Map<Text, Tally>) -> Map<Text, List<Text>> {

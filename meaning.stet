@@ -49,7 +49,10 @@ spec fn is_chained_row(first: Crosswalk, next: Crosswalk, start: Place, row: Tal
         == sum_over(middles, middle => first.weight(start, middle).mul(next.weight(middle, end)))
       and row.has(end) == (any middle in middles { next.leads(middle, end) })
       and row.is_marked(end) == any middle in middles {
-        next.leads(middle, end) and (first.splits(start) or next.splits(middle))
+        next.leads(middle, end)
+          and (first.rejoins(start, middle)
+            or next.rejoins(middle, end)
+            or any other in middles { other != middle and next.leads(other, end) })
       }
   }
 }
@@ -74,6 +77,11 @@ spec fn Crosswalk.leads(self, start: Place, end: Place) -> Bool {
 spec fn Crosswalk.splits(self, start: Place) -> Bool {
   row = @row_at(start) else return false
   row.amounts.size > 1 or any _, share in row.amounts { share.is_estimated }
+}
+
+// Whether pieces that a chain split from `start` were joined again on the way to `end`.
+spec fn Crosswalk.rejoins(self, start: Place, end: Place) -> Bool {
+  @row_at(start) is some(row) and row.is_marked(end)
 }
 
 spec fn Crosswalk.row_at(self, start: Place) -> Tally? {
@@ -183,7 +191,7 @@ spec fn is_scaled_row(links: [Link], from: Str, source: Text, row: Tally) -> Boo
   }
 }
 
-// The row leads nowhere else, and isn't split if it has just one place.
+// The row leads nowhere else, and has no pieces that were joined again.
 spec fn has_given_places(
   links: [Link],
   from: Str,
@@ -193,7 +201,7 @@ spec fn has_given_places(
 ) -> Bool {
   every end: Place {
     row.has(end) == (is_given(links, source, end) or (has_rest and end == :unmapped(from, source)))
-      and (row.amounts.size > 1 or not row.is_marked(end))
+      and not row.is_marked(end)
   }
 }
 
@@ -236,9 +244,8 @@ spec fn is_blended_row(parts: [(Crosswalk, Fraction)], start: Place, row: Tally)
     row.at(end) == average_weight(parts, start, end)
       and row.has(end)
         == (any (walk, weight) in parts { weight.exact() != zero() and walk.leads(start, end) })
-      and row.is_marked(end) == any (walk, weight) in parts {
-        weight.exact() != zero() and walk.leads(start, end) and walk.splits(start)
-      }
+      and row.is_marked(end)
+        == any (walk, weight) in parts { weight.exact() != zero() and walk.rejoins(start, end) }
   }
 }
 
@@ -365,7 +372,7 @@ spec fn Crosswalk.is_reversed_row(self, target: Text, base: Tally, row: Tally) -
   total = @restated(base, :category(target))
   has_rest = @enlarged.has(target) or (@is_merged(target) and total == zero())
   @goes_back(target, row, has_rest)
-    and (every end: Place { row.amounts.size > 1 or not row.is_marked(end) })
+    and (every end: Place { not row.is_marked(end) })
     and every source: Text {
       share = row.at(:category(source))
       if not @is_merged(target) {

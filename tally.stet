@@ -1,5 +1,7 @@
 // Amounts by where they ended up. A table of figures is a tally, and so is each row of a crosswalk,
-// which says where one unit of an old category ends up.
+// which says where one unit of an old category ends up. In a row, a share is marked as estimated
+// only if a chain joined pieces of a split again there. Having several places shows any other
+// split.
 
 import ./fraction { Fraction }
 import ./rational { Rational, one, zero }
@@ -49,7 +51,7 @@ pub spec fn Tally.has_proportions_of(self, whole: Tally) -> Bool {
   every place: Place {
     @at(place).mul(whole.sum()) == whole.at(place)
       and @has(place) == whole.has(place)
-      and @is_marked(place) == (whole.has(place) and whole.is_split())
+      and @is_marked(place) == whole.is_marked(place)
   }
 }
 
@@ -127,6 +129,18 @@ pub fn Tally.remove_if_zero(edit self, place: Place) {
   if @value_at(place).is_zero() { @amounts.swap_remove(place) }
 }
 
+// Marks the amounts at `places`, and clears the marks of the rest.
+pub fn Tally.mark_only(edit self, places: Set<Place>) {
+  claim @sum() == (old self).sum()
+  claim every each: Place {
+    @at(each) == (old self).at(each)
+      and @has(each) == (old self).has(each)
+      and @is_marked(each) == (@has(each) and places.has(each))
+  }
+
+  for place, edit amount in @amounts { amount.is_estimated = places.has(place) }
+}
+
 pub fn Tally.value_at(self, place: Place) -> Fraction {
   @amounts.get(place)?.value else Fraction(0)
 }
@@ -145,10 +159,10 @@ pub fn Tally.total(self) -> Fraction {
   Fraction.sum(values)
 }
 
-// Divides `amount` among the places of `row`, by the share that each has there.
-pub fn Tally.spread(edit self, amount: Amount, row: Tally) {
-  spec whole = amount.value.exact()
-  spec is_marking = amount.is_estimated or row.is_split()
+// Divides `value` among the places of `row`, by the share that each has there. A piece is marked if
+// its share is, and all are if `is_estimated`.
+pub fn Tally.spread(edit self, value: Fraction, row: Tally, is_estimated: Bool = false) {
+  spec whole = value.exact()
   claim @sum() == (old self).sum().add(whole.mul(row.sum()))
   claim every each: Place {
     @at(each) == (old self).at(each).add(whole.mul(row.at(each)))
@@ -158,7 +172,8 @@ pub fn Tally.spread(edit self, amount: Amount, row: Tally) {
 
   claim every each: Place { @has(each) == ((old self).has(each) or row.has(each)) }
   claim every each: Place {
-    @is_marked(each) == ((old self).is_marked(each) or (row.has(each) and is_marking))
+    @is_marked(each)
+      == ((old self).is_marked(each) or row.is_marked(each) or (row.has(each) and is_estimated))
   }
 
   claim every each: Place {
@@ -170,7 +185,6 @@ pub fn Tally.spread(edit self, amount: Amount, row: Tally) {
     rational.signs((old self).at(each), whole.mul(row.at(each)))
   }
 
-  is_estimated = amount.is_estimated or row.is_split()
   proof {
     rational.identities(whole)
     rational.identities(@sum())
@@ -187,11 +201,13 @@ pub fn Tally.spread(edit self, amount: Amount, row: Tally) {
       held = (old self).at(each)
       @at(each) == (if is_done { held.add(whole.mul(row.at(each))) } else { held })
         and @has(each) == ((old self).has(each) or is_done)
-        and @is_marked(each) == ((old self).is_marked(each) or (is_done and is_estimated))
+        and @is_marked(each)
+          == ((old self).is_marked(each) or (is_done and (is_estimated or row.is_marked(each))))
     }
 
     proof rational.one_more_part((old self).sum(), whole, shared, share.value.exact())
-    @add(place, Amount { value: amount.value.mul(share.value), is_estimated })
+    is_marked = is_estimated or share.is_estimated
+    @add(place, Amount { value: value.mul(share.value), is_estimated: is_marked })
     spec done += 1
   }
 }
@@ -211,7 +227,7 @@ pub fn Tally.proportions(self) -> Tally? {
   scale = try @total().reciprocal()
   spec factor = scale.exact()
   var shares = Tally()
-  shares.spread(Amount { value: scale }, self)
+  shares.spread(scale, self)
   prove every place: Place { shares.at(place) == factor.mul(@at(place)) } by {
     rational.identities(factor.mul(@at(place)))
   }

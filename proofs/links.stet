@@ -61,19 +61,5 @@ proof fn makes_scaled_row(links: [Link], from: Str, source: Text, weights: Tally
   require weights.has_no_negative()
   claim is_scaled_row(links, from, source, row)
 
-  if weights.sum() == zero() {
-    tally.sum_of_zero(weights)
-  } else {
-    marked_only_if_split(weights, row)
-  }
-}
-
-proof fn marked_only_if_split(weights: Tally, row: Tally) {
-  require row.has_proportions_of(weights), every end: Place { not weights.is_marked(end) }
-  claim every end: Place { row.amounts.size > 1 or not row.is_marked(end) }
-
-  if weights.amounts.size > 1 {
-    places = weights.amounts.keys()
-    prove row.has(places[0]) and row.has(places[1]) and row.amounts.size > 1
-  }
+  if weights.sum() == zero() { tally.sum_of_zero(weights) }
 }

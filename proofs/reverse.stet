@@ -139,7 +139,6 @@ proof fn makes_reversed_row(
   if origins.sum() == zero() {
     tally.sum_of_zero(origins)
   } else {
-    marked_only_if_split(origins, row)
     prove every end: Place { row.at(end).mul(one()) == row.at(end) } by {
       rational.identities(row.at(end))
     }
