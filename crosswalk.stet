@@ -3,7 +3,7 @@
 
 pub module
 
-part combine, groups, laws, meaning, ranges, regions, reverse
+part combine, groups, laws, meaning, ranges, regions, reverse, slivers
 part proofs/blend
 part proofs/chain
 part proofs/compare

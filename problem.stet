@@ -13,6 +13,7 @@ pub type Problem =
   | negative_base(source: Text)
   | factor_below_one(factor: Fraction)
   | unknown_target(name: Text)
+  | limit_out_of_range(limit: Fraction)
 
 pub fn check_scheme(expected: Str, found: Str) {
   if found != expected { fail Problem.wrong_scheme(expected, found) }
@@ -33,6 +34,7 @@ pub Problem is Shown {
       :negative_base(source) => "the base amount of {source} is negative"
       :factor_below_one(factor) => "the factor {factor} is below 1"
       :unknown_target(name) => "{name} isn't one of the crosswalk's new categories"
+      :limit_out_of_range(limit) => "the limit {limit} is below 0 or above 1/2"
     }
   }
 }

@@ -11,4 +11,5 @@ test message {
   :negative_base("a")                     => "the base amount of a is negative"
   :factor_below_one(Fraction(1, 2))       => "the factor 1/2 is below 1"
   :unknown_target("Nort")                 => "Nort isn't one of the crosswalk's new categories"
+  :limit_out_of_range(Fraction(3, 5))     => "the limit 3/5 is below 0 or above 1/2"
 }
