@@ -1,6 +1,6 @@
-// Chains, blends and reversals in any order, against a plain model of SPEC.md and NOTES.md. These
-// reach crosswalks that no list of links can make: ones with shares of 0, splits that were joined
-// again, and ground from outside the old scheme.
+// Chains, blends, reversals and dropping slivers in any order, against a plain model of SPEC.md and
+// NOTES.md. These reach crosswalks that no list of links can make: ones with shares of 0, splits
+// that were joined again, and ground from outside the old scheme.
 
 import crosswalk { Crosswalk, Figures, Fraction, Group }
 import ./corners
@@ -10,6 +10,7 @@ import ./model { Code, Entry, Grid }
 type Fate = unknown | kept | moved(Code) | split(Code, Code) | shrunk(Code)
 type Revision = [Fate; 4]
 type Thirds = Int where 0 <= it <= 3
+type Twelfths = Int where 0 <= it <= 6
 type Count = Int where 0 <= it <= 3  // So that a base is often 0.
 
 type Step =
@@ -17,10 +18,11 @@ type Step =
   | prepend(Revision)
   | blend_with_chain(Revision, Revision, weight: Thirds)
   | go_back(base: [Count; 4])
+  | drop_slivers(below: Twelfths)
 
 type Steps = List<Step> where it.size <= 6
 
-test "any mix of chains, blends and reversals agrees with the model" (
+test "any mix of chains, blends, reversals and dropping slivers agrees with the model" (
   first: Revision,
   steps: Steps,
   entries: List<Entry>,
@@ -53,6 +55,10 @@ test "any mix of chains, blends and reversals agrees with the model" (
         walk = walk.reversed(Figures.of(plain.from, counts))
         plain = plain.turned(base)
       }
+      :drop_slivers(twelfths) => {
+        walk = checked_without_slivers(walk, Fraction(twelfths, 12))
+        plain = plain.without_slivers(Fraction(twelfths, 12))
+      }
     }
 
     expect_same_shares(walk, plain)
@@ -66,6 +72,43 @@ test "any mix of chains, blends and reversals agrees with the model" (
   corners.expect_region(walk, given, region, limit)
 }
 
+// Few of those mixes leave just one link, in which a chain had joined pieces again.
+test "dropping slivers from a chain or a blend agrees with the model at every limit" (
+  revisions: [Revision; 4],
+  thirds: Thirds,
+) {
+  (first, plain_first) = both_of(revisions[0], "v1", "v2")
+  (second, plain_second) = both_of(revisions[1], "v2", "v3")
+  (direct, plain_direct) = both_of(revisions[2], "v1", "v3")
+  (last, plain_last) = both_of(revisions[3], "v3", "v4")
+  (kept, added) = (Fraction(3 - thirds, 3), Fraction(thirds, 3))
+  walk = Crosswalk.blend([(first.chain(second), kept), (direct, added)])
+  plain = mixed([(plain_first.then(plain_second), kept), (plain_direct, added)])
+  for (given, plain_given) in [(walk.chain(last), plain.then(plain_last)), (walk, plain)] {
+    for twelfths in 0..=6 {
+      limit = Fraction(twelfths, 12)
+      expect_same_shares(checked_without_slivers(given, limit), plain_given.without_slivers(limit))
+    }
+  }
+}
+
+// Whatever counts as a sliver, no category is lost, no link is made, and no link that stays
+// shrinks.
+fn checked_without_slivers(walk: Crosswalk, limit: Fraction) -> Crosswalk {
+  trimmed = walk.without_slivers(limit)
+  expect trimmed.sources() == walk.sources() and trimmed.targets() == walk.targets()
+  for source in walk.sources() {
+    (before, after) = (walk.shares(source), trimmed.shares(source))
+    expect after.unmapped().map(left => left.value) == before.unmapped().map(left => left.value)
+    expect after.mapped().size < before.mapped().size or after == before
+    for share in after.mapped() {
+      expect before.get(share.category) is some(own) and own.value.compare(share.value) <= 0
+    }
+  }
+
+  trimmed
+}
+
 fn checked_chain(first: Crosswalk, next: Crosswalk, entries: [Entry]) -> Crosswalk {
   (chained, given) = (first.chain(next), model.figures_of(first.from, entries))
   expect chained.apply(given) == next.apply(first.apply(given))
@@ -73,8 +116,16 @@ fn checked_chain(first: Crosswalk, next: Crosswalk, entries: [Entry]) -> Crosswa
 }
 
 // A part of `source` ends up in `end`, or was left there in the scheme `left_in`. A flow with no
-// source is ground from outside the old scheme, and its weight means nothing.
-data Flow { source: Code?, end: Code, left_in: Text?, weight: Fraction, is_split: Bool }
+// source is ground from outside the old scheme, and its weight means nothing. `routes` counts the
+// ways through a chain that it took, and in a blend it's the most that any crosswalk has.
+data Flow {
+  source: Code?,
+  end: Code,
+  left_in: Text?,
+  weight: Fraction,
+  is_split: Bool,
+  routes: Int = 1,
+}
 
 data Flows { from: Text, to: Text, flows: List<Flow> }
 
@@ -82,13 +133,16 @@ fn Flow.new(source: Code?, end: Code, take weight: Fraction, take left_in: Text?
   Flow { source, end, left_in, weight, is_split: false }
 }
 
+fn Flow.ends(self) -> (Code?, Code, Text?) { (@source, @end, @left_in) }
+
 // Adds up flows with the same ends, and marks those of a source that has several.
 fn Flows.new(from: Str, to: Str, parts: [Flow]) -> Flows {
   var flows = List<Flow>()
-  for _, alike in parts.group_by(flow => (flow.source, flow.end, flow.left_in)) {
+  for _, alike in parts.group_by(flow => flow.ends()) {
     is_scattered = parts.count(flow => flow.source == alike[0].source) > alike.size
     is_split = is_scattered or alike.any(flow => flow.is_split)
-    flows.push(Flow { ..alike[0], weight: total_weight(alike), is_split })
+    routes = alike.map(flow => flow.routes).max() else panic("a group isn't empty")
+    flows.push(Flow { ..alike[0], weight: total_weight(alike), is_split, routes })
   }
 
   Flows { from, to, flows }
@@ -144,11 +198,17 @@ fn Flows.then(self, next: Flows) -> Flows {
         source: arrival.source,
         weight: arrival.weight.mul(onward.weight),
         is_split: arrival.is_split or onward.is_split,
+        routes: arrival.routes * onward.routes,
       })
     }
   }
 
-  Flows(@from, next.to, flows + next.flows.filter(flow => flow.source is none))
+  counted = flows.map(flow => Flow {
+    ..flow,
+    routes: flows.filter(other => other.ends() == flow.ends()).sum(other => other.routes),
+  })
+
+  Flows(@from, next.to, counted + next.flows.filter(flow => flow.source is none))
 }
 
 fn mixed(parts: [(Flows, Fraction)]) -> Flows {
@@ -193,6 +253,37 @@ fn Flows.back_from(self, target: Code, base: [Count; 4]) -> List<Flow> {
   }
 
   flows
+}
+
+fn Flow.is_link(self) -> Bool { @source is not none and @left_in is none }
+
+fn Flows.is_sliver(self, flow: Flow, limit: Fraction) -> Bool {
+  is_village = @into(flow.end).all(other => not other.is_link() or other.weight.compare(limit) < 0)
+  flow.is_link() and flow.weight.compare(limit) < 0 and not is_village
+}
+
+fn Flows.without_slivers(self, limit: Fraction) -> Flows {
+  var flows = List<Flow>()
+  for _, own in @flows.group_by(flow => flow.source) {
+    slivers = own.filter(flow => @is_sliver(flow, limit))
+    staying = own.filter(flow => not @is_sliver(flow, limit))
+    (freed, held) = (total_weight(slivers), total_weight(staying.filter(flow => flow.is_link())))
+    if slivers.is_empty() or (held.is_zero() and not freed.is_zero()) {
+      flows += own
+      continue
+    }
+
+    for flow in staying {
+      part = if flow.is_link() { flow.weight.div(held) else Fraction(0) } else { Fraction(0) }
+      flows.push(Flow {
+        ..flow,
+        weight: flow.weight.add(freed.mul(part)),
+        is_split: flow.routes > 1,
+      })
+    }
+  }
+
+  Flows(@from, @to, flows)
 }
 
 fn expect_same_shares(walk: Crosswalk, plain: Flows) {

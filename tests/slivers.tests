@@ -79,6 +79,15 @@ test "a split that isn't a sliver is remembered, whether the chain comes after o
   expect lines(walk.shares("Hill")) == ["City: 1"]
 }
 
+test "a longer chain remembers a split that isn't a sliver, wherever it was joined again" {
+  middle = overlaid().chain(to_city())
+  before = Crosswalk("2000", "2010", middle.sources().map(name => Link(name, name)))
+  after = Crosswalk("2030", "2040", middle.targets().map(name => Link(name, name)))
+  walk = each(before.chain(middle), middle.chain(after)).without_slivers(Fraction(1, 50))
+  expect lines(walk.shares("Mill")) == ["City: 1 (estimated)"]
+  expect lines(walk.shares("Hill")) == ["City: 1"]
+}
+
 test "an unmapped part takes none of a sliver's share, and isn't a sliver" {
   walk = Crosswalk("2000", "2010", [
     Link("Moor", "West", Fraction(3, 4)),
