@@ -1,0 +1,73 @@
+// Dropping slivers from 100,000 categories: the answers, and the time beside making the crosswalk.
+
+import crosswalk { Crosswalk, Figures, Fraction, Link }
+import random
+
+const size = 100_000
+
+// As `stet test` builds this, it takes about as long as making the crosswalk.
+const max_ratio = 3
+
+// Other work on the machine can slow any one of them.
+const max_tries = 3
+
+data Mismatch { what: Text }
+data TooSlow { what: Text }
+
+fn check(what: Str, holds: Bool) {
+  if not holds { fail Mismatch { what } }
+}
+
+// Makes a crosswalk from overlaps, and then drops its slivers in time.
+fn trimmed(what: Str, overlaps: [Link], limit: Fraction) -> Crosswalk {
+  for _ in 0..max_tries {
+    start = Clock.monotonic()
+    walk = Crosswalk.normalized("old", "new", overlaps)
+    made = Clock.monotonic()
+    result = walk.without_slivers(limit)
+    (making, dropping) = (made - start, Clock.monotonic() - made)
+    Console.print("{what}: {dropping.ms()} ms, and {making.ms()} to make it")
+    if dropping <= making * max_ratio { return result }
+  }
+
+  fail TooSlow { what }
+}
+
+// Each category loses a sliver to the next.
+fn check_ring(edit rng: random.Rng) {
+  var overlaps = List<Link>(), before = Figures("old"), after = Figures("new")
+  for code in 0..size {
+    overlaps.push(Link("{code}", "{code}", Fraction(2000 + rng.below(4001))))
+    overlaps.push(Link("{code}", "{(code + 1) % size}", Fraction(1 + rng.below(15))))
+    count = Fraction(rng.below(8001))
+    before.add("{code}", count)
+    after.add("{code}", count)
+  }
+
+  given = Crosswalk.normalized("old", "new", overlaps)
+  check("the slivers join everything", given.groups().comparable.size == 1)
+  walk = trimmed("a ring", overlaps, Fraction(1, 100))
+  check("each category is a group", walk.groups().comparable.size == size)
+  check("the counts come through unchanged and unmarked", walk.apply(before) == after)
+}
+
+// One old category leads everywhere. Half of its links are slivers, and the rest may be villages.
+fn check_long_row(edit rng: random.Rng) {
+  var overlaps = List<Link>()
+  for code in 0..size {
+    overlaps.push(Link("all", "{code}", Fraction(1 + rng.below(100_000_000))))
+    if code % 2 == 0 { overlaps.push(Link("{code}", "{code}")) }
+  }
+
+  shares = trimmed("a long row", overlaps, Fraction(1, 100)).shares("all")
+  check(
+    "the villages get it all",
+    shares.mapped().size == size / 2 and shares.unmapped().is_empty(),
+  )
+}
+
+fn main() {
+  var rng = random.new(1)
+  check_ring(edit rng)
+  check_long_row(edit rng)
+}
