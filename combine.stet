@@ -24,24 +24,54 @@ fn Crosswalk.chained_row(self, next: Crosswalk, source: Str) -> Tally {
 
   shares = @rows[source]
   var row = next.carry(shares)
-  proof carried_shares_are_chained(self, next, :category(source), shares, row)
+  spec carried = row
   row.mark_only(next.rejoined_ends(shares))
+  proof carried_shares_are_chained(self, next, source, carried, row)
   row
 }
 
 // The places where pieces of a row meet again, in this crosswalk or before it. They stay estimated
 // even if the row's other places turn out to be slivers.
 fn Crosswalk.rejoined_ends(self, shares: Tally) -> Set<Place> {
+  claim every end: Place {
+    result.has(end) == @joins_again(shares, shares.amounts.keys(), end)
+  }
+
   var arrivals = Arrivals {}
-  for middle, share in shares.amounts { @trace(middle, share.is_estimated, edit arrivals) }
+  spec var done = 0
+  for middle, share in shares.amounts {
+    spec traced = shares.amounts.keys()[..done]
+
+    invariant 0 <= done and done + _rest.size() == shares.amounts.size
+    invariant every end: Place {
+      arrivals.reached.has(end) == (any each in traced { @leads(each, end) })
+        and arrivals.rejoined.has(end) == @joins_again(shares, traced, end)
+    }
+
+    proof one_more_piece(self, shares, done)
+    @trace(middle, share.is_estimated, edit arrivals)
+    spec done += 1
+  }
+
   arrivals.rejoined
 }
 
 // Follows one piece across, as `send` does.
 fn Crosswalk.trace(self, place: Place, is_rejoined: Bool, edit arrivals: Arrivals) {
+  claim every end: Place {
+    arrivals.follows(old arrivals, end, @leads(place, end), is_rejoined or @rejoins(place, end))
+  }
+
   :category(source) = place else return arrivals.add(place, is_rejoined)
   row = @rows.get(source) else return arrivals.add(:unmapped(@from, source), is_rejoined)
-  for end, share in row.amounts { arrivals.add(end, is_rejoined or share.is_estimated) }
+  for end, share in row.amounts {
+    invariant every each: Place {
+      is_done = row.has(each) and not _rest.has(each)
+      arrivals.follows(old arrivals, each, is_done, is_rejoined or row.is_marked(each))
+    }
+
+    arrivals.add(end, is_rejoined or share.is_estimated)
+  }
 }
 
 data Arrivals { reached: Set<Place> = Set(), rejoined: Set<Place> = Set() }
@@ -139,13 +169,30 @@ fn blended_row(parts: [(Crosswalk, Fraction)], source: Str) -> Tally {
       rational.identities(walk.weight(:category(source), end))
     }
 
-    if weight.is_zero() { continue }
-    if walk.rows.get(source) is some(shares) {
-      row.spread(weight, shares)
-    } else {
-      row.add(:unmapped(walk.from, source), Amount { value: weight })
-    }
+    if not weight.is_zero() { walk.add_shares(source, weight, edit row) }
   }
 
   row
+}
+
+// Like `send`, but it keeps each share's own mark, since it's adding to a row.
+fn Crosswalk.add_shares(self, source: Str, weight: Fraction, edit row: Tally) {
+  spec start = Place.category(source)
+  claim row.sum() == (old row).sum().add(weight.exact())
+  claim every end: Place {
+    row.at(end) == (old row).at(end).add(weight.exact().mul(@weight(start, end)))
+  } by {
+    rational.identities((old row).at(end))
+  }
+
+  claim every end: Place {
+    row.has(end) == ((old row).has(end) or @leads(start, end))
+      and row.is_marked(end) == ((old row).is_marked(end) or @rejoins(start, end))
+  }
+
+  claim if (old row).has_no_negative() and not weight.is_negative() { row.has_no_negative() }
+
+  proof rational.identities(weight.exact())
+  shares = @rows.get(source) else return row.add(:unmapped(@from, source), Amount { value: weight })
+  row.spread(weight, shares)
 }

@@ -67,6 +67,34 @@ internal fn through_blend(parts: [(Crosswalk, Fraction)], given: Figures) -> Fig
   blended.apply(given)
 }
 
+// A blend splits a category exactly if one of its crosswalks does, or they send it to different
+// places.
+internal proof fn blend_is_split(blended: Crosswalk, parts: [(Crosswalk, Fraction)], source: Text) {
+  start = Place.category(source)
+
+  require blended.is_blend_of(parts), blended.rows.has(source)
+
+  claim blended.splits(start)
+    == (blended.ends(start).size > 1
+      or any (walk, weight) in parts { weight.exact() != zero() and walk.splits(start) })
+
+  if blended.ends(start).size == 1 {
+    end = blended.ends(start)[0]
+    has_one_end(blended, start, end)
+    prove every part in parts {
+      if part.1.exact() != zero() { part.0.splits(start) == part.0.rejoins(start, end) }
+    } by {
+      if part.1.exact() != zero() {
+        prove every place in part.0.ends(start) { place == end } by {
+          prove blended.rows[source].has(place) and blended.ends(start).has(place)
+        }
+
+        has_one_end(part.0, start, end)
+      }
+    }
+  }
+}
+
 // A reversed crosswalk takes the restated base back to each category that lost nothing on the way.
 internal fn there_and_back(walk: Crosswalk, base: Figures) -> Figures {
   claim succeeds

@@ -214,59 +214,132 @@ proof fn chained_paths(
   require chained.is_chain_of(first, next)
   claim follows_paths(first, next, chained, start, end)
 
-  if chained.row_at(start) is some(row) and row.has(end) and chained.splits(start) {
-    split_row_is_all_marked(first, next, start, row, end)
+  if chained.row_at(start) is some(row) and row.has(end) {
+    if chained.splits(start) {
+      split_row_had_a_split(first, next, start, row, end)
+    } else {
+      whole_row_had_no_split(first, next, start, row, end)
+    }
   }
 }
 
-proof fn split_row_is_all_marked(
+proof fn split_row_had_a_split(
   first: Crosswalk,
   next: Crosswalk,
   start: Place,
   row: Tally,
   end: Place,
 ) {
-  require is_chained_row(first, next, start, row), row.has(end)
-  require row.amounts.size > 1 or any _, share in row.amounts { share.is_estimated }
-  claim row.is_marked(end)
+  require is_chained_row(first, next, start, row), row.has(end), row.is_split()
+  claim any middle in first.ends(start) {
+    next.leads(middle, end) and (first.splits(start) or next.splits(middle))
+  }
 
-  if not row.is_marked(end) {
-    prove not first.splits(start) and first.ends(start).size == 1
-    middle = first.ends(start)[0]
-    prove not next.splits(middle) and next.ends(middle) == [end]
+  middle = first.ends(start)[0]
+  if not first.splits(start) and not next.splits(middle) {
+    prove first.ends(start) == [middle] and not first.rejoins(start, middle)
+    prove next.ends(middle) == [end] and not next.rejoins(middle, end)
+    prove not row.is_marked(end)
     prove every place, _ in row.amounts { place == end }
+  }
+}
+
+// Every path ends in the row's one place, so the pieces of any split would be joined again there.
+proof fn whole_row_had_no_split(
+  first: Crosswalk,
+  next: Crosswalk,
+  start: Place,
+  row: Tally,
+  end: Place,
+) {
+  require is_chained_row(first, next, start, row), row.has(end), not row.is_split()
+  claim not first.splits(start) and every middle in first.ends(start) { not next.splits(middle) }
+
+  prove not row.is_marked(end) and every place: Place { row.has(place) == (place == end) }
+  prove every middle in first.ends(start) {
+    next.leads(middle, end) and not next.splits(middle)
+  } by {
+    prove every place in next.ends(middle) { place == end }
+    has_one_end(next, middle, end)
+  }
+
+  middle = first.ends(start)[0]
+  prove every other in first.ends(start) { other == middle }
+  has_one_end(first, start, middle)
+}
+
+proof fn has_one_end(walk: Crosswalk, start: Place, end: Place) {
+  require every place in walk.ends(start) { place == end }
+  claim walk.leads(start, end) and walk.splits(start) == walk.rejoins(start, end)
+
+  prove walk.ends(start).size == 1
+}
+
+// Whether pieces of `shares` that were at `middles` meet at `end`, or had met on the way.
+spec fn Crosswalk.joins_again(self, shares: Tally, middles: [Place], end: Place) -> Bool {
+  any middle in middles {
+    @leads(middle, end)
+      and (shares.is_marked(middle)
+        or @rejoins(middle, end)
+        or any other in middles { other != middle and @leads(other, end) })
+  }
+}
+
+// What one more piece does to the arrivals at `end`.
+spec fn Arrivals.follows(
+  self,
+  before: Arrivals,
+  end: Place,
+  arrives: Bool,
+  is_rejoined: Bool,
+) -> Bool {
+  @reached.has(end) == (before.reached.has(end) or arrives)
+    and @rejoined.has(end)
+      == (before.rejoined.has(end) or (arrives and (is_rejoined or before.reached.has(end))))
+}
+
+proof fn one_more_piece(walk: Crosswalk, shares: Tally, at: Int) {
+  middles = shares.amounts.keys()
+
+  require 0 <= at < middles.size
+
+  claim every end: Place {
+    is_reached = any each in middles[..at] { walk.leads(each, end) }
+    is_rejoined = shares.is_marked(middles[at]) or walk.rejoins(middles[at], end)
+    walk.joins_again(shares, middles[..at + 1], end)
+      == (walk.joins_again(shares, middles[..at], end)
+        or (walk.leads(middles[at], end) and (is_rejoined or is_reached)))
   }
 }
 
 proof fn carried_shares_are_chained(
   first: Crosswalk,
   next: Crosswalk,
-  start: Place,
-  shares: Tally,
+  source: Text,
+  carried: Tally,
   row: Tally,
 ) {
-  require first.has_shares(start, shares), next.restates(shares, row)
+  start = Place.category(source)
+
+  require first.rows.has(source), next.restates(first.rows[source], carried)
+  require every end: Place {
+    row.at(end) == carried.at(end)
+      and row.has(end) == carried.has(end)
+      and row.is_marked(end)
+        == (row.has(end)
+          and next.joins_again(first.rows[source], first.rows[source].amounts.keys(), end))
+  }
+
   claim is_chained_row(first, next, start, row)
 
-  prove every middle in first.ends(start) {
-    shares.amounts.keys().has(middle) and shares.is_marked(middle) == first.splits(start)
-  }
-
-  prove every middle in shares.amounts.keys() {
-    first.ends(start).has(middle) and shares.is_marked(middle) == first.splits(start)
-  }
-
+  shares = first.rows[source]
+  prove first.ends(start) == shares.amounts.keys()
   prove every end: Place {
     row.at(end) == sum_over(
       first.ends(start),
       middle => first.weight(start, middle).mul(next.weight(middle, end)),
     )
   } by {
-    sums.same_items(
-      shares.amounts.keys(),
-      first.ends(start),
-      middle => shares.at(middle).mul(next.weight(middle, end)),
-    )
     sums.same_terms(
       first.ends(start),
       middle => shares.at(middle).mul(next.weight(middle, end)),
