@@ -11,7 +11,7 @@ part proofs/extremes
 part proofs/groups
 part proofs/links
 part proofs/partial
-part proofs/ranges, proofs/regions, proofs/reverse, proofs/splits
+part proofs/ranges, proofs/regions, proofs/reverse, proofs/slivers, proofs/splits
 
 import graph
 import ./bounds { Side, end_of }

@@ -641,3 +641,72 @@ spec fn Crosswalk.is_part(
 spec fn RegionPart.brings(self) -> Rational {
   if @amount is some(amount) { amount.exact() } else { zero() }
 }
+
+// ### Slivers
+
+spec fn is_sliver_limit(limit: Rational) -> Bool {
+  not limit.is_negative() and not rational.ratio(1, 2).is_below(limit)
+}
+
+// Whether some link into a new category is at or above the limit.
+spec fn Crosswalk.is_anchored(self, target: Text, limit: Rational) -> Bool {
+  any _, row in @rows { has_share_of(row, target, limit) }
+}
+
+spec fn has_share_of(row: Tally, target: Text, limit: Rational) -> Bool {
+  row.has(:category(target)) and not row.at(:category(target)).is_below(limit)
+}
+
+spec fn Crosswalk.is_sliver(self, row: Tally, end: Place, limit: Rational) -> Bool {
+  end is :category(target)
+    and row.has(end)
+    and row.at(end).is_below(limit)
+    and @is_anchored(target, limit)
+}
+
+// Whether a row's slivers have a share to give, and none of its other links has one to scale.
+spec fn Crosswalk.is_stranded(self, row: Tally, limit: Rational) -> Bool {
+  (any end: Place { @is_sliver(row, end, limit) and row.at(end) != zero() }) and every end: Place {
+    end is not :category(_) or @is_sliver(row, end, limit) or row.at(end) == zero()
+  }
+}
+
+spec fn Crosswalk.is_without_slivers_of(self, walk: Crosswalk, limit: Rational) -> Bool {
+  @from == walk.from
+    and @to == walk.to
+    and (every name: Text { @enlarged.has(name) == walk.enlarged.has(name) })
+    and (every name: Text { @rows.has(name) == walk.rows.has(name) })
+    and every source, row in walk.rows { walk.is_trimmed_row(row, limit, @rows[source]) }
+}
+
+spec fn Crosswalk.is_trimmed_row(self, row: Tally, limit: Rational, trimmed: Tally) -> Bool {
+  opaque
+  if @is_stranded(row, limit) {
+    every end: Place { trimmed.agrees_at(end, row) }
+  } else {
+    any scale: Rational { @is_scaled_by(row, limit, scale, trimmed) }
+  }
+}
+
+// The slivers are gone, the other links all grow by one scale, and the rest is as it was. A row
+// adds up to 1, so that settles the scale.
+spec fn Crosswalk.is_scaled_by(
+  self,
+  row: Tally,
+  limit: Rational,
+  scale: Rational,
+  trimmed: Tally,
+) -> Bool {
+  one().is_at_most(scale)
+    and (scale == one() or any end: Place { @is_sliver(row, end, limit) })
+    and every end: Place {
+      if @is_sliver(row, end, limit) {
+        not trimmed.has(end)
+      } else {
+        trimmed.has(end) == row.has(end)
+          and trimmed.is_marked(end) == row.is_marked(end)
+          and trimmed.at(end)
+            == if end is :category(_) { scale.mul(row.at(end)) } else { row.at(end) }
+      }
+    }
+}

@@ -7,33 +7,64 @@ part of crosswalk
 // old category, in proportion to theirs, and if none of them can take it, that category is left as
 // it is. The limit can be from 0 to 1/2.
 pub fn Crosswalk.without_slivers(self, limit: Fraction) -> Crosswalk fails Problem {
+  claim succeeds == is_sliver_limit(limit.exact())
+  claim if succeeds { result.is_without_slivers_of(self, limit.exact()) }
+
   if limit.is_negative() or limit.compare(Fraction(1, 2)) > 0 {
     fail Problem.limit_out_of_range(limit)
   }
 
   anchored = @anchored_targets(limit)
   var rows = Map<Text, Tally>()
-  for source, row in @rows { rows[source] = trimmed_row(row, limit, anchored) }
+  for source, row in @rows {
+    invariant every each: Text { rows.has(each) == (@rows.has(each) and not _rest.has(each)) }
+    invariant every _, done in rows { done.sum() == one() and done.has_no_negative() }
+    invariant every each, done in rows { @is_trimmed_row(@rows[each], limit.exact(), done) }
+
+    rows[source] = @trimmed_row(row, limit, anchored)
+  }
+
   Crosswalk.of_rows(@from, @to, rows, @enlarged)
 }
 
-// The new categories that have a link at or above the limit. Only these can take in a sliver.
+// The new categories that have a link at or above the limit. Only a link into one can be a sliver.
 fn Crosswalk.anchored_targets(self, limit: Fraction) -> Set<Text> {
+  claim every name: Text { result.has(name) == @is_anchored(name, limit.exact()) }
+
   var anchored = Set<Text>()
   for _, row in @rows {
-    for place, share in row.amounts {
-      if place is :category(target) and share.value.compare(limit) >= 0 { anchored.add(target) }
+    invariant every name: Text {
+      anchored.has(name) == any each, done in @rows {
+        not _rest.has(each) and has_share_of(done, name, limit.exact())
+      }
     }
+
+    anchored.extend(targets_with_share(row, limit))
   }
 
   anchored
 }
 
-fn trimmed_row(row: Tally, limit: Fraction, anchored: Set<Text>) -> Tally {
-  SortedRow { slivers, links, unmapped } = sorted_row(row, limit, anchored)
-  scale = growth(links.total(), slivers.total()) else return row
-  var trimmed = unmapped
-  trimmed.spread(scale, links)
+fn targets_with_share(row: Tally, limit: Fraction) -> List<Text> {
+  claim every name: Text { result.has(name) == has_share_of(row, name, limit.exact()) }
+
+  row.amounts.filter_map((place, share) => {
+    if place is :category(target) and share.value.compare(limit) >= 0 { some(target) } else { none }
+  })
+}
+
+fn Crosswalk.trimmed_row(self, row: Tally, limit: Fraction, anchored: Set<Text>) -> Tally {
+  proved require row.has_no_negative()
+  proved require every name: Text { anchored.has(name) == @is_anchored(name, limit.exact()) }
+  claim result.sum() == row.sum() and result.has_no_negative()
+  claim @is_trimmed_row(row, limit.exact(), result)
+
+  sorted = sorted_row(row, limit, anchored)
+  proof stranded_by_sums(self, row, limit.exact(), anchored, sorted)
+  scale = growth(sorted.links.total(), sorted.slivers.total()) else return row
+  var trimmed = copy sorted.unmapped
+  trimmed.spread(scale, sorted.links)
+  proof makes_trimmed_row(self, row, limit.exact(), anchored, sorted, scale.exact(), trimmed)
   trimmed
 }
 
@@ -41,21 +72,38 @@ fn trimmed_row(row: Tally, limit: Fraction, anchored: Set<Text>) -> Tally {
 data SortedRow { slivers: Tally, links: Tally, unmapped: Tally }
 
 fn sorted_row(row: Tally, limit: Fraction, anchored: Set<Text>) -> SortedRow {
-  var slivers = Tally(), links = Tally(), unmapped = Tally()
+  claim result.is_of(row, limit.exact(), anchored)
+
+  var sorted = SortedRow { slivers: Tally(), links: Tally(), unmapped: Tally() }
+  proof rational.identities(zero())
+  spec var done = 0
   for place, share in row.amounts {
+    invariant 0 <= done and done + _rest.size() == row.amounts.size
+    invariant sorted.sum() == sum_over(row.amounts.keys()[..done], each => row.at(each))
+    invariant every each: Place {
+      sorted.holds(each, row, not _rest.has(each), limit.exact(), anchored)
+    }
+
+    proof one_more_share(sorted, share.value.exact())
     match place {
       :category(target) if share.value.compare(limit) < 0 and anchored.has(target) =>
-        slivers.add(place, share)
-      :category(_) => links.add(place, share)
-      else => unmapped.add(place, share)
+        sorted.slivers.add(place, share)
+      :category(_) => sorted.links.add(place, share)
+      else => sorted.unmapped.add(place, share)
     }
+
+    spec done += 1
   }
 
-  SortedRow { slivers, links, unmapped }
+  sorted
 }
 
 // What links that come to `kept` are multiplied by, to take in `dropped` as well. Returns none if
 // there's something to take in, and no share to scale.
 fn growth(kept: Fraction, dropped: Fraction) -> Fraction? {
+  claim (result is none) == (kept.exact() == zero() and dropped.exact() != zero())
+  claim if result is some(scale) { is_growth(scale.exact(), kept.exact(), dropped.exact()) }
+
+  proof rational.identities(kept.exact())
   if dropped.is_zero() { Fraction(1) } else { kept.add(dropped).div(kept) }
 }

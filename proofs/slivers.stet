@@ -1,0 +1,144 @@
+// The stages between a row and the same row without its slivers.
+
+part of crosswalk
+
+spec fn SortedRow.sum(self) -> Rational { @unmapped.sum().add(@links.sum().add(@slivers.sum())) }
+
+spec fn SortedRow.is_of(self, row: Tally, limit: Rational, anchored: Set<Text>) -> Bool {
+  @sum() == row.sum() and every end: Place { @holds(end, row, true, limit, anchored) }
+}
+
+// Once it's done, the row's share at `end` is in the one tally where it belongs.
+spec fn SortedRow.holds(
+  self,
+  end: Place,
+  row: Tally,
+  is_done: Bool,
+  limit: Rational,
+  anchored: Set<Text>,
+) -> Bool {
+  is_sliver = end is :category(target) and row.at(end).is_below(limit) and anchored.has(target)
+  has_only_if(@slivers, end, row, is_done and is_sliver)
+    and has_only_if(@links, end, row, is_done and end is :category(_) and not is_sliver)
+    and has_only_if(@unmapped, end, row, is_done and end is not :category(_))
+}
+
+spec fn has_only_if(part: Tally, end: Place, row: Tally, belongs: Bool) -> Bool {
+  if belongs { part.agrees_at(end, row) } else { not part.has(end) }
+}
+
+spec fn is_growth(scale: Rational, kept: Rational, dropped: Rational) -> Bool {
+  scale.mul(kept) == kept.add(dropped)
+    and if dropped == zero() { scale == one() } else { kept != zero() }
+}
+
+proof fn one_more_share(sorted: SortedRow, share: Rational) {
+  (slivers, links, unmapped) = (sorted.slivers.sum(), sorted.links.sum(), sorted.unmapped.sum())
+
+  claim unmapped.add(links.add(slivers.add(share))) == sorted.sum().add(share)
+  claim unmapped.add(links.add(share).add(slivers)) == sorted.sum().add(share)
+  claim unmapped.add(share).add(links.add(slivers)) == sorted.sum().add(share)
+  claim zero().add(share) == share
+
+  rational.identities(share)
+  rational.add_is_associative(unmapped, links.add(slivers), share)
+  rational.add_is_associative(links, slivers, share)
+  rational.add_is_associative(links, share, slivers)
+  rational.commutative(share, slivers)
+  rational.add_is_associative(unmapped, share, links.add(slivers))
+  rational.commutative(share, links.add(slivers))
+}
+
+proof fn sum_is_zero(part: Tally) {
+  require part.has_no_negative()
+  claim not part.sum().is_negative()
+  claim (part.sum() == zero()) == every end: Place { part.at(end) == zero() }
+
+  sums.none_negative(part.amounts.keys(), end => part.at(end))
+  if every end: Place { part.at(end) == zero() } {
+    sums.all_zero(part.amounts.keys(), end => part.at(end))
+  }
+}
+
+proof fn stranded_by_sums(
+  walk: Crosswalk,
+  row: Tally,
+  limit: Rational,
+  anchored: Set<Text>,
+  sorted: SortedRow,
+) {
+  require row.has_no_negative(), sorted.is_of(row, limit, anchored)
+  require every name: Text { anchored.has(name) == walk.is_anchored(name, limit) }
+  claim walk.is_stranded(row, limit)
+    == (sorted.links.sum() == zero() and sorted.slivers.sum() != zero())
+  claim if walk.is_stranded(row, limit) { walk.is_trimmed_row(row, limit, row) }
+  claim sorted.slivers.has_no_negative()
+    and sorted.links.has_no_negative()
+    and sorted.unmapped.has_no_negative()
+
+  prove every end: Place {
+    sorted.slivers.at(end) == if walk.is_sliver(row, end, limit) { row.at(end) } else { zero() }
+  }
+
+  prove every end: Place {
+    sorted.links.at(end)
+      == if end is :category(_) and not walk.is_sliver(row, end, limit) {
+        row.at(end)
+      } else {
+        zero()
+      }
+  }
+
+  sum_is_zero(sorted.slivers)
+  sum_is_zero(sorted.links)
+}
+
+proof fn growth_is_at_least_one(scale: Rational, kept: Rational, dropped: Rational) {
+  require is_growth(scale, kept, dropped), not kept.is_negative(), not dropped.is_negative()
+  claim one().is_at_most(scale) and not scale.is_negative()
+
+  rational.identities(kept)
+  rational.commutative(scale, kept)
+  prove zero().is_at_most(dropped)
+  rational.adding_keeps_order(zero(), dropped, kept)
+  rational.scaling_keeps_order(one(), scale, kept)
+  rational.order_of_ratios(kept.above, kept.below, 0, 1)
+}
+
+proof fn makes_trimmed_row(
+  walk: Crosswalk,
+  row: Tally,
+  limit: Rational,
+  anchored: Set<Text>,
+  sorted: SortedRow,
+  scale: Rational,
+  trimmed: Tally,
+) {
+  (slivers, links, unmapped) = (sorted.slivers, sorted.links, sorted.unmapped)
+
+  require row.has_no_negative(), sorted.is_of(row, limit, anchored)
+  require every name: Text { anchored.has(name) == walk.is_anchored(name, limit) }
+  require is_growth(scale, links.sum(), slivers.sum())
+  require every end: Place {
+    trimmed.at(end) == unmapped.at(end).add(scale.mul(links.at(end)))
+      and trimmed.has(end) == (unmapped.has(end) or links.has(end))
+      and trimmed.is_marked(end) == (unmapped.is_marked(end) or links.is_marked(end))
+  }
+
+  claim not scale.is_negative() and walk.is_trimmed_row(row, limit, trimmed)
+
+  stranded_by_sums(walk, row, limit, anchored, sorted)
+  sum_is_zero(slivers)
+  sum_is_zero(links)
+  growth_is_at_least_one(scale, links.sum(), slivers.sum())
+  rational.identities(scale)
+  prove every end: Place {
+    trimmed.at(end) == if end is :category(_) { scale.mul(links.at(end)) } else { unmapped.at(end) }
+  } by {
+    rational.identities(unmapped.at(end))
+    rational.identities(scale.mul(links.at(end)))
+  }
+
+  prove every end: Place { slivers.has(end) == walk.is_sliver(row, end, limit) }
+  prove walk.is_scaled_by(row, limit, scale, trimmed)
+}
