@@ -369,3 +369,54 @@ internal fn region_of_group(
   proof closed_group_has_no_doubt(walk, group, given.tally, factor)
   walk.region(given, group.targets, factor)
 }
+
+// Whatever is dropped as a sliver, no category is lost and no link is made. Nothing more is
+// unmapped, no link that stays gets a smaller share, and an old category with no sliver keeps its
+// own.
+internal fn with_slivers_dropped(walk: Crosswalk, limit: Fraction) -> Crosswalk {
+  claim succeeds == is_sliver_limit(limit.exact())
+  claim if succeeds {
+    every name: Text {
+      result.rows.has(name) == walk.rows.has(name)
+        and result.has_target(name) == walk.has_target(name)
+    }
+  }
+
+  claim if succeeds {
+    every source, row in walk.rows { takes_nothing_from(row, result.rows[source]) }
+  }
+
+  claim if succeeds {
+    every source, row in walk.rows {
+      if limit.exact() == zero() or not walk.has_sliver(row, limit.exact()) {
+        are_alike(result.rows[source], row)
+      }
+    }
+  }
+
+  trimmed = walk.without_slivers(limit)
+  prove every source, row in walk.rows {
+    takes_nothing_from(row, trimmed.rows[source])
+      and if limit.exact() == zero() or not walk.has_sliver(row, limit.exact()) {
+        are_alike(trimmed.rows[source], row)
+      }
+  } by {
+    trimming_does_no_harm(walk, row, limit.exact(), trimmed.rows[source])
+  }
+
+  prove every name: Text { trimmed.reaches(name) == walk.reaches(name) } by {
+    target_stays(walk, trimmed, limit.exact(), name)
+  }
+
+  trimmed
+}
+
+spec fn takes_nothing_from(row: Tally, trimmed: Tally) -> Bool {
+  every end: Place {
+    if end is :category(_) {
+      not trimmed.has(end) or (row.has(end) and row.at(end).is_at_most(trimmed.at(end)))
+    } else {
+      trimmed.agrees_at(end, row)
+    }
+  }
+}

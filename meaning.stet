@@ -664,6 +664,10 @@ spec fn Crosswalk.is_sliver(self, row: Tally, end: Place, limit: Rational) -> Bo
     and @is_anchored(target, limit)
 }
 
+spec fn Crosswalk.has_sliver(self, row: Tally, limit: Rational) -> Bool {
+  any end: Place { @is_sliver(row, end, limit) }
+}
+
 // Whether a row's slivers have a share to give, and none of its other links has one to scale.
 spec fn Crosswalk.is_stranded(self, row: Tally, limit: Rational) -> Bool {
   (any end: Place { @is_sliver(row, end, limit) and row.at(end) != zero() }) and every end: Place {
@@ -697,16 +701,14 @@ spec fn Crosswalk.is_scaled_by(
   scale: Rational,
   trimmed: Tally,
 ) -> Bool {
-  one().is_at_most(scale)
-    and (scale == one() or any end: Place { @is_sliver(row, end, limit) })
-    and every end: Place {
-      if @is_sliver(row, end, limit) {
-        not trimmed.has(end)
-      } else {
-        trimmed.has(end) == row.has(end)
-          and trimmed.is_marked(end) == row.is_marked(end)
-          and trimmed.at(end)
-            == if end is :category(_) { scale.mul(row.at(end)) } else { row.at(end) }
-      }
+  one().is_at_most(scale) and (scale == one() or @has_sliver(row, limit)) and every end: Place {
+    if @is_sliver(row, end, limit) {
+      not trimmed.has(end)
+    } else {
+      trimmed.has(end) == row.has(end)
+        and trimmed.is_marked(end) == row.is_marked(end)
+        and trimmed.at(end)
+          == if end is :category(_) { scale.mul(row.at(end)) } else { row.at(end) }
     }
+  }
 }

@@ -142,3 +142,52 @@ proof fn makes_trimmed_row(
   prove every end: Place { slivers.has(end) == walk.is_sliver(row, end, limit) }
   prove walk.is_scaled_by(row, limit, scale, trimmed)
 }
+
+proof fn trimming_does_no_harm(walk: Crosswalk, row: Tally, limit: Rational, trimmed: Tally) {
+  require row.has_no_negative(), walk.is_trimmed_row(row, limit, trimmed)
+  claim takes_nothing_from(row, trimmed)
+  claim if limit == zero() or not walk.has_sliver(row, limit) { are_alike(trimmed, row) }
+  claim every end: Place {
+    walk.is_sliver(row, end, limit) or trimmed.has(end) == row.has(end)
+  }
+
+  if walk.is_stranded(row, limit) {
+    prove every end: Place { row.at(end).is_at_most(row.at(end)) } by {
+      rational.order_is_total(row.at(end), row.at(end))
+    }
+  } else {
+    prove every scale: Rational {
+      if walk.is_scaled_by(row, limit, scale, trimmed) {
+        takes_nothing_from(row, trimmed)
+          and (walk.has_sliver(row, limit) or are_alike(trimmed, row))
+      }
+    } by {
+      prove every end: Place {
+        row.at(end).is_at_most(scale.mul(row.at(end))) and one().mul(row.at(end)) == row.at(end)
+      } by {
+        rational.identities(row.at(end))
+        rational.commutative(scale, row.at(end))
+        rational.scaling_keeps_order(one(), scale, row.at(end))
+      }
+    }
+  }
+
+  if limit == zero() { prove not walk.has_sliver(row, limit) }
+}
+
+// A new category keeps a link that's at or above the limit, or else it had no sliver.
+proof fn target_stays(walk: Crosswalk, trimmed: Crosswalk, limit: Rational, target: Text) {
+  require trimmed.is_without_slivers_of(walk, limit)
+  claim trimmed.reaches(target) == walk.reaches(target)
+
+  end = Place.category(target)
+  prove every source, row in walk.rows {
+    if trimmed.rows[source].has(end) {
+      row.has(end)
+    } else {
+      not row.has(end) or walk.is_sliver(row, end, limit)
+    }
+  } by {
+    trimming_does_no_harm(walk, row, limit, trimmed.rows[source])
+  }
+}
