@@ -42,7 +42,6 @@ fn Crosswalk.rejoined_ends(self, shares: Tally) -> Set<Place> {
   for middle, share in shares.amounts {
     spec traced = shares.amounts.keys()[..done]
 
-    invariant 0 <= done and done + _rest.size() == shares.amounts.size
     invariant every end: Place {
       arrivals.reached.has(end) == (any each in traced { @leads(each, end) })
         and arrivals.rejoined.has(end) == @joins_again(shares, traced, end)

@@ -88,8 +88,6 @@ internal proof fn blend_is_split(blended: Crosswalk, parts: [(Crosswalk, Fractio
         prove every place in part.0.ends(start) { place == end } by {
           prove blended.rows[source].has(place) and blended.ends(start).has(place)
         }
-
-        has_one_end(part.0, start, end)
       }
     }
   }

@@ -259,13 +259,11 @@ proof fn whole_row_had_no_split(
   prove every middle in first.ends(start) {
     next.leads(middle, end) and not next.splits(middle)
   } by {
-    prove every place in next.ends(middle) { place == end }
     has_one_end(next, middle, end)
   }
 
   middle = first.ends(start)[0]
   prove every other in first.ends(start) { other == middle }
-  has_one_end(first, start, middle)
 }
 
 proof fn has_one_end(walk: Crosswalk, start: Place, end: Place) {

@@ -42,11 +42,8 @@ proof fn one_more_share(sorted: SortedRow, share: Rational) {
 
   rational.identities(share)
   rational.add_is_associative(unmapped, links.add(slivers), share)
-  rational.add_is_associative(links, slivers, share)
   rational.add_is_associative(links, share, slivers)
-  rational.commutative(share, slivers)
   rational.add_is_associative(unmapped, share, links.add(slivers))
-  rational.commutative(share, links.add(slivers))
 }
 
 proof fn sum_is_zero(part: Tally) {
@@ -151,11 +148,7 @@ proof fn trimming_does_no_harm(walk: Crosswalk, row: Tally, limit: Rational, tri
     walk.is_sliver(row, end, limit) or trimmed.has(end) == row.has(end)
   }
 
-  if walk.is_stranded(row, limit) {
-    prove every end: Place { row.at(end).is_at_most(row.at(end)) } by {
-      rational.order_is_total(row.at(end), row.at(end))
-    }
-  } else {
+  if not walk.is_stranded(row, limit) {
     prove every scale: Rational {
       if walk.is_scaled_by(row, limit, scale, trimmed) {
         takes_nothing_from(row, trimmed)
@@ -166,13 +159,10 @@ proof fn trimming_does_no_harm(walk: Crosswalk, row: Tally, limit: Rational, tri
         row.at(end).is_at_most(scale.mul(row.at(end))) and one().mul(row.at(end)) == row.at(end)
       } by {
         rational.identities(row.at(end))
-        rational.commutative(scale, row.at(end))
         rational.scaling_keeps_order(one(), scale, row.at(end))
       }
     }
   }
-
-  if limit == zero() { prove not walk.has_sliver(row, limit) }
 }
 
 // A new category keeps a link that's at or above the limit, or else it had no sliver.
