@@ -75,6 +75,36 @@ figure may be divided in any way among the places that it leads to, so North is 
 - A region's total stays exact, and only its range can be rounded. A sum of rounded results can fall
   outside that range, since rounding keeps the grand total but not each region's.
 
+## Dropping slivers
+
+When two boundary maps are overlaid, lines that should be the same never quite meet, so a tract seems
+to lose a sliver to its neighbor. That marks both results and joins their groups. `without_slivers`
+drops each link whose share is below a limit, and gives a crosswalk like any other:
+
+```stet
+  overlaid = Crosswalk("2010", "2020", [
+    Link("Hill", "North", Fraction(199, 200)),
+    Link("Hill", "Harbor", Fraction(1, 200)),
+    Link("Dock", "Harbor"),
+  ])
+
+  counts = Figures.of("2010", [("Hill", 200), ("Dock", 45)])
+  Console.print("{overlaid.without_slivers(Fraction(1, 50)).apply(counts)}")
+```
+```text
+Harbor: 45
+North: 200
+```
+
+- A sliver's share goes to its old category's remaining links, in proportion to their shares. An
+  unmapped part takes none of it, and is never a sliver.
+- If every link into a new category is below the limit, they all stay, since a village may really have
+  been cut from a large district.
+- If no remaining link has a share above 0 to take the slivers' share, the old category is left as it is.
+- A sliver is taken to be a drawing error, so marks, groups and ranges no longer allow for it. Any other
+  split still counts, even one that a chain joined again.
+- A chain or a blend is judged by its own shares. To judge each step, drop its slivers before chaining.
+
 ## Calls
 
 | Crosswalks | |
@@ -84,6 +114,7 @@ figure may be divided in any way among the places that it leads to, so North is 
 | `walk.chain(next)` | Does one revision and then the next. |
 | `Crosswalk.blend([(walk, weight), …])` | Averages crosswalks between the same schemes, by weights that add up to 1. |
 | `walk.reversed(base)` | Goes back, dividing each merged category by known amounts in the old scheme. |
+| `walk.without_slivers(limit)` | Drops the links whose share is below the limit, which can be from 0 to 1/2. |
 | `walk.apply(figures)` | Restates figures, with no rounding. A result is partial if its category covers ground that the old scheme doesn't, or if one that leads to it has no figure or a partial one. |
 | `walk.ranges(figures, factor)` | Restates figures, and gives each result and unmapped amount its range. The factor is optional, and can't be below 1. |
 | `walk.region(figures, names, factor)` | Gives the `value`, marks and `range` of several new categories together. Each of its `parts` has a `source`, the `share` that the region gets, and that `amount` and its `range`. |
@@ -125,7 +156,7 @@ a second or less. Adding many unrelated fractions into one number is slower, sin
 grows with each. If areas are the weights, `compare` or `apply` takes up to 6 seconds to total 100,000
 restated figures, and about three times as long for twice as many. Passing each of them to `add` takes
 14 seconds or more, so add whole tables with `plus`, which takes about as long as `apply`, or
-less.
+less. `without_slivers` takes about as long as making the crosswalk did.
 
 `ranges` takes about twice as long as `apply`, or 3 to 4 times with a factor. It can take more if tens
 of thousands of split figures end in one place, since a factor turns even round weights into unrelated
@@ -167,6 +198,12 @@ the terms, and laws.stet has the rules that take several calls.
   its base was made up, or is unmapped if that's 0. The restated base comes back exactly to each
   category that had no unmapped part, and a figure that comes back with another value is partial. A
   base is refused only if it's from the wrong scheme, or a merged category's is missing or negative.
+- **Slivers.** `without_slivers` drops exactly the links that are below the limit and lead to a category
+  with a link at or above it, and scales up an old category's other links alike. If that would leave a
+  share with nowhere to go, the old category stays as it was. One that's left with a single place is
+  split exactly if a chain joined pieces again there. The schemes, categories, unmapped parts and gained
+  ground are the same, no link is made, and none that stays shrinks. An old category with no sliver
+  keeps its shares, as all do with a limit of 0. Only a limit below 0 or above 1/2 is refused.
 - **Groups.** Each of `sources()` and `targets()` is in exactly one group. No link leaves a group, and
   no group can be divided without cutting one. A group is comparable exactly if it neither lost nor
   gained ground, and `apply` then keeps its total, whatever the weights and figures are.
@@ -204,10 +241,11 @@ The proofs take the claims of Stet's own libraries as given, such as those of bi
 - Reading and converting fractions, rounding one other than to its floor, and that they're in lowest
   terms. `==` on fractions and on figures relies on that.
 
-tests/ also compares the proved calls with plain models on generated schemes, including chains, blends
-and reversals in any order, and test/large.stet runs them on 100,000 categories. test/growth.stet times
-the calls that add many fractions together, `plus`, and restating small tables by a large crosswalk.
-test/doubt.stet checks and times ranges and regions on 100,000 categories.
+tests/ also compares the proved calls with plain models on generated schemes, including chains, blends,
+reversals and dropping slivers in any order, and test/large.stet runs most of them on 100,000
+categories. test/growth.stet times the calls that add many fractions together, `plus`, and restating
+small tables by a large crosswalk. test/doubt.stet checks and times ranges and regions on 100,000
+categories, and test/slivers.stet does so for dropping slivers.
 
 ## What's checked at run time
 
