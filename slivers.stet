@@ -54,14 +54,19 @@ fn targets_with_share(row: Tally, limit: Fraction) -> List<Text> {
 }
 
 fn Crosswalk.trimmed_row(self, row: Tally, limit: Fraction, anchored: Set<Text>) -> Tally {
-  proved require row.has_no_negative()
+  proved require row.sum() == one(), row.has_no_negative()
   proved require every name: Text { anchored.has(name) == @is_anchored(name, limit.exact()) }
   claim result.sum() == row.sum() and result.has_no_negative()
   claim @is_trimmed_row(row, limit.exact(), result)
 
   sorted = sorted_row(row, limit, anchored)
   proof stranded_by_sums(self, row, limit.exact(), anchored, sorted)
-  scale = growth(sorted.links.total(), sorted.slivers.total()) else return row
+
+  // Adding up the links would be slow in a long chained row, where each has its own denominator.
+  dropped = sorted.slivers.total()
+  kept = Fraction(1).sub(sorted.unmapped.total().add(dropped))
+  proof links_are_the_rest(sorted, kept.exact())
+  scale = growth(kept, dropped) else return row
   var trimmed = copy sorted.unmapped
   trimmed.spread(scale, sorted.links)
   proof makes_trimmed_row(self, row, limit.exact(), anchored, sorted, scale.exact(), trimmed)

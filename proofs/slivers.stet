@@ -46,6 +46,18 @@ proof fn one_more_share(sorted: SortedRow, share: Rational) {
   rational.add_is_associative(unmapped, share, links.add(slivers))
 }
 
+proof fn links_are_the_rest(sorted: SortedRow, rest: Rational) {
+  (slivers, links, unmapped) = (sorted.slivers.sum(), sorted.links.sum(), sorted.unmapped.sum())
+
+  require sorted.sum() == one(), unmapped.add(slivers).add(rest) == one()
+
+  claim rest == links
+
+  rational.add_is_associative(unmapped, slivers, links)
+  rational.only_rest(unmapped.add(slivers), links)
+  rational.only_rest(unmapped.add(slivers), rest)
+}
+
 proof fn sum_is_zero(part: Tally) {
   require part.has_no_negative()
   claim not part.sum().is_negative()

@@ -4,6 +4,7 @@ import crosswalk { Crosswalk, Figures, Fraction, Link }
 import random
 
 const size = 100_000
+const stride = 38_197  // It shares no factor with `size`.
 
 // As `stet test` builds this, it takes about as long as making the crosswalk.
 const max_ratio = 3
@@ -18,11 +19,15 @@ fn check(what: Str, holds: Bool) {
   if not holds { fail Mismatch { what } }
 }
 
-// Makes a crosswalk from overlaps, and then drops its slivers in time.
-fn trimmed(what: Str, overlaps: [Link], limit: Fraction) -> Crosswalk {
+// Makes a crosswalk, and then drops its slivers in time.
+fn trimmed(
+  what: Str,
+  limit: Fraction,
+  make: fn() -> Crosswalk fails crosswalk.Problem,
+) -> Crosswalk {
   for _ in 0..max_tries {
     start = Clock.monotonic()
-    walk = Crosswalk.normalized("old", "new", overlaps)
+    walk = make()
     made = Clock.monotonic()
     result = walk.without_slivers(limit)
     (making, dropping) = (made - start, Clock.monotonic() - made)
@@ -46,7 +51,7 @@ fn check_ring(edit rng: random.Rng) {
 
   given = Crosswalk.normalized("old", "new", overlaps)
   check("the slivers join everything", given.groups().comparable.size == 1)
-  walk = trimmed("a ring", overlaps, Fraction(1, 100))
+  walk = trimmed("a ring", Fraction(1, 100), () => Crosswalk.normalized("old", "new", overlaps))
   check("each category is a group", walk.groups().comparable.size == size)
   check("the counts come through unchanged and unmarked", walk.apply(before) == after)
 }
@@ -59,15 +64,38 @@ fn check_long_row(edit rng: random.Rng) {
     if code % 2 == 0 { overlaps.push(Link("{code}", "{code}")) }
   }
 
-  shares = trimmed("a long row", overlaps, Fraction(1, 100)).shares("all")
+  shares = trimmed(
+    "a long row",
+    Fraction(1, 100),
+    () => Crosswalk.normalized("old", "new", overlaps),
+  ).shares("all")
   check(
     "the villages get it all",
     shares.mapped().size == size / 2 and shares.unmapped().is_empty(),
   )
 }
 
+// A chain gives each share of a long row its own denominator, so adding them all up would be slow.
+// Just one of them is a sliver.
+fn check_long_chained_row(edit rng: random.Rng) {
+  first = [Link("port", "port")] + List.filled_by(size, code => Link("all", "{code}"))
+  var next: List<Link> = [Link("port", "0")]
+  for code in 0..size {
+    for target in [code, (code + stride) % size] {
+      next.push(Link("{code}", "{target}", Fraction(1 + rng.below(100_000_000))))
+    }
+  }
+
+  walk = trimmed("a long chained row", Fraction(1, 100), () => {
+    Crosswalk.normalized("old", "mid", first).chain(Crosswalk.normalized("mid", "new", next))
+  })
+
+  check("one link is dropped", walk.shares("all").mapped().size == size - 1)
+}
+
 fn main() {
   var rng = random.new(1)
   check_ring(edit rng)
   check_long_row(edit rng)
+  check_long_chained_row(edit rng)
 }
