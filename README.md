@@ -167,7 +167,9 @@ second. NOTES.md has the finer rules.
 ## What's proved
 
 These hold for every call that returns. It isn't proved that a call never panics. meaning.stet defines
-the terms, and laws.stet has the rules that take several calls.
+the terms, and laws.stet has the rules that take several calls. Below, a category has *lost ground* if
+a part of it is unmapped, and has *gained ground* if it holds something that the old scheme doesn't
+cover, such as land that was annexed midway through a chain.
 
 - **Totals.** In every crosswalk, however it was made, an old category's shares and its unmapped part
   add up to exactly 1, and none is negative. `mapped()`, `unmapped()` and `rounding_difference()` add up
@@ -198,12 +200,14 @@ the terms, and laws.stet has the rules that take several calls.
   its base was made up, or is unmapped if that's 0. The restated base comes back exactly to each
   category that had no unmapped part, and a figure that comes back with another value is partial. A
   base is refused only if it's from the wrong scheme, or a merged category's is missing or negative.
-- **Slivers.** `without_slivers` drops exactly the links that are below the limit and lead to a category
-  with a link at or above it, and scales up an old category's other links alike. If that would leave a
-  share with nowhere to go, the old category stays as it was. One that's left with a single place is
-  split exactly if a chain joined pieces again there. The schemes, categories, unmapped parts and gained
-  ground are the same, no link is made, and none that stays shrinks. An old category with no sliver
-  keeps its shares, as all do with a limit of 0. Only a limit below 0 or above 1/2 is refused.
+- **Slivers.** A link is a sliver if it's below the limit, and its new category has another link that
+  isn't. `without_slivers` drops exactly those, and shares them out in proportion among each old
+  category's other links. If those have no share above 0 to take them, that category stays as it was.
+  One that's left going to a single place is no longer split, unless a chain joined pieces again there.
+  Only a limit below 0 or above 1/2 is refused.
+- **Dropping slivers changes nothing else.** The schemes, categories, unmapped parts and gained ground
+  are the same, no link is made, and none that stays shrinks. An old category with no sliver keeps its
+  shares, as all do with a limit of 0.
 - **Groups.** Each of `sources()` and `targets()` is in exactly one group. No link leaves a group, and
   no group can be divided without cutting one. A group is comparable exactly if it neither lost nor
   gained ground, and `apply` then keeps its total, whatever the weights and figures are.
@@ -211,10 +215,14 @@ the terms, and laws.stet has the rules that take several calls.
   one of them is. It's partial exactly if one of its categories, on either side, has no figure or a
   partial one. Everything else is left out with its value and marks, so each side adds up to its total.
 - **Rounding.** Each figure and unmapped amount keeps its name and marks, and becomes either the
-  multiple of the unit at or below it, or the next one. Which of the two is only tested.
-- **Ranges.** `ranges` has just the table that `apply` gives. Under every allowed split, each result,
-  unmapped amount and region is within its range, and some allowed split reaches each end. There's no
-  range exactly if a given estimate leads there. Only a wrong scheme or a factor below 1 is refused.
+  multiple of the unit at or below it, or the next one. Which of the two is only tested. So the total
+  is proved to be kept only with the rounding difference counted in. That there's no difference when
+  the amounts add up to a multiple of the unit is only tested.
+- **Ranges.** `ranges` has just the table that `apply` gives. An *allowed split* divides each figure
+  among the places that the crosswalk sends it to, within the factor if there is one. So it gives
+  nothing to a sliver that was dropped. Under every allowed split, each result, unmapped amount and
+  region is within its range, and some allowed split reaches each end. There's no range exactly if a
+  given estimate leads there. Only a wrong scheme or a factor below 1 is refused.
 - **Rounded ranges** have the rounded table's figures. Each low goes down to a multiple of the unit and
   each high goes up, so they still hold the exact result of every allowed split. That they hold its
   rounded result is only tested.
