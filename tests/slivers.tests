@@ -150,6 +150,76 @@ test "a category is left as it is if its slivers have no link to go to" {
   expect walk.without_slivers(Fraction(1, 2)).shares("a") == walk.shares("a")
 }
 
+test "a village doesn't take the whole of a district that was cut into many pieces" {
+  var links: List<Link> = [Link("District", "Village", Fraction(1, 60))]
+  for piece in 1..60 {
+    links.push(Link("District", "Town {piece}", Fraction(1, 60)))
+    links.push(Link("Neighbor {piece}", "Town {piece}"))
+  }
+
+  walk = Crosswalk("old", "new", links).without_slivers(Fraction(1, 50))
+  village = walk.ranges(Figures.of("old", [("District", 6000)])).get("Village")
+  expect village is some(found) and "{found}" == "Village: 100 (estimated), from 0 to 6000"
+}
+
+// District gives `part` to North and to South, and the rest to `rest`.
+fn district(part: Fraction, rest: Str) -> Crosswalk {
+  Crosswalk("old", "new", [
+    Link("District", "North", part),
+    Link("District", "South", part),
+    Link("District", rest, Fraction(1).sub(part).sub(part)),
+    Link("Hill", "North"),
+    Link("Mill", "South"),
+  ])
+}
+
+fn district_census() -> Figures {
+  Figures.of("old", [("District", 900), ("Hill", 10), ("Mill", 20)])
+}
+
+test "slivers that come to more than the remaining links stay, and count like any other link" {
+  walk = district(Fraction(1, 3), "Village").without_slivers(Fraction(1, 2))
+  expect lines(walk.apply(district_census()))
+    == ["North: 310 (estimated)", "South: 320 (estimated)", "Village: 300 (estimated)"]
+  expect walk.groups().comparable.size == 1
+}
+
+test "slivers that come to the same as the remaining links are dropped" {
+  walk = district(Fraction(1, 4), "Rest").without_slivers(Fraction(1, 3))
+  expect lines(walk.apply(district_census())) == ["North: 10", "Rest: 900", "South: 20"]
+}
+
+test "an unmapped part doesn't count as a remaining link" {
+  walk = Crosswalk("2000", "2010", [
+    Link("Moor", "East", Fraction(9, 1000)),
+    Link("Moor", "Village", Fraction(1, 1000)),
+    Link("Fen", "East"),
+    Link("Hill", "North", Fraction(199, 200)),
+    Link("Hill", "East", Fraction(1, 200)),
+  ]).without_slivers(Fraction(1, 100))
+
+  expect "{walk.apply(Figures.of("2000", [("Moor", 10_000), ("Fen", 30), ("Hill", 200)]))}" == """
+    East: 120 (estimated)
+    North: 200
+    Village: 10 (estimated)
+    unmapped from Moor in 2000: 9900 (estimated)
+    """
+
+  expect walk.groups().comparable.map(group => "{group}") == ["[Hill] -> [North]"]
+  expect walk.groups().incomplete.map(group => "{group}") == ["[Fen, Moor] -> [East, Village]"]
+}
+
+test "an unmapped part doesn't count as a sliver" {
+  walk = Crosswalk("old", "new", [
+    Link("Moor", "East", Fraction(1, 1000)),
+    Link("Moor", "Village", Fraction(1, 1000)),
+    Link("Fen", "East"),
+  ])
+
+  expect lines(walk.without_slivers(Fraction(1, 100)).shares("Moor"))
+    == ["Village: 1/500 (estimated)"]
+}
+
 test "a share of 0 is a sliver, unless the limit is 0 or it may be a village" {
   back = town.wards().reversed(Figures.of("2010", [("Hill", 120), ("Mill", 0)]))
   expect lines(back.without_slivers(Fraction(1, 100)).shares("North")) == ["Hill: 1"]
