@@ -369,8 +369,8 @@ internal fn region_of_group(
 }
 
 // Whatever is dropped as a sliver, no category is lost and no link is made. Nothing more is
-// unmapped, no link that stays gets a smaller share, and an old category with no sliver keeps its
-// own.
+// unmapped, no link that stays gets a smaller share or more than twice its share, and an old
+// category with no sliver keeps its own.
 internal fn with_slivers_dropped(walk: Crosswalk, limit: Fraction) -> Crosswalk {
   claim succeeds == is_sliver_limit(limit.exact())
   claim if succeeds {
@@ -382,6 +382,10 @@ internal fn with_slivers_dropped(walk: Crosswalk, limit: Fraction) -> Crosswalk 
 
   claim if succeeds {
     every source, row in walk.rows { takes_nothing_from(row, result.rows[source]) }
+  }
+
+  claim if succeeds {
+    every source, row in walk.rows { is_at_most_double(result.rows[source], row) }
   }
 
   claim if succeeds {
@@ -417,4 +421,8 @@ spec fn takes_nothing_from(row: Tally, trimmed: Tally) -> Bool {
       trimmed.agrees_at(end, row)
     }
   }
+}
+
+spec fn is_at_most_double(trimmed: Tally, row: Tally) -> Bool {
+  every end: Place { trimmed.at(end).is_at_most(row.at(end).add(row.at(end))) }
 }

@@ -2,7 +2,7 @@
 // NOTES.md. These reach crosswalks that no list of links can make: ones with shares of 0, splits
 // that were joined again, and ground from outside the old scheme.
 
-import crosswalk { Crosswalk, Figures, Fraction, Group }
+import crosswalk { Crosswalk, Figures, Fraction, Group, Link }
 import ./corners
 import ./model { Code, Entry, Grid }
 
@@ -92,8 +92,37 @@ test "dropping slivers from a chain or a blend agrees with the model at every li
   }
 }
 
+// Those revisions cut a category in two at most, so its slivers seldom outweigh its other links.
+test "dropping slivers from categories in many pieces agrees with the model at every limit" (
+  pieces: [[Count; 4]; 4],
+  lost: [Count; 4],
+) {
+  var links = List<Link>(), flows = List<Flow>()
+  for source in Code.all {
+    (sizes, rest) = (pieces[Int(source)], lost[Int(source)])
+    if sizes.sum() == 0 { continue }
+    for target in Code.all.filter(target => sizes[Int(target)] > 0) {
+      share = Fraction(sizes[Int(target)], sizes.sum() + rest)
+      links.push(Link(source.name, target.name, share))
+      flows.push(Flow(source, target, share))
+    }
+
+    if rest > 0 {
+      flows.push(Flow(source, source, Fraction(rest, sizes.sum() + rest), "old"))
+    }
+  }
+
+  (walk, plain) = (Crosswalk("old", "new", links), Flows("old", "new", flows))
+  for twelfths in 0..=6 {
+    limit = Fraction(twelfths, 12)
+    (trimmed, plain_trimmed) = (checked_without_slivers(walk, limit), plain.without_slivers(limit))
+    expect_same_shares(trimmed, plain_trimmed)
+    expect_same_groups(trimmed, plain_trimmed)
+  }
+}
+
 // Whatever counts as a sliver, no category is lost, no link is made, and no link that stays
-// shrinks.
+// shrinks or more than doubles.
 fn checked_without_slivers(walk: Crosswalk, limit: Fraction) -> Crosswalk {
   trimmed = walk.without_slivers(limit)
   expect trimmed.sources() == walk.sources() and trimmed.targets() == walk.targets()
@@ -102,7 +131,9 @@ fn checked_without_slivers(walk: Crosswalk, limit: Fraction) -> Crosswalk {
     expect after.unmapped().map(left => left.value) == before.unmapped().map(left => left.value)
     expect after.mapped().size < before.mapped().size or after == before
     for share in after.mapped() {
-      expect before.get(share.category) is some(own) and own.value.compare(share.value) <= 0
+      expect before.get(share.category) is some(own)
+        and own.value.compare(share.value) <= 0
+        and share.value.compare(own.value.mul(Fraction(2))) <= 0
     }
   }
 
