@@ -1,11 +1,5 @@
 # Notes
 
-## Open questions
-- What if an old category's slivers have no link to go to? It may be cut into many small pieces, or be
-  unmapped but for one sliver, or have only links with a share of 0 left. The ticket bars the unmapped
-  part from taking the share, and rule 1 bars losing it. So that category is left as it is, with its
-  slivers, and they still split it and join groups.
-
 ## Rules that must always hold
 1. Nothing is lost or invented: the restated figures and what's shown separately add up to exactly the
    total that I put in, even after rounding.
@@ -29,6 +23,7 @@
 12. A crosswalk without its slivers has the same old and new categories, and no link that the given one
     lacks.
 13. An old category with no sliver keeps its shares, and no link that stays gets a smaller one.
+14. Dropping slivers never more than doubles a link's share.
 
 ## Other rules
 - Names of schemes and categories are compared exactly, so "01", "1" and "1 " all differ. Figures or
@@ -89,6 +84,9 @@
 - A sliver's share goes to its old category's remaining links, in proportion to their shares, and an
   unmapped part stays as it was. A link that's spared because it may be a village takes its part too,
   even if it's the only one left.
+- If an old category's slivers come to more than its remaining links do, it's left as it is. If they
+  come to the same or less, they're dropped. An unmapped part counts on neither side. Slivers that stay
+  split their category, join groups, widen ranges and make results partial, as any other link does.
 - A share of 0 is below any limit but 0, so it can be a sliver. It needs no link to go to.
 - A dropped sliver doesn't split its old category, join groups, widen a range or make a result partial.
   Any other split still counts, even if a chain joined its pieces again in the one link that's left.

@@ -100,9 +100,11 @@ North: 200
   unmapped part takes none of it, and is never a sliver.
 - If every link into a new category is below the limit, they all stay, since a village may really have
   been cut from a large district.
-- If no remaining link has a share above 0 to take the slivers' share, the old category is left as it is.
-- A sliver is taken to be a drawing error, so marks, groups and ranges no longer allow for it. Any other
-  split still counts, even one that a chain joined again.
+- If an old category's slivers together come to more than its remaining links do, it's left as it is,
+  and they count like any other link. An unmapped part counts on neither side. So no link's share more
+  than doubles.
+- A dropped sliver is taken to be a drawing error, so marks, groups and ranges no longer allow for it.
+  Any other split still counts, even one that a chain joined again.
 - A chain or a blend is judged by its own shares. To judge each step, drop its slivers before chaining.
 
 ## Calls
@@ -202,12 +204,12 @@ cover, such as land that was annexed midway through a chain.
   base is refused only if it's from the wrong scheme, or a merged category's is missing or negative.
 - **Slivers.** A link is a sliver if it's below the limit, and its new category has another link that
   isn't. `without_slivers` drops exactly those, and shares them out in proportion among each old
-  category's other links. If those have no share above 0 to take them, that category stays as it was.
+  category's other links. If they come to more than those links do, that category stays as it was.
   One that's left going to a single place is no longer split, unless a chain joined pieces again there.
   Only a limit below 0 or above 1/2 is refused.
 - **Dropping slivers changes nothing else.** The schemes, categories, unmapped parts and gained ground
-  are the same, no link is made, and none that stays shrinks. An old category with no sliver keeps its
-  shares, as all do with a limit of 0.
+  are the same, no link is made, and none that stays shrinks or more than doubles. An old category with
+  no sliver keeps its shares, as all do with a limit of 0.
 - **Groups.** Each of `sources()` and `targets()` is in exactly one group. No link leaves a group, and
   no group can be divided without cutting one. A group is comparable exactly if it neither lost nor
   gained ground, and `apply` then keeps its total, whatever the weights and figures are.

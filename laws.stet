@@ -399,6 +399,7 @@ internal fn with_slivers_dropped(walk: Crosswalk, limit: Fraction) -> Crosswalk 
   trimmed = walk.without_slivers(limit)
   prove every source, row in walk.rows {
     takes_nothing_from(row, trimmed.rows[source])
+      and is_at_most_double(trimmed.rows[source], row)
       and if limit.exact() == zero() or not walk.has_sliver(row, limit.exact()) {
         are_alike(trimmed.rows[source], row)
       }

@@ -668,11 +668,15 @@ spec fn Crosswalk.has_sliver(self, row: Tally, limit: Rational) -> Bool {
   any end: Place { @is_sliver(row, end, limit) }
 }
 
-// Whether a row's slivers have a share to give, and none of its other links has one to scale.
-spec fn Crosswalk.is_stranded(self, row: Tally, limit: Rational) -> Bool {
-  (any end: Place { @is_sliver(row, end, limit) and row.at(end) != zero() }) and every end: Place {
-    end is not :category(_) or @is_sliver(row, end, limit) or row.at(end) == zero()
-  }
+// Whether a row's slivers come to more than its other links do. What's unmapped is neither.
+spec fn Crosswalk.is_mostly_slivers(self, row: Tally, limit: Rational) -> Bool {
+  opaque
+  links = total_where(row, end => end is :category(_) and not @is_sliver(row, end, limit))
+  links.is_below(total_where(row, end => @is_sliver(row, end, limit)))
+}
+
+spec fn total_where(row: Tally, is_counted: fn(Place) -> Bool) -> Rational {
+  sum_over(row.amounts.keys(), end => if is_counted(end) { row.at(end) } else { zero() })
 }
 
 spec fn Crosswalk.is_without_slivers_of(self, walk: Crosswalk, limit: Rational) -> Bool {
@@ -685,7 +689,7 @@ spec fn Crosswalk.is_without_slivers_of(self, walk: Crosswalk, limit: Rational) 
 
 spec fn Crosswalk.is_trimmed_row(self, row: Tally, limit: Rational, trimmed: Tally) -> Bool {
   opaque
-  if @is_stranded(row, limit) {
+  if @is_mostly_slivers(row, limit) {
     every end: Place { trimmed.agrees_at(end, row) }
   } else {
     any scale: Rational { @is_scaled_by(row, limit, scale, trimmed) }
@@ -701,7 +705,7 @@ spec fn Crosswalk.is_scaled_by(
   scale: Rational,
   trimmed: Tally,
 ) -> Bool {
-  one().is_at_most(scale) and (scale == one() or @has_sliver(row, limit)) and every end: Place {
+  is_within_double(scale) and (scale == one() or @has_sliver(row, limit)) and every end: Place {
     if @is_sliver(row, end, limit) {
       not trimmed.has(end)
     } else {
@@ -711,4 +715,8 @@ spec fn Crosswalk.is_scaled_by(
           == if end is :category(_) { scale.mul(row.at(end)) } else { row.at(end) }
     }
   }
+}
+
+spec fn is_within_double(scale: Rational) -> Bool {
+  one().is_at_most(scale) and scale.is_at_most(one().add(one()))
 }

@@ -4,8 +4,8 @@ part of crosswalk
 
 // The crosswalk without its slivers, which are the links with a share below `limit`. If every link
 // into a new category is that small, they stay. A sliver's share goes to the remaining links of its
-// old category, in proportion to theirs, and if none of them can take it, that category is left as
-// it is. The limit can be from 0 to 1/2.
+// old category, in proportion to theirs. If its slivers come to more than those links do, that
+// category is left as it is, so no share more than doubles. The limit can be from 0 to 1/2.
 pub fn Crosswalk.without_slivers(self, limit: Fraction) -> Crosswalk fails Problem {
   claim succeeds == is_sliver_limit(limit.exact())
   claim if succeeds { result.is_without_slivers_of(self, limit.exact()) }
@@ -60,7 +60,7 @@ fn Crosswalk.trimmed_row(self, row: Tally, limit: Fraction, anchored: Set<Text>)
   claim @is_trimmed_row(row, limit.exact(), result)
 
   sorted = sorted_row(row, limit, anchored)
-  proof stranded_by_sums(self, row, limit.exact(), anchored, sorted)
+  proof sorted_totals(self, row, limit.exact(), anchored, sorted)
 
   // Adding up the links would be slow in a long chained row, where each has its own denominator.
   dropped = sorted.slivers.total()
@@ -104,11 +104,13 @@ fn sorted_row(row: Tally, limit: Fraction, anchored: Set<Text>) -> SortedRow {
 }
 
 // What links that come to `kept` are multiplied by, to take in `dropped` as well. Returns none if
-// there's something to take in, and no share to scale.
+// that's more than they have.
 fn growth(kept: Fraction, dropped: Fraction) -> Fraction? {
-  claim (result is none) == (kept.exact() == zero() and dropped.exact() != zero())
+  proved require not dropped.exact().is_negative()
+  claim (result is none) == kept.exact().is_below(dropped.exact())
   claim if result is some(scale) { is_growth(scale.exact(), kept.exact(), dropped.exact()) }
 
   proof rational.identities(kept.exact())
+  if kept.compare(dropped) < 0 { return none }
   if dropped.is_zero() { Fraction(1) } else { kept.add(dropped).div(kept) }
 }

@@ -28,7 +28,8 @@ spec fn has_only_if(part: Tally, end: Place, row: Tally, belongs: Bool) -> Bool 
 }
 
 spec fn is_growth(scale: Rational, kept: Rational, dropped: Rational) -> Bool {
-  scale.mul(kept) == kept.add(dropped)
+  not kept.is_below(dropped)
+    and scale.mul(kept) == kept.add(dropped)
     and if dropped == zero() { scale == one() } else { kept != zero() }
 }
 
@@ -69,7 +70,22 @@ proof fn sum_is_zero(part: Tally) {
   }
 }
 
-proof fn stranded_by_sums(
+proof fn part_adds_up(part: Tally, row: Tally, is_counted: fn(Place) -> Bool) {
+  require every end: Place {
+    part.at(end) == if is_counted(end) { row.at(end) } else { zero() }
+  }
+
+  claim part.sum() == total_where(row, is_counted)
+
+  sums.same_items(part.amounts.keys(), row.amounts.keys(), end => part.at(end))
+  sums.same_terms(
+    row.amounts.keys(),
+    end => part.at(end),
+    end => if is_counted(end) { row.at(end) } else { zero() },
+  )
+}
+
+proof fn sorted_totals(
   walk: Crosswalk,
   row: Tally,
   limit: Rational,
@@ -78,9 +94,9 @@ proof fn stranded_by_sums(
 ) {
   require row.has_no_negative(), sorted.is_of(row, limit, anchored)
   require every name: Text { anchored.has(name) == walk.is_anchored(name, limit) }
-  claim walk.is_stranded(row, limit)
-    == (sorted.links.sum() == zero() and sorted.slivers.sum() != zero())
-  claim if walk.is_stranded(row, limit) { walk.is_trimmed_row(row, limit, row) }
+  claim walk.is_mostly_slivers(row, limit) == sorted.links.sum().is_below(sorted.slivers.sum())
+  claim not sorted.slivers.sum().is_negative()
+  claim if walk.is_mostly_slivers(row, limit) { walk.is_trimmed_row(row, limit, row) }
   claim sorted.slivers.has_no_negative()
     and sorted.links.has_no_negative()
     and sorted.unmapped.has_no_negative()
@@ -99,12 +115,17 @@ proof fn stranded_by_sums(
   }
 
   sum_is_zero(sorted.slivers)
-  sum_is_zero(sorted.links)
+  part_adds_up(sorted.slivers, row, end => walk.is_sliver(row, end, limit))
+  part_adds_up(
+    sorted.links,
+    row,
+    end => end is :category(_) and not walk.is_sliver(row, end, limit),
+  )
 }
 
-proof fn growth_is_at_least_one(scale: Rational, kept: Rational, dropped: Rational) {
+proof fn growth_is_within_double(scale: Rational, kept: Rational, dropped: Rational) {
   require is_growth(scale, kept, dropped), not kept.is_negative(), not dropped.is_negative()
-  claim one().is_at_most(scale) and not scale.is_negative()
+  claim is_within_double(scale) and not scale.is_negative()
 
   rational.identities(kept)
   rational.commutative(scale, kept)
@@ -112,6 +133,10 @@ proof fn growth_is_at_least_one(scale: Rational, kept: Rational, dropped: Ration
   rational.adding_keeps_order(zero(), dropped, kept)
   rational.scaling_keeps_order(one(), scale, kept)
   rational.order_of_ratios(kept.above, kept.below, 0, 1)
+  prove dropped.is_at_most(kept)
+  rational.adding_keeps_order(dropped, kept, kept)
+  rational.distributive(kept, one(), one())
+  rational.scaling_keeps_order(scale, one().add(one()), kept)
 }
 
 proof fn makes_trimmed_row(
@@ -136,10 +161,10 @@ proof fn makes_trimmed_row(
 
   claim not scale.is_negative() and walk.is_trimmed_row(row, limit, trimmed)
 
-  stranded_by_sums(walk, row, limit, anchored, sorted)
+  sorted_totals(walk, row, limit, anchored, sorted)
   sum_is_zero(slivers)
   sum_is_zero(links)
-  growth_is_at_least_one(scale, links.sum(), slivers.sum())
+  growth_is_within_double(scale, links.sum(), slivers.sum())
   rational.identities(scale)
   prove every end: Place {
     trimmed.at(end) == if end is :category(_) { scale.mul(links.at(end)) } else { unmapped.at(end) }
@@ -154,24 +179,39 @@ proof fn makes_trimmed_row(
 
 proof fn trimming_does_no_harm(walk: Crosswalk, row: Tally, limit: Rational, trimmed: Tally) {
   require row.has_no_negative(), walk.is_trimmed_row(row, limit, trimmed)
-  claim takes_nothing_from(row, trimmed)
+  claim takes_nothing_from(row, trimmed) and is_at_most_double(trimmed, row)
   claim if limit == zero() or not walk.has_sliver(row, limit) { are_alike(trimmed, row) }
   claim every end: Place {
     walk.is_sliver(row, end, limit) or trimmed.has(end) == row.has(end)
   }
 
-  if not walk.is_stranded(row, limit) {
+  prove every end: Place {
+    twice = row.at(end).add(row.at(end))
+    zero().is_at_most(twice) and row.at(end).is_at_most(twice)
+  } by {
+    rational.identities(row.at(end))
+    rational.signs(row.at(end), row.at(end))
+    rational.adding_keeps_order(zero(), row.at(end), row.at(end))
+  }
+
+  if not walk.is_mostly_slivers(row, limit) {
     prove every scale: Rational {
       if walk.is_scaled_by(row, limit, scale, trimmed) {
         takes_nothing_from(row, trimmed)
+          and is_at_most_double(trimmed, row)
           and (walk.has_sliver(row, limit) or are_alike(trimmed, row))
       }
     } by {
       prove every end: Place {
-        row.at(end).is_at_most(scale.mul(row.at(end))) and one().mul(row.at(end)) == row.at(end)
+        row.at(end).is_at_most(scale.mul(row.at(end)))
+          and scale.mul(row.at(end)).is_at_most(row.at(end).add(row.at(end)))
+          and one().mul(row.at(end)) == row.at(end)
       } by {
         rational.identities(row.at(end))
+        rational.commutative(scale, row.at(end))
         rational.scaling_keeps_order(one(), scale, row.at(end))
+        rational.distributive(row.at(end), one(), one())
+        rational.scaling_keeps_order(scale, one().add(one()), row.at(end))
       }
     }
   }

@@ -299,7 +299,7 @@ fn Flows.without_slivers(self, limit: Fraction) -> Flows {
     slivers = own.filter(flow => @is_sliver(flow, limit))
     staying = own.filter(flow => not @is_sliver(flow, limit))
     (freed, held) = (total_weight(slivers), total_weight(staying.filter(flow => flow.is_link())))
-    if slivers.is_empty() or (held.is_zero() and not freed.is_zero()) {
+    if slivers.is_empty() or freed.compare(held) > 0 {
       flows += own
       continue
     }
