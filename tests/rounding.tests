@@ -78,6 +78,15 @@ test "a partial figure stays so, and competes with the whole ones" {
   expect "{figures.rounded(Fraction(10))}" == "A: 10 (partial)\nB: 20\nrounding difference: -3"
 }
 
+test "the larger remainder goes up, however little larger it is" {
+  gap = Fraction.parse(each("0", "1e-20", "1e-200", "1e-4000")) else panic("it's a number")
+  var figures = Figures("old")
+  figures.add("A", Fraction(1, 2).sub(gap), is_estimated: true)
+  figures.add("B", Fraction(1, 2).add(gap), is_estimated: true)
+  expect figures.rounded().mapped().map(figure => "{figure.value}")
+    == if gap.is_zero() { ["1", "0"] } else { ["0", "1"] }
+}
+
 expect Figures("old").rounded() == Figures("old")
 
 type Quarters = Int where 1 <= it <= 12

@@ -1,0 +1,61 @@
+// What the scripts share that take district totals back to tracts, with areas as the weights. Each
+// share and each restated tract is then a fraction with thousands of digits.
+
+import crosswalk { Crosswalk, Figures, Fraction, Link }
+
+// Going back handles each long fraction a few times, and so should any of these calls.
+const max_ratio = 10
+
+// Other work on the machine can slow any one of them.
+const max_tries = 3
+
+pub data Mismatch { what: Text }
+pub data TooSlow { what: Text }
+
+pub fn check(what: Str, holds: Bool) {
+  if not holds { fail Mismatch { what } }
+}
+
+pub data Country {
+  walk: Crosswalk,  // From tracts to districts.
+  back: Crosswalk,  // From districts to tracts.
+  totals: Figures,  // For the districts.
+  reversing: Duration,
+}
+
+pub fn Country.new(overlaps: [Link], base: Figures, take totals: Figures) -> Country {
+  walk = Crosswalk.normalized(base.scheme, totals.scheme, overlaps)
+  start = Clock.monotonic()
+  back = walk.reversed(base)
+  Country { walk, back, totals, reversing: Clock.monotonic() - start }
+}
+
+// The districts take tracts in turn, and one tract in `split_every` overlaps the next district too.
+pub fn Country.regular(tracts: Int, districts: Int, split_every: Int) -> Country {
+  var overlaps = List<Link>(), base = Figures("tracts"), totals = Figures("districts")
+  for n in 0..tracts {
+    overlaps.push(Link("{n}", "{n % districts}", Fraction(10_000_000 + n * n % 9_999_991)))
+    if n % split_every == 0 {
+      overlaps.push(Link("{n}", "{(n + 1) % districts}", Fraction(1_000_000 + n)))
+    }
+
+    base.add("{n}", Fraction(1000 + n % 7001))
+  }
+
+  for district in 0..districts { totals.add("{district}", Fraction(10_000_000 + district)) }
+  Country(overlaps, base, totals)
+}
+
+// Returns what `call` does, if it doesn't take far longer than making `back` did.
+pub fn Country.timed<T: Owned>(self, what: Str, call: fn() -> T fails crosswalk.Problem) -> T {
+  limit = @reversing * max_ratio
+  for _ in 0..max_tries {
+    start = Clock.monotonic()
+    result = call()
+    took = Clock.monotonic() - start
+    Console.print("{what}: {took.ms()} ms, of {limit.ms()} allowed")
+    if took <= limit { return result }
+  }
+
+  fail TooSlow { what }
+}
