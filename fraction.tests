@@ -19,6 +19,24 @@ test "arithmetic follows the school rules" (p: i16, q: Divisor, r: i16, s: Divis
   if c == 0 { expect x.div(y) is none } else { expect x.div(y) == Fraction(a * d, b * c) }
 }
 
+// With a base of 7, it has up to about 5,000 bits.
+fn long_number(base: Int, length: u8, offset: Int) -> Integer {
+  Integer.from_int(base).pow(Int(length) * 7).add_int(offset)
+}
+
+test "long fractions compare exactly, however close they are" (
+  lengths: [u8; 3],
+  offsets: [u8; 2],
+  step: i8,
+  is_negative: Bool,
+) {
+  above = long_number(3, lengths[0], offsets[0])
+  below = long_number(7, lengths[1], offsets[1])
+  x = in_lowest_terms(if is_negative { above.neg() } else { above }, below)
+  y = x.add(in_lowest_terms(Integer.from_int(step), long_number(5, lengths[2], 0)))
+  expect y.compare(x) == Int(step).sign() and x.compare(y) == -Int(step).sign()
+}
+
 test "each way of rounding agrees with Int's" (above: i16, below: Divisor, rounding: Round) {
   expect Fraction(above, below).round(rounding).to_int() == Int(above).mul_div(1, below, rounding)
 }

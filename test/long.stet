@@ -1,0 +1,66 @@
+// Calls on long fractions mustn't take much longer than making those fractions did. The countries
+// here are drawn, so that no call can depend on one layout of districts or one order of tracts.
+
+import crosswalk { Figure, Figures, Fraction, Link }
+import random
+import ./country { Country, check }
+
+const size = 20_000
+const draws = 3
+
+fn area(edit rng: random.Rng) -> Fraction { Fraction(1 + rng.below(100_000_000)) }
+
+// A state's districts lie in a ring, and some tracts overlap two that are neighbors. Each state is
+// a comparable group. Some totals are negative, as net amounts can be.
+fn drawn_country(states: Int, edit rng: random.Rng) -> Country {
+  per_state = (20 + rng.below(20)) / states
+  splits = states * per_state * (100 + rng.below(100))
+  var overlaps = List<Link>(), base = Figures("tracts"), totals = Figures("districts")
+  for tract in 0..size {
+    (state, district) = (rng.below(states), rng.below(per_state))
+    overlaps.push(Link("{tract}", "{state}/{district}", area(edit rng)))
+    if rng.below(size) < splits {
+      overlaps.push(Link("{tract}", "{state}/{(district + 1) % per_state}", area(edit rng)))
+    }
+
+    base.add("{tract}", Fraction(1 + rng.below(8000)))
+  }
+
+  for state in 0..states {
+    for district in 0..per_state {
+      totals.add("{state}/{district}", Fraction(rng.below(10_000_000) - 2_000_000))
+    }
+  }
+
+  rng.shuffle(edit overlaps)
+  Country(overlaps, base, totals)
+}
+
+// The calls that put amounts in order of size.
+fn check_ranking(country: Country, tracts: Figures) {
+  for unit in [Fraction(1), Fraction(1, 100), Fraction(1_000_000_000)] {
+    rounded = country.timed("rounding to {unit}", () => tracts.rounded(unit))
+    for figure in rounded.mapped() {
+      check("a tract moves by under a unit", is_near(figure, tracts, unit))
+    }
+  }
+
+  ranges = country.back.ranges(country.totals)
+  rounded = country.timed("rounding ranges", () => ranges.rounded())
+  check("rounded ranges keep the total", rounded.figures.total() == country.totals.total())
+}
+
+fn is_near(figure: Figure, exact: Figures, unit: Fraction) -> Bool {
+  exact.get(figure.category) is some(own)
+    and figure.value.sub(unit).compare(own.value) < 0
+    and figure.value.add(unit).compare(own.value) > 0
+}
+
+fn main() {
+  var rng = random.new(1)
+  for states in 1..=draws {
+    country = drawn_country(states, edit rng)
+    tracts = country.back.apply(country.totals)
+    check_ranking(country, tracts)
+  }
+}
