@@ -1,6 +1,8 @@
 // Exact fractions of any size. Denominators multiply along a chain of crosswalks, so a few
 // revisions would overflow a fixed width.
 
+part leading
+
 import big { Integer }
 import decimal
 import ./rational { Rational, ratio }
@@ -56,6 +58,16 @@ pub fn Fraction.compare(self, other: Fraction) -> Int {
     other.numerator.value(),
     other.denominator.value(),
   )
+
+  // Multiplying long numbers is slow, and their leading bits nearly always settle it.
+  if @is_long() and other.is_long() {
+    (own, others) = (@leading_bits(), other.leading_bits())
+    proof leading_bits_keep_order(self, other, own, others)
+    proof leading_bits_keep_order(other, self, others, own)
+    if own.is_surely_below(others) { return -1 }
+    if others.is_surely_below(own) { return 1 }
+  }
+
   @numerator.mul(other.denominator).compare(other.numerator.mul(@denominator))
 }
 
