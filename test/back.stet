@@ -21,6 +21,12 @@ fn check_few_splits() {
     ("99999", 3341),
   ]))
   check("the rounded total", rounded.total() == total and rounded.rounding_difference().is_zero())
+
+  groups = country.timed("comparing", () => country.walk.compare(tracts, country.totals)).groups
+  check(
+    "the one group",
+    groups.size == 1 and groups[0].before == total and groups[0].after == total,
+  )
 }
 
 // Its fractions are as long as with 100,000 tracts in 50 districts.
