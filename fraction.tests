@@ -37,6 +37,34 @@ test "long fractions compare exactly, however close they are" (
   expect y.compare(x) == Int(step).sign() and x.compare(y) == -Int(step).sign()
 }
 
+type Power = Int where 0 <= it <= 2
+
+// Its denominator is a product of powers of 2, 3 and two long numbers, so terms often share one.
+data Term { above: i8, powers: [Power; 4] }
+
+fn Term.value(self) -> Fraction {
+  factors = [Integer.from_int(2), Integer.from_int(3), long_number(7, 3, 2), long_number(5, 20, 2)]
+  var below = Integer.from_int(1)
+  for at, base in factors { below = below.mul(base.pow(@powers[at])) }
+  in_lowest_terms(Integer.from_int(@above), below)
+}
+
+test "a sum is what adding one at a time gives, in lowest terms, however much cancels" (
+  kept: List<Term>,
+  canceled: List<Term>,
+  extras: u8,
+) {
+  passing = canceled.map(term => term.value()) + List.filled_by(extras, at => Fraction(1, at + 1))
+  values = passing + kept.map(term => term.value()) + passing.map(value => value.neg())
+  var running = Fraction(0)
+  for at, value in values {
+    if at < 8 or at % 50 == 0 { expect Fraction.sum(values[..at]) == running }
+    running = running.add(value)
+  }
+
+  expect Fraction.sum(values) == running
+}
+
 test "each way of rounding agrees with Int's" (above: i16, below: Divisor, rounding: Round) {
   expect Fraction(above, below).round(rounding).to_int() == Int(above).mul_div(1, below, rounding)
 }

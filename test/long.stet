@@ -1,7 +1,7 @@
 // Calls on long fractions mustn't take much longer than making those fractions did. The countries
 // here are drawn, so that no call can depend on one layout of districts or one order of tracts.
 
-import crosswalk { Figure, Figures, Fraction, Link }
+import crosswalk { Crosswalk, Figure, Figures, Fraction, GroupTotals, Link }
 import random
 import ./country { Country, check }
 
@@ -56,11 +56,28 @@ fn is_near(figure: Figure, exact: Figures, unit: Fraction) -> Bool {
     and figure.value.add(unit).compare(own.value) > 0
 }
 
+// The calls that add up many amounts.
+fn check_totals(country: Country, tracts: Figures) {
+  Country { walk, back, totals, .. } = country
+  groups = country.timed("comparing", () => walk.compare(tracts, totals)).groups
+  check("each state keeps its total", groups.all(group => group.before == group.after))
+
+  empty = Crosswalk("tracts", "districts", [])
+  left_out = country.timed("leaving out", () => empty.compare(tracts, totals)).left_out_before
+  check("everything is left out", left_out.total() == totals.total())
+
+  for GroupTotals { group, after, .. } in groups {
+    region = country.timed("a state's region", () => back.region(totals, group.sources))
+    check("a region has its state's total", region.value == after)
+  }
+}
+
 fn main() {
   var rng = random.new(1)
   for states in 1..=draws {
     country = drawn_country(states, edit rng)
     tracts = country.back.apply(country.totals)
     check_ranking(country, tracts)
+    check_totals(country, tracts)
   }
 }
