@@ -1,7 +1,8 @@
 // Exact fractions of any size. Denominators multiply along a chain of crosswalks, so a few
 // revisions would overflow a fixed width.
 
-part leading
+part leading, subtotal
+part proofs/subtotal
 
 import big { Integer }
 import decimal
@@ -80,20 +81,6 @@ pub fn Fraction.add(self, other: Fraction) -> Fraction {
   sum = @numerator.mul(below.right).add(other.numerator.mul(below.left))
   above = factor(sum, below.common)
   Fraction { numerator: above.left, denominator: below.left.mul(below.right).mul(above.right) }
-}
-
-// Adds up each half first. A running total's denominator would grow with each unrelated fraction,
-// so that nearly every addition would be a long one.
-internal fn Fraction.sum(values: [Fraction]) -> Fraction {
-  claim result.exact() == sum_over(values, value => value.exact())
-  decreases values.size
-
-  if values.is_empty() { return Fraction(0) }
-  proof rational.identities(values[0].exact())
-  if values.size == 1 { return values[0] }
-  middle = values.size / 2
-  proof sums.joined(values[..middle], values[middle..], value => value.exact())
-  Fraction.sum(values[..middle]).add(Fraction.sum(values[middle..]))
 }
 
 pub fn Fraction.neg(self) -> Fraction {
