@@ -6,6 +6,7 @@ import random
 import ./country { Country, check }
 
 const size = 20_000
+const counties = 10
 const draws = 3
 
 fn area(edit rng: random.Rng) -> Fraction { Fraction(1 + rng.below(100_000_000)) }
@@ -72,6 +73,26 @@ fn check_totals(country: Country, tracts: Figures) {
   }
 }
 
+// The calls that carry many amounts to one place. The next step splits some tracts again.
+fn check_carrying(country: Country, tracts: Figures, edit rng: random.Rng) {
+  Country { walk, back, totals, .. } = country
+  var overlaps = List<Link>()
+  for tract in 0..size {
+    county = rng.below(counties)
+    overlaps.push(Link("{tract}", "{county}", area(edit rng)))
+    if rng.below(10) == 0 {
+      overlaps.push(Link("{tract}", "{county + 1}", area(edit rng)))
+    }
+  }
+
+  next = Crosswalk.normalized("tracts", "counties", overlaps)
+  _ = country.timed("chaining onward", () => back.chain(next))
+
+  round_trip = country.timed("chaining a round trip", () => back.chain(walk))
+  again = country.timed("restating the tracts", () => walk.apply(tracts))
+  check("a chain equals its steps", round_trip.apply(totals) == again)
+}
+
 fn main() {
   var rng = random.new(1)
   for states in 1..=draws {
@@ -79,5 +100,6 @@ fn main() {
     tracts = country.back.apply(country.totals)
     check_ranking(country, tracts)
     check_totals(country, tracts)
+    check_carrying(country, tracts, edit rng)
   }
 }
