@@ -5,6 +5,7 @@ pub module
 
 part combine, groups, laws, meaning, ranges, regions, reverse, slivers
 part proofs/blend
+part proofs/carry
 part proofs/chain
 part proofs/compare
 part proofs/extremes
@@ -17,6 +18,7 @@ import graph
 import ./bounds { Side, end_of }
 import ./figures
 import ./fraction
+import ./piles { Piles }
 import ./problem { check_scheme }
 import ./rational { one, zero }
 import ./sums { sum_over }
@@ -208,7 +210,12 @@ pub fn Crosswalk.shares(self, source: Str) -> Figures {
     rational.identities(@weight(:category(source), end))
   }
 
-  @send(:category(source), Amount { value: Fraction(1) }, edit shares)
+  if @rows.get(source) is some(row) {
+    shares.spread(Fraction(1), row, row.is_split())
+  } else {
+    shares.add(:unmapped(@from, source), Amount { value: Fraction(1) })
+  }
+
   Figures.of_tally(@to, shares, Set(), Fraction(1))
 }
 
@@ -254,52 +261,22 @@ fn Crosswalk.carry(self, given: Tally) -> Tally {
   claim @restates(given, result)
   claim if given.has_no_negative() { result.has_no_negative() }
 
-  @carry_part(given, given.amounts.keys())
-}
-
-// Up to this many amounts are carried one by one. It only affects the speed.
-const batch_size = 1024
-
-// Goes by halves for the reason that `Fraction.sum` does, since many amounts may end in one place.
-fn Crosswalk.carry_part(self, given: Tally, starts: [Place]) -> Tally {
-  claim result.sum() == sum_over(starts, start => given.at(start))
-  claim @restates_part(given, starts, result)
-  claim if given.has_no_negative() { result.has_no_negative() }
-  decreases starts.size
-
-  if starts.size <= batch_size { return @carry_batch(given, starts) }
-  (front, back) = (starts[..starts.size / 2], starts[starts.size / 2..])
-  var carried = @carry_part(given, front)
-  carried.add_all(@carry_part(given, back))
-  proof sums.joined(front, back, start => given.at(start))
-  prove every end: Place {
-    carried.at(end) == sum_over(starts, start => given.at(start).mul(@weight(start, end)))
-  } by {
-    sums.joined(front, back, start => given.at(start).mul(@weight(start, end)))
-  }
-
-  carried
-}
-
-fn Crosswalk.carry_batch(self, given: Tally, starts: [Place]) -> Tally {
-  claim result.sum() == sum_over(starts, start => given.at(start))
-  claim @restates_part(given, starts, result)
-  claim if given.has_no_negative() { result.has_no_negative() }
-
-  var carried = Tally()
+  var arrived = Piles()
+  starts = given.amounts.keys()
   for at, start in starts {
-    invariant carried.sum() == sum_over(starts[..at], each => given.at(each))
-    invariant @restates_part(given, starts[..at], carried)
+    invariant @piles_up(given, starts[..at], arrived)
 
-    @send(start, given.amounts[start], edit carried)
+    @send(start, given.amounts[start], edit arrived)
   }
 
+  carried = arrived.into_tally()
+  proof restating_keeps_total(self, given, carried)
+  proof if given.has_no_negative() { restating_keeps_signs(self, given, carried) }
   carried
 }
 
-// Carries one amount across, and adds it to `carried`.
-fn Crosswalk.send(self, place: Place, amount: Amount, edit carried: Tally) {
-  claim carried.sum() == (old carried).sum().add(amount.value.exact())
+// Carries one amount across, and adds its pieces to `carried`.
+fn Crosswalk.send(self, place: Place, amount: Amount, edit carried: Piles) {
   claim every end: Place {
     carried.at(end) == (old carried).at(end).add(amount.value.exact().mul(@weight(place, end)))
   } by {
@@ -315,14 +292,22 @@ fn Crosswalk.send(self, place: Place, amount: Amount, edit carried: Tally) {
     carried.is_marked(end) == ((old carried).is_marked(end) or is_marking)
   }
 
-  claim if (old carried).has_no_negative() and not amount.value.is_negative() {
-    carried.has_no_negative()
-  }
-
   proof rational.identities(amount.value.exact())
   :category(source) = place else return carried.add(place, amount)
   row = @rows.get(source) else return carried.add(:unmapped(@from, source), amount)
-  carried.spread(amount.value, row, amount.is_estimated or row.is_split())
+  is_estimated = amount.is_estimated or row.is_split()
+  for end, share in row.amounts {
+    invariant every each: Place {
+      is_done = row.has(each) and not _rest.has(each)
+      held = (old carried).at(each)
+      carried.at(each)
+          == (if is_done { held.add(amount.value.exact().mul(row.at(each))) } else { held })
+        and carried.has(each) == ((old carried).has(each) or is_done)
+        and carried.is_marked(each) == ((old carried).is_marked(each) or (is_done and is_estimated))
+    }
+
+    carried.add(end, Amount { value: amount.value.mul(share.value), is_estimated })
+  }
 }
 
 fn sources_by_target_in(rows: Map<Text, Tally>) -> Map<Text, List<Text>> {

@@ -7,10 +7,7 @@ part of crosswalk
 // Each result is the sum of figure times weight. It's there if some figure leads to it, and it's
 // marked if one of those was split, or was an estimate already.
 spec fn Crosswalk.restates(self, given: Tally, carried: Tally) -> Bool {
-  @restates_part(given, given.amounts.keys(), carried)
-}
-
-spec fn Crosswalk.restates_part(self, given: Tally, starts: [Place], carried: Tally) -> Bool {
+  starts = given.amounts.keys()
   every end: Place {
     carried.at(end) == sum_over(starts, start => given.at(start).mul(@weight(start, end)))
       and carried.has(end) == (any start in starts { @leads(start, end) })
