@@ -42,6 +42,14 @@ fn check_few_splits() {
   )
 
   check_chain(country, "4493060.1744")
+
+  ranges = country.timed("ranges", () => country.back.ranges(country.totals, Fraction(2)))
+  check(
+    "the first tract's range",
+    ranges.get("0")?.range is some(range)
+      and range.low.to_fixed(4) == "559.6621"
+      and range.high.to_fixed(4) == "2238.3347",
+  )
 }
 
 // Its fractions are as long as with 100,000 tracts in 50 districts.
