@@ -1,7 +1,7 @@
 // Calls on long fractions mustn't take much longer than making those fractions did. The countries
 // here are drawn, so that no call can depend on one layout of districts or one order of tracts.
 
-import crosswalk { Crosswalk, Figure, Figures, Fraction, GroupTotals, Link }
+import crosswalk { Crosswalk, Figure, Figures, Fraction, GroupTotals, Link, RangedFigure }
 import random
 import ./country { Country, check }
 
@@ -93,6 +93,39 @@ fn check_carrying(country: Country, tracts: Figures, edit rng: random.Rng) {
   check("a chain equals its steps", round_trip.apply(totals) == again)
 }
 
+// The calls that work out ranges from long shares. A tract in two districts has two long pieces to
+// add at each end of its range, as it has for its value, so each district is taken alone here.
+fn check_doubt(country: Country) {
+  Country { back, totals, .. } = country
+  for factor in [Fraction(1), Fraction(3, 2), Fraction(1_000_003, 1000)] {
+    tables = country.timed("ranges with a factor of {factor}", () => {
+      totals.mapped().map(total => back.ranges(alone(total), factor))
+    })
+
+    for ranges in tables {
+      check("each tract is in its range", ranges.mapped().all(ranged => is_in_range(ranged)))
+    }
+  }
+
+  names = copy back.targets()[..size / 10]
+  _ = country.timed(
+    "small regions",
+    () => names.map(name => back.region(totals, [name], Fraction(2))),
+  )
+}
+
+fn alone(total: Figure) -> Figures {
+  var figures = Figures("districts")
+  figures.add(total.category, total.value)
+  figures
+}
+
+fn is_in_range(ranged: RangedFigure) -> Bool {
+  ranged.range is some(range)
+    and range.low.compare(ranged.figure.value) <= 0
+    and range.high.compare(ranged.figure.value) >= 0
+}
+
 fn main() {
   var rng = random.new(1)
   for states in 1..=draws {
@@ -101,5 +134,6 @@ fn main() {
     check_ranking(country, tracts)
     check_totals(country, tracts)
     check_carrying(country, tracts, edit rng)
+    check_doubt(country)
   }
 }
