@@ -132,7 +132,13 @@ pub fn Fraction.reciprocal(self) -> Fraction? {
   claim if result is some(inverse) { inverse.exact().is_negative() == @exact().is_negative() }
 
   if @is_zero() { return none }
-  inverse = in_lowest_terms(@denominator, @numerator)
+
+  // It's in lowest terms already.
+  inverse = Fraction {
+    numerator: if @numerator.negative { @denominator.neg() } else { @denominator },
+    denominator: @numerator.abs(),
+  }
+
   proof is_product(Fraction(1), inverse, self)
   inverse
 }

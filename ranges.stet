@@ -142,10 +142,13 @@ fn limited(share: Fraction, factor: Fraction) -> Range {
     end_of(result, side) == limited_bound(share.exact(), factor.exact(), side)
   }
 
-  rest = Fraction(1).sub(share)
-  proof rational.only_rest(share.exact(), rest.exact())
-  proof crowded_is_positive(share.exact(), factor.exact())
-  Range { low: part_of(share, rest.mul(factor)), high: part_of(share.mul(factor), rest) }
+  proof no_share_stays_none(factor.exact())
+
+  // Both are measured in units of the share, so that no step has two long fractions to cancel.
+  whole = share.reciprocal() else return Range.exactly(share)
+  rest = whole.sub(Fraction(1))
+  proof in_units_of_share(share.exact(), whole.exact(), rest.exact(), factor.exact())
+  Range { low: part_of(Fraction(1), rest.mul(factor)), high: part_of(factor, rest) }
 }
 
 fn part_of(piece: Fraction, rest: Fraction) -> Fraction {

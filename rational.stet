@@ -239,6 +239,21 @@ pub proof fn only_part(x: Rational, other: Rational, part: Rational) {
   identities(part)
 }
 
+pub proof fn scaled_parts(x: Rational, other: Rational, scale: Rational) {
+  require not scale.is_negative(), scale.mul(x).add(scale.mul(other)).is_positive()
+  claim x.add(other).is_positive()
+  claim scale.mul(x).part_beside(scale.mul(other)) == x.part_beside(other)
+
+  (whole, part) = (x.add(other), x.part_beside(other))
+  distributive(scale, x, other)
+  identities(scale)
+  scaling_keeps_order(whole, zero(), scale)
+  prove whole.is_positive()
+  only_part(x, other, part)
+  swap_factors(part, scale, whole)
+  only_part(scale.mul(x), scale.mul(other), part)
+}
+
 pub proof fn order_is_total(x: Rational, y: Rational) {
   claim x.is_at_most(y) or y.is_at_most(x)
   claim (x.is_at_most(y) and y.is_at_most(x)) == (x == y)

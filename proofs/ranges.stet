@@ -193,3 +193,29 @@ proof fn crowded_is_positive(share: Rational, limit: Rational) {
   rational.positives(share, share.rest().mul(limit))
   rational.positives(share.mul(limit), share.rest())
 }
+
+proof fn no_share_stays_none(limit: Rational) {
+  claim every side: Side { limited_bound(zero(), limit, side) == zero() }
+
+  rational.identities(limit)
+  rational.identities(zero().add(zero().rest().mul(limit)).inverse())
+  rational.identities(zero().add(zero().rest()).inverse())
+}
+
+// `whole` is 1, and `rest` is what the share leaves of it, both divided by the share.
+proof fn in_units_of_share(share: Rational, whole: Rational, rest: Rational, limit: Rational) {
+  require is_share(share), not limit.is_below(one())
+  require whole.mul(share) == one(), one().add(rest) == whole
+  claim one().add(rest.mul(limit)).is_positive() and limit.add(rest).is_positive()
+  claim one().part_beside(rest.mul(limit)) == limited_bound(share, limit, :low)
+  claim limit.part_beside(rest) == limited_bound(share, limit, :high)
+
+  rational.identities(share)
+  rational.commutative(whole, share)
+  rational.distributive(share, one(), rest)
+  rational.only_rest(share, share.mul(rest))
+  rational.mul_is_associative(share, rest, limit)
+  crowded_is_positive(share, limit)
+  rational.scaled_parts(one(), rest.mul(limit), share)
+  rational.scaled_parts(limit, rest, share)
+}
