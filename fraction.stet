@@ -205,7 +205,9 @@ pub Fraction is Shown, FromText {
   }
 }
 
-fn Fraction.is_whole(self) -> Bool { @denominator.to_int() == 1 }
+fn Fraction.is_whole(self) -> Bool { is_one(@denominator) }
+
+fn is_one(number: Integer) -> Bool { number.to_int() == 1 }
 
 fn parse_decimal(text: Str, max_digits: Size) -> Fraction? {
   written = try decimal.split(text)
@@ -240,8 +242,14 @@ fn factor(left: Integer, right: Integer) -> Factors {
   claim result.right.value() * result.common.value() == right.value()
   claim result.common.value() > 0 and result.right.value() > 0
 
-  common = left.magnitude.gcd(right.magnitude).to_integer()
-  if common.to_int() == 1 {
+  // Whole numbers are common, and `gcd` would still divide a long number by their 1.
+  common = if is_one(left) or is_one(right) {
+    Integer.from_int(1)
+  } else {
+    left.magnitude.gcd(right.magnitude).to_integer()
+  }
+
+  if is_one(common) {
     return Factors { left: copy left, right: copy right, common }
   }
 

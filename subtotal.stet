@@ -93,5 +93,5 @@ fn least_multiple(a: Integer, b: Integer) -> Integer {
   proved require a.value() > 0, b.value() > 0
   claim result.value() > 0
 
-  if a.to_int() == 1 { b } else { a.mul(factor(a, b).right) }
+  if is_one(a) { b } else { a.mul(factor(a, b).right) }
 }
