@@ -3,30 +3,37 @@
 
 part of fraction
 
-// Up to this many are added one by one. It only affects the speed.
+// These only affect the speed.
 const batch_size = 64
+const short_bits = 128
 
-// Those with the same denominator are added first, or every subtotal would soon have all the
+// Long ones with the same denominator are added first, or every subtotal would soon have all the
 // denominators. Otherwise they keep their order, since neighbors often cancel.
 internal fn Fraction.sum(values: [Fraction]) -> Fraction {
   claim result.exact() == sum_over(values, value => value.exact())
 
-  if values.size <= batch_size { return sum_in_order(values) }
+  is_short = values.all(value => value.denominator.magnitude.bit_length() <= short_bits)
+  if is_short or values.size <= 2 { return sum_by_halves(values) }
+  if values.size <= batch_size { return Subtotal.sum(values).reduced() }
+
   alike = values.group_by(value => value.denominator)
-  totals = alike.map((_, group) => sum_in_order(group))
+  totals = alike.map((_, group) => Subtotal.sum(group).reduced())
   proof groups_add_up(values, alike, totals)
-  sum_in_order(totals)
+  Subtotal.sum(totals).reduced()
 }
 
-fn sum_in_order(values: [Fraction]) -> Fraction {
+// Adds up each half first. A running total's denominator would grow with each unrelated fraction,
+// so that nearly every addition would be a long one.
+fn sum_by_halves(values: [Fraction]) -> Fraction {
   claim result.exact() == total_of(values)
+  decreases values.size
 
-  proof if values.size > 0 { rational.identities(values[0].exact()) }
-  match values {
-    [only] => only
-    [first, second] => first.add(second)
-    else => Subtotal.sum(values).reduced()
-  }
+  if values.is_empty() { return Fraction(0) }
+  proof rational.identities(values[0].exact())
+  if values.size == 1 { return values[0] }
+  middle = values.size / 2
+  proof sums.joined(values[..middle], values[middle..], value => value.exact())
+  sum_by_halves(values[..middle]).add(sum_by_halves(values[middle..]))
 }
 
 // A fraction that may not be in lowest terms yet. Any prime that could cancel is in `shared`, as
@@ -43,8 +50,8 @@ fn Subtotal.of(take value: Fraction) -> Subtotal {
   Subtotal { numerator, denominator, shared: Integer.from_int(1) }
 }
 
-// Adds up each half first. A running total's denominator would grow with each unrelated fraction,
-// so that nearly every addition would be a long one.
+// It goes by halves too, but adds each batch one by one. For fractions this long, that's faster
+// than finding what two still longer subtotals have in common.
 fn Subtotal.sum(values: [Fraction]) -> Subtotal {
   claim result.exact() == total_of(values)
   decreases values.size
@@ -55,11 +62,13 @@ fn Subtotal.sum(values: [Fraction]) -> Subtotal {
     return Subtotal.sum(front).add(Subtotal.sum(back))
   }
 
-  var total = Subtotal.of(Fraction(0))
-  for at, value in values {
+  if values.is_empty() { return Subtotal.of(Fraction(0)) }
+  proof rational.identities(values[0].exact())
+  var total = Subtotal.of(values[0])
+  for at in 1..values.size {
     invariant total.exact() == total_of(values[..at])
 
-    total = total.add(Subtotal.of(value))
+    total = total.add(Subtotal.of(values[at]))
   }
 
   total
