@@ -57,11 +57,15 @@ fn check_ring(edit rng: random.Rng) {
 }
 
 // One old category leads everywhere. Half of its links are slivers, and the rest may be villages.
-fn check_long_row(edit rng: random.Rng) {
+// The slivers come to `excess` more than those do.
+fn check_long_row(excess: Int, edit rng: random.Rng) {
+  areas = List.filled_by(size / 2, _ => 1 + rng.below(100_000_000))
   var overlaps = List<Link>()
-  for code in 0..size {
-    overlaps.push(Link("all", "{code}", Fraction(1 + rng.below(100_000_000))))
-    if code % 2 == 0 { overlaps.push(Link("{code}", "{code}")) }
+  for at, area in areas {
+    (sliver, village) = ("{2 * at}", "{2 * at + 1}")
+    overlaps.push(Link("all", sliver, Fraction(if at == 0 { area + excess } else { area })))
+    overlaps.push(Link("all", village, Fraction(areas[areas.size - 1 - at])))
+    overlaps.push(Link(sliver, sliver))
   }
 
   shares = trimmed(
@@ -69,10 +73,17 @@ fn check_long_row(edit rng: random.Rng) {
     Fraction(1, 100),
     () => Crosswalk.normalized("old", "new", overlaps),
   ).shares("all")
-  check(
-    "the villages get it all",
-    shares.mapped().size == size / 2 and shares.unmapped().is_empty(),
-  )
+  if excess > 0 {
+    check(
+      "it's left as it is",
+      shares == Crosswalk.normalized("old", "new", overlaps).shares("all"),
+    )
+  } else {
+    check(
+      "the villages get it all",
+      shares.mapped().size == size / 2 and shares.unmapped().is_empty(),
+    )
+  }
 }
 
 // A chain gives each share of a long row its own denominator, so adding them all up would be slow.
@@ -96,6 +107,7 @@ fn check_long_chained_row(edit rng: random.Rng) {
 fn main() {
   var rng = random.new(1)
   check_ring(edit rng)
-  check_long_row(edit rng)
+  check_long_row(0, edit rng)
+  check_long_row(1, edit rng)
   check_long_chained_row(edit rng)
 }
