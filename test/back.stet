@@ -1,24 +1,7 @@
 // Known answers for going back from large districts to tracts, and the time that each takes.
 
-import crosswalk { Crosswalk, Figures, Fraction, Link }
-import ./country { Country, check }
-
-fn has_counts(figures: Figures, counts: [(Str, Int)]) -> Bool {
-  counts.all(((name, count)) => figures.get(name)?.value == Fraction(count))
-}
-
-// The next step sends all of tract n to the new district n div 2,000.
-fn check_chain(country: Country, first_district: Str) {
-  links = List.filled_by(country.walk.sources().size, n => Link("{n}", "{n / 2000}"))
-  next = Crosswalk("tracts", "new districts", links)
-  chained = country.timed("chaining", () => country.back.chain(next))
-  check(
-    "the first new district",
-    chained.apply(country.totals).get("0") is some(figure)
-      and figure.is_estimated
-      and figure.value.to_fixed(4) == first_district,
-  )
-}
+import crosswalk { Fraction }
+import ./country { Country, check, has_counts }
 
 fn check_few_splits() {
   country = Country.regular(tracts: 100_000, districts: 50, split_every: 19)
@@ -35,13 +18,8 @@ fn check_few_splits() {
   ]))
   check("the rounded total", rounded.total() == total and rounded.rounding_difference().is_zero())
 
-  groups = country.timed("comparing", () => country.walk.compare(tracts, country.totals)).groups
-  check(
-    "the one group",
-    groups.size == 1 and groups[0].before == total and groups[0].after == total,
-  )
-
-  check_chain(country, "4493060.1744")
+  country.check_comparing(tracts)
+  country.check_chain("4493060.1744")
 
   ranges = country.timed("ranges", () => country.back.ranges(country.totals, Fraction(2)))
   check(
@@ -69,7 +47,7 @@ fn check_many_splits() {
     rounded.total() == Fraction(50_000_010) and rounded.rounding_difference().is_zero(),
   )
 
-  check_chain(country, "5127055.5701")
+  country.check_chain("5127055.5701")
 }
 
 fn main() {

@@ -3,8 +3,9 @@
 
 import crosswalk { Crosswalk, Figures, Fraction, Link }
 
-// Going back handles each long fraction a few times, and so should any of these calls.
-const max_ratio = 10
+// Going back handles each long fraction a few times, and so should any of these calls. As
+// `stet test` builds this, the slowest take about 7 times as long.
+const max_ratio = 15
 
 // Other work on the machine can slow any one of them.
 const max_tries = 3
@@ -58,4 +59,30 @@ pub fn Country.timed<T: Owned>(self, what: Str, call: fn() -> T fails crosswalk.
   }
 
   fail TooSlow { what }
+}
+
+pub fn has_counts(figures: Figures, counts: [(Str, Int)]) -> Bool {
+  counts.all(((name, count)) => figures.get(name)?.value == Fraction(count))
+}
+
+pub fn Country.check_comparing(self, tracts: Figures) {
+  total = @totals.total()
+  groups = @timed("comparing", () => @walk.compare(tracts, @totals)).groups
+  check(
+    "the one group",
+    groups.size == 1 and groups[0].before == total and groups[0].after == total,
+  )
+}
+
+// The next step sends all of tract n to the new district n div 2,000.
+pub fn Country.check_chain(self, first_district: Str) {
+  links = List.filled_by(@walk.sources().size, n => Link("{n}", "{n / 2000}"))
+  next = Crosswalk("tracts", "new districts", links)
+  chained = @timed("chaining", () => @back.chain(next))
+  check(
+    "the first new district",
+    chained.apply(@totals).get("0") is some(figure)
+      and figure.is_estimated
+      and figure.value.to_fixed(4) == first_district,
+  )
 }
