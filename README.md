@@ -153,6 +153,10 @@ Farm's part is then unmapped.
 A `Fraction` is exact and of any size. `Fraction.parse` reads "2/3" or "0.375", and `to_fixed`, `to_int`
 and `to_float` convert one back. A call that's refused fails with a `Problem` that says why.
 
+NOTES.md has the finer rules.
+
+## How long it takes
+
 With 100,000 categories, a third of them split in each revision, each of these calls takes about half
 a second or less. Adding many unrelated fractions into one number is slower, since its denominator
 grows with each. If areas are the weights, `compare` or `apply` takes up to 6 seconds to total 100,000
@@ -160,11 +164,33 @@ restated figures, and about three times as long for twice as many. Passing each 
 14 seconds or more, so add whole tables with `plus`, which takes about as long as `apply`, or
 less. `without_slivers` takes about as long as making the crosswalk did.
 
-`ranges` takes about twice as long as `apply`, or 3 to 4 times with a factor. It can take more if tens
+`ranges` takes about twice as long as `apply`, or 3 to 5 times with a factor. It can take more if tens
 of thousands of split figures end in one place, since a factor turns even round weights into unrelated
-fractions: 100,000 figures that are split in millionths between two categories take about 3 seconds. A
+fractions: 100,000 figures that are split in millionths between two categories take about 2 seconds. A
 region's time goes by the links that lead to it, and 10,000 regions of ten categories take about a
-second. NOTES.md has the finer rules.
+second. But a large scattered region with a factor is slow: every other one of 100,000 categories,
+through a chain of three with areas as the weights, takes over 2 minutes.
+
+Going back from large districts is slower than all that if areas are the weights, since each share is
+then a fraction with thousands of digits. These are the seconds for 100,000 tracts in 50 districts:
+
+| | 1 tract in 19 is split | 1 in 3 is split |
+|-|-:|-:|
+| `reversed` | 0.3 | 1 |
+| Restating the districts as tracts | 0.3 | 15 |
+| `rounded`, on those tracts | 0.7 | 1.5 |
+| `compare`, or restating them as the districts again | 0.6 | 6 |
+| Chaining the reversed crosswalk with a step to 50 new districts | 0.6 | 4 to 6 |
+| Restating the districts by that chain | 0.7 | 10 |
+| Restating the tracts by that step | 2.5 | 40 |
+| The tracts' `ranges`, with a factor | 1.5 | 60 |
+| `without_slivers`, on the reversed crosswalk | 2.5 | 35 |
+| `plus`, on two tables of those tracts | 3.5 | 65 |
+| `blend`, of the reversed crosswalk with itself | 4 | 65 |
+
+The slow ones have to cancel a long fraction for each tract or link, or have results with hundreds of
+thousands of digits. So add tables while they're still by district, and go from old districts to new
+ones by a chain.
 
 ## What's proved
 
@@ -255,7 +281,9 @@ tests/ also compares the proved calls with plain models on generated schemes, in
 reversals and dropping slivers in any order, and test/large.stet runs most of them on 100,000
 categories. test/growth.stet times the calls that add many fractions together, `plus`, and restating
 small tables by a large crosswalk. test/doubt.stet checks and times ranges and regions on 100,000
-categories, and test/slivers.stet does so for dropping slivers.
+categories, and test/slivers.stet does so for dropping slivers. test/back.stet and test/long.stet
+check and time the calls that follow going back from large districts, and slow/back.stet, which
+`stet test` doesn't run, has the largest case.
 
 ## What's checked at run time
 
