@@ -55,10 +55,6 @@ proof fn cut_alike(a: Int, b: Int, above: Int, below: Int, unit: Int) {
   require a >= 0, b > 0
   require above * unit <= a < (above + 1) * unit, below * unit <= b < (below + 1) * unit
   claim are_bounds(above, below, a, b)
-
-  prove unit > 0 and above >= 0 and below >= 0
-  prove above * b <= above * (below + 1) * unit
-  prove a * below <= (above + 1) * unit * below
 }
 
 proof fn leading_bits_keep_order(x: Fraction, y: Fraction, own: LeadingBits, others: LeadingBits) {
@@ -68,11 +64,4 @@ proof fn leading_bits_keep_order(x: Fraction, y: Fraction, own: LeadingBits, oth
   require own.encloses(x), others.encloses(y)
 
   claim if own.ends_before(others) { a * d < c * b }
-
-  (p, q, r, s) = (own.above.value(), own.below.value(), others.above.value(), others.below.value())
-  if own.ends_before(others) {
-    prove a * q * d * (s + 1) < (p + 1) * b * d * (s + 1)
-    prove (p + 1) * (s + 1) * b * d <= r * q * b * d
-    prove r * d * q * b <= c * (s + 1) * q * b
-  }
 }

@@ -34,7 +34,6 @@ pub fn Piles.new() -> Piles {
     result.at(each) == zero() and not result.has(each) and not result.is_marked(each)
   }
 
-  proof rational.identities(zero())
   Piles { first: Tally(), later: Map() }
 }
 
@@ -54,7 +53,6 @@ pub fn Piles.add(edit self, place: Place, take amount: Amount) {
     (held, waiting) = (@first.at(place), waiting_at(@later, place))
     rational.add_is_associative(held, waiting, extra)
     rational.add_is_associative(held, extra, waiting)
-    rational.commutative(waiting, extra)
   }
 
   if not @first.amounts.has(place) { return @first.add(place, amount) }

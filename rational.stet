@@ -248,8 +248,6 @@ pub proof fn scaled_parts(x: Rational, other: Rational, scale: Rational) {
   distributive(scale, x, other)
   identities(scale)
   scaling_keeps_order(whole, zero(), scale)
-  prove whole.is_positive()
-  only_part(x, other, part)
   swap_factors(part, scale, whole)
   only_part(scale.mul(x), scale.mul(other), part)
 }

@@ -21,7 +21,6 @@ proof fn restating_keeps_total(walk: Crosswalk, given: Tally, carried: Tally) {
   prove every start in starts {
     given.at(start) == sum_over(ends, end => given.at(start).mul(walk.weight(start, end)))
   } by {
-    reaches_its_ends(walk, given, carried, start)
     all_of_it_arrives(walk, given.at(start), start, carried)
   }
 

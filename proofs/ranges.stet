@@ -189,7 +189,6 @@ proof fn crowded_is_positive(share: Rational, limit: Rational) {
 
   rational.positives(share, limit)
   rational.positives(share.rest(), limit)
-  rational.positives(share, share.rest())
   rational.positives(share, share.rest().mul(limit))
   rational.positives(share.mul(limit), share.rest())
 }
@@ -199,7 +198,6 @@ proof fn no_share_stays_none(limit: Rational) {
 
   rational.identities(limit)
   rational.identities(zero().add(zero().rest().mul(limit)).inverse())
-  rational.identities(zero().add(zero().rest()).inverse())
 }
 
 // `whole` is 1, and `rest` is what the share leaves of it, both divided by the share.
@@ -211,7 +209,6 @@ proof fn in_units_of_share(share: Rational, whole: Rational, rest: Rational, lim
   claim limit.part_beside(rest) == limited_bound(share, limit, :high)
 
   rational.identities(share)
-  rational.commutative(whole, share)
   rational.distributive(share, one(), rest)
   rational.only_rest(share, share.mul(rest))
   rational.mul_is_associative(share, rest, limit)

@@ -101,19 +101,6 @@ proof fn sorted_totals(
     and sorted.links.has_no_negative()
     and sorted.unmapped.has_no_negative()
 
-  prove every end: Place {
-    sorted.slivers.at(end) == if walk.is_sliver(row, end, limit) { row.at(end) } else { zero() }
-  }
-
-  prove every end: Place {
-    sorted.links.at(end)
-      == if end is :category(_) and not walk.is_sliver(row, end, limit) {
-        row.at(end)
-      } else {
-        zero()
-      }
-  }
-
   sum_is_zero(sorted.slivers)
   part_adds_up(sorted.slivers, row, end => walk.is_sliver(row, end, limit))
   part_adds_up(
@@ -191,7 +178,6 @@ proof fn trimming_does_no_harm(walk: Crosswalk, row: Tally, limit: Rational, tri
   } by {
     rational.identities(row.at(end))
     rational.signs(row.at(end), row.at(end))
-    rational.adding_keeps_order(zero(), row.at(end), row.at(end))
   }
 
   if not walk.is_mostly_slivers(row, limit) {
@@ -207,8 +193,6 @@ proof fn trimming_does_no_harm(walk: Crosswalk, row: Tally, limit: Rational, tri
           and scale.mul(row.at(end)).is_at_most(row.at(end).add(row.at(end)))
           and one().mul(row.at(end)) == row.at(end)
       } by {
-        rational.identities(row.at(end))
-        rational.commutative(scale, row.at(end))
         rational.scaling_keeps_order(one(), scale, row.at(end))
         rational.distributive(row.at(end), one(), one())
         rational.scaling_keeps_order(scale, one().add(one()), row.at(end))
