@@ -10,6 +10,24 @@ test "a split is remembered when its pieces are joined again" {
   expect "{halves().chain(joined).shares("a")}" == "z: 1 (estimated)"
 }
 
+test "a chain can be chained with its own reverse" {
+  half = Fraction(1, 2)
+  first = Crosswalk("v1", "v2", [
+    Link("Mill", "North", half),
+    Link("Mill", "South", half),
+    Link("Hill", "South"),
+    Link("Dock", "Harbor"),
+  ])
+
+  next =
+    Crosswalk("v2", "v3", [Link("North", "City"), Link("South", "City"), Link("Harbor", "Port")])
+  there = first.chain(next)
+  back = there.reversed(Figures.of("v1", [("Mill", 10), ("Hill", 30), ("Dock", 5)]))
+  people = Figures.of("v1", [("Mill", 100), ("Hill", 20), ("Dock", 7)])
+  expect "{there.chain(back).apply(people)}"
+    == "Dock: 7\nHill: 90 (estimated)\nMill: 30 (estimated)"
+}
+
 test "what's lost midway is shown where it was left" {
   walk = halves().chain(Crosswalk("v2", "v3", [Link("x", "z")]))
   expect "{walk.apply(Figures.of("v1", [("a", 10), ("y", 1)]))}" == """

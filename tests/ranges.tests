@@ -84,6 +84,21 @@ test "a factor limits how much more crowded one piece is than another" {
     == "North: 460/3 (estimated), from 460/3 to 460/3"
 }
 
+test "long fractions that cancel come to a plain whole number, with no doubt" {
+  var links = List<Link>(), given = Figures("old")
+  for n in 1..=100 {
+    small = Fraction.parse("1/1{n.zero_pad(50)}") else panic("it's 1/(10^50 + n)")
+    for (name, value) in [("small {n}", small), ("rest {n}", Fraction(1).sub(small))] {
+      links.push(Link(name, "All"))
+      given.add(name, value)
+    }
+  }
+
+  walk = Crosswalk("old", "new", links)
+  expect "{walk.apply(given)}" == "All: 100"
+  expect "{walk.ranges(given, Fraction(2))}" == "All: 100, from 100 to 100"
+}
+
 test "a factor below 1 is refused, even if nothing is split" {
   factor = each(Fraction(1, 2), Fraction(0), Fraction(-2))
   expect wards().ranges(each(census(), Figures("2010")), factor) fails Problem.factor_below_one(
