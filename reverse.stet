@@ -80,6 +80,29 @@ fn Crosswalk.links_by_target(self) -> Map<Text, List<Link>> {
   by_target
 }
 
+fn Crosswalk.links(self) -> List<Link> {
+  claim @are_own_links(result)
+  claim every source, row in @rows { has_links_of(source, row, result) }
+
+  var links = List<Link>()
+  for source, row in @rows {
+    invariant @are_own_links(links) and every link in links { not _rest.has(link.source) }
+
+    links.append(links_of(source, row))
+  }
+
+  links
+}
+
+fn links_of(source: Text, row: Tally) -> List<Link> {
+  claim are_links_in(source, row, result) and has_links_of(source, row, result)
+
+  row.amounts.filter_map((place, share) => {
+    :category(target) = place else return none
+    some(Link(source, target, share.value))
+  })
+}
+
 // How much each old category put into the new one that these links lead to. One that put in 0 is
 // kept, since it's only an assumption that it has no part in other figures.
 fn origins_of(links: [Link], base: Figures) -> Tally {
