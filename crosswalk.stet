@@ -4,8 +4,8 @@
 pub module
 
 part apply, combine, groups, indexes, laws, links, meaning, ranges, regions, reverse, slivers
-part proofs/blend
 part proofs/apply
+part proofs/blend
 part proofs/chain
 part proofs/compare
 part proofs/extremes
@@ -15,12 +15,12 @@ part proofs/partial
 part proofs/ranges, proofs/regions, proofs/reverse, proofs/slivers, proofs/splits
 
 import graph
-import ./bounds { Side, end_of }
 import ./figures
 import ./fraction
 import ./piles { Piles }
 import ./problem { check_scheme }
 import ./rational { one, zero }
+import ./rounding
 import ./sums { sum_over }
 import ./tally { Amount, Place, Tally }
 
@@ -28,10 +28,6 @@ pub type Fraction = fraction.Fraction
 pub type Figures = figures.Figures
 pub type Figure = figures.Figure
 pub type Unmapped = figures.Unmapped
-pub type Range = bounds.Range
-pub type Ranges = bounds.Ranges
-pub type RangedFigure = bounds.RangedFigure
-pub type RangedUnmapped = bounds.RangedUnmapped
 pub type Problem = problem.Problem
 
 // The value of a Fraction, for claims.

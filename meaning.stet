@@ -418,6 +418,25 @@ spec fn has_base(source: Text, base: Tally) -> Bool {
 
 // ### Ranges
 
+spec type Side = low | high
+
+// The end of a range, or 0 if there's none.
+spec fn end_of(range: Range?, side: Side) -> Rational {
+  known = range else return zero()
+  if side is :low { known.low.exact() } else { known.high.exact() }
+}
+
+spec fn Range.holds(self, value: Rational) -> Bool {
+  @low.exact().is_at_most(value) and value.is_at_most(@high.exact())
+}
+
+// A negative amount brings the least when its share is the most.
+spec fn Side.for_share_of(self, amount: Rational) -> Side {
+  if (self is :low) != amount.is_negative() { :low } else { :high }
+}
+
+spec fn Ranges.at(self, place: Place) -> Range? { @by_place.get(place) }
+
 spec fn has_zero_share(row: Tally) -> Bool {
   opaque
   any _, share in row.amounts { share.value.exact() == zero() }
@@ -569,6 +588,15 @@ spec fn Crosswalk.has_ranges(self, ranges: Ranges, given: Tally, factor: Fractio
 }
 
 // ### Regions
+
+spec fn places_of(names: [Text]) -> [Place] {
+  claim if sums.is_distinct(names) { sums.is_distinct(result) }
+  claim every place: Place {
+    result.has(place) == (place is :category(name) and names.has(name))
+  }
+
+  names.map(name => Place.category(name))
+}
 
 spec fn Crosswalk.has_region(self, given: Figures, names: [Text], factor: Fraction?) -> Bool {
   given.scheme == @from and is_factor(factor) and every name in names { @has_target(name) }

@@ -2,15 +2,6 @@
 
 part of crosswalk
 
-spec fn places_of(names: [Text]) -> [Place] {
-  claim if sums.is_distinct(names) { sums.is_distinct(result) }
-  claim every place: Place {
-    result.has(place) == (place is :category(name) and names.has(name))
-  }
-
-  names.map(name => Place.category(name))
-}
-
 proof fn sides_add_up(
   walk: Crosswalk,
   all: Groups,
