@@ -19,9 +19,9 @@ import ./figures
 import ./fraction
 import ./piles { Piles }
 import ./problem { check_scheme }
-import ./rational { one, zero }
+import ./proofs/rational { one, zero }
 import ./rounding
-import ./sums { sum_over }
+import ./proofs/sums { sum_over }
 import ./tally { Amount, Place, Tally }
 
 pub type Fraction = fraction.Fraction

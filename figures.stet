@@ -4,9 +4,9 @@ part proofs/listing
 
 import ./fraction { Fraction }
 import ./problem { Problem, check_scheme }
-import ./rational { Rational, ratio, zero }
+import ./proofs/rational { Rational, ratio, zero }
 import ./rounding
-import ./sums { sum_over }
+import ./proofs/sums { sum_over }
 import ./tally { Amount, Place, Tally }
 
 pub data Figure {

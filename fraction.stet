@@ -1,13 +1,13 @@
 // Exact fractions of any size. Denominators multiply along a chain of crosswalks, so a few
 // revisions would overflow a fixed width.
 
-part leading, subtotal
-part proofs/subtotal
+part leading, adding
+part proofs/adding
 
 import big { Integer }
 import decimal
-import ./rational { Rational, ratio }
-import ./sums { sum_over }
+import ./proofs/rational { Rational, ratio }
+import ./proofs/sums { sum_over }
 
 // It's kept in lowest terms, so `==` compares values.
 pub type Fraction { pub readonly numerator: Integer, pub readonly denominator: Integer }

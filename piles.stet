@@ -2,8 +2,8 @@
 // would be slow, so all but the first wait there for `Fraction.sum`.
 
 import ./fraction { Fraction }
-import ./rational { Rational, zero }
-import ./sums { sum_over }
+import ./proofs/rational { Rational, zero }
+import ./proofs/sums { sum_over }
 import ./tally { Amount, Place, Tally }
 
 pub type Piles { first: Tally, later: Map<Place, Pile> }

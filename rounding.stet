@@ -1,7 +1,7 @@
 // Rounding by largest remainders, which keeps the total.
 
 import ./fraction { Fraction }
-import ./rational { Rational }
+import ./proofs/rational { Rational }
 import ./tally { Amount, Place, Tally }
 
 // What rounding down took off the amount at a place.

@@ -4,8 +4,8 @@
 // split.
 
 import ./fraction { Fraction }
-import ./rational { Rational, one, zero }
-import ./sums { sum_over }
+import ./proofs/rational { Rational, one, zero }
+import ./proofs/sums { sum_over }
 
 pub type Place =
   | category(Text)                          // A category of the current scheme.
