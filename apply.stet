@@ -129,6 +129,6 @@ fn Crosswalk.is_covered(self, target: Text, given: Figures) -> Bool {
   proved require @reaches(target)
   claim result == not @lacks_part_of(target, given)
 
-  not @enlarged.has(target)
+  not @gained_ground.has(target)
     and @sources_by_target[target].all(source => given.has_whole_figure(source))
 }

@@ -8,13 +8,15 @@ pub fn Crosswalk.chain(self, next: Crosswalk) -> Crosswalk fails Problem {
   claim fails == (next.from != @to)
   claim if succeeds { result.is_chain_of(self, next) }
   claim if succeeds {
-    every name: Text { result.enlarged.has(name) == gains_ground(self, next, name) }
+    every name: Text {
+      result.gained_ground.has(name) == gains_ground(self, next, name)
+    }
   }
 
   check_scheme(@to, next.from)
   var rows = Map<Text, Tally>()
   for source, _ in @rows { rows[source] = @chained_row(next, source) }
-  Crosswalk.of_rows(@from, next.to, rows, @enlarged_through(next))
+  Crosswalk.of_rows(@from, next.to, rows, @ground_gained_through(next))
 }
 
 fn Crosswalk.chained_row(self, next: Crosswalk, source: Str) -> Tally {
@@ -80,25 +82,28 @@ fn Arrivals.add(edit self, end: Place, is_rejoined: Bool) {
   if is_rejoined or not is_first { @rejoined.add(end) }
 }
 
-// A category that first appears midway, such as annexed land, enlarges all that it goes on to.
-fn Crosswalk.enlarged_through(self, next: Crosswalk) -> Set<Text> {
+// A category that first appears midway, such as annexed land, is gained by all that it goes on to.
+fn Crosswalk.ground_gained_through(self, next: Crosswalk) -> Set<Text> {
   claim every name: Text { result.has(name) == gains_ground(self, next, name) }
 
-  covered = @reached().difference(@enlarged)
-  var enlarged = copy next.enlarged
+  covered = @reached().difference(@gained_ground)
+  var gained_ground = copy next.gained_ground
   for middle, row in next.rows {
-    invariant every name in enlarged { gains_ground(self, next, name) }
-    invariant every name in next.enlarged { enlarged.has(name) }
+    invariant every name in gained_ground { gains_ground(self, next, name) }
+    invariant every name in next.gained_ground { gained_ground.has(name) }
     invariant every each, done in next.rows {
       every name: Text {
-        _rest.has(each) or covered.has(each) or not done.has(:category(name)) or enlarged.has(name)
+        _rest.has(each)
+          or covered.has(each)
+          or not done.has(:category(name))
+          or gained_ground.has(name)
       }
     }
 
-    if not covered.has(middle) { enlarged.extend(row.categories()) }
+    if not covered.has(middle) { gained_ground.extend(row.categories()) }
   }
 
-  enlarged
+  gained_ground
 }
 
 // Mixes crosswalks between the same two schemes, such as one by population and one by area. The
@@ -109,13 +114,15 @@ pub fn Crosswalk.blend(parts: [(Crosswalk, Fraction)]) -> Crosswalk fails Proble
   claim if succeeds { result.is_blend_of(parts) }
 
   check_blend(parts)
-  var rows = Map<Text, Tally>(), enlarged = Set<Text>()
+  var rows = Map<Text, Tally>(), gained_ground = Set<Text>()
   for at, (walk, weight) in parts {
     invariant every name: Text { rows.has(name) == is_source_in(parts[..at], name) }
-    invariant every name: Text { enlarged.has(name) == is_enlarged_in(parts[..at], name) }
+    invariant every name: Text {
+      gained_ground.has(name) == gained_ground_in(parts[..at], name)
+    }
 
     if weight.is_zero() { continue }
-    enlarged.add_all(walk.enlarged)
+    gained_ground.add_all(walk.gained_ground)
     for source, _ in walk.rows {
       invariant every name: Text {
         rows.has(name)
@@ -130,7 +137,7 @@ pub fn Crosswalk.blend(parts: [(Crosswalk, Fraction)]) -> Crosswalk fails Proble
     }
   }
 
-  Crosswalk.of_rows(parts[0].0.from, parts[0].0.to, rows, enlarged)
+  Crosswalk.of_rows(parts[0].0.from, parts[0].0.to, rows, gained_ground)
 }
 
 fn check_blend(parts: [(Crosswalk, Fraction)]) {

@@ -39,7 +39,9 @@ pub type Crosswalk {
   pub readonly from: Text,
   pub readonly to: Text,
   rows: Map<Text, Tally>,  // Where one unit of each old category ends up.
-  enlarged: Set<Text>,     // New categories that hold something which the old scheme doesn't cover.
+
+  // The new categories that gained ground: they hold something that the old scheme doesn't cover.
+  gained_ground: Set<Text>,
 
   // The old categories that lead to each new one. Without it, restating even one figure would take
   // a search of every row, to see what's missing.
@@ -58,13 +60,13 @@ fn Crosswalk.of_rows(
   from: Str,
   to: Str,
   take rows: Map<Text, Tally>,
-  take enlarged: Set<Text>,
+  take gained_ground: Set<Text>,
 ) -> Crosswalk {
   proved require every _, row in rows { row.sum() == one() and row.has_no_negative() }
 
   sources_by_target = sources_by_target_in(rows)
   with_zero_share = sources_with_zero_share(rows)
-  Crosswalk { from, to, rows, enlarged, sources_by_target, with_zero_share }
+  Crosswalk { from, to, rows, gained_ground, sources_by_target, with_zero_share }
 }
 
 // The old categories that the crosswalk knows, sorted.
@@ -80,7 +82,7 @@ pub fn Crosswalk.targets(self) -> List<Text> {
   claim sums.is_distinct(result) and result.is_sorted()
   claim every name: Text { result.has(name) == @has_target(name) }
 
-  @reached().union(@enlarged).keys().sorted()
+  @reached().union(@gained_ground).keys().sorted()
 }
 
 // The new categories that some old one is linked to.

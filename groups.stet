@@ -79,7 +79,7 @@ fn Crosswalk.is_complete(self, group: Group) -> Bool {
   claim result == @covers_same_ground(group)
 
   not group.sources.any(source => @loses_part_of(source))
-    and not group.targets.any(target => @enlarged.has(target))
+    and not group.targets.any(target => @gained_ground.has(target))
 }
 
 fn Crosswalk.linked_groups(self) -> List<Group> {

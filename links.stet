@@ -32,7 +32,7 @@ pub fn Crosswalk.new(from: Str, to: Str, links: [Link]) -> Crosswalk fails Probl
     proof makes_given_row(links, from, source, weights, rows[source])
   }
 
-  Crosswalk.of_rows(from, to, rows, enlarged: Set())
+  Crosswalk.of_rows(from, to, rows, gained_ground: Set())
 }
 
 // Like `new`, but scales each old category's weights so that they add up to 1. Use it when they're
@@ -54,7 +54,7 @@ pub fn Crosswalk.normalized(from: Str, to: Str, links: [Link]) -> Crosswalk fail
     proof makes_scaled_row(links, from, source, weights, rows[source])
   }
 
-  Crosswalk.of_rows(from, to, rows, enlarged: Set())
+  Crosswalk.of_rows(from, to, rows, gained_ground: Set())
 }
 
 fn weights_by_source(links: [Link]) -> Map<Text, Tally> {

@@ -113,7 +113,9 @@ spec fn has_share(rows: Map<Text, Tally>, source: Text, target: Text) -> Bool {
   rows.get(source) is some(row) and row.has(:category(target))
 }
 
-spec fn Crosswalk.has_target(self, name: Text) -> Bool { @reaches(name) or @enlarged.has(name) }
+spec fn Crosswalk.has_target(self, name: Text) -> Bool {
+  @reaches(name) or @gained_ground.has(name)
+}
 
 spec fn Crosswalk.loses(self, source: Str) -> Bool {
   row = @rows.get(source) else return true
@@ -122,14 +124,14 @@ spec fn Crosswalk.loses(self, source: Str) -> Bool {
 
 // Whether a category at the end of a chain holds something that the first scheme doesn't cover.
 spec fn gains_ground(first: Crosswalk, next: Crosswalk, target: Text) -> Bool {
-  next.enlarged.has(target) or any middle, row in next.rows {
-    row.has(:category(target)) and (first.enlarged.has(middle) or not first.reaches(middle))
+  next.gained_ground.has(target) or any middle, row in next.rows {
+    row.has(:category(target)) and (first.gained_ground.has(middle) or not first.reaches(middle))
   }
 }
 
 // Whether the given figures leave out any of a new category.
 spec fn Crosswalk.lacks_part_of(self, target: Text, given: Figures) -> Bool {
-  @enlarged.has(target)
+  @gained_ground.has(target)
     or any source, row in @rows { row.has(:category(target)) and not given.is_whole(source) }
 }
 
@@ -169,7 +171,7 @@ spec fn has_sources_of(links: [Link], rows: Map<Text, Tally>) -> Bool {
 }
 
 spec fn Crosswalk.is_made_of(self, from: Str, to: Str, links: [Link]) -> Bool {
-  @from == from and @to == to and has_sources_of(links, @rows) and @enlarged.size == 0
+  @from == from and @to == to and has_sources_of(links, @rows) and @gained_ground.size == 0
 }
 
 // The row has the weight of each of the source's links, and what they leave of 1 is unmapped.
@@ -224,7 +226,7 @@ spec fn has_no_negative_weight(parts: [(Crosswalk, Fraction)]) -> Bool {
 spec fn Crosswalk.is_blend_of(self, parts: [(Crosswalk, Fraction)]) -> Bool {
   (every (walk, _) in parts { walk.from == @from and walk.to == @to })
     and (every name: Text { @rows.has(name) == is_source_in(parts, name) })
-    and (every name: Text { @enlarged.has(name) == is_enlarged_in(parts, name) })
+    and (every name: Text { @gained_ground.has(name) == gained_ground_in(parts, name) })
     and every source, row in @rows { is_blended_row(parts, :category(source), row) }
 }
 
@@ -232,8 +234,8 @@ spec fn is_source_in(parts: [(Crosswalk, Fraction)], name: Text) -> Bool {
   any (walk, weight) in parts { weight.exact() != zero() and walk.rows.has(name) }
 }
 
-spec fn is_enlarged_in(parts: [(Crosswalk, Fraction)], name: Text) -> Bool {
-  any (walk, weight) in parts { weight.exact() != zero() and walk.enlarged.has(name) }
+spec fn gained_ground_in(parts: [(Crosswalk, Fraction)], name: Text) -> Bool {
+  any (walk, weight) in parts { weight.exact() != zero() and walk.gained_ground.has(name) }
 }
 
 spec fn is_blended_row(parts: [(Crosswalk, Fraction)], start: Place, row: Tally) -> Bool {
@@ -265,7 +267,7 @@ spec fn Crosswalk.has_groups(self, groups: Groups) -> Bool {
 
 spec fn Crosswalk.covers_same_ground(self, group: Group) -> Bool {
   (every source in group.sources { not @loses(source) })
-    and every target in group.targets { not @enlarged.has(target) }
+    and every target in group.targets { not @gained_ground.has(target) }
 }
 
 // Each category is in exactly one group, no link leaves a group, and no group can be cut in two.
@@ -358,7 +360,7 @@ spec fn Crosswalk.is_reverse_of(self, walk: Crosswalk, base: Tally) -> Bool {
     and @to == walk.from
     and (every name: Text { @rows.has(name) == walk.has_target(name) })
     and (every name: Text {
-      @enlarged.has(name) == (walk.rows.has(name) and walk.loses(name))
+      @gained_ground.has(name) == (walk.rows.has(name) and walk.loses(name))
     })
     and every target, row in @rows { walk.is_reversed_row(target, base, row) }
 }
@@ -367,7 +369,7 @@ spec fn Crosswalk.is_reverse_of(self, walk: Crosswalk, base: Tally) -> Bool {
 spec fn Crosswalk.is_reversed_row(self, target: Text, base: Tally, row: Tally) -> Bool {
   opaque
   total = @restated(base, :category(target))
-  has_rest = @enlarged.has(target) or (@is_merged(target) and total == zero())
+  has_rest = @gained_ground.has(target) or (@is_merged(target) and total == zero())
   @goes_back(target, row, has_rest)
     and (every end: Place { not row.is_marked(end) })
     and every source: Text {
@@ -675,10 +677,11 @@ spec fn is_sliver_limit(limit: Rational) -> Bool {
 
 // Whether some link into a new category is at or above the limit.
 spec fn Crosswalk.is_anchored(self, target: Text, limit: Rational) -> Bool {
-  any _, row in @rows { has_share_of(row, target, limit) }
+  any _, row in @rows { meets_limit(row, target, limit) }
 }
 
-spec fn has_share_of(row: Tally, target: Text, limit: Rational) -> Bool {
+// Whether the row has a link to `target`, with a share at or above the limit.
+spec fn meets_limit(row: Tally, target: Text, limit: Rational) -> Bool {
   row.has(:category(target)) and not row.at(:category(target)).is_below(limit)
 }
 
@@ -707,7 +710,7 @@ spec fn total_where(row: Tally, is_counted: fn(Place) -> Bool) -> Rational {
 spec fn Crosswalk.is_without_slivers_of(self, walk: Crosswalk, limit: Rational) -> Bool {
   @from == walk.from
     and @to == walk.to
-    and (every name: Text { @enlarged.has(name) == walk.enlarged.has(name) })
+    and (every name: Text { @gained_ground.has(name) == walk.gained_ground.has(name) })
     and (every name: Text { @rows.has(name) == walk.rows.has(name) })
     and every source, row in walk.rows { walk.is_trimmed_row(row, limit, @rows[source]) }
 }

@@ -53,7 +53,7 @@ pub fn Crosswalk.region(self, given: Figures, names: [Text], factor: Fraction? =
   Region {
     value: Fraction.sum(amounts),
     is_estimated: parts.any(part => @brings_estimate(part.source, given)),
-    is_partial: names.any(name => @enlarged.has(name))
+    is_partial: names.any(name => @gained_ground.has(name))
       or parts.any(part => not given.has_whole_figure(part.source)),
     range: Range.sum(pieces),
     parts,
@@ -64,7 +64,7 @@ fn Crosswalk.knows_target(self, name: Text) -> Bool {
   claim result == @has_target(name)
 
   proof listed_targets_are_reached(self)
-  @sources_by_target.has(name) or @enlarged.has(name)
+  @sources_by_target.has(name) or @gained_ground.has(name)
 }
 
 fn Crosswalk.parts_of(self, given: Figures, names: [Text], factor: Fraction?) -> List<RegionPart> {

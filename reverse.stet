@@ -28,8 +28,8 @@ pub fn Crosswalk.reversed(self, base: Figures) -> Crosswalk fails Problem {
     rows[target] = @reversed_row(target, links, base)
   }
 
-  enlarged = Set.of(@rows.keys().filter(source => @loses_part_of(source)))
-  Crosswalk.of_rows(@to, @from, rows, enlarged)
+  gained_ground = Set.of(@rows.keys().filter(source => @loses_part_of(source)))
+  Crosswalk.of_rows(@to, @from, rows, gained_ground)
 }
 
 fn Crosswalk.reversed_row(self, target: Text, links: [Link], base: Figures) -> Tally {
@@ -43,13 +43,13 @@ fn Crosswalk.reversed_row(self, target: Text, links: [Link], base: Figures) -> T
   spec inside = origins
 
   // The base says nothing of the part from outside the old scheme, so it's assumed to be 0.
-  if @enlarged.has(target) {
+  if @gained_ground.has(target) {
     proof rational.identities(origins.sum())
     origins.add(:unmapped(@to, target), Amount { value: Fraction(0) })
   }
 
   proof origins_by_source(self, target, links, base.tally, inside)
-  prove @are_origins_of(target, base.tally, origins, @enlarged.has(target))
+  prove @are_origins_of(target, base.tally, origins, @gained_ground.has(target))
   row = normalized_row(origins, @to, target)
   proof makes_reversed_row(self, target, base.tally, origins, row)
   row
@@ -67,9 +67,9 @@ fn Crosswalk.links_by_target(self) -> Map<Text, List<Link>> {
     filtered_links(self, all, each, links)
   }
 
-  for target in @enlarged {
+  for target in @gained_ground {
     invariant every name: Text {
-      by_target.has(name) == (@reaches(name) or (@enlarged.has(name) and not _rest.has(name)))
+      by_target.has(name) == (@reaches(name) or (@gained_ground.has(name) and not _rest.has(name)))
     }
 
     invariant every each, links in by_target { @are_links_into(each, links) }

@@ -24,7 +24,7 @@ pub fn Crosswalk.without_slivers(self, limit: Fraction) -> Crosswalk fails Probl
     rows[source] = @trimmed_row(row, limit, anchored)
   }
 
-  Crosswalk.of_rows(@from, @to, rows, @enlarged)
+  Crosswalk.of_rows(@from, @to, rows, @gained_ground)
 }
 
 // The new categories that have a link at or above the limit. Only a link into one can be a sliver.
@@ -35,18 +35,18 @@ fn Crosswalk.anchored_targets(self, limit: Fraction) -> Set<Text> {
   for _, row in @rows {
     invariant every name: Text {
       anchored.has(name) == any each, done in @rows {
-        not _rest.has(each) and has_share_of(done, name, limit.exact())
+        not _rest.has(each) and meets_limit(done, name, limit.exact())
       }
     }
 
-    anchored.extend(targets_with_share(row, limit))
+    anchored.extend(targets_meeting_limit(row, limit))
   }
 
   anchored
 }
 
-fn targets_with_share(row: Tally, limit: Fraction) -> List<Text> {
-  claim every name: Text { result.has(name) == has_share_of(row, name, limit.exact()) }
+fn targets_meeting_limit(row: Tally, limit: Fraction) -> List<Text> {
+  claim every name: Text { result.has(name) == meets_limit(row, name, limit.exact()) }
 
   row.amounts.filter_map((place, share) => {
     if place is :category(target) and share.value.compare(limit) >= 0 { some(target) } else { none }
@@ -59,48 +59,48 @@ fn Crosswalk.trimmed_row(self, row: Tally, limit: Fraction, anchored: Set<Text>)
   claim result.sum() == row.sum() and result.has_no_negative()
   claim @is_trimmed_row(row, limit.exact(), result)
 
-  sorted = sorted_row(row, limit, anchored)
-  proof sorted_totals(self, row, limit.exact(), anchored, sorted)
+  sifted = sifted_row(row, limit, anchored)
+  proof sifted_totals(self, row, limit.exact(), anchored, sifted)
 
   // Adding up the links would be slow in a long chained row, where each has its own denominator.
-  dropped = sorted.slivers.total()
-  kept = Fraction(1).sub(sorted.unmapped.total().add(dropped))
-  proof links_are_the_rest(sorted, kept.exact())
+  dropped = sifted.slivers.total()
+  kept = Fraction(1).sub(sifted.unmapped.total().add(dropped))
+  proof links_are_the_rest(sifted, kept.exact())
   scale = growth(kept, dropped) else return row
-  var trimmed = copy sorted.unmapped
-  trimmed.spread(scale, sorted.links)
-  proof makes_trimmed_row(self, row, limit.exact(), anchored, sorted, scale.exact(), trimmed)
+  var trimmed = copy sifted.unmapped
+  trimmed.spread(scale, sifted.links)
+  proof makes_trimmed_row(self, row, limit.exact(), anchored, sifted, scale.exact(), trimmed)
   trimmed
 }
 
 // A row's slivers, its other links, and what isn't a link.
-data SortedRow { slivers: Tally, links: Tally, unmapped: Tally }
+data SiftedRow { slivers: Tally, links: Tally, unmapped: Tally }
 
-fn sorted_row(row: Tally, limit: Fraction, anchored: Set<Text>) -> SortedRow {
+fn sifted_row(row: Tally, limit: Fraction, anchored: Set<Text>) -> SiftedRow {
   claim result.is_of(row, limit.exact(), anchored)
 
-  var sorted = SortedRow { slivers: Tally(), links: Tally(), unmapped: Tally() }
+  var sifted = SiftedRow { slivers: Tally(), links: Tally(), unmapped: Tally() }
   proof rational.identities(zero())
   spec var done = 0
   for place, share in row.amounts {
     invariant 0 <= done and done + _rest.size() == row.amounts.size
-    invariant sorted.sum() == sum_over(row.amounts.keys()[..done], each => row.at(each))
+    invariant sifted.sum() == sum_over(row.amounts.keys()[..done], each => row.at(each))
     invariant every each: Place {
-      sorted.holds(each, row, not _rest.has(each), limit.exact(), anchored)
+      sifted.holds(each, row, not _rest.has(each), limit.exact(), anchored)
     }
 
-    proof one_more_share(sorted, share.value.exact())
+    proof one_more_share(sifted, share.value.exact())
     match place {
       :category(target) if share.value.compare(limit) < 0 and anchored.has(target) =>
-        sorted.slivers.add(place, share)
-      :category(_) => sorted.links.add(place, share)
-      else => sorted.unmapped.add(place, share)
+        sifted.slivers.add(place, share)
+      :category(_) => sifted.links.add(place, share)
+      else => sifted.unmapped.add(place, share)
     }
 
     spec done += 1
   }
 
-  sorted
+  sifted
 }
 
 // What links that come to `kept` are multiplied by, to take in `dropped` as well. Returns none if

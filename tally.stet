@@ -272,9 +272,13 @@ proof fn divided_by_sum(whole: Tally, scale: Rational, shares: Tally) {
   }
 }
 
-pub proof fn sum_of_zero(whole: Tally) {
-  require whole.has_no_negative(), whole.sum() == zero()
-  claim every place: Place { whole.at(place) == zero() }
+pub proof fn sum_is_zero(part: Tally) {
+  require part.has_no_negative()
+  claim not part.sum().is_negative()
+  claim (part.sum() == zero()) == every end: Place { part.at(end) == zero() }
 
-  sums.none_negative(whole.amounts.keys(), place => whole.at(place))
+  sums.none_negative(part.amounts.keys(), end => part.at(end))
+  if every end: Place { part.at(end) == zero() } {
+    sums.all_zero(part.amounts.keys(), end => part.at(end))
+  }
 }

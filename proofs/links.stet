@@ -61,5 +61,5 @@ proof fn makes_scaled_row(links: [Link], from: Str, source: Text, weights: Tally
   require weights.has_no_negative()
   claim is_scaled_row(links, from, source, row)
 
-  if weights.sum() == zero() { tally.sum_of_zero(weights) }
+  if weights.sum() == zero() { tally.sum_is_zero(weights) }
 }

@@ -57,7 +57,7 @@ proof fn gaps_agree(
   target: Text,
 ) {
   require chained.is_chain_of(first, next),
-    chained.enlarged.has(target) == gains_ground(first, next, target)
+    chained.gained_ground.has(target) == gains_ground(first, next, target)
   require first.restates(given.tally, midway.tally), first.marks_partial(given, midway)
   claim chained.lacks_part_of(target, given) == next.lacks_part_of(target, midway)
 

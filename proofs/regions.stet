@@ -206,7 +206,7 @@ proof fn parts_have_marks(
     }
 
   claim (any name in names { walk.lacks_part_of(name, given) })
-    == ((any name in names { walk.enlarged.has(name) })
+    == ((any name in names { walk.gained_ground.has(name) })
       or any part in parts { not given.is_whole(part.source) })
 
   parts_are_starts(walk, parts, given.tally, inside, factor)

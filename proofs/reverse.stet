@@ -131,13 +131,13 @@ proof fn makes_reversed_row(
   origins: Tally,
   row: Tally,
 ) {
-  require walk.are_origins_of(target, base, origins, walk.enlarged.has(target))
+  require walk.are_origins_of(target, base, origins, walk.gained_ground.has(target))
   require origins.has_no_negative(), is_normalized(origins, :unmapped(walk.to, target), row)
   require walk.has_target(target)
   claim walk.is_reversed_row(target, base, row)
 
   if origins.sum() == zero() {
-    tally.sum_of_zero(origins)
+    tally.sum_is_zero(origins)
   } else {
     prove every end: Place { row.at(end).mul(one()) == row.at(end) } by {
       rational.identities(row.at(end))

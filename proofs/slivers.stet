@@ -2,14 +2,14 @@
 
 part of crosswalk
 
-spec fn SortedRow.sum(self) -> Rational { @unmapped.sum().add(@links.sum().add(@slivers.sum())) }
+spec fn SiftedRow.sum(self) -> Rational { @unmapped.sum().add(@links.sum().add(@slivers.sum())) }
 
-spec fn SortedRow.is_of(self, row: Tally, limit: Rational, anchored: Set<Text>) -> Bool {
+spec fn SiftedRow.is_of(self, row: Tally, limit: Rational, anchored: Set<Text>) -> Bool {
   @sum() == row.sum() and every end: Place { @holds(end, row, true, limit, anchored) }
 }
 
 // Once it's done, the row's share at `end` is in the one tally where it belongs.
-spec fn SortedRow.holds(
+spec fn SiftedRow.holds(
   self,
   end: Place,
   row: Tally,
@@ -33,12 +33,12 @@ spec fn is_growth(scale: Rational, kept: Rational, dropped: Rational) -> Bool {
     and if dropped == zero() { scale == one() } else { kept != zero() }
 }
 
-proof fn one_more_share(sorted: SortedRow, share: Rational) {
-  (slivers, links, unmapped) = (sorted.slivers.sum(), sorted.links.sum(), sorted.unmapped.sum())
+proof fn one_more_share(sifted: SiftedRow, share: Rational) {
+  (slivers, links, unmapped) = (sifted.slivers.sum(), sifted.links.sum(), sifted.unmapped.sum())
 
-  claim unmapped.add(links.add(slivers.add(share))) == sorted.sum().add(share)
-  claim unmapped.add(links.add(share).add(slivers)) == sorted.sum().add(share)
-  claim unmapped.add(share).add(links.add(slivers)) == sorted.sum().add(share)
+  claim unmapped.add(links.add(slivers.add(share))) == sifted.sum().add(share)
+  claim unmapped.add(links.add(share).add(slivers)) == sifted.sum().add(share)
+  claim unmapped.add(share).add(links.add(slivers)) == sifted.sum().add(share)
   claim zero().add(share) == share
 
   rational.identities(share)
@@ -47,27 +47,16 @@ proof fn one_more_share(sorted: SortedRow, share: Rational) {
   rational.add_is_associative(unmapped, share, links.add(slivers))
 }
 
-proof fn links_are_the_rest(sorted: SortedRow, rest: Rational) {
-  (slivers, links, unmapped) = (sorted.slivers.sum(), sorted.links.sum(), sorted.unmapped.sum())
+proof fn links_are_the_rest(sifted: SiftedRow, rest: Rational) {
+  (slivers, links, unmapped) = (sifted.slivers.sum(), sifted.links.sum(), sifted.unmapped.sum())
 
-  require sorted.sum() == one(), unmapped.add(slivers).add(rest) == one()
+  require sifted.sum() == one(), unmapped.add(slivers).add(rest) == one()
 
   claim rest == links
 
   rational.add_is_associative(unmapped, slivers, links)
   rational.only_rest(unmapped.add(slivers), links)
   rational.only_rest(unmapped.add(slivers), rest)
-}
-
-proof fn sum_is_zero(part: Tally) {
-  require part.has_no_negative()
-  claim not part.sum().is_negative()
-  claim (part.sum() == zero()) == every end: Place { part.at(end) == zero() }
-
-  sums.none_negative(part.amounts.keys(), end => part.at(end))
-  if every end: Place { part.at(end) == zero() } {
-    sums.all_zero(part.amounts.keys(), end => part.at(end))
-  }
 }
 
 proof fn part_adds_up(part: Tally, row: Tally, is_counted: fn(Place) -> Bool) {
@@ -85,26 +74,26 @@ proof fn part_adds_up(part: Tally, row: Tally, is_counted: fn(Place) -> Bool) {
   )
 }
 
-proof fn sorted_totals(
+proof fn sifted_totals(
   walk: Crosswalk,
   row: Tally,
   limit: Rational,
   anchored: Set<Text>,
-  sorted: SortedRow,
+  sifted: SiftedRow,
 ) {
-  require row.has_no_negative(), sorted.is_of(row, limit, anchored)
+  require row.has_no_negative(), sifted.is_of(row, limit, anchored)
   require every name: Text { anchored.has(name) == walk.is_anchored(name, limit) }
-  claim walk.is_mostly_slivers(row, limit) == sorted.links.sum().is_below(sorted.slivers.sum())
-  claim not sorted.slivers.sum().is_negative()
+  claim walk.is_mostly_slivers(row, limit) == sifted.links.sum().is_below(sifted.slivers.sum())
+  claim not sifted.slivers.sum().is_negative()
   claim if walk.is_mostly_slivers(row, limit) { walk.is_trimmed_row(row, limit, row) }
-  claim sorted.slivers.has_no_negative()
-    and sorted.links.has_no_negative()
-    and sorted.unmapped.has_no_negative()
+  claim sifted.slivers.has_no_negative()
+    and sifted.links.has_no_negative()
+    and sifted.unmapped.has_no_negative()
 
-  sum_is_zero(sorted.slivers)
-  part_adds_up(sorted.slivers, row, end => walk.is_sliver(row, end, limit))
+  tally.sum_is_zero(sifted.slivers)
+  part_adds_up(sifted.slivers, row, end => walk.is_sliver(row, end, limit))
   part_adds_up(
-    sorted.links,
+    sifted.links,
     row,
     end => end is :category(_) and not walk.is_sliver(row, end, limit),
   )
@@ -131,13 +120,13 @@ proof fn makes_trimmed_row(
   row: Tally,
   limit: Rational,
   anchored: Set<Text>,
-  sorted: SortedRow,
+  sifted: SiftedRow,
   scale: Rational,
   trimmed: Tally,
 ) {
-  (slivers, links, unmapped) = (sorted.slivers, sorted.links, sorted.unmapped)
+  (slivers, links, unmapped) = (sifted.slivers, sifted.links, sifted.unmapped)
 
-  require row.has_no_negative(), sorted.is_of(row, limit, anchored)
+  require row.has_no_negative(), sifted.is_of(row, limit, anchored)
   require every name: Text { anchored.has(name) == walk.is_anchored(name, limit) }
   require is_growth(scale, links.sum(), slivers.sum())
   require every end: Place {
@@ -148,9 +137,9 @@ proof fn makes_trimmed_row(
 
   claim not scale.is_negative() and walk.is_trimmed_row(row, limit, trimmed)
 
-  sorted_totals(walk, row, limit, anchored, sorted)
-  sum_is_zero(slivers)
-  sum_is_zero(links)
+  sifted_totals(walk, row, limit, anchored, sifted)
+  tally.sum_is_zero(slivers)
+  tally.sum_is_zero(links)
   growth_is_within_double(scale, links.sum(), slivers.sum())
   rational.identities(scale)
   prove every end: Place {
