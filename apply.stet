@@ -30,8 +30,9 @@ pub fn Crosswalk.shares(self, source: Str) -> Figures {
   claim result.scheme == @to and result.partial.size == 0
   claim @has_shares(:category(source), result.tally) and result.tally.has_no_negative()
 
-  var shares = Tally()
-  proof rational.identities(one())
+  var arrived = Piles()
+  @send(:category(source), Amount { value: Fraction(1) }, edit arrived)
+  shares = arrived.into_tally()
   prove every end: Place {
     weight = @weight(:category(source), end)
     zero().add(one().mul(weight)) == weight
@@ -39,12 +40,7 @@ pub fn Crosswalk.shares(self, source: Str) -> Figures {
     rational.identities(@weight(:category(source), end))
   }
 
-  if @rows.get(source) is some(row) {
-    shares.spread(Fraction(1), row, row.is_split())
-  } else {
-    shares.add(:unmapped(@from, source), Amount { value: Fraction(1) })
-  }
-
+  proof shares_make_one(self, :category(source), shares)
   Figures.of_tally(@to, shares, Set(), Fraction(1))
 }
 
@@ -85,8 +81,11 @@ fn Crosswalk.send(self, place: Place, amount: Amount, edit carried: Piles) {
   }
 
   proof rational.identities(amount.value.exact())
-  :category(source) = place else return carried.add(place, amount)
-  row = @rows.get(source) else return carried.add(:unmapped(@from, source), amount)
+  row = match @route(place) {
+    :whole_to(end) => return carried.add(end, amount)
+    :by_row(_, own) => own
+  }
+
   is_estimated = amount.is_estimated or row.is_split()
   for end, share in row.amounts {
     invariant every each: Place {

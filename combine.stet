@@ -63,8 +63,11 @@ fn Crosswalk.trace(self, place: Place, is_rejoined: Bool, edit arrivals: Arrival
     arrivals.follows(old arrivals, end, @leads(place, end), is_rejoined or @rejoins(place, end))
   }
 
-  :category(source) = place else return arrivals.add(place, is_rejoined)
-  row = @rows.get(source) else return arrivals.add(:unmapped(@from, source), is_rejoined)
+  row = match @route(place) {
+    :whole_to(end) => return arrivals.add(end, is_rejoined)
+    :by_row(_, own) => own
+  }
+
   for end, share in row.amounts {
     invariant every each: Place {
       is_done = row.has(each) and not _rest.has(each)
@@ -133,7 +136,7 @@ pub fn Crosswalk.blend(parts: [(Crosswalk, Fraction)]) -> Crosswalk fails Proble
         is_blended_row(parts, :category(each), row) and row.sum() == one() and row.has_no_negative()
       }
 
-      if not rows.has(source) { rows[source] = blended_row(parts, source) }
+      if not rows.has(source) { rows[source] = blended_row(parts, :category(source)) }
     }
   }
 
@@ -157,33 +160,32 @@ fn check_blend(parts: [(Crosswalk, Fraction)]) {
   if total.compare(Fraction(1)) != 0 { fail Problem.blend_weights_not_one(total) }
 }
 
-fn blended_row(parts: [(Crosswalk, Fraction)], source: Str) -> Tally {
+fn blended_row(parts: [(Crosswalk, Fraction)], start: Place) -> Tally {
   proved require has_no_negative_weight(parts)
   claim result.sum() == total_weight(parts) and result.has_no_negative()
-  claim is_blended_row(parts, :category(source), result)
+  claim is_blended_row(parts, start, result)
 
   var row = Tally()
   for at, (walk, weight) in parts {
     invariant row.sum() == total_weight(parts[..at])
-    invariant is_blended_row(parts[..at], :category(source), row)
+    invariant is_blended_row(parts[..at], start, row)
 
     proof rational.identities(row.sum())
     prove every end: Place {
-      row.at(end).add(zero().mul(walk.weight(:category(source), end))) == row.at(end)
+      row.at(end).add(zero().mul(walk.weight(start, end))) == row.at(end)
     } by {
       rational.identities(row.at(end))
-      rational.identities(walk.weight(:category(source), end))
+      rational.identities(walk.weight(start, end))
     }
 
-    if not weight.is_zero() { walk.add_shares(source, weight, edit row) }
+    if not weight.is_zero() { walk.add_shares(start, weight, edit row) }
   }
 
   row
 }
 
 // Like `send`, but it keeps each share's own mark, since it's adding to a row.
-fn Crosswalk.add_shares(self, source: Str, weight: Fraction, edit row: Tally) {
-  spec start = Place.category(source)
+fn Crosswalk.add_shares(self, start: Place, weight: Fraction, edit row: Tally) {
   claim row.sum() == (old row).sum().add(weight.exact())
   claim every end: Place {
     row.at(end) == (old row).at(end).add(weight.exact().mul(@weight(start, end)))
@@ -199,6 +201,8 @@ fn Crosswalk.add_shares(self, source: Str, weight: Fraction, edit row: Tally) {
   claim if (old row).has_no_negative() and not weight.is_negative() { row.has_no_negative() }
 
   proof rational.identities(weight.exact())
-  shares = @rows.get(source) else return row.add(:unmapped(@from, source), Amount { value: weight })
-  row.spread(weight, shares)
+  match @route(start) {
+    :whole_to(end) => row.add(end, Amount { value: weight })
+    :by_row(_, shares) => row.spread(weight, shares)
+  }
 }

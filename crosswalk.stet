@@ -69,6 +69,17 @@ fn Crosswalk.of_rows(
   Crosswalk { from, to, rows, gained_ground, sources_by_target, with_zero_share }
 }
 
+// An amount is either divided by the row of its category, or goes whole to one place.
+type Route = by_row(source: Str, row: read Tally) | whole_to(Place)
+
+// A category that has no row is unmapped under its own name. What's unmapped already stays where it
+// is, and so does a rounding difference.
+fn Crosswalk.route(self, start: Place) -> Route {
+  :category(source) = start else return :whole_to(start)
+  row = @rows.get(source) else return :whole_to(:unmapped(@from, source))
+  :by_row(source, row)
+}
+
 // The old categories that the crosswalk knows, sorted.
 pub fn Crosswalk.sources(self) -> List<Text> {
   claim sums.is_distinct(result) and result.is_sorted()

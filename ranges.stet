@@ -212,8 +212,11 @@ fn Crosswalk.send_ranges(
   }
 
   proof if @row_at(start) is none { goes_whole(self, start, factor) }
-  :category(source) = start else return add_whole(start, amount, edit pieces)
-  row = @rows.get(source) else return add_whole(:unmapped(@from, source), amount, edit pieces)
+  (source, row) = match @route(start) {
+    :whole_to(end) => return add_whole(end, amount, edit pieces)
+    :by_row(name, own) => (name, own)
+  }
+
   for end, share in row.amounts {
     invariant every each: Place {
       if row.has(each) and not _rest.has(each) {
@@ -253,7 +256,7 @@ fn add_piece(end: Place, take piece: Range?, edit pieces: Pieces) {
 // of it between them. Even a share of 1 isn't certain unless they're all of its places.
 fn Crosswalk.share_range(
   self,
-  source: Text,
+  source: Str,
   share: Fraction,
   is_all: Bool,
   factor: Fraction?,

@@ -160,8 +160,8 @@ pub fn Tally.total(self) -> Fraction {
 }
 
 // Divides `value` among the places of `row`, by the share that each has there. A piece is marked if
-// its share is, and all are if `is_estimated`.
-pub fn Tally.spread(edit self, value: Fraction, row: Tally, is_estimated: Bool = false) {
+// its share is.
+pub fn Tally.spread(edit self, value: Fraction, row: Tally) {
   spec whole = value.exact()
   claim @sum() == (old self).sum().add(whole.mul(row.sum()))
   claim every each: Place {
@@ -172,8 +172,7 @@ pub fn Tally.spread(edit self, value: Fraction, row: Tally, is_estimated: Bool =
 
   claim every each: Place { @has(each) == ((old self).has(each) or row.has(each)) }
   claim every each: Place {
-    @is_marked(each)
-      == ((old self).is_marked(each) or row.is_marked(each) or (row.has(each) and is_estimated))
+    @is_marked(each) == ((old self).is_marked(each) or row.is_marked(each))
   }
 
   claim every each: Place {
@@ -201,13 +200,11 @@ pub fn Tally.spread(edit self, value: Fraction, row: Tally, is_estimated: Bool =
       held = (old self).at(each)
       @at(each) == (if is_done { held.add(whole.mul(row.at(each))) } else { held })
         and @has(each) == ((old self).has(each) or is_done)
-        and @is_marked(each)
-          == ((old self).is_marked(each) or (is_done and (is_estimated or row.is_marked(each))))
+        and @is_marked(each) == ((old self).is_marked(each) or (is_done and row.is_marked(each)))
     }
 
     proof rational.one_more_part((old self).sum(), whole, shared, share.value.exact())
-    is_marked = is_estimated or share.is_estimated
-    @add(place, Amount { value: value.mul(share.value), is_estimated: is_marked })
+    @add(place, Amount { value: value.mul(share.value), is_estimated: share.is_estimated })
     spec done += 1
   }
 }

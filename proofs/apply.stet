@@ -65,3 +65,12 @@ proof fn restating_keeps_signs(walk: Crosswalk, given: Tally, carried: Tally) {
     sums.none_negative(given.amounts.keys(), start => given.at(start).mul(walk.weight(start, end)))
   }
 }
+
+proof fn shares_make_one(walk: Crosswalk, start: Place, shares: Tally) {
+  require walk.has_shares(start, shares)
+  claim shares.sum() == one() and shares.has_no_negative()
+
+  weights_are_split(walk, start)
+  sums.same_items(walk.ends(start), shares.amounts.keys(), end => walk.weight(start, end))
+  sums.same_terms(shares.amounts.keys(), end => walk.weight(start, end), end => shares.at(end))
+}
