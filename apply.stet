@@ -30,18 +30,28 @@ pub fn Crosswalk.shares(self, source: Str) -> Figures {
   claim result.scheme == @to and result.partial.size == 0
   claim @has_shares(:category(source), result.tally) and result.tally.has_no_negative()
 
-  var arrived = Piles()
-  @send(:category(source), Amount { value: Fraction(1) }, edit arrived)
-  shares = arrived.into_tally()
-  prove every end: Place {
-    weight = @weight(:category(source), end)
-    zero().add(one().mul(weight)) == weight
-  } by {
-    rational.identities(@weight(:category(source), end))
+  var shares = Tally()
+  match @route_of(source) {
+    :whole_to(end) => shares.add(end, Amount { value: Fraction(1) })
+    :by_row(_, row) => shares = as_amounts(row)
   }
 
   proof shares_make_one(self, :category(source), shares)
   Figures.of_tally(@to, shares, Set(), Fraction(1))
+}
+
+// A row's shares as a table shows them, where any split makes them all estimates.
+fn as_amounts(row: Tally) -> Tally {
+  claim every end: Place {
+    result.at(end) == row.at(end)
+      and result.has(end) == row.has(end)
+      and result.is_marked(end) == (row.has(end) and row.is_split())
+  }
+
+  is_estimated = row.is_split()
+  var amounts = Map<Place, Amount>()
+  for end, share in row.amounts { amounts[end] = Amount { value: share.value, is_estimated } }
+  Tally.of(amounts)
 }
 
 fn Crosswalk.carry(self, given: Tally) -> Tally {
@@ -49,40 +59,43 @@ fn Crosswalk.carry(self, given: Tally) -> Tally {
   claim @restates(given, result)
   claim if given.has_no_negative() { result.has_no_negative() }
 
-  var arrived = Piles()
-  starts = given.amounts.keys()
-  for at, start in starts {
-    invariant @piles_up(given, starts[..at], arrived)
+  var arrived = Piles<Amount>()
+  spec var done = 0
+  for start, amount in given.amounts {
+    invariant 0 <= done and done + _rest.size() == given.amounts.size
+    invariant @piles_up(given, given.amounts.keys()[..done], arrived)
 
-    @send(start, given.amounts[start], edit arrived)
+    @send(start, amount, edit arrived)
+    spec done += 1
   }
 
-  carried = arrived.into_tally()
+  carried = added_up(arrived)
   proof restating_keeps_total(self, given, carried)
   proof if given.has_no_negative() { restating_keeps_signs(self, given, carried) }
   carried
 }
 
-// Carries one amount across, and adds its pieces to `carried`.
-fn Crosswalk.send(self, place: Place, amount: Amount, edit carried: Piles) {
+// Carries one amount across, and adds its pieces to those that have arrived.
+fn Crosswalk.send(self, start: Place, amount: Amount, edit arrived: Piles<Amount>) {
   claim every end: Place {
-    carried.at(end) == (old carried).at(end).add(amount.value.exact().mul(@weight(place, end)))
+    piled_amount(arrived, end)
+      == piled_amount(old arrived, end).add(amount.value.exact().mul(@weight(start, end)))
   } by {
-    rational.identities((old carried).at(end))
+    rational.identities(piled_amount(old arrived, end))
   }
 
   claim every end: Place {
-    carried.has(end) == ((old carried).has(end) or @leads(place, end))
+    arrived.has(end) == ((old arrived).has(end) or @leads(start, end))
   }
 
   claim every end: Place {
-    is_marking = @leads(place, end) and (amount.is_estimated or @splits(place))
-    carried.is_marked(end) == ((old carried).is_marked(end) or is_marking)
+    is_marking = @leads(start, end) and (amount.is_estimated or @splits(start))
+    has_estimate(arrived, end) == (has_estimate(old arrived, end) or is_marking)
   }
 
   proof rational.identities(amount.value.exact())
-  row = match @route(place) {
-    :whole_to(end) => return carried.add(end, amount)
+  row = match @route(start) {
+    :whole_to(end) => return arrived.add(end, amount)
     :by_row(_, own) => own
   }
 
@@ -90,15 +103,28 @@ fn Crosswalk.send(self, place: Place, amount: Amount, edit carried: Piles) {
   for end, share in row.amounts {
     invariant every each: Place {
       is_done = row.has(each) and not _rest.has(each)
-      held = (old carried).at(each)
-      carried.at(each)
+      held = piled_amount(old arrived, each)
+      piled_amount(arrived, each)
           == (if is_done { held.add(amount.value.exact().mul(row.at(each))) } else { held })
-        and carried.has(each) == ((old carried).has(each) or is_done)
-        and carried.is_marked(each) == ((old carried).is_marked(each) or (is_done and is_estimated))
+        and arrived.has(each) == ((old arrived).has(each) or is_done)
+        and has_estimate(arrived, each)
+          == (has_estimate(old arrived, each) or (is_done and is_estimated))
     }
 
-    carried.add(end, Amount { value: amount.value.mul(share.value), is_estimated })
+    arrived.add(end, Amount { value: amount.value.mul(share.value), is_estimated })
   }
+}
+
+fn added_up(take arrived: Piles<Amount>) -> Tally {
+  claim every end: Place {
+    result.at(end) == piled_amount(old arrived, end)
+      and result.has(end) == (old arrived).has(end)
+      and result.is_marked(end) == has_estimate(old arrived, end)
+  } by {
+    sums.first_and_later((old arrived).at(end), piece => piece.value.exact())
+  }
+
+  Tally.of(arrived.into_totals())
 }
 
 fn Crosswalk.partial_results(self, given: Figures, carried: Tally) -> Set<Text> {

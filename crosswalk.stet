@@ -17,12 +17,13 @@ part proofs/ranges, proofs/regions, proofs/reverse, proofs/slivers, proofs/split
 import graph
 import ./figures
 import ./fraction
-import ./piles { Piles }
+import ./piles { Piece, Piles }
+import ./place { Place }
 import ./problem { check_scheme }
 import ./proofs/rational { one, zero }
 import ./rounding
 import ./proofs/sums { sum_over }
-import ./tally { Amount, Place, Tally }
+import ./tally { Amount, Tally }
 
 pub type Fraction = fraction.Fraction
 pub type Figures = figures.Figures
@@ -72,10 +73,13 @@ fn Crosswalk.of_rows(
 // An amount is either divided by the row of its category, or goes whole to one place.
 type Route = by_row(source: Str, row: read Tally) | whole_to(Place)
 
-// A category that has no row is unmapped under its own name. What's unmapped already stays where it
-// is, and so does a rounding difference.
+// What's unmapped already stays where it is, and so does a rounding difference.
 fn Crosswalk.route(self, start: Place) -> Route {
-  :category(source) = start else return :whole_to(start)
+  if start is :category(source) { @route_of(source) } else { :whole_to(start) }
+}
+
+// A category that has no row is unmapped under its own name.
+fn Crosswalk.route_of(self, source: Str) -> Route {
   row = @rows.get(source) else return :whole_to(:unmapped(@from, source))
   :by_row(source, row)
 }

@@ -3,11 +3,12 @@
 part proofs/listing
 
 import ./fraction { Fraction }
+import ./place { Place }
 import ./problem { Problem, check_scheme }
 import ./proofs/rational { Rational, ratio, zero }
 import ./rounding
 import ./proofs/sums { sum_over }
-import ./tally { Amount, Place, Tally }
+import ./tally { Amount, Tally }
 
 pub data Figure {
   category: Text,

@@ -1,88 +1,74 @@
-// Amounts on their way into a tally. Many may come to one place, and adding each as it arrives
-// would be slow, so all but the first wait there for `Fraction.sum`.
+// What has come to each place, and waits to be added up there. Many pieces may come to one place,
+// and adding each as it arrives would be slow.
 
-import ./fraction { Fraction }
-import ./proofs/rational { Rational, zero }
-import ./proofs/sums { sum_over }
-import ./tally { Amount, Place, Tally }
+import ./place { Place }
 
-pub type Piles { first: Tally, later: Map<Place, Pile> }
+// What can wait in a pile.
+pub trait Piece {
+  plus_all(self, others: [Self]) -> Self
 
-data Pile { values: List<Fraction> = [], is_estimated: Bool = false }
-
-pub spec fn Piles.at(self, place: Place) -> Rational {
-  @first.at(place).add(waiting_at(@later, place))
+  // What `plus_all` claims of its result.
+  spec is_sum_of(self, first: Self, others: [Self]) -> Bool
 }
 
-pub spec fn Piles.has(self, place: Place) -> Bool { @first.has(place) or @later.has(place) }
+// Most places get only one piece, which then needs no list.
+pub type Piles<T: Piece + Owned> { first: Map<Place, T>, later: Map<Place, List<T>> }
+  claim every place, _ in @later { @first.has(place) }
 
-pub spec fn Piles.is_marked(self, place: Place) -> Bool {
-  @first.is_marked(place) or is_marked_in(@later, place)
+// The pieces at a place, in the order that they came.
+pub spec fn Piles.at(self, place: Place) -> [T] {
+  first = @first.get(place) else return []
+  if @later.get(place) is some(later) { [first] + later } else { [first] }
 }
 
-spec fn waiting_at(later: Map<Place, Pile>, place: Place) -> Rational {
-  pile = later.get(place) else return zero()
-  sum_over(pile.values, value => value.exact())
+pub spec fn Piles.has(self, place: Place) -> Bool { @at(place).size > 0 }
+
+pub fn Piles.new() -> Piles<T> {
+  claim every place: Place { not result.has(place) }
+
+  Piles { first: Map(), later: Map() }
 }
 
-spec fn is_marked_in(later: Map<Place, Pile>, place: Place) -> Bool {
-  later.get(place) is some(pile) and pile.is_estimated
-}
-
-pub fn Piles.new() -> Piles {
-  claim every each: Place {
-    result.at(each) == zero() and not result.has(each) and not result.is_marked(each)
+pub fn Piles.add(edit self, place: Place, take piece: T) {
+  claim identical(@at(place), (old self).at(place) + [old piece])
+  claim every other: Place {
+    other == place or identical(@at(other), (old self).at(other))
   }
 
-  Piles { first: Tally(), later: Map() }
+  if @first.has(place) {
+    @later.get_or_insert(place, []).push(piece)
+  } else {
+    @first[place] = piece
+  }
 }
 
-pub fn Piles.add(edit self, place: Place, take amount: Amount) {
-  spec extra = (old amount).value.exact()
-  claim every each: Place {
-    @at(each) == if each == place { (old self).at(each).add(extra) } else { (old self).at(each) }
-  }
+// The total at each place, in the order that the places were reached.
+pub fn Piles.into_totals(take self) -> Map<Place, T> {
+  claim every place: Place { result.has(place) == (old self).has(place) }
+  claim every place, total in result { (old self).has_total(place, total) }
 
-  claim every each: Place { @has(each) == ((old self).has(each) or each == place) }
-  claim every each: Place {
-    @is_marked(each)
-      == ((old self).is_marked(each) or (each == place and (old amount).is_estimated))
-  }
-
-  proof {
-    (held, waiting) = (@first.at(place), waiting_at(@later, place))
-    rational.add_is_associative(held, waiting, extra)
-    rational.add_is_associative(held, extra, waiting)
-  }
-
-  if not @first.amounts.has(place) { return @first.add(place, amount) }
-  edit pile = @later.get_or_insert(place, Pile {})
-  if amount.is_estimated { pile.is_estimated = true }
-  pile.values.push(amount.value)
-}
-
-pub fn Piles.into_tally(take self) -> Tally {
-  claim every each: Place {
-    result.at(each) == (old self).at(each)
-      and result.has(each) == (old self).has(each)
-      and result.is_marked(each) == (old self).is_marked(each)
-  } by {
-    rational.identities((old @first).at(each))
-  }
-
-  for place, pile in @later {
-    invariant every each: Place {
-      if @later.has(each) and not _rest.has(each) {
-        @first.at(each) == (old self).at(each)
-          and @first.has(each)
-          and @first.is_marked(each) == (old self).is_marked(each)
+  for place, later in @later {
+    invariant every each: Place { @first.has(each) == (old @first).has(each) }
+    invariant every each, total in @first {
+      if _rest.has(each) {
+        identical(total, (old @first)[each])
       } else {
-        @first.agrees_at(each, old @first)
+        (old self).has_total(each, total)
       }
     }
 
-    @first.add(place, Amount { value: Fraction.sum(pile.values), is_estimated: pile.is_estimated })
+    edit held = @first[place]
+    held = held.plus_all(later)
   }
 
   @first
+}
+
+pub spec fn Piles.has_total(self, place: Place, total: T) -> Bool {
+  first = @first.get(place) else return false
+  if @later.get(place) is some(later) {
+    total.is_sum_of(first, later)
+  } else {
+    identical(total, first)
+  }
 }

@@ -41,21 +41,6 @@ fn Range.times(self, value: Fraction) -> Range {
   }
 }
 
-// The range of a sum of amounts that vary on their own. It has none if one of them has none.
-fn Range.sum(pieces: [Range?]) -> Range? {
-  claim (result is none) == any piece in pieces { piece is none }
-  claim every side: Side {
-    result is none or end_of(result, side) == sum_over(pieces, piece => end_of(piece, side))
-  }
-
-  if pieces.any(piece => piece is none) { return none }
-  lows = pieces.map(piece => piece?.low else panic("each piece has a range"))
-  highs = pieces.map(piece => piece?.high else panic("each piece has a range"))
-  proof sums.paired(lows, pieces, low => low.exact(), piece => end_of(piece, :low))
-  proof sums.paired(highs, pieces, high => high.exact(), piece => end_of(piece, :high))
-  Range { low: Fraction.sum(lows), high: Fraction.sum(highs) }
-}
-
 // There's no range if an amount that leads here was an estimate already.
 pub data RangedFigure { figure: Figure, range: Range? }
 pub data RangedUnmapped { unmapped: Unmapped, range: Range? }
@@ -136,9 +121,48 @@ fn range_text(range: Range?) -> Text {
 
 // ### Working them out
 
-// The range of each amount that comes to a place. They're added up at the end, since there may be
-// many and a running sum would be slow.
-type Pieces = Map<Place, List<Range?>>
+// The range of what one amount brings to a place. There's none if the amount is an estimate.
+data RangePiece { range: Range? }
+
+RangePiece is Piece {
+  fn plus_all(self, others: [RangePiece]) -> RangePiece {
+    claim result.is_sum_of(self, others)
+
+    proof sums.first_and_later(others, other => end_of(other.range, :low))
+    proof sums.first_and_later(others, other => end_of(other.range, :high))
+    if others is [only] { return RangePiece { range: sum_of_two(@range, only.range) } }
+    RangePiece { range: sum_of_two(@range, Range.sum(others)) }
+  }
+
+  spec fn is_sum_of(self, first: RangePiece, others: [RangePiece]) -> Bool {
+    (@range is none) == (first.range is none or any other in others { other.range is none })
+      and every side: Side {
+        rest = sum_over(others, other => end_of(other.range, side))
+        @range is none or end_of(@range, side) == end_of(first.range, side).add(rest)
+      }
+  }
+}
+
+// The range of a sum of amounts that vary on their own. It has none if one of them has none.
+fn Range.sum(pieces: [RangePiece]) -> Range? {
+  claim (result is none) == any piece in pieces { piece.range is none }
+  claim every side: Side {
+    result is none or end_of(result, side) == sum_over(pieces, piece => end_of(piece.range, side))
+  }
+
+  if pieces.any(piece => piece.range is none) { return none }
+  lows = pieces.map(piece => piece.range?.low else panic("each piece has a range"))
+  highs = pieces.map(piece => piece.range?.high else panic("each piece has a range"))
+  proof sums.paired(lows, pieces, low => low.exact(), piece => end_of(piece.range, :low))
+  proof sums.paired(highs, pieces, high => high.exact(), piece => end_of(piece.range, :high))
+  Range { low: Fraction.sum(lows), high: Fraction.sum(highs) }
+}
+
+fn sum_of_two(first: Range?, second: Range?) -> Range? {
+  a = try first
+  b = try second
+  Range { low: a.low.add(b.low), high: a.high.add(b.high) }
+}
 
 // Restates figures as `apply` does, and gives the lowest and the highest that each result could be
 // under another split. With no factor, an old figure may be divided in any way among the places
@@ -151,18 +175,18 @@ pub fn Crosswalk.ranges(self, given: Figures, factor: Fraction? = none) -> Range
 
   check_factor(factor)
   restated = @apply(given)
-  pieces = @pieces_of(given.tally, factor)
+  totals = @ranges_by_place(given.tally, factor)
   var by_place = Map<Place, Range>()
-  for end, arrived in pieces {
+  for end, total in totals {
     invariant every each: Place {
-      if pieces.has(each) and not _rest.has(each) and each is not :rounding {
+      if totals.has(each) and not _rest.has(each) and each is not :rounding {
         @is_range_of(by_place.get(each), given.tally, [each], factor)
       } else {
         not by_place.has(each)
       }
     }
 
-    if end is not :rounding and Range.sum(arrived) is some(range) { by_place[end] = range }
+    if end is not :rounding and total.range is some(range) { by_place[end] = range }
   }
 
   Ranges { figures: restated, by_place }
@@ -176,22 +200,40 @@ fn check_factor(factor: Fraction?) {
   }
 }
 
-fn Crosswalk.pieces_of(self, given: Tally, factor: Fraction?) -> Pieces {
+// Each place that an amount leads to, with its range if it has one.
+fn Crosswalk.ranges_by_place(self, given: Tally, factor: Fraction?) -> Map<Place, RangePiece> {
   proved require is_factor(factor)
-  claim @are_pieces(result, given, given.amounts.keys(), factor)
+  claim every end: Place {
+    result.has(end) == any start in given.amounts.keys() { @leads(start, end) }
+  }
 
-  var pieces = Pieces()
-  starts = given.amounts.keys()
-  for at, start in starts {
+  claim every end, total in result { @is_range_of(total.range, given, [end], factor) }
+
+  var pieces = Piles<RangePiece>()
+  spec starts = given.amounts.keys()
+  spec var at = 0
+  for start, amount in given.amounts {
+    invariant 0 <= at and at + _rest.size() == given.amounts.size
+
     // At each place, the pieces so far add up to the bounds of the amounts that have been sent.
     invariant @are_pieces(pieces, given, starts[..at], factor)
 
     spec before = pieces
-    @send_ranges(start, given.amounts[start], factor, edit pieces)
+    @send_ranges(start, amount, factor, edit pieces)
     proof one_more_start(self, before, pieces, given, starts, at, factor)
+    spec at += 1
   }
 
-  pieces
+  added_ranges(pieces)
+}
+
+fn added_ranges(take pieces: Piles<RangePiece>) -> Map<Place, RangePiece> {
+  claim every end: Place { result.has(end) == (old pieces).has(end) }
+  claim every end, total in result { is_range_at(old pieces, end, total.range) } by {
+    pile_adds_up(old pieces, end, total)
+  }
+
+  pieces.into_totals()
 }
 
 // Adds a piece to each place that one amount leads to, with the range of what it brings there.
@@ -200,7 +242,7 @@ fn Crosswalk.send_ranges(
   start: Place,
   amount: Amount,
   factor: Fraction?,
-  edit pieces: Pieces,
+  edit pieces: Piles<RangePiece>,
 ) {
   proved require is_factor(factor)
   claim every end: Place {
@@ -236,11 +278,11 @@ fn Crosswalk.send_ranges(
   }
 }
 
-fn add_whole(end: Place, amount: Amount, edit pieces: Pieces) {
+fn add_whole(end: Place, amount: Amount, edit pieces: Piles<RangePiece>) {
   add_piece(end, brought(amount, Range.exactly(Fraction(1))), edit pieces)
 }
 
-fn add_piece(end: Place, take piece: Range?, edit pieces: Pieces) {
+fn add_piece(end: Place, take piece: Range?, edit pieces: Piles<RangePiece>) {
   claim every each: Place { each == end or keeps_pieces(old pieces, pieces, each) }
   claim pieces.has(end)
     and lacks_range(pieces, end) == (lacks_range(old pieces, end) or old piece is none)
@@ -249,7 +291,7 @@ fn add_piece(end: Place, take piece: Range?, edit pieces: Pieces) {
       == piece_total(old pieces, end, side).add(end_of(old piece, side))
   }
 
-  pieces.get_or_insert(end, []).push(piece)
+  pieces.add(end, RangePiece { range: piece })
 }
 
 // The least and the most of an old category that could go to some of its places, which have `share`

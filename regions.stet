@@ -36,18 +36,21 @@ pub fn Crosswalk.region(self, given: Figures, names: [Text], factor: Fraction? =
 
   // A part with no figure adds nothing.
   amounts = parts.map(part => part.amount else Fraction(0))
-  pieces = parts.map(part => if part.amount is none {
-    some(Range.exactly(Fraction(0)))
-  } else {
-    part.range
+  pieces = parts.map(part => RangePiece {
+    range: if part.amount is none { some(Range.exactly(Fraction(0))) } else { part.range },
   })
 
   proof {
     parts_add_up(self, parts, given.tally, places_of(names), factor)
     parts_have_marks(self, parts, given, names, factor)
     sums.paired(amounts, parts, amount => amount.exact(), part => part.brings())
-    sums.paired(pieces, parts, piece => end_of(piece, :low), part => end_of(part.range, :low))
-    sums.paired(pieces, parts, piece => end_of(piece, :high), part => end_of(part.range, :high))
+    sums.paired(pieces, parts, piece => end_of(piece.range, :low), part => end_of(part.range, :low))
+    sums.paired(
+      pieces,
+      parts,
+      piece => end_of(piece.range, :high),
+      part => end_of(part.range, :high),
+    )
   }
 
   Region {

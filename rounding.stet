@@ -1,8 +1,9 @@
 // Rounding by largest remainders, which keeps the total.
 
 import ./fraction { Fraction }
+import ./place { Place }
 import ./proofs/rational { Rational }
-import ./tally { Amount, Place, Tally }
+import ./tally { Amount, Tally }
 
 // What rounding down took off the amount at a place.
 data Remainder { place: Place, value: Fraction }

@@ -4,18 +4,33 @@
 // split.
 
 import ./fraction { Fraction }
+import ./piles { Piece }
+import ./place { Place }
 import ./proofs/rational { Rational, one, zero }
 import ./proofs/sums { sum_over }
-
-pub type Place =
-  | category(Text)                          // A category of the current scheme.
-  | unmapped(scheme: Text, category: Text)  // Left behind in an earlier scheme.
-  | rounding                                // What a rounded total differs by from the exact one.
 
 pub data Amount { value: Fraction, is_estimated: Bool = false }
 
 pub fn Amount.plus(self, other: Amount) -> Amount {
   Amount { value: @value.add(other.value), is_estimated: @is_estimated or other.is_estimated }
+}
+
+pub Amount is Piece {
+  fn plus_all(self, others: [Amount]) -> Amount {
+    claim result.is_sum_of(self, others)
+
+    proof sums.first_and_later(others, other => other.value.exact())
+    if others is [only] { return @plus(only) }
+    values = others.map(other => other.value)
+    proof sums.paired(values, others, value => value.exact(), other => other.value.exact())
+    is_estimated = others.any(other => other.is_estimated)
+    @plus(Amount { value: Fraction.sum(values), is_estimated })
+  }
+
+  spec fn is_sum_of(self, first: Amount, others: [Amount]) -> Bool {
+    @value.exact() == first.value.exact().add(sum_over(others, other => other.value.exact()))
+      and @is_estimated == (first.is_estimated or any other in others { other.is_estimated })
+  }
 }
 
 // An amount of 0 keeps its entry, since it may still be an estimate.
@@ -60,6 +75,8 @@ pub fn Tally.new() -> Tally {
 
   Tally { amounts: Map() }
 }
+
+pub fn Tally.of(take amounts: Map<Place, Amount>) -> Tally { Tally { amounts } }
 
 pub fn Tally.add(edit self, place: Place, take amount: Amount) {
   spec extra = (old amount).value.exact()

@@ -2,12 +2,20 @@
 
 part of crosswalk
 
+spec fn piled_amount(piles: Piles<Amount>, end: Place) -> Rational {
+  sum_over(piles.at(end), piece => piece.value.exact())
+}
+
+spec fn has_estimate(piles: Piles<Amount>, end: Place) -> Bool {
+  any piece in piles.at(end) { piece.is_estimated }
+}
+
 // `restates`, for the amounts at `starts`, before their pieces have been added up.
-spec fn Crosswalk.piles_up(self, given: Tally, starts: [Place], piles: Piles) -> Bool {
+spec fn Crosswalk.piles_up(self, given: Tally, starts: [Place], piles: Piles<Amount>) -> Bool {
   every end: Place {
-    piles.at(end) == sum_over(starts, start => given.at(start).mul(@weight(start, end)))
+    piled_amount(piles, end) == sum_over(starts, start => given.at(start).mul(@weight(start, end)))
       and piles.has(end) == (any start in starts { @leads(start, end) })
-      and piles.is_marked(end) == any start in starts {
+      and has_estimate(piles, end) == any start in starts {
         @leads(start, end) and (given.is_marked(start) or @splits(start))
       }
   }

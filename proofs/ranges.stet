@@ -2,23 +2,40 @@
 
 part of crosswalk
 
-spec fn lacks_range(pieces: Pieces, end: Place) -> Bool {
-  pieces.get(end) is some(arrived) and any piece in arrived { piece is none }
+spec fn lacks_range(pieces: Piles<RangePiece>, end: Place) -> Bool {
+  any piece in pieces.at(end) { piece.range is none }
 }
 
-spec fn piece_total(pieces: Pieces, end: Place, side: Side) -> Rational {
-  arrived = pieces.get(end) else return zero()
-  sum_over(arrived, piece => end_of(piece, side))
+spec fn piece_total(pieces: Piles<RangePiece>, end: Place, side: Side) -> Rational {
+  sum_over(pieces.at(end), piece => end_of(piece.range, side))
 }
 
-spec fn keeps_pieces(before: Pieces, after: Pieces, end: Place) -> Bool {
-  identical(after.get(end), before.get(end))
+spec fn is_range_at(pieces: Piles<RangePiece>, end: Place, range: Range?) -> Bool {
+  (range is none) == lacks_range(pieces, end) and every side: Side {
+    range is none or end_of(range, side) == piece_total(pieces, end, side)
+  }
+}
+
+proof fn pile_adds_up(pieces: Piles<RangePiece>, end: Place, total: RangePiece) {
+  require pieces.has_total(end, total)
+  claim is_range_at(pieces, end, total.range)
+
+  pile = pieces.at(end)
+  prove every side: Side {
+    total.range is none or end_of(total.range, side) == piece_total(pieces, end, side)
+  } by {
+    sums.first_and_later(pile, piece => end_of(piece.range, side))
+  }
+}
+
+spec fn keeps_pieces(before: Piles<RangePiece>, after: Piles<RangePiece>, end: Place) -> Bool {
+  identical(after.at(end), before.at(end))
 }
 
 spec fn Crosswalk.adds_piece(
   self,
-  before: Pieces,
-  after: Pieces,
+  before: Piles<RangePiece>,
+  after: Piles<RangePiece>,
   start: Place,
   amount: Amount,
   end: Place,
@@ -35,7 +52,7 @@ spec fn Crosswalk.adds_piece(
 
 spec fn Crosswalk.are_pieces(
   self,
-  pieces: Pieces,
+  pieces: Piles<RangePiece>,
   given: Tally,
   starts: [Place],
   factor: Fraction?,
@@ -45,7 +62,7 @@ spec fn Crosswalk.are_pieces(
 
 spec fn Crosswalk.are_pieces_at(
   self,
-  pieces: Pieces,
+  pieces: Piles<RangePiece>,
   given: Tally,
   starts: [Place],
   end: Place,
@@ -61,8 +78,8 @@ spec fn Crosswalk.are_pieces_at(
 
 proof fn one_more_start(
   walk: Crosswalk,
-  before: Pieces,
-  after: Pieces,
+  before: Piles<RangePiece>,
+  after: Piles<RangePiece>,
   given: Tally,
   starts: [Place],
   at: Int,

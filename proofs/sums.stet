@@ -37,6 +37,18 @@ pub proof fn joined<T: Exact>(xs: [T], ys: [T], term: fn(T) -> Rational) {
   }
 }
 
+pub proof fn first_and_later<T: Exact>(items: [T], term: fn(T) -> Rational) {
+  claim if items.size == 1 { sum_over(items, term) == term(items[0]) }
+  claim if items.size > 0 {
+    sum_over(items, term) == term(items[0]).add(sum_over(items[1..], term))
+  }
+
+  if items.size > 0 {
+    joined(items[..1], items[1..], term)
+    rational.identities(term(items[0]))
+  }
+}
+
 pub proof fn one_term_grows<T: Exact>(
   items: [T],
   at: Int,
