@@ -41,7 +41,7 @@ pub fn Crosswalk.shares(self, source: Str) -> Figures {
 }
 
 // A row's shares as a table shows them, where any split makes them all estimates.
-fn as_amounts(row: Tally) -> Tally {
+fn as_amounts(row: Row) -> Tally {
   claim every end: Place {
     result.at(end) == row.at(end)
       and result.has(end) == row.has(end)
@@ -50,7 +50,15 @@ fn as_amounts(row: Tally) -> Tally {
 
   is_estimated = row.is_split()
   var amounts = Map<Place, Amount>()
-  for end, share in row.amounts { amounts[end] = Amount { value: share.value, is_estimated } }
+  for end, share in row.shares {
+    invariant every each: Place { amounts.has(each) == (row.has(each) and not _rest.has(each)) }
+    invariant every each, amount in amounts {
+      amount.value.exact() == row.at(each) and amount.is_estimated == is_estimated
+    }
+
+    amounts[end] = Amount { value: share.value, is_estimated }
+  }
+
   Tally.of(amounts)
 }
 
@@ -100,7 +108,7 @@ fn Crosswalk.send(self, start: Place, amount: Amount, edit arrived: Piles<Amount
   }
 
   is_estimated = amount.is_estimated or row.is_split()
-  for end, share in row.amounts {
+  for end, share in row.shares {
     invariant every each: Place {
       is_done = row.has(each) and not _rest.has(each)
       held = piled_amount(old arrived, each)

@@ -14,75 +14,84 @@ pub fn Crosswalk.chain(self, next: Crosswalk) -> Crosswalk fails Problem {
   }
 
   check_scheme(@to, next.from)
-  var rows = Map<Text, Tally>()
+  var rows = Map<Text, Row>()
   for source, _ in @rows { rows[source] = @chained_row(next, source) }
   Crosswalk.of_rows(@from, next.to, rows, @ground_gained_through(next))
 }
 
-fn Crosswalk.chained_row(self, next: Crosswalk, source: Str) -> Tally {
+fn Crosswalk.chained_row(self, next: Crosswalk, source: Str) -> Row {
   proved require @rows.has(source)
   claim result.sum() == one() and is_chained_row(self, next, :category(source), result)
   claim result.has_no_negative()
 
-  shares = @rows[source]
-  var row = next.carry(shares)
-  spec carried = row
-  row.mark_only(next.rejoined_ends(shares))
-  proof carried_shares_are_chained(self, next, source, carried, row)
-  row
-}
-
-// The places where pieces of a row meet again, in this crosswalk or before it. They stay estimated
-// even if the row's other places turn out to be slivers.
-fn Crosswalk.rejoined_ends(self, shares: Tally) -> Set<Place> {
-  claim every end: Place {
-    result.has(end) == @joins_again(shares, shares.amounts.keys(), end)
-  }
-
-  var arrivals = Arrivals {}
+  own = @rows[source]
+  var arrived = Piles<Share>()
   spec var done = 0
-  for middle, share in shares.amounts {
-    spec traced = shares.amounts.keys()[..done]
+  for middle, share in own.shares {
+    invariant 0 <= done and done + _rest.size() == own.shares.size
+    invariant next.piles_up_shares(own, own.shares.keys()[..done], arrived)
 
-    invariant every end: Place {
-      arrivals.reached.has(end) == (any each in traced { @leads(each, end) })
-        and arrivals.rejoined.has(end) == @joins_again(shares, traced, end)
-    }
-
-    proof one_more_piece(self, shares, done)
-    @trace(middle, share.is_estimated, edit arrivals)
+    proof one_more_piece(next, own, done)
+    next.send_share(middle, share, edit arrived)
     spec done += 1
   }
 
-  arrivals.rejoined
+  spec piles = arrived
+  row = joined_up(arrived)
+  proof carried_shares_are_chained(self, next, source, piles, row)
+  proof chained_row_is_whole(self, next, :category(source), row)
+  row
 }
 
-// Follows one piece across, as `send` does.
-fn Crosswalk.trace(self, place: Place, is_rejoined: Bool, edit arrivals: Arrivals) {
+// Carries one share across, and adds its pieces to those that have arrived.
+fn Crosswalk.send_share(self, middle: Place, share: Share, edit arrived: Piles<Share>) {
   claim every end: Place {
-    arrivals.follows(old arrivals, end, @leads(place, end), is_rejoined or @rejoins(place, end))
+    piled_share(arrived, end)
+      == piled_share(old arrived, end).add(share.value.exact().mul(@weight(middle, end)))
+  } by {
+    rational.identities(piled_share(old arrived, end))
   }
 
-  row = match @route(place) {
-    :whole_to(end) => return arrivals.add(end, is_rejoined)
+  claim every end: Place {
+    follows(
+      old arrived,
+      arrived,
+      end,
+      @leads(middle, end),
+      share.is_rejoined or @rejoins(middle, end),
+    )
+  }
+
+  proof rational.identities(share.value.exact())
+  row = match @route(middle) {
+    :whole_to(end) => return arrived.add(end, share)
     :by_row(_, own) => own
   }
 
-  for end, share in row.amounts {
+  for end, onward in row.shares {
     invariant every each: Place {
       is_done = row.has(each) and not _rest.has(each)
-      arrivals.follows(old arrivals, each, is_done, is_rejoined or row.is_marked(each))
+      held = piled_share(old arrived, each)
+      piled_share(arrived, each)
+          == (if is_done { held.add(share.value.exact().mul(row.at(each))) } else { held })
+        and follows(old arrived, arrived, each, is_done, share.is_rejoined or row.is_rejoined(each))
     }
 
-    arrivals.add(end, is_rejoined or share.is_estimated)
+    is_rejoined = share.is_rejoined or onward.is_rejoined
+    arrived.add(end, Share { value: share.value.mul(onward.value), is_rejoined })
   }
 }
 
-data Arrivals { reached: Set<Place> = Set(), rejoined: Set<Place> = Set() }
+fn joined_up(take arrived: Piles<Share>) -> Row {
+  claim every end: Place {
+    result.at(end) == piled_share(old arrived, end)
+      and result.has(end) == (old arrived).has(end)
+      and result.is_rejoined(end) == has_rejoined(old arrived, end)
+  } by {
+    sums.first_and_later((old arrived).at(end), piece => piece.value.exact())
+  }
 
-fn Arrivals.add(edit self, end: Place, is_rejoined: Bool) {
-  is_first = @reached.add(end)
-  if is_rejoined or not is_first { @rejoined.add(end) }
+  Row.of(arrived.into_totals())
 }
 
 // A category that first appears midway, such as annexed land, is gained by all that it goes on to.
@@ -117,7 +126,7 @@ pub fn Crosswalk.blend(parts: [(Crosswalk, Fraction)]) -> Crosswalk fails Proble
   claim if succeeds { result.is_blend_of(parts) }
 
   check_blend(parts)
-  var rows = Map<Text, Tally>(), gained_ground = Set<Text>()
+  var rows = Map<Text, Row>(), gained_ground = Set<Text>()
   for at, (walk, weight) in parts {
     invariant every name: Text { rows.has(name) == is_source_in(parts[..at], name) }
     invariant every name: Text {
@@ -136,7 +145,7 @@ pub fn Crosswalk.blend(parts: [(Crosswalk, Fraction)]) -> Crosswalk fails Proble
         is_blended_row(parts, :category(each), row) and row.sum() == one() and row.has_no_negative()
       }
 
-      if not rows.has(source) { rows[source] = blended_row(parts, :category(source)) }
+      if not rows.has(source) { rows[source] = blended_row(parts, source) }
     }
   }
 
@@ -160,32 +169,33 @@ fn check_blend(parts: [(Crosswalk, Fraction)]) {
   if total.compare(Fraction(1)) != 0 { fail Problem.blend_weights_not_one(total) }
 }
 
-fn blended_row(parts: [(Crosswalk, Fraction)], start: Place) -> Tally {
+fn blended_row(parts: [(Crosswalk, Fraction)], source: Str) -> Row {
   proved require has_no_negative_weight(parts)
   claim result.sum() == total_weight(parts) and result.has_no_negative()
-  claim is_blended_row(parts, start, result)
+  claim is_blended_row(parts, :category(source), result)
 
-  var row = Tally()
+  var row = Row()
   for at, (walk, weight) in parts {
     invariant row.sum() == total_weight(parts[..at])
-    invariant is_blended_row(parts[..at], start, row)
+    invariant is_blended_row(parts[..at], :category(source), row)
 
     proof rational.identities(row.sum())
     prove every end: Place {
-      row.at(end).add(zero().mul(walk.weight(start, end))) == row.at(end)
+      row.at(end).add(zero().mul(walk.weight(:category(source), end))) == row.at(end)
     } by {
       rational.identities(row.at(end))
-      rational.identities(walk.weight(start, end))
+      rational.identities(walk.weight(:category(source), end))
     }
 
-    if not weight.is_zero() { walk.add_shares(start, weight, edit row) }
+    if not weight.is_zero() { walk.add_shares(source, weight, edit row) }
   }
 
   row
 }
 
-// Like `send`, but it keeps each share's own mark, since it's adding to a row.
-fn Crosswalk.add_shares(self, start: Place, weight: Fraction, edit row: Tally) {
+// Adds an old category's shares to `row`, each multiplied by `weight`.
+fn Crosswalk.add_shares(self, source: Str, weight: Fraction, edit row: Row) {
+  spec start = Place.category(source)
   claim row.sum() == (old row).sum().add(weight.exact())
   claim every end: Place {
     row.at(end) == (old row).at(end).add(weight.exact().mul(@weight(start, end)))
@@ -195,14 +205,14 @@ fn Crosswalk.add_shares(self, start: Place, weight: Fraction, edit row: Tally) {
 
   claim every end: Place {
     row.has(end) == ((old row).has(end) or @leads(start, end))
-      and row.is_marked(end) == ((old row).is_marked(end) or @rejoins(start, end))
+      and row.is_rejoined(end) == ((old row).is_rejoined(end) or @rejoins(start, end))
   }
 
   claim if (old row).has_no_negative() and not weight.is_negative() { row.has_no_negative() }
 
   proof rational.identities(weight.exact())
-  match @route(start) {
-    :whole_to(end) => row.add(end, Amount { value: weight })
+  match @route_of(source) {
+    :whole_to(end) => row.add(end, Share { value: weight })
     :by_row(_, shares) => row.spread(weight, shares)
   }
 }

@@ -21,8 +21,9 @@ import ./piles { Piece, Piles }
 import ./place { Place }
 import ./problem { check_scheme }
 import ./proofs/rational { one, zero }
-import ./rounding
 import ./proofs/sums { sum_over }
+import ./rounding
+import ./row { Row, Share, sum_is_zero }
 import ./tally { Amount, Tally }
 
 pub type Fraction = fraction.Fraction
@@ -39,7 +40,7 @@ pub type Rational = rational.Rational
 pub type Crosswalk {
   pub readonly from: Text,
   pub readonly to: Text,
-  rows: Map<Text, Tally>,  // Where one unit of each old category ends up.
+  rows: Map<Text, Row>,  // Where one unit of each old category ends up.
 
   // The new categories that gained ground: they hold something that the old scheme doesn't cover.
   gained_ground: Set<Text>,
@@ -60,7 +61,7 @@ pub type Crosswalk {
 fn Crosswalk.of_rows(
   from: Str,
   to: Str,
-  take rows: Map<Text, Tally>,
+  take rows: Map<Text, Row>,
   take gained_ground: Set<Text>,
 ) -> Crosswalk {
   proved require every _, row in rows { row.sum() == one() and row.has_no_negative() }
@@ -71,7 +72,7 @@ fn Crosswalk.of_rows(
 }
 
 // An amount is either divided by the row of its category, or goes whole to one place.
-type Route = by_row(source: Str, row: read Tally) | whole_to(Place)
+type Route = by_row(source: Str, row: read Row) | whole_to(Place)
 
 // What's unmapped already stays where it is, and so does a rounding difference.
 fn Crosswalk.route(self, start: Place) -> Route {
@@ -111,5 +112,5 @@ fn Crosswalk.reached(self) -> Set<Text> {
 fn Crosswalk.loses_part_of(self, source: Str) -> Bool {
   claim result == @loses(source)
 
-  @rows[source].amounts.any((place, _) => place is not :category(_))
+  @rows[source].shares.any((place, _) => place is not :category(_))
 }

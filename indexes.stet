@@ -2,7 +2,7 @@
 
 part of crosswalk
 
-fn sources_by_target_in(rows: Map<Text, Tally>) -> Map<Text, List<Text>> {
+fn sources_by_target_in(rows: Map<Text, Row>) -> Map<Text, List<Text>> {
   claim are_sources_by_target(rows, result)
 
   var sources = Map<Text, List<Text>>()
@@ -19,7 +19,7 @@ fn sources_by_target_in(rows: Map<Text, Tally>) -> Map<Text, List<Text>> {
   sources
 }
 
-fn list_source(source: Text, row: Tally, edit sources: Map<Text, List<Text>>) {
+fn list_source(source: Text, row: Row, edit sources: Map<Text, List<Text>>) {
   proved require every _, listed in sources { listed.size > 0 }
   claim every _, listed in sources { listed.size > 0 }
   claim every each: Text {
@@ -29,7 +29,7 @@ fn list_source(source: Text, row: Tally, edit sources: Map<Text, List<Text>>) {
     }
   }
 
-  for place, _ in row.amounts {
+  for place, _ in row.shares {
     invariant every _, listed in sources { listed.size > 0 }
     invariant every each: Text {
       every target: Text {
@@ -42,7 +42,7 @@ fn list_source(source: Text, row: Tally, edit sources: Map<Text, List<Text>>) {
   }
 }
 
-fn sources_with_zero_share(rows: Map<Text, Tally>) -> Set<Text> {
+fn sources_with_zero_share(rows: Map<Text, Row>) -> Set<Text> {
   claim every source, row in rows { result.has(source) == has_zero_share(row) }
 
   var sources = Set<Text>()
@@ -51,7 +51,7 @@ fn sources_with_zero_share(rows: Map<Text, Tally>) -> Set<Text> {
       sources.has(each) == (not _rest.has(each) and has_zero_share(done))
     }
 
-    if row.amounts.any((_, share) => share.value.is_zero()) { sources.add(source) }
+    if row.shares.any((_, share) => share.value.is_zero()) { sources.add(source) }
   }
 
   sources

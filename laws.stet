@@ -197,11 +197,11 @@ pub proof fn unmarked_results_arrive_whole(
 
   claim walk.weight(start, end) == zero() or walk.weight(start, end) == one()
 
-  if walk.row_at(start) is some(row) and row.has(end) { only_amount_is_sum(row, end) }
+  if walk.row_at(start) is some(row) and row.has(end) { only_share_is_sum(row, end) }
 }
 
-proof fn only_amount_is_sum(row: Tally, place: Place) {
-  require row.has(place), row.amounts.size == 1
+proof fn only_share_is_sum(row: Row, place: Place) {
+  require row.has(place), row.shares.size == 1
   claim row.at(place) == row.sum()
 
   rational.identities(row.at(place))
@@ -391,7 +391,7 @@ internal fn with_slivers_dropped(walk: Crosswalk, limit: Fraction) -> Crosswalk 
   claim if succeeds {
     every source, row in walk.rows {
       if limit.exact() == zero() or not walk.has_sliver(row, limit.exact()) {
-        are_alike(result.rows[source], row)
+        result.rows[source].is_like(row)
       }
     }
   }
@@ -401,7 +401,7 @@ internal fn with_slivers_dropped(walk: Crosswalk, limit: Fraction) -> Crosswalk 
     takes_nothing_from(row, trimmed.rows[source])
       and is_at_most_double(trimmed.rows[source], row)
       and if limit.exact() == zero() or not walk.has_sliver(row, limit.exact()) {
-        are_alike(trimmed.rows[source], row)
+        trimmed.rows[source].is_like(row)
       }
   } by {
     trimming_does_no_harm(walk, row, limit.exact(), trimmed.rows[source])
@@ -414,7 +414,7 @@ internal fn with_slivers_dropped(walk: Crosswalk, limit: Fraction) -> Crosswalk 
   trimmed
 }
 
-spec fn takes_nothing_from(row: Tally, trimmed: Tally) -> Bool {
+spec fn takes_nothing_from(row: Row, trimmed: Row) -> Bool {
   every end: Place {
     if end is :category(_) {
       not trimmed.has(end) or (row.has(end) and row.at(end).is_at_most(trimmed.at(end)))
@@ -424,6 +424,6 @@ spec fn takes_nothing_from(row: Tally, trimmed: Tally) -> Bool {
   }
 }
 
-spec fn is_at_most_double(trimmed: Tally, row: Tally) -> Bool {
+spec fn is_at_most_double(trimmed: Row, row: Row) -> Bool {
   every end: Place { trimmed.at(end).is_at_most(row.at(end).add(row.at(end))) }
 }

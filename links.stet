@@ -21,7 +21,7 @@ pub fn Crosswalk.new(from: Str, to: Str, links: [Link]) -> Crosswalk fails Probl
   }
 
   given = weights_by_source(links)
-  var rows = Map<Text, Tally>()
+  var rows = Map<Text, Row>()
   for source, weights in given {
     invariant every each: Text { rows.has(each) == (given.has(each) and not _rest.has(each)) }
     invariant every each, row in rows {
@@ -46,7 +46,7 @@ pub fn Crosswalk.normalized(from: Str, to: Str, links: [Link]) -> Crosswalk fail
   }
 
   given = weights_by_source(links)
-  var rows = Map<Text, Tally>()
+  var rows = Map<Text, Row>()
   for source, weights in given {
     invariant every each: Text { rows.has(each) == (given.has(each) and not _rest.has(each)) }
 
@@ -57,7 +57,7 @@ pub fn Crosswalk.normalized(from: Str, to: Str, links: [Link]) -> Crosswalk fail
   Crosswalk.of_rows(from, to, rows, gained_ground: Set())
 }
 
-fn weights_by_source(links: [Link]) -> Map<Text, Tally> {
+fn weights_by_source(links: [Link]) -> Map<Text, Row> {
   claim succeeds == are_valid(links)
   claim if succeeds { has_sources_of(links, result) }
   claim if succeeds {
@@ -66,7 +66,7 @@ fn weights_by_source(links: [Link]) -> Map<Text, Tally> {
     }
   }
 
-  var rows = Map<Text, Tally>()
+  var rows = Map<Text, Row>()
   for at, link in links {
     invariant are_valid(links[..at]) and has_sources_of(links[..at], rows)
     invariant every _, row in rows { row.has_no_negative() }
@@ -75,19 +75,19 @@ fn weights_by_source(links: [Link]) -> Map<Text, Tally> {
     proof one_more_link(links, at)
     proof rational.identities(link.weight.exact())
     if link.weight.is_negative() { fail Problem.negative_weight(link.source, link.target) }
-    edit row = rows.get_or_insert(link.source, Tally())
+    edit row = rows.get_or_insert(link.source, Row())
     if link.weight.is_zero() { continue }
 
     // Adding the two would let a line that was pasted twice double its share.
     place = Place.category(link.target)
-    if row.amounts.has(place) { fail Problem.repeated_link(link.source, link.target) }
-    row.add(place, Amount { value: link.weight })
+    if row.shares.has(place) { fail Problem.repeated_link(link.source, link.target) }
+    row.add(place, Share { value: link.weight })
   }
 
   rows
 }
 
-fn normalized_row(weights: Tally, scheme: Str, source: Str) -> Tally {
+fn normalized_row(weights: Row, scheme: Str, source: Str) -> Row {
   claim succeeds and result.sum() == one()
   claim succeeds and is_normalized(weights, :unmapped(scheme, source), result)
 
@@ -96,7 +96,7 @@ fn normalized_row(weights: Tally, scheme: Str, source: Str) -> Tally {
   weights.proportions() else with_rest_unmapped(weights, scheme, source)
 }
 
-fn with_rest_unmapped(take row: Tally, scheme: Str, source: Str) -> Tally {
+fn with_rest_unmapped(take row: Row, scheme: Str, source: Str) -> Row {
   claim fails == (old row).sum().is_above_one()
   claim if succeeds {
     result.sum() == one() and is_topped_up(old row, :unmapped(scheme, source), result)
@@ -108,6 +108,6 @@ fn with_rest_unmapped(take row: Tally, scheme: Str, source: Str) -> Tally {
   rest = Fraction(1).sub(total)
   proof rational.rest_of_one(total.exact(), rest.exact())
   if rest.is_negative() { fail Problem.weights_above_one(source, total) }
-  if not rest.is_zero() { row.add(:unmapped(scheme, source), Amount { value: rest }) }
+  if not rest.is_zero() { row.add(:unmapped(scheme, source), Share { value: rest }) }
   row
 }

@@ -39,13 +39,13 @@ spec fn Crosswalk.is_chain_of(self, first: Crosswalk, next: Crosswalk) -> Bool {
     }
 }
 
-spec fn is_chained_row(first: Crosswalk, next: Crosswalk, start: Place, row: Tally) -> Bool {
+spec fn is_chained_row(first: Crosswalk, next: Crosswalk, start: Place, row: Row) -> Bool {
   middles = first.ends(start)
   every end: Place {
     row.at(end)
         == sum_over(middles, middle => first.weight(start, middle).mul(next.weight(middle, end)))
       and row.has(end) == (any middle in middles { next.leads(middle, end) })
-      and row.is_marked(end) == any middle in middles {
+      and row.is_rejoined(end) == any middle in middles {
         next.leads(middle, end)
           and (first.rejoins(start, middle)
             or next.rejoins(middle, end)
@@ -59,7 +59,7 @@ spec fn Crosswalk.ends(self, start: Place) -> [Place] {
   claim every end in result { @leads(start, end) }
   claim every end: Place { result.has(end) == @leads(start, end) }
 
-  if @row_at(start) is some(row) { row.amounts.keys() } else { [@left_at(start)] }
+  if @row_at(start) is some(row) { row.shares.keys() } else { [@left_at(start)] }
 }
 
 spec fn Crosswalk.weight(self, start: Place, end: Place) -> Rational {
@@ -73,15 +73,15 @@ spec fn Crosswalk.leads(self, start: Place, end: Place) -> Bool {
 
 spec fn Crosswalk.splits(self, start: Place) -> Bool {
   row = @row_at(start) else return false
-  row.amounts.size > 1 or any _, share in row.amounts { share.is_estimated }
+  row.shares.size > 1 or any _, share in row.shares { share.is_rejoined }
 }
 
 // Whether pieces that a chain split from `start` were joined again on the way to `end`.
 spec fn Crosswalk.rejoins(self, start: Place, end: Place) -> Bool {
-  @row_at(start) is some(row) and row.is_marked(end)
+  @row_at(start) is some(row) and row.is_rejoined(end)
 }
 
-spec fn Crosswalk.row_at(self, start: Place) -> Tally? {
+spec fn Crosswalk.row_at(self, start: Place) -> Row? {
   if start is :category(source) { @rows.get(source) } else { none }
 }
 
@@ -96,7 +96,7 @@ spec fn Crosswalk.reaches(self, target: Text) -> Bool {
   any _, row in @rows { row.has(:category(target)) }
 }
 
-spec fn are_sources_by_target(rows: Map<Text, Tally>, sources: Map<Text, List<Text>>) -> Bool {
+spec fn are_sources_by_target(rows: Map<Text, Row>, sources: Map<Text, List<Text>>) -> Bool {
   opaque
   (every _, listed in sources { listed.size > 0 }) and every source: Text {
     every target: Text {
@@ -109,7 +109,7 @@ spec fn is_listed(sources: Map<Text, List<Text>>, source: Text, target: Text) ->
   sources.get(target) is some(listed) and listed.has(source)
 }
 
-spec fn has_share(rows: Map<Text, Tally>, source: Text, target: Text) -> Bool {
+spec fn has_share(rows: Map<Text, Row>, source: Text, target: Text) -> Bool {
   rows.get(source) is some(row) and row.has(:category(target))
 }
 
@@ -119,7 +119,7 @@ spec fn Crosswalk.has_target(self, name: Text) -> Bool {
 
 spec fn Crosswalk.loses(self, source: Str) -> Bool {
   row = @rows.get(source) else return true
-  any end, _ in row.amounts { end is not :category(_) }
+  any end, _ in row.shares { end is not :category(_) }
 }
 
 // Whether a category at the end of a chain holds something that the first scheme doesn't cover.
@@ -164,7 +164,7 @@ spec fn given_total(links: [Link], source: Text) -> Rational {
   sum_over(links, link => if link.source == source { link.weight.exact() } else { zero() })
 }
 
-spec fn has_sources_of(links: [Link], rows: Map<Text, Tally>) -> Bool {
+spec fn has_sources_of(links: [Link], rows: Map<Text, Row>) -> Bool {
   (every link in links { rows.has(link.source) }) and every source, _ in rows {
     any link in links { link.source == source }
   }
@@ -175,7 +175,7 @@ spec fn Crosswalk.is_made_of(self, from: Str, to: Str, links: [Link]) -> Bool {
 }
 
 // The row has the weight of each of the source's links, and what they leave of 1 is unmapped.
-spec fn is_given_row(links: [Link], from: Str, source: Text, row: Tally) -> Bool {
+spec fn is_given_row(links: [Link], from: Str, source: Text, row: Row) -> Bool {
   has_given_places(links, from, source, row, given_total(links, source) != one())
     and every link in links {
       if link.leaves(source) { row.at(link.end()) == link.weight.exact() }
@@ -183,7 +183,7 @@ spec fn is_given_row(links: [Link], from: Str, source: Text, row: Tally) -> Bool
 }
 
 // The row has each link's part of the source's total, and is unmapped only if that total is 0.
-spec fn is_scaled_row(links: [Link], from: Str, source: Text, row: Tally) -> Bool {
+spec fn is_scaled_row(links: [Link], from: Str, source: Text, row: Row) -> Bool {
   total = given_total(links, source)
   has_given_places(links, from, source, row, total == zero()) and every link in links {
     if link.leaves(source) { row.at(link.end()).mul(total) == link.weight.exact() }
@@ -191,16 +191,10 @@ spec fn is_scaled_row(links: [Link], from: Str, source: Text, row: Tally) -> Boo
 }
 
 // The row leads nowhere else, and has no pieces that were joined again.
-spec fn has_given_places(
-  links: [Link],
-  from: Str,
-  source: Text,
-  row: Tally,
-  has_rest: Bool,
-) -> Bool {
+spec fn has_given_places(links: [Link], from: Str, source: Text, row: Row, has_rest: Bool) -> Bool {
   every end: Place {
     row.has(end) == (is_given(links, source, end) or (has_rest and end == :unmapped(from, source)))
-      and not row.is_marked(end)
+      and not row.is_rejoined(end)
   }
 }
 
@@ -238,12 +232,12 @@ spec fn gained_ground_in(parts: [(Crosswalk, Fraction)], name: Text) -> Bool {
   any (walk, weight) in parts { weight.exact() != zero() and walk.gained_ground.has(name) }
 }
 
-spec fn is_blended_row(parts: [(Crosswalk, Fraction)], start: Place, row: Tally) -> Bool {
+spec fn is_blended_row(parts: [(Crosswalk, Fraction)], start: Place, row: Row) -> Bool {
   every end: Place {
     row.at(end) == average_weight(parts, start, end)
       and row.has(end)
         == (any (walk, weight) in parts { weight.exact() != zero() and walk.leads(start, end) })
-      and row.is_marked(end)
+      and row.is_rejoined(end)
         == any (walk, weight) in parts { weight.exact() != zero() and walk.rejoins(start, end) }
   }
 }
@@ -366,12 +360,12 @@ spec fn Crosswalk.is_reverse_of(self, walk: Crosswalk, base: Tally) -> Bool {
 }
 
 // The row goes back along every link, and gives each source the part of the base that it put in.
-spec fn Crosswalk.is_reversed_row(self, target: Text, base: Tally, row: Tally) -> Bool {
+spec fn Crosswalk.is_reversed_row(self, target: Text, base: Tally, row: Row) -> Bool {
   opaque
   total = @restated(base, :category(target))
   has_rest = @gained_ground.has(target) or (@is_merged(target) and total == zero())
   @goes_back(target, row, has_rest)
-    and (every end: Place { not row.is_marked(end) })
+    and (every end: Place { not row.is_rejoined(end) })
     and every source: Text {
       share = row.at(:category(source))
       if not @is_merged(target) {
@@ -384,7 +378,7 @@ spec fn Crosswalk.is_reversed_row(self, target: Text, base: Tally, row: Tally) -
     }
 }
 
-spec fn Crosswalk.goes_back(self, target: Text, row: Tally, has_rest: Bool) -> Bool {
+spec fn Crosswalk.goes_back(self, target: Text, row: Row, has_rest: Bool) -> Bool {
   every end: Place {
     row.has(end)
       == if end is :category(source) {
@@ -439,9 +433,9 @@ spec fn Side.for_share_of(self, amount: Rational) -> Side {
 
 spec fn Ranges.at(self, place: Place) -> Range? { @by_place.get(place) }
 
-spec fn has_zero_share(row: Tally) -> Bool {
+spec fn has_zero_share(row: Row) -> Bool {
   opaque
-  any _, share in row.amounts { share.value.exact() == zero() }
+  any _, share in row.shares { share.value.exact() == zero() }
 }
 
 spec fn is_factor(factor: Fraction?) -> Bool {
@@ -681,30 +675,30 @@ spec fn Crosswalk.is_anchored(self, target: Text, limit: Rational) -> Bool {
 }
 
 // Whether the row has a link to `target`, with a share at or above the limit.
-spec fn meets_limit(row: Tally, target: Text, limit: Rational) -> Bool {
+spec fn meets_limit(row: Row, target: Text, limit: Rational) -> Bool {
   row.has(:category(target)) and not row.at(:category(target)).is_below(limit)
 }
 
-spec fn Crosswalk.is_sliver(self, row: Tally, end: Place, limit: Rational) -> Bool {
+spec fn Crosswalk.is_sliver(self, row: Row, end: Place, limit: Rational) -> Bool {
   end is :category(target)
     and row.has(end)
     and row.at(end).is_below(limit)
     and @is_anchored(target, limit)
 }
 
-spec fn Crosswalk.has_sliver(self, row: Tally, limit: Rational) -> Bool {
+spec fn Crosswalk.has_sliver(self, row: Row, limit: Rational) -> Bool {
   any end: Place { @is_sliver(row, end, limit) }
 }
 
 // Whether a row's slivers come to more than its other links do. What's unmapped is neither.
-spec fn Crosswalk.is_mostly_slivers(self, row: Tally, limit: Rational) -> Bool {
+spec fn Crosswalk.is_mostly_slivers(self, row: Row, limit: Rational) -> Bool {
   opaque
   links = total_where(row, end => end is :category(_) and not @is_sliver(row, end, limit))
   links.is_below(total_where(row, end => @is_sliver(row, end, limit)))
 }
 
-spec fn total_where(row: Tally, is_counted: fn(Place) -> Bool) -> Rational {
-  sum_over(row.amounts.keys(), end => if is_counted(end) { row.at(end) } else { zero() })
+spec fn total_where(row: Row, is_counted: fn(Place) -> Bool) -> Rational {
+  sum_over(row.shares.keys(), end => if is_counted(end) { row.at(end) } else { zero() })
 }
 
 spec fn Crosswalk.is_without_slivers_of(self, walk: Crosswalk, limit: Rational) -> Bool {
@@ -715,7 +709,7 @@ spec fn Crosswalk.is_without_slivers_of(self, walk: Crosswalk, limit: Rational) 
     and every source, row in walk.rows { walk.is_trimmed_row(row, limit, @rows[source]) }
 }
 
-spec fn Crosswalk.is_trimmed_row(self, row: Tally, limit: Rational, trimmed: Tally) -> Bool {
+spec fn Crosswalk.is_trimmed_row(self, row: Row, limit: Rational, trimmed: Row) -> Bool {
   opaque
   if @is_mostly_slivers(row, limit) {
     every end: Place { trimmed.agrees_at(end, row) }
@@ -728,17 +722,17 @@ spec fn Crosswalk.is_trimmed_row(self, row: Tally, limit: Rational, trimmed: Tal
 // adds up to 1, so that settles the scale.
 spec fn Crosswalk.is_scaled_by(
   self,
-  row: Tally,
+  row: Row,
   limit: Rational,
   scale: Rational,
-  trimmed: Tally,
+  trimmed: Row,
 ) -> Bool {
   is_within_double(scale) and (scale == one() or @has_sliver(row, limit)) and every end: Place {
     if @is_sliver(row, end, limit) {
       not trimmed.has(end)
     } else {
       trimmed.has(end) == row.has(end)
-        and trimmed.is_marked(end) == row.is_marked(end)
+        and trimmed.is_rejoined(end) == row.is_rejoined(end)
         and trimmed.at(end)
           == if end is :category(_) { scale.mul(row.at(end)) } else { row.at(end) }
     }

@@ -13,7 +13,7 @@ pub trait Piece {
 
 // Most places get only one piece, which then needs no list.
 pub type Piles<T: Piece + Owned> { first: Map<Place, T>, later: Map<Place, List<T>> }
-  claim every place, _ in @later { @first.has(place) }
+  claim every place, pieces in @later { @first.has(place) and pieces.size > 0 }
 
 // The pieces at a place, in the order that they came.
 pub spec fn Piles.at(self, place: Place) -> [T] {

@@ -259,7 +259,7 @@ fn Crosswalk.send_ranges(
     :by_row(name, own) => (name, own)
   }
 
-  for end, share in row.amounts {
+  for end, share in row.shares {
     invariant every each: Place {
       if row.has(each) and not _rest.has(each) {
         @adds_piece(old pieces, pieces, start, amount, each, factor)
@@ -269,7 +269,7 @@ fn Crosswalk.send_ranges(
     }
 
     proof one_place_inside(self, source, end)
-    shares = @share_range(source, share.value, is_all: row.amounts.size == 1, factor)
+    shares = @share_range(source, share.value, is_all: row.shares.size == 1, factor)
     prove every side: Side {
       end_of(shares, side) == @share_bound(start, [end], factor, side)
     }

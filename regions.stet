@@ -161,7 +161,7 @@ fn Crosswalk.part_from(
 
   // This stops at the first place outside, so a long row costs no more than its links to the
   // region.
-  is_all = row.amounts.all((end, _) => end is :category(target) and targets.has(target))
+  is_all = row.shares.all((end, _) => end is :category(target) and targets.has(target))
   prove is_all == @stays_in(:category(source), inside)
   extremes = @share_range(source, share, is_all, factor)
   prove every side: Side {

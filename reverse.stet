@@ -13,7 +13,7 @@ pub fn Crosswalk.reversed(self, base: Figures) -> Crosswalk fails Problem {
 
   check_scheme(@from, base.scheme)
   by_target = @links_by_target()
-  var rows = Map<Text, Tally>()
+  var rows = Map<Text, Row>()
   for target, links in by_target {
     invariant every each: Text {
       rows.has(each) == (by_target.has(each) and not _rest.has(each))
@@ -32,7 +32,7 @@ pub fn Crosswalk.reversed(self, base: Figures) -> Crosswalk fails Problem {
   Crosswalk.of_rows(@to, @from, rows, gained_ground)
 }
 
-fn Crosswalk.reversed_row(self, target: Text, links: [Link], base: Figures) -> Tally {
+fn Crosswalk.reversed_row(self, target: Text, links: [Link], base: Figures) -> Row {
   proved require @has_target(target), @are_links_into(target, links)
   claim succeeds == @can_divide(target, base.tally)
   claim if succeeds { result.sum() == one() and result.has_no_negative() }
@@ -45,7 +45,7 @@ fn Crosswalk.reversed_row(self, target: Text, links: [Link], base: Figures) -> T
   // The base says nothing of the part from outside the old scheme, so it's assumed to be 0.
   if @gained_ground.has(target) {
     proof rational.identities(origins.sum())
-    origins.add(:unmapped(@to, target), Amount { value: Fraction(0) })
+    origins.add(:unmapped(@to, target), Share { value: Fraction(0) })
   }
 
   proof origins_by_source(self, target, links, base.tally, inside)
@@ -94,10 +94,10 @@ fn Crosswalk.links(self) -> List<Link> {
   links
 }
 
-fn links_of(source: Text, row: Tally) -> List<Link> {
+fn links_of(source: Text, row: Row) -> List<Link> {
   claim are_links_in(source, row, result) and has_links_of(source, row, result)
 
-  row.amounts.filter_map((place, share) => {
+  row.shares.filter_map((place, share) => {
     :category(target) = place else return none
     some(Link(source, target, share.value))
   })
@@ -105,7 +105,7 @@ fn links_of(source: Text, row: Tally) -> List<Link> {
 
 // How much each old category put into the new one that these links lead to. One that put in 0 is
 // kept, since it's only an assumption that it has no part in other figures.
-fn origins_of(links: [Link], base: Figures) -> Tally {
+fn origins_of(links: [Link], base: Figures) -> Row {
   proved require every link in links { not link.weight.exact().is_negative() }
   proved require links.all_distinct(link => link.source)
   claim succeeds == (links.size == 1 or every link in links { has_base(link.source, base.tally) })
@@ -113,7 +113,7 @@ fn origins_of(links: [Link], base: Figures) -> Tally {
     result.has_no_negative() and are_origins(links, links.size == 1, base.tally, result)
   }
 
-  var origins = Tally()
+  var origins = Row()
   for at, link in links {
     invariant origins.has_no_negative()
     invariant are_origins(links[..at], links.size == 1, base.tally, origins)
@@ -126,7 +126,7 @@ fn origins_of(links: [Link], base: Figures) -> Tally {
     }
 
     value = if links.size == 1 { Fraction(1) } else { base_of(link.source, base).mul(link.weight) }
-    origins.add(:category(link.source), Amount { value })
+    origins.add(:category(link.source), Share { value })
   }
 
   origins

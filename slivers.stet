@@ -15,7 +15,7 @@ pub fn Crosswalk.without_slivers(self, limit: Fraction) -> Crosswalk fails Probl
   }
 
   anchored = @anchored_targets(limit)
-  var rows = Map<Text, Tally>()
+  var rows = Map<Text, Row>()
   for source, row in @rows {
     invariant every each: Text { rows.has(each) == (@rows.has(each) and not _rest.has(each)) }
     invariant every _, done in rows { done.sum() == one() and done.has_no_negative() }
@@ -45,15 +45,15 @@ fn Crosswalk.anchored_targets(self, limit: Fraction) -> Set<Text> {
   anchored
 }
 
-fn targets_meeting_limit(row: Tally, limit: Fraction) -> List<Text> {
+fn targets_meeting_limit(row: Row, limit: Fraction) -> List<Text> {
   claim every name: Text { result.has(name) == meets_limit(row, name, limit.exact()) }
 
-  row.amounts.filter_map((place, share) => {
+  row.shares.filter_map((place, share) => {
     if place is :category(target) and share.value.compare(limit) >= 0 { some(target) } else { none }
   })
 }
 
-fn Crosswalk.trimmed_row(self, row: Tally, limit: Fraction, anchored: Set<Text>) -> Tally {
+fn Crosswalk.trimmed_row(self, row: Row, limit: Fraction, anchored: Set<Text>) -> Row {
   proved require row.sum() == one(), row.has_no_negative()
   proved require every name: Text { anchored.has(name) == @is_anchored(name, limit.exact()) }
   claim result.sum() == row.sum() and result.has_no_negative()
@@ -74,17 +74,17 @@ fn Crosswalk.trimmed_row(self, row: Tally, limit: Fraction, anchored: Set<Text>)
 }
 
 // A row's slivers, its other links, and what isn't a link.
-data SiftedRow { slivers: Tally, links: Tally, unmapped: Tally }
+data SiftedRow { slivers: Row, links: Row, unmapped: Row }
 
-fn sifted_row(row: Tally, limit: Fraction, anchored: Set<Text>) -> SiftedRow {
+fn sifted_row(row: Row, limit: Fraction, anchored: Set<Text>) -> SiftedRow {
   claim result.is_of(row, limit.exact(), anchored)
 
-  var sifted = SiftedRow { slivers: Tally(), links: Tally(), unmapped: Tally() }
+  var sifted = SiftedRow { slivers: Row(), links: Row(), unmapped: Row() }
   proof rational.identities(zero())
   spec var done = 0
-  for place, share in row.amounts {
-    invariant 0 <= done and done + _rest.size() == row.amounts.size
-    invariant sifted.sum() == sum_over(row.amounts.keys()[..done], each => row.at(each))
+  for place, share in row.shares {
+    invariant 0 <= done and done + _rest.size() == row.shares.size
+    invariant sifted.sum() == sum_over(row.shares.keys()[..done], each => row.at(each))
     invariant every each: Place {
       sifted.holds(each, row, not _rest.has(each), limit.exact(), anchored)
     }

@@ -26,28 +26,48 @@ proof fn restating_keeps_total(walk: Crosswalk, given: Tally, carried: Tally) {
   claim carried.sum() == given.sum()
 
   (starts, ends) = (given.amounts.keys(), carried.amounts.keys())
+  carrying_keeps_total(walk, starts, start => given.at(start), ends, end => carried.at(end))
+}
+
+// This holds for the amounts of a table, and for the shares of a row.
+proof fn carrying_keeps_total(
+  walk: Crosswalk,
+  starts: [Place],
+  given: fn(Place) -> Rational,
+  ends: [Place],
+  carried: fn(Place) -> Rational,
+) {
+  require sums.is_distinct(ends)
+  require every start in starts { walk.ends_among(start, ends) }
+  require every end in ends {
+    carried(end) == sum_over(starts, start => given(start).mul(walk.weight(start, end)))
+  }
+
+  claim sum_over(ends, carried) == sum_over(starts, given)
+
   prove every start in starts {
-    given.at(start) == sum_over(ends, end => given.at(start).mul(walk.weight(start, end)))
+    given(start) == sum_over(ends, end => given(start).mul(walk.weight(start, end)))
   } by {
-    all_of_it_arrives(walk, given.at(start), start, carried)
+    all_of_it_arrives(walk, given(start), start, ends)
   }
 
   sums.by_rows_or_columns(
     starts,
     ends,
-    (start, end) => given.at(start).mul(walk.weight(start, end)),
-    start => given.at(start),
-    end => carried.at(end),
+    (start, end) => given(start).mul(walk.weight(start, end)),
+    given,
+    carried,
   )
 }
 
-proof fn all_of_it_arrives(walk: Crosswalk, amount: Rational, start: Place, carried: Tally) {
-  ends = carried.amounts.keys()
-
-  require every end: Place {
-    if walk.leads(start, end) { carried.has(end) }
+spec fn Crosswalk.ends_among(self, start: Place, ends: [Place]) -> Bool {
+  every end: Place {
+    if @leads(start, end) { ends.has(end) }
   }
+}
 
+proof fn all_of_it_arrives(walk: Crosswalk, amount: Rational, start: Place, ends: [Place]) {
+  require sums.is_distinct(ends), walk.ends_among(start, ends)
   claim amount == sum_over(ends, end => amount.mul(walk.weight(start, end)))
 
   rational.identities(amount)
@@ -64,14 +84,24 @@ proof fn all_of_it_arrives(walk: Crosswalk, amount: Rational, start: Place, carr
 proof fn restating_keeps_signs(walk: Crosswalk, given: Tally, carried: Tally) {
   require walk.restates(given, carried), given.has_no_negative()
   claim every end: Place { not carried.at(end).is_negative() } by {
-    prove every start in given.amounts.keys() {
-      not given.at(start).mul(walk.weight(start, end)).is_negative()
-    } by {
-      rational.signs(given.at(start), walk.weight(start, end))
-    }
-
-    sums.none_negative(given.amounts.keys(), start => given.at(start).mul(walk.weight(start, end)))
+    carrying_keeps_signs(walk, given.amounts.keys(), start => given.at(start), end)
   }
+}
+
+proof fn carrying_keeps_signs(
+  walk: Crosswalk,
+  starts: [Place],
+  given: fn(Place) -> Rational,
+  end: Place,
+) {
+  require every start in starts { not given(start).is_negative() }
+  claim not sum_over(starts, start => given(start).mul(walk.weight(start, end))).is_negative()
+
+  prove every start in starts { not given(start).mul(walk.weight(start, end)).is_negative() } by {
+    rational.signs(given(start), walk.weight(start, end))
+  }
+
+  sums.none_negative(starts, start => given(start).mul(walk.weight(start, end)))
 }
 
 proof fn shares_make_one(walk: Crosswalk, start: Place, shares: Tally) {

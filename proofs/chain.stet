@@ -227,7 +227,7 @@ proof fn split_row_had_a_split(
   first: Crosswalk,
   next: Crosswalk,
   start: Place,
-  row: Tally,
+  row: Row,
   end: Place,
 ) {
   require is_chained_row(first, next, start, row), row.has(end), row.is_split()
@@ -239,8 +239,8 @@ proof fn split_row_had_a_split(
   if not first.splits(start) and not next.splits(middle) {
     prove first.ends(start) == [middle] and not first.rejoins(start, middle)
     prove next.ends(middle) == [end] and not next.rejoins(middle, end)
-    prove not row.is_marked(end)
-    prove every place, _ in row.amounts { place == end }
+    prove not row.is_rejoined(end)
+    prove every place, _ in row.shares { place == end }
   }
 }
 
@@ -249,13 +249,13 @@ proof fn whole_row_had_no_split(
   first: Crosswalk,
   next: Crosswalk,
   start: Place,
-  row: Tally,
+  row: Row,
   end: Place,
 ) {
   require is_chained_row(first, next, start, row), row.has(end), not row.is_split()
   claim not first.splits(start) and every middle in first.ends(start) { not next.splits(middle) }
 
-  prove not row.is_marked(end) and every place: Place { row.has(place) == (place == end) }
+  prove not row.is_rejoined(end) and every place: Place { row.has(place) == (place == end) }
   prove every middle in first.ends(start) {
     next.leads(middle, end) and not next.splits(middle)
   } by {
@@ -273,39 +273,56 @@ proof fn has_one_end(walk: Crosswalk, start: Place, end: Place) {
   prove walk.ends(start).size == 1
 }
 
-// Whether pieces of `shares` that were at `middles` meet at `end`, or had met on the way.
-spec fn Crosswalk.joins_again(self, shares: Tally, middles: [Place], end: Place) -> Bool {
+// Whether pieces of `own` that were at `middles` meet at `end`, or had met on the way.
+spec fn Crosswalk.joins_again(self, own: Row, middles: [Place], end: Place) -> Bool {
   any middle in middles {
     @leads(middle, end)
-      and (shares.is_marked(middle)
+      and (own.is_rejoined(middle)
         or @rejoins(middle, end)
         or any other in middles { other != middle and @leads(other, end) })
   }
 }
 
-// What one more piece does to the arrivals at `end`.
-spec fn Arrivals.follows(
-  self,
-  before: Arrivals,
+spec fn piled_share(piles: Piles<Share>, end: Place) -> Rational {
+  sum_over(piles.at(end), piece => piece.value.exact())
+}
+
+spec fn has_rejoined(piles: Piles<Share>, end: Place) -> Bool {
+  piles.at(end).size > 1 or any piece in piles.at(end) { piece.is_rejoined }
+}
+
+// `is_chained_row`, for the shares at `middles`, before their pieces have been added up.
+spec fn Crosswalk.piles_up_shares(self, own: Row, middles: [Place], piles: Piles<Share>) -> Bool {
+  every end: Place {
+    piled_share(piles, end) == sum_over(middles, middle => own.at(middle).mul(@weight(middle, end)))
+      and piles.has(end) == (any middle in middles { @leads(middle, end) })
+      and has_rejoined(piles, end) == @joins_again(own, middles, end)
+  }
+}
+
+// What one more piece does to the pile at `end`, apart from its value.
+spec fn follows(
+  before: Piles<Share>,
+  after: Piles<Share>,
   end: Place,
   arrives: Bool,
   is_rejoined: Bool,
 ) -> Bool {
-  @reached.has(end) == (before.reached.has(end) or arrives)
-    and @rejoined.has(end)
-      == (before.rejoined.has(end) or (arrives and (is_rejoined or before.reached.has(end))))
+  after.has(end) == (before.has(end) or arrives)
+    and has_rejoined(after, end)
+      == (has_rejoined(before, end) or (arrives and (is_rejoined or before.has(end))))
 }
 
-proof fn one_more_piece(walk: Crosswalk, shares: Tally, at: Int) {
-  middles = shares.amounts.keys()
+proof fn one_more_piece(walk: Crosswalk, own: Row, at: Int) {
+  middles = own.shares.keys()
 
   require 0 <= at < middles.size
 
   claim every end: Place {
     is_reached = any each in middles[..at] { walk.leads(each, end) }
-    is_rejoined = shares.is_marked(middles[at]) or walk.rejoins(middles[at], end)
-    walk.joins_again(shares, middles[..at + 1], end)
-      == (walk.joins_again(shares, middles[..at], end)
+    is_rejoined = own.is_rejoined(middles[at]) or walk.rejoins(middles[at], end)
+    walk.joins_again(own, middles[..at + 1], end)
+      == (walk.joins_again(own, middles[..at], end)
         or (walk.leads(middles[at], end) and (is_rejoined or is_reached)))
   }
 }
@@ -314,24 +331,23 @@ proof fn carried_shares_are_chained(
   first: Crosswalk,
   next: Crosswalk,
   source: Text,
-  carried: Tally,
-  row: Tally,
+  piles: Piles<Share>,
+  row: Row,
 ) {
   start = Place.category(source)
 
-  require first.rows.has(source), next.restates(first.rows[source], carried)
+  require first.rows.has(source)
+  require next.piles_up_shares(first.rows[source], first.rows[source].shares.keys(), piles)
   require every end: Place {
-    row.at(end) == carried.at(end)
-      and row.has(end) == carried.has(end)
-      and row.is_marked(end)
-        == (row.has(end)
-          and next.joins_again(first.rows[source], first.rows[source].amounts.keys(), end))
+    row.at(end) == piled_share(piles, end)
+      and row.has(end) == piles.has(end)
+      and row.is_rejoined(end) == has_rejoined(piles, end)
   }
 
   claim is_chained_row(first, next, start, row)
 
-  shares = first.rows[source]
-  prove first.ends(start) == shares.amounts.keys()
+  own = first.rows[source]
+  prove first.ends(start) == own.shares.keys()
   prove every end: Place {
     row.at(end) == sum_over(
       first.ends(start),
@@ -340,8 +356,36 @@ proof fn carried_shares_are_chained(
   } by {
     sums.same_terms(
       first.ends(start),
-      middle => shares.at(middle).mul(next.weight(middle, end)),
+      middle => own.at(middle).mul(next.weight(middle, end)),
       middle => first.weight(start, middle).mul(next.weight(middle, end)),
     )
+  }
+}
+
+proof fn chained_row_is_whole(first: Crosswalk, next: Crosswalk, start: Place, row: Row) {
+  middles = first.ends(start)
+
+  require is_chained_row(first, next, start, row)
+
+  claim row.sum() == one() by {
+    weights_are_split(first, start)
+    prove every middle in middles {
+      every end: Place {
+        if next.leads(middle, end) { row.has(end) }
+      }
+    }
+
+    carrying_keeps_total(
+      next,
+      middles,
+      middle => first.weight(start, middle),
+      row.shares.keys(),
+      end => row.at(end),
+    )
+  }
+
+  claim every end: Place { not row.at(end).is_negative() } by {
+    weights_are_split(first, start)
+    carrying_keeps_signs(next, middles, middle => first.weight(start, middle), end)
   }
 }

@@ -119,11 +119,11 @@ proof fn goes_to(walk: Crosswalk, targets: [Text], given: Tally, source: Text) {
     == sum_over(targets, target => walk.moved(given, source, target))
 
   (row, ends) = (walk.rows[source], places_of(targets))
-  prove every end in row.amounts.keys() {
+  prove every end in row.shares.keys() {
     end is :category(target) and walk.is_linked(source, target) and ends.has(end)
   }
 
-  sums.same_items(row.amounts.keys(), ends, end => row.at(end))
+  sums.same_items(row.shares.keys(), ends, end => row.at(end))
   sums.paired(targets, ends, target => row.at(:category(target)), end => row.at(end))
   sums.scaled(
     targets,

@@ -2,10 +2,10 @@
 
 part of crosswalk
 
-spec fn are_given_weights(links: [Link], source: Text, row: Tally) -> Bool {
+spec fn are_given_weights(links: [Link], source: Text, row: Row) -> Bool {
   row.sum() == given_total(links, source)
     and (every end: Place {
-      row.has(end) == is_given(links, source, end) and not row.is_marked(end)
+      row.has(end) == is_given(links, source, end) and not row.is_rejoined(end)
     })
     and every link in links {
       if link.leaves(source) { row.at(link.end()) == link.weight.exact() }
@@ -13,13 +13,13 @@ spec fn are_given_weights(links: [Link], source: Text, row: Tally) -> Bool {
 }
 
 // The row is these weights, with anything that they leave of 1 added at `rest`.
-spec fn is_topped_up(weights: Tally, rest: Place, row: Tally) -> Bool {
+spec fn is_topped_up(weights: Row, rest: Place, row: Row) -> Bool {
   row.has(rest) == (weights.has(rest) or weights.sum() != one())
-    and row.is_marked(rest) == weights.is_marked(rest)
+    and row.is_rejoined(rest) == weights.is_rejoined(rest)
     and every end: Place { end == rest or row.agrees_at(end, weights) }
 }
 
-spec fn is_normalized(weights: Tally, rest: Place, row: Tally) -> Bool {
+spec fn is_normalized(weights: Row, rest: Place, row: Row) -> Bool {
   if weights.sum() == zero() {
     is_topped_up(weights, rest, row)
   } else {
@@ -49,17 +49,17 @@ proof fn no_links_no_total(links: [Link], source: Text) {
   claim given_total(links, source) == zero()
 }
 
-proof fn makes_given_row(links: [Link], from: Str, source: Text, weights: Tally, row: Tally) {
+proof fn makes_given_row(links: [Link], from: Str, source: Text, weights: Row, row: Row) {
   require are_given_weights(links, source, weights),
     is_topped_up(weights, :unmapped(from, source), row)
   claim is_given_row(links, from, source, row)
 }
 
-proof fn makes_scaled_row(links: [Link], from: Str, source: Text, weights: Tally, row: Tally) {
+proof fn makes_scaled_row(links: [Link], from: Str, source: Text, weights: Row, row: Row) {
   require are_given_weights(links, source, weights),
     is_normalized(weights, :unmapped(from, source), row)
   require weights.has_no_negative()
   claim is_scaled_row(links, from, source, row)
 
-  if weights.sum() == zero() { tally.sum_is_zero(weights) }
+  if weights.sum() == zero() { sum_is_zero(weights) }
 }

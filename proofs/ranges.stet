@@ -126,7 +126,7 @@ proof fn one_place_inside(walk: Crosswalk, source: Text, end: Place) {
   require walk.rows.has(source), walk.leads(start, end)
 
   claim walk.leads_into(start, [end])
-  claim walk.stays_in(start, [end]) == (walk.rows[source].amounts.size == 1)
+  claim walk.stays_in(start, [end]) == (walk.rows[source].shares.size == 1)
   claim walk.share_in(start, [end]) == walk.weight(start, end)
   claim is_share(walk.weight(start, end))
 

@@ -2,9 +2,7 @@
 
 part of crosswalk
 
-spec fn Link.is_in(self, row: Tally) -> Bool {
-  row.has(@end()) and row.at(@end()) == @weight.exact()
-}
+spec fn Link.is_in(self, row: Row) -> Bool { row.has(@end()) and row.at(@end()) == @weight.exact() }
 
 spec fn Crosswalk.has_link(self, link: Link) -> Bool {
   @rows.get(link.source) is some(row) and link.is_in(row)
@@ -14,12 +12,12 @@ spec fn Crosswalk.are_own_links(self, links: [Link]) -> Bool {
   links.all_distinct(link => (link.source, link.target)) and every link in links { @has_link(link) }
 }
 
-spec fn are_links_in(source: Text, row: Tally, links: [Link]) -> Bool {
+spec fn are_links_in(source: Text, row: Row, links: [Link]) -> Bool {
   links.all_distinct(link => link.end())
     and every link in links { link.source == source and link.is_in(row) }
 }
 
-spec fn has_links_of(source: Text, row: Tally, links: [Link]) -> Bool {
+spec fn has_links_of(source: Text, row: Row, links: [Link]) -> Bool {
   every target: Text {
     if row.has(:category(target)) {
       any link in links { link.source == source and link.target == target }
@@ -47,13 +45,13 @@ spec fn Link.put_in(self, is_alone: Bool, base: Tally) -> Rational {
   if is_alone { one() } else { base.at(:category(@source)).mul(@weight.exact()) }
 }
 
-spec fn are_origins(links: [Link], is_alone: Bool, base: Tally, origins: Tally) -> Bool {
+spec fn are_origins(links: [Link], is_alone: Bool, base: Tally, origins: Row) -> Bool {
   origins.sum() == sum_over(links, link => link.put_in(is_alone, base))
     and (every link in links {
       origins.at(:category(link.source)) == link.put_in(is_alone, base)
     })
     and every end: Place {
-      not origins.is_marked(end)
+      not origins.is_rejoined(end)
         and origins.has(end) == any link in links { end == :category(link.source) }
     }
 }
@@ -63,11 +61,11 @@ spec fn Crosswalk.are_origins_of(
   self,
   target: Text,
   base: Tally,
-  origins: Tally,
+  origins: Row,
   has_rest: Bool,
 ) -> Bool {
   @goes_back(target, origins, has_rest)
-    and (every end: Place { not origins.is_marked(end) })
+    and (every end: Place { not origins.is_rejoined(end) })
     and (not @is_merged(target) or origins.sum() == @restated(base, :category(target)))
     and every source: Text {
       amount = origins.at(:category(source))
@@ -98,7 +96,7 @@ proof fn origins_by_source(
   target: Text,
   links: [Link],
   base: Tally,
-  origins: Tally,
+  origins: Row,
 ) {
   require walk.are_links_into(target, links), are_origins(links, links.size == 1, base, origins)
   claim walk.are_origins_of(target, base, origins, false)
@@ -124,20 +122,14 @@ proof fn origins_by_source(
   }
 }
 
-proof fn makes_reversed_row(
-  walk: Crosswalk,
-  target: Text,
-  base: Tally,
-  origins: Tally,
-  row: Tally,
-) {
+proof fn makes_reversed_row(walk: Crosswalk, target: Text, base: Tally, origins: Row, row: Row) {
   require walk.are_origins_of(target, base, origins, walk.gained_ground.has(target))
   require origins.has_no_negative(), is_normalized(origins, :unmapped(walk.to, target), row)
   require walk.has_target(target)
   claim walk.is_reversed_row(target, base, row)
 
   if origins.sum() == zero() {
-    tally.sum_is_zero(origins)
+    sum_is_zero(origins)
   } else {
     prove every end: Place { row.at(end).mul(one()) == row.at(end) } by {
       rational.identities(row.at(end))
@@ -173,7 +165,7 @@ proof fn base_comes_back(
   goes_to(walk, targets, base, source)
 }
 
-proof fn part_comes_back(walk: Crosswalk, base: Tally, source: Text, target: Text, row: Tally) {
+proof fn part_comes_back(walk: Crosswalk, base: Tally, source: Text, target: Text, row: Row) {
   (start, end) = (Place.category(source), Place.category(target))
 
   require walk.is_reversed_row(target, base, row), walk.can_divide(target, base)

@@ -4,7 +4,7 @@ part of crosswalk
 
 spec fn SiftedRow.sum(self) -> Rational { @unmapped.sum().add(@links.sum().add(@slivers.sum())) }
 
-spec fn SiftedRow.is_of(self, row: Tally, limit: Rational, anchored: Set<Text>) -> Bool {
+spec fn SiftedRow.is_of(self, row: Row, limit: Rational, anchored: Set<Text>) -> Bool {
   @sum() == row.sum() and every end: Place { @holds(end, row, true, limit, anchored) }
 }
 
@@ -12,7 +12,7 @@ spec fn SiftedRow.is_of(self, row: Tally, limit: Rational, anchored: Set<Text>) 
 spec fn SiftedRow.holds(
   self,
   end: Place,
-  row: Tally,
+  row: Row,
   is_done: Bool,
   limit: Rational,
   anchored: Set<Text>,
@@ -23,7 +23,7 @@ spec fn SiftedRow.holds(
     and has_only_if(@unmapped, end, row, is_done and end is not :category(_))
 }
 
-spec fn has_only_if(part: Tally, end: Place, row: Tally, belongs: Bool) -> Bool {
+spec fn has_only_if(part: Row, end: Place, row: Row, belongs: Bool) -> Bool {
   if belongs { part.agrees_at(end, row) } else { not part.has(end) }
 }
 
@@ -59,16 +59,16 @@ proof fn links_are_the_rest(sifted: SiftedRow, rest: Rational) {
   rational.only_rest(unmapped.add(slivers), rest)
 }
 
-proof fn part_adds_up(part: Tally, row: Tally, is_counted: fn(Place) -> Bool) {
+proof fn part_adds_up(part: Row, row: Row, is_counted: fn(Place) -> Bool) {
   require every end: Place {
     part.at(end) == if is_counted(end) { row.at(end) } else { zero() }
   }
 
   claim part.sum() == total_where(row, is_counted)
 
-  sums.same_items(part.amounts.keys(), row.amounts.keys(), end => part.at(end))
+  sums.same_items(part.shares.keys(), row.shares.keys(), end => part.at(end))
   sums.same_terms(
-    row.amounts.keys(),
+    row.shares.keys(),
     end => part.at(end),
     end => if is_counted(end) { row.at(end) } else { zero() },
   )
@@ -76,7 +76,7 @@ proof fn part_adds_up(part: Tally, row: Tally, is_counted: fn(Place) -> Bool) {
 
 proof fn sifted_totals(
   walk: Crosswalk,
-  row: Tally,
+  row: Row,
   limit: Rational,
   anchored: Set<Text>,
   sifted: SiftedRow,
@@ -90,7 +90,7 @@ proof fn sifted_totals(
     and sifted.links.has_no_negative()
     and sifted.unmapped.has_no_negative()
 
-  tally.sum_is_zero(sifted.slivers)
+  sum_is_zero(sifted.slivers)
   part_adds_up(sifted.slivers, row, end => walk.is_sliver(row, end, limit))
   part_adds_up(
     sifted.links,
@@ -117,12 +117,12 @@ proof fn growth_is_within_double(scale: Rational, kept: Rational, dropped: Ratio
 
 proof fn makes_trimmed_row(
   walk: Crosswalk,
-  row: Tally,
+  row: Row,
   limit: Rational,
   anchored: Set<Text>,
   sifted: SiftedRow,
   scale: Rational,
-  trimmed: Tally,
+  trimmed: Row,
 ) {
   (slivers, links, unmapped) = (sifted.slivers, sifted.links, sifted.unmapped)
 
@@ -132,14 +132,14 @@ proof fn makes_trimmed_row(
   require every end: Place {
     trimmed.at(end) == unmapped.at(end).add(scale.mul(links.at(end)))
       and trimmed.has(end) == (unmapped.has(end) or links.has(end))
-      and trimmed.is_marked(end) == (unmapped.is_marked(end) or links.is_marked(end))
+      and trimmed.is_rejoined(end) == (unmapped.is_rejoined(end) or links.is_rejoined(end))
   }
 
   claim not scale.is_negative() and walk.is_trimmed_row(row, limit, trimmed)
 
   sifted_totals(walk, row, limit, anchored, sifted)
-  tally.sum_is_zero(slivers)
-  tally.sum_is_zero(links)
+  sum_is_zero(slivers)
+  sum_is_zero(links)
   growth_is_within_double(scale, links.sum(), slivers.sum())
   rational.identities(scale)
   prove every end: Place {
@@ -153,10 +153,10 @@ proof fn makes_trimmed_row(
   prove walk.is_scaled_by(row, limit, scale, trimmed)
 }
 
-proof fn trimming_does_no_harm(walk: Crosswalk, row: Tally, limit: Rational, trimmed: Tally) {
+proof fn trimming_does_no_harm(walk: Crosswalk, row: Row, limit: Rational, trimmed: Row) {
   require row.has_no_negative(), walk.is_trimmed_row(row, limit, trimmed)
   claim takes_nothing_from(row, trimmed) and is_at_most_double(trimmed, row)
-  claim if limit == zero() or not walk.has_sliver(row, limit) { are_alike(trimmed, row) }
+  claim if limit == zero() or not walk.has_sliver(row, limit) { trimmed.is_like(row) }
   claim every end: Place {
     walk.is_sliver(row, end, limit) or trimmed.has(end) == row.has(end)
   }
@@ -174,7 +174,7 @@ proof fn trimming_does_no_harm(walk: Crosswalk, row: Tally, limit: Rational, tri
       if walk.is_scaled_by(row, limit, scale, trimmed) {
         takes_nothing_from(row, trimmed)
           and is_at_most_double(trimmed, row)
-          and (walk.has_sliver(row, limit) or are_alike(trimmed, row))
+          and (walk.has_sliver(row, limit) or trimmed.is_like(row))
       }
     } by {
       prove every end: Place {

@@ -69,6 +69,33 @@ pub proof fn one_term_grows<T: Exact>(
   }
 }
 
+// The same for a map's entries, where `key` is added at the end if it's new.
+pub proof fn one_entry_grows<T: Exact + Equal>(
+  keys: [T],
+  new_keys: [T],
+  key: T,
+  extra: Rational,
+  before: fn(T) -> Rational,
+  after: fn(T) -> Rational,
+) {
+  require is_distinct(keys), after(key) == before(key).add(extra)
+  require if keys.has(key) {
+    new_keys == keys
+  } else {
+    new_keys == keys + [key] and before(key) == zero()
+  }
+
+  require every other in keys { other == key or after(other) == before(other) }
+  claim sum_over(new_keys, after) == sum_over(keys, before).add(extra)
+
+  if keys.find(key) is some(at) {
+    one_term_grows(keys, at, extra, before, after)
+  } else {
+    same_terms(keys, before, after)
+    rational.identities(extra)
+  }
+}
+
 pub proof fn all_zero<T: Exact>(items: [T], term: fn(T) -> Rational) {
   require every item in items { term(item) == zero() }
   claim sum_over(items, term) == zero()
