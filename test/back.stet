@@ -1,14 +1,15 @@
 // Known answers for going back from large districts to tracts, and the time that each takes.
 
 import crosswalk { Fraction }
-import ./country { Country, check, has_counts }
+import ./helpers/checks { check }
+import ./helpers/country { Country, has_counts }
 
 fn check_few_splits() {
   country = Country.regular(tracts: 100_000, districts: 50, split_every: 19)
   tracts = country.back.apply(country.totals)
   total = Fraction(500_001_225)
 
-  rounded = country.timed("rounding", () => tracts.rounded())
+  rounded = country.in_time("rounding", () => tracts.rounded())
   check("the rounded tracts", has_counts(rounded, [
     ("0", 1119),
     ("1", 1121),
@@ -21,7 +22,7 @@ fn check_few_splits() {
   country.check_comparing(tracts)
   country.check_chain("4493060.1744")
 
-  ranges = country.timed("ranges", () => country.back.ranges(country.totals, Fraction(2)))
+  ranges = country.in_time("ranges", () => country.back.ranges(country.totals, Fraction(2)))
   check(
     "the first tract's range",
     ranges.get("0")?.range is some(range)
@@ -35,7 +36,7 @@ fn check_many_splits() {
   country = Country.regular(tracts: 10_000, districts: 5, split_every: 3)
   tracts = country.back.apply(country.totals)
 
-  rounded = country.timed("rounding, with many splits", () => tracts.rounded())
+  rounded = country.in_time("rounding, with many splits", () => tracts.rounded())
   check("the rounded tracts", has_counts(rounded, [
     ("0", 1282),
     ("1", 1284),

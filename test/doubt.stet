@@ -2,9 +2,10 @@
 
 import crosswalk { Crosswalk, Figures, Fraction, Link, Range }
 import random
+import ./helpers/checks { check, in_time, timed }
+import ./helpers/overlaps { area, giver_to, ring }
 
 const size = 100_000
-const stride = 38_197  // It shares no factor with `size`.
 const region_size = 10
 
 // As `stet test` builds this, the ring's ranges take under 4 times as long as restating by it, and
@@ -15,41 +16,7 @@ const max_ratio_for_regions = 20
 // These take half as long as that restating, unless each of them searches the row.
 const max_ratio_for_long_row = 4
 
-// Other work on the machine can slow any one of them.
 const max_tries = 3
-
-data Mismatch { what: Text }
-data TooSlow { what: Text }
-
-fn check(what: Str, holds: Bool) {
-  if not holds { fail Mismatch { what } }
-}
-
-fn check_time(what: Str, limit: Duration, call: fn() fails Mismatch | crosswalk.Problem) {
-  for _ in 0..max_tries {
-    start = Clock.monotonic()
-    call()
-    took = Clock.monotonic() - start
-    Console.print("{what}: {took.ms()} ms, of {limit.ms()} allowed")
-    if took <= limit { return }
-  }
-
-  fail TooSlow { what }
-}
-
-fn area(edit rng: random.Rng) -> Fraction { Fraction(1 + rng.below(100_000_000)) }
-
-// Each category gives a part to one whose code is far away.
-fn ring(edit rng: random.Rng) -> Crosswalk {
-  var links = List<Link>()
-  for code in 0..size {
-    for target in [code, (code + stride) % size] {
-      links.push(Link("{code}", "{target}", area(edit rng)))
-    }
-  }
-
-  Crosswalk.normalized("old", "new", links)
-}
 
 fn holds_value(range: Range?, value: Fraction) -> Bool {
   range is some(known) and known.low.compare(value) < 0 and value.compare(known.high) < 0
@@ -57,14 +24,14 @@ fn holds_value(range: Range?, value: Fraction) -> Bool {
 
 // Every figure is split, so each value is strictly inside its range.
 fn check_ranges(walk: Crosswalk, given: Figures, limit: Duration) {
-  check_time("ranges", limit, () => { _ = walk.ranges(given, Fraction(2)) })
+  in_time("ranges", limit, max_tries, () => { _ = walk.ranges(given, Fraction(2)) })
   for ranged in walk.ranges(given, Fraction(2)).mapped() {
     check("a result is inside its range", holds_value(ranged.range, ranged.figure.value))
   }
 }
 
 fn check_regions(walk: Crosswalk, given: Figures, limit: Duration) {
-  check_time("small regions", limit, () => {
+  in_time("small regions", limit, max_tries, () => {
     for first in 0..size by region_size {
       region = walk.region(given, List.filled_by(region_size, at => "{first + at}"), Fraction(2))
       check("a region is inside its range", holds_value(region.range, region.value))
@@ -72,7 +39,7 @@ fn check_regions(walk: Crosswalk, given: Figures, limit: Duration) {
   })
 
   (names, total) = (walk.targets(), given.total())
-  check_time("the region of every category", limit, () => {
+  in_time("the region of every category", limit, max_tries, () => {
     whole = walk.region(given, names, Fraction(2))
     check(
       "the whole has no doubt",
@@ -85,20 +52,14 @@ fn main() {
   var rng = random.new(1), census = Figures("old")
   counts = List.filled_by(size, _ => rng.below(8001))
   for code, count in counts { census.add("{code}", Fraction(count)) }
-  walk = ring(edit rng)
-
-  start = Clock.monotonic()
-  restated = walk.apply(census)
-  restating = Clock.monotonic() - start
+  walk = Crosswalk.normalized("old", "new", ring(size, edit rng))
+  (restated, restating) = timed(() => walk.apply(census))
 
   ranges = walk.ranges(census)
   check("ranges have the restated figures", ranges.figures == restated)
   rounded = ranges.rounded()
   for code, count in counts {
-    expected = Range {
-      low: Fraction(0),
-      high: Fraction(count + counts[(code + size - stride) % size]),
-    }
+    expected = Range { low: Fraction(0), high: Fraction(count + counts[giver_to(code, size)]) }
 
     check(
       "a result may get both of its old counts, or neither",

@@ -3,12 +3,7 @@
 
 import crosswalk { Crosswalk, Figures, Fraction, Link }
 import random
-
-data Mismatch { what: Text }
-
-fn check(what: Str, holds: Bool) {
-  if not holds { fail Mismatch { what } }
-}
+import ./helpers/checks { Mismatch, check }
 
 // A third of the categories give a part to another one, with unrelated denominators.
 fn revision(from: Str, to: Str, size: Int, edit rng: random.Rng) -> Crosswalk {

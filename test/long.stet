@@ -3,13 +3,13 @@
 
 import crosswalk { Crosswalk, Figure, Figures, Fraction, GroupTotals, Link, RangedFigure }
 import random
-import ./country { Country, check }
+import ./helpers/checks { check }
+import ./helpers/country { Country }
+import ./helpers/overlaps { area }
 
 const size = 20_000
 const counties = 10
 const draws = 3
-
-fn area(edit rng: random.Rng) -> Fraction { Fraction(1 + rng.below(100_000_000)) }
 
 // A state's districts lie in a ring, and some tracts overlap two that are neighbors. Each state is
 // a comparable group. Some totals are negative, as net amounts can be.
@@ -40,14 +40,14 @@ fn drawn_country(states: Int, edit rng: random.Rng) -> Country {
 // The calls that put amounts in order of size.
 fn check_ranking(country: Country, tracts: Figures) {
   for unit in [Fraction(1), Fraction(1, 100), Fraction(1_000_000_000)] {
-    rounded = country.timed("rounding to {unit}", () => tracts.rounded(unit))
+    rounded = country.in_time("rounding to {unit}", () => tracts.rounded(unit))
     for figure in rounded.mapped() {
       check("a tract moves by under a unit", is_near(figure, tracts, unit))
     }
   }
 
   ranges = country.back.ranges(country.totals)
-  rounded = country.timed("rounding ranges", () => ranges.rounded())
+  rounded = country.in_time("rounding ranges", () => ranges.rounded())
   check("rounded ranges keep the total", rounded.figures.total() == country.totals.total())
 }
 
@@ -60,15 +60,15 @@ fn is_near(figure: Figure, exact: Figures, unit: Fraction) -> Bool {
 // The calls that add up many amounts.
 fn check_totals(country: Country, tracts: Figures) {
   Country { walk, back, totals, .. } = country
-  groups = country.timed("comparing", () => walk.compare(tracts, totals)).groups
+  groups = country.in_time("comparing", () => walk.compare(tracts, totals)).groups
   check("each state keeps its total", groups.all(group => group.before == group.after))
 
   empty = Crosswalk("tracts", "districts", [])
-  left_out = country.timed("leaving out", () => empty.compare(tracts, totals)).left_out_before
+  left_out = country.in_time("leaving out", () => empty.compare(tracts, totals)).left_out_before
   check("everything is left out", left_out.total() == totals.total())
 
   for GroupTotals { group, after, .. } in groups {
-    region = country.timed("a state's region", () => back.region(totals, group.sources))
+    region = country.in_time("a state's region", () => back.region(totals, group.sources))
     check("a region has its state's total", region.value == after)
   }
 }
@@ -86,10 +86,10 @@ fn check_carrying(country: Country, tracts: Figures, edit rng: random.Rng) {
   }
 
   next = Crosswalk.normalized("tracts", "counties", overlaps)
-  _ = country.timed("chaining onward", () => back.chain(next))
+  _ = country.in_time("chaining onward", () => back.chain(next))
 
-  round_trip = country.timed("chaining a round trip", () => back.chain(walk))
-  again = country.timed("restating the tracts", () => walk.apply(tracts))
+  round_trip = country.in_time("chaining a round trip", () => back.chain(walk))
+  again = country.in_time("restating the tracts", () => walk.apply(tracts))
   check("a chain equals its steps", round_trip.apply(totals) == again)
 }
 
@@ -98,7 +98,7 @@ fn check_carrying(country: Country, tracts: Figures, edit rng: random.Rng) {
 fn check_doubt(country: Country) {
   Country { back, totals, .. } = country
   for factor in [Fraction(1), Fraction(3, 2), Fraction(1_000_003, 1000)] {
-    tables = country.timed("ranges with a factor of {factor}", () => {
+    tables = country.in_time("ranges with a factor of {factor}", () => {
       totals.mapped().map(total => back.ranges(alone(total), factor))
     })
 
@@ -108,7 +108,7 @@ fn check_doubt(country: Country) {
   }
 
   names = copy back.targets()[..size / 10]
-  _ = country.timed(
+  _ = country.in_time(
     "small regions",
     () => names.map(name => back.region(totals, [name], Fraction(2))),
   )

@@ -2,40 +2,25 @@
 
 import crosswalk { Crosswalk, Figures, Fraction, Link }
 import random
+import ./helpers/checks { check, in_time, retried, timed }
+import ./helpers/overlaps { ring }
 
 const size = 100_000
-const stride = 38_197  // It shares no factor with `size`.
 
 // As `stet test` builds this, it takes about as long as making the crosswalk.
 const max_ratio = 3
-
-// Other work on the machine can slow any one of them.
 const max_tries = 3
 
-data Mismatch { what: Text }
-data TooSlow { what: Text }
-
-fn check(what: Str, holds: Bool) {
-  if not holds { fail Mismatch { what } }
-}
-
-// Makes a crosswalk, and then drops its slivers in time.
+// Makes a crosswalk, and then drops its slivers in time. Each try times both afresh.
 fn trimmed(
   what: Str,
   limit: Fraction,
   make: fn() -> Crosswalk fails crosswalk.Problem,
 ) -> Crosswalk {
-  for _ in 0..max_tries {
-    start = Clock.monotonic()
-    walk = make()
-    made = Clock.monotonic()
-    result = walk.without_slivers(limit)
-    (making, dropping) = (made - start, Clock.monotonic() - made)
-    Console.print("{what}: {dropping.ms()} ms, and {making.ms()} to make it")
-    if dropping <= making * max_ratio { return result }
-  }
-
-  fail TooSlow { what }
+  retried(max_tries, () => {
+    (walk, making) = timed(make)
+    in_time(what, making * max_ratio, tries: 1, () => walk.without_slivers(limit))
+  })
 }
 
 // Each category loses a sliver to the next.
@@ -90,13 +75,7 @@ fn check_long_row(excess: Int, edit rng: random.Rng) {
 // Just one of them is a sliver.
 fn check_long_chained_row(edit rng: random.Rng) {
   first = [Link("port", "port")] + List.filled_by(size, code => Link("all", "{code}"))
-  var next: List<Link> = [Link("port", "0")]
-  for code in 0..size {
-    for target in [code, (code + stride) % size] {
-      next.push(Link("{code}", "{target}", Fraction(1 + rng.below(100_000_000))))
-    }
-  }
-
+  next = [Link("port", "0")] + ring(size, edit rng)
   walk = trimmed("a long chained row", Fraction(1, 100), () => {
     Crosswalk.normalized("old", "mid", first).chain(Crosswalk.normalized("mid", "new", next))
   })

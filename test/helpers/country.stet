@@ -2,33 +2,24 @@
 // share and each restated tract is then a fraction with thousands of digits.
 
 import crosswalk { Crosswalk, Figures, Fraction, Link }
+import ./checks { check, timed }
 
 // Going back handles each long fraction a few times, and so should any of these calls. As
 // `stet test` builds this, the slowest take about 7 times as long.
 const max_ratio = 15
-
-// Other work on the machine can slow any one of them.
 const max_tries = 3
-
-pub data Mismatch { what: Text }
-pub data TooSlow { what: Text }
-
-pub fn check(what: Str, holds: Bool) {
-  if not holds { fail Mismatch { what } }
-}
 
 pub data Country {
   walk: Crosswalk,  // From tracts to districts.
   back: Crosswalk,  // From districts to tracts.
   totals: Figures,  // For the districts.
-  reversing: Duration,
+  limit: Duration,  // For any call on this country.
 }
 
 pub fn Country.new(overlaps: [Link], base: Figures, take totals: Figures) -> Country {
   walk = Crosswalk.normalized(base.scheme, totals.scheme, overlaps)
-  start = Clock.monotonic()
-  back = walk.reversed(base)
-  Country { walk, back, totals, reversing: Clock.monotonic() - start }
+  (back, reversing) = timed(() => walk.reversed(base))
+  Country { walk, back, totals, limit: reversing * max_ratio }
 }
 
 // The districts take tracts in turn, and one tract in `split_every` overlaps the next district too.
@@ -48,17 +39,8 @@ pub fn Country.regular(tracts: Int, districts: Int, split_every: Int) -> Country
 }
 
 // Returns what `call` does, if it doesn't take far longer than making `back` did.
-pub fn Country.timed<T: Owned>(self, what: Str, call: fn() -> T fails crosswalk.Problem) -> T {
-  limit = @reversing * max_ratio
-  for _ in 0..max_tries {
-    start = Clock.monotonic()
-    result = call()
-    took = Clock.monotonic() - start
-    Console.print("{what}: {took.ms()} ms, of {limit.ms()} allowed")
-    if took <= limit { return result }
-  }
-
-  fail TooSlow { what }
+pub fn Country.in_time<T: Owned>(self, what: Str, call: fn() -> T fails crosswalk.Problem) -> T {
+  checks.in_time(what, @limit, max_tries, call)
 }
 
 pub fn has_counts(figures: Figures, counts: [(Str, Int)]) -> Bool {
@@ -67,7 +49,7 @@ pub fn has_counts(figures: Figures, counts: [(Str, Int)]) -> Bool {
 
 pub fn Country.check_comparing(self, tracts: Figures) {
   total = @totals.total()
-  groups = @timed("comparing", () => @walk.compare(tracts, @totals)).groups
+  groups = @in_time("comparing", () => @walk.compare(tracts, @totals)).groups
   check(
     "the one group",
     groups.size == 1 and groups[0].before == total and groups[0].after == total,
@@ -78,7 +60,7 @@ pub fn Country.check_comparing(self, tracts: Figures) {
 pub fn Country.check_chain(self, first_district: Str) {
   links = List.filled_by(@walk.sources().size, n => Link("{n}", "{n / 2000}"))
   next = Crosswalk("tracts", "new districts", links)
-  chained = @timed("chaining", () => @back.chain(next))
+  chained = @in_time("chaining", () => @back.chain(next))
   check(
     "the first new district",
     chained.apply(@totals).get("0") is some(figure)
