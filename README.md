@@ -278,11 +278,11 @@ The proofs take the claims of Stet's own libraries as given, such as those of bi
   terms. `==` on fractions and on figures relies on that.
 
 tests/ also compares the proved calls with plain models on generated schemes, including chains, blends,
-reversals and dropping slivers in any order, and test/large.stet runs most of them on 100,000
-categories. test/growth.stet times the calls that add many fractions together, `plus`, and restating
-small tables by a large crosswalk. test/doubt.stet checks and times ranges and regions on 100,000
-categories, and test/slivers.stet does so for dropping slivers. test/back.stet and test/long.stet
-check and time the calls that follow going back from large districts, and slow/back.stet, which
+reversals and dropping slivers in any order, and test/all_calls_at_full_size.stet runs most of them on 100,000
+categories. test/adding_up.stet times the calls that add many fractions together, `plus`, and restating
+small tables by a large crosswalk. test/ranges_and_regions.stet checks and times ranges and regions on 100,000
+categories, and test/slivers.stet does so for dropping slivers. test/going_back_known.stet and test/going_back_drawn.stet
+check and time the calls that follow going back from large districts, and slow/going_back_largest.stet, which
 `stet test` doesn't run, has the largest case.
 
 ## What's checked at run time

@@ -1,5 +1,5 @@
-// No call should take far longer than making the crosswalk did. The weights here are areas, so
-// nearly every category has a denominator of its own, and sums of restated figures grow long.
+// Calls that add up many amounts shouldn't take far longer than making the crosswalk did. The
+// weights here are areas, so sums of restated figures grow long.
 
 import crosswalk { Crosswalk, Figure, Figures, Fraction, Link }
 import random

@@ -8,7 +8,7 @@ import ./helpers/overlaps { area, giver_to, ring }
 const size = 100_000
 const region_size = 10
 
-// As `stet test` builds this, the ring's ranges take under 4 times as long as restating by it, and
+// As `stet test` builds this, the ring's ranges take about 4 times as long as restating by it, and
 // all of its small regions together about 6 times.
 const max_ratio_for_ranges = 8
 const max_ratio_for_regions = 20

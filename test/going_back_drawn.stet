@@ -1,5 +1,6 @@
-// Calls on long fractions mustn't take much longer than making those fractions did. The countries
-// here are drawn, so that no call can depend on one layout of districts or one order of tracts.
+// Going back from large districts makes long fractions, and no call on them may take much longer
+// than that did. The countries here are drawn, so that no call can depend on one layout of
+// districts or one order of tracts.
 
 import crosswalk { Crosswalk, Figure, Figures, Fraction, GroupTotals, Link, RangedFigure }
 import random
