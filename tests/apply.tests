@@ -1,18 +1,10 @@
 import crosswalk { Crosswalk, Figures, Fraction, Link, Problem }
 import ./model { Draw, Entry, Grid }
+import ./town { wards_with_pier_and_moor }
 
-fn wards() -> Crosswalk {
-  Crosswalk("2010", "2020", [
-    Link("Hill", "North"),
-    Link("Mill", "North", Fraction(1, 3)),
-    Link("Mill", "South", Fraction(2, 3)),
-    Link("Dock", "Harbor"),
-    Link("Pier", "Harbor"),
-    Link("Moor", "West", Fraction(3, 4)),
-  ])
+fn restated(counts: [(Str, Int)]) -> Text {
+  "{wards_with_pier_and_moor().apply(Figures.of("2010", counts))}"
 }
-
-fn restated(counts: [(Str, Int)]) -> Text { "{wards().apply(Figures.of("2010", counts))}" }
 
 test "renaming and merging are exact" {
   expect restated([("Hill", 10), ("Dock", 5), ("Pier", 7)]) == "Harbor: 12\nNorth: 10 (partial)"
@@ -57,10 +49,13 @@ test "weights can be scaled to add up to 1" {
   expect "{walk.shares("c")}" == "unmapped from c in old: 1"
 }
 
-expect wards().shares(each("Mill", "Isle")).scheme == "2020"
+expect wards_with_pier_and_moor().shares(each("Mill", "Isle")).scheme == "2020"
 
 test "figures from another scheme are refused" {
-  expect wards().apply(Figures("2020")) fails Problem.wrong_scheme("2010", "2020")
+  expect wards_with_pier_and_moor().apply(Figures("2020")) fails Problem.wrong_scheme(
+    "2010",
+    "2020",
+  )
 }
 
 test "links that would invent an amount are refused" {
@@ -87,7 +82,8 @@ test "a link of weight 0 may repeat another" {
 test "names are compared exactly" {
   name = each("hill", "Hill ", " Hill")
   expect restated([(name, 1)]) == "unmapped from {name} in 2010: 1"
-  expect wards().apply(Figures(each("02010", "2010 "))) fails Problem.wrong_scheme("2010", _)
+  expect wards_with_pier_and_moor()
+    .apply(Figures(each("02010", "2010 "))) fails Problem.wrong_scheme("2010", _)
 }
 
 test "applying agrees with the model, and keeps the total" (

@@ -1,19 +1,11 @@
 import crosswalk { Crosswalk, Figures, Fraction, Link, Problem }
 import ./model { Code, Draw, Entry, Grid }
-
-fn wards() -> Crosswalk {
-  Crosswalk("2010", "2020", [
-    Link("Hill", "North"),
-    Link("Mill", "North", Fraction(1, 3)),
-    Link("Mill", "South", Fraction(2, 3)),
-    Link("Moor", "West", Fraction(3, 4)),
-  ])
-}
+import ./town { inland_wards }
 
 test "two counts are compared by group, and the rest is shown" {
   before = Figures.of("2010", [("Hill", 10), ("Mill", 20), ("Moor", 4), ("Isle", 1)])
   after = Figures.of("2020", [("North", 25), ("South", 8), ("West", 3)])
-  comparison = wards().compare(before, after)
+  comparison = inland_wards().compare(before, after)
   expect comparison.groups.size == 1
 
   totals = comparison.groups[0]
@@ -27,7 +19,7 @@ test "an estimate on either side marks its group" {
   is_earlier = each(true, false)
   before.add("Mill", Fraction(1), is_estimated: is_earlier)
   after.add("South", Fraction(1), is_estimated: not is_earlier)
-  expect wards().compare(before, after).groups[0].is_estimated
+  expect inland_wards().compare(before, after).groups[0].is_estimated
 }
 
 test "a missing figure on either side makes its group partial, and a figure of 0 doesn't" {
@@ -48,7 +40,7 @@ test "what's left out keeps its marks, what was unmapped and the rounding differ
   var before = Figures.of("2010", [("Hill", 100), ("Moor", 40)])
   before.add("Isle", Fraction(13), is_estimated: true)
   rounded = before.rounded(Fraction(10))
-  comparison = wards().compare(rounded, wards().apply(rounded))
+  comparison = inland_wards().compare(rounded, inland_wards().apply(rounded))
   expect "{comparison.left_out_before}" == "Isle: 10 (estimated)\nMoor: 40\nrounding difference: 3"
   expect "{comparison.left_out_after}" == """
     West: 30 (estimated)
@@ -62,8 +54,14 @@ test "what's left out keeps its marks, what was unmapped and the rounding differ
 }
 
 test "each side has to be in its own scheme" {
-  expect wards().compare(Figures("2020"), Figures("2020")) fails Problem.wrong_scheme("2010", _)
-  expect wards().compare(Figures("2010"), Figures("2010")) fails Problem.wrong_scheme("2020", _)
+  expect inland_wards().compare(Figures("2020"), Figures("2020")) fails Problem.wrong_scheme(
+    "2010",
+    _,
+  )
+  expect inland_wards().compare(Figures("2010"), Figures("2010")) fails Problem.wrong_scheme(
+    "2020",
+    _,
+  )
 }
 
 test "restating changes no group's total, and both sides add up" (

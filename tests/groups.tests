@@ -2,7 +2,7 @@ import crosswalk { Crosswalk, Figures, Fraction, Group, Link }
 import ./model { Code, Draw, Grid, names }
 
 test "groups take in both splits and merges" {
-  wards = Crosswalk("2010", "2020", [
+  walk = Crosswalk("2010", "2020", [
     Link("Mill", "South", Fraction(2, 3)),
     Link("Mill", "North", Fraction(1, 3)),
     Link("Hill", "North"),
@@ -11,14 +11,14 @@ test "groups take in both splits and merges" {
     Link("Isle", "West", Fraction(0)),
   ])
 
-  groups = wards.groups()
-  expect lines(groups.comparable) == ["[Dock] -> [Harbor]", "[Hill, Mill] -> [North, South]"]
-  expect lines(groups.incomplete) == ["[Isle] -> []", "[Moor] -> [West]"]
+  groups = walk.groups()
+  expect group_lines(groups.comparable) == ["[Dock] -> [Harbor]", "[Hill, Mill] -> [North, South]"]
+  expect group_lines(groups.incomplete) == ["[Isle] -> []", "[Moor] -> [West]"]
 }
 
 test "a code that's reused doesn't join two groups" {
   swapped = Crosswalk("old", "new", [Link("a", "b"), Link("b", "a")])
-  expect lines(swapped.groups().comparable) == ["[a] -> [b]", "[b] -> [a]"]
+  expect group_lines(swapped.groups().comparable) == ["[a] -> [b]", "[b] -> [a]"]
 }
 
 // Farm is annexed in v2, and joins Town in v3.
@@ -42,8 +42,8 @@ test "a group that gained land midway isn't comparable, whatever is done next" {
     with_annexed_farm().reversed(Figures("v1")).reversed(Figures("v3")),
   )
 
-  expect lines(walk.groups().comparable) == ["[Port] -> [Port]"]
-  expect lines(walk.groups().incomplete).has("[Town] -> [City]")
+  expect group_lines(walk.groups().comparable) == ["[Port] -> [Port]"]
+  expect group_lines(walk.groups().incomplete).has("[Town] -> [City]")
 }
 
 test "going back from a category that gained land is an estimate" {
@@ -53,10 +53,10 @@ test "going back from a category that gained land is an estimate" {
 
 test "a category that's wholly new has a group of its own, in both directions" {
   walk = Crosswalk("v1", "v2", []).chain(Crosswalk("v2", "v3", [Link("Farm", "Farm")]))
-  expect lines(walk.groups().incomplete) == ["[] -> [Farm]"]
+  expect group_lines(walk.groups().incomplete) == ["[] -> [Farm]"]
 
   back = walk.reversed(Figures("v1"))
-  expect lines(back.groups().incomplete) == ["[Farm] -> []"]
+  expect group_lines(back.groups().incomplete) == ["[Farm] -> []"]
   expect "{back.shares("Farm")}" == "unmapped from Farm in v3: 1"
   expect back.reversed(Figures("v3")).groups() == walk.groups()
 }
@@ -65,7 +65,7 @@ test "reversing doesn't change which groups are comparable" (draws: [List<Draw>;
   walk = Grid(draws[0]).built("v1", "v2").chain(Grid(draws[1]).built("v2", "v3"))
   backward = walk.reversed(model.base_of("v1", [1, 2, 3, 4])).groups().comparable
   turned = backward.map(group => Group { sources: group.targets, targets: group.sources })
-  expect lines(turned).sorted() == lines(walk.groups().comparable).sorted()
+  expect group_lines(turned).sorted() == group_lines(walk.groups().comparable).sorted()
 }
 
 test "the groups are the smallest that a search of every set finds" (draws: List<Draw>) {
@@ -104,4 +104,4 @@ fn subsets() -> List<List<Code>> {
   List.filled_by(15, at => Code.all.filter(code => ((at + 1) >> Int(code)) % 2 == 1))
 }
 
-fn lines(groups: [Group]) -> List<Text> { groups.map(group => "{group}") }
+fn group_lines(groups: [Group]) -> List<Text> { groups.map(group => "{group}") }

@@ -1,6 +1,7 @@
 // A restated figure says so if it leaves out a part of its category.
 
 import crosswalk { Crosswalk, Figures, Fraction, Link }
+import ./town
 
 fn harbor() -> Crosswalk {
   Crosswalk("2000", "2010", [Link("Dock", "Harbor"), Link("Pier", "Harbor")])
@@ -29,12 +30,7 @@ test "ground that's gained midway makes a result partial, by a chain and by its 
 }
 
 test "a partial figure keeps its mark when it's rounded, and loses it when it's unmapped" {
-  walk = Crosswalk("2000", "2010", [
-    Link("Hill", "North"),
-    Link("Mill", "North", Fraction(1, 3)),
-    Link("Mill", "South", Fraction(2, 3)),
-  ])
-
+  walk = Crosswalk("2000", "2010", town.hill_and_mill())
   rounded = walk.apply(Figures.of("2000", [("Mill", 100)])).rounded()
   expect "{rounded}" == "North: 33 (estimated, partial)\nSouth: 67 (estimated)"
   expect "{Crosswalk("2010", "2020", [Link("South", "Lower")]).apply(rounded)}" == """

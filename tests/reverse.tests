@@ -1,14 +1,9 @@
 import crosswalk { Crosswalk, Figures, Fraction, Link, Problem }
 import ./model { Code, Draw, Entry, Grid }
+import ./town
 
 fn back(base: [(Str, Int)]) -> Crosswalk {
-  wards = Crosswalk("2010", "2020", [
-    Link("Hill", "North"),
-    Link("Mill", "North", Fraction(1, 3)),
-    Link("Mill", "South", Fraction(2, 3)),
-  ])
-
-  wards.reversed(Figures.of("2010", base))
+  Crosswalk("2010", "2020", town.hill_and_mill()).reversed(Figures.of("2010", base))
 }
 
 test "a merge is undone in proportion to the base, and a split is undone exactly" {

@@ -14,7 +14,7 @@ fn overlaid() -> Crosswalk {
 
 fn cleaned() -> Crosswalk { overlaid().without_slivers(Fraction(1, 50)) }
 
-fn census() -> Figures {
+fn overlaid_census() -> Figures {
   Figures.of("2010", [("Hill", 200), ("Mill", 100), ("Dock", 45), ("Isle", 7)])
 }
 
@@ -22,15 +22,15 @@ fn to_city() -> Crosswalk {
   Crosswalk("2020", "2030", [Link("North", "City"), Link("South", "City"), Link("Harbor", "Port")])
 }
 
-fn lines(figures: Figures) -> List<Text> { figures.mapped().map(figure => "{figure}") }
+fn mapped_lines(figures: Figures) -> List<Text> { figures.mapped().map(figure => "{figure}") }
 
 test "a sliver's share goes to the remaining links, and it no longer splits or joins" {
-  wards = overlaid()
-  walk = wards.without_slivers(Fraction(1, 50))
+  uncleaned = overlaid()
+  walk = uncleaned.without_slivers(Fraction(1, 50))
   expect walk.from == "2010" and walk.to == "2020"
-  expect lines(walk.shares("Hill")) == ["North: 1"]
-  expect lines(walk.shares("Mill")) == ["North: 1/3 (estimated)", "South: 2/3 (estimated)"]
-  expect "{walk.apply(census())}" == """
+  expect mapped_lines(walk.shares("Hill")) == ["North: 1"]
+  expect mapped_lines(walk.shares("Mill")) == ["North: 1/3 (estimated)", "South: 2/3 (estimated)"]
+  expect "{walk.apply(overlaid_census())}" == """
     Harbor: 45
     North: 700/3 (estimated)
     South: 200/3 (estimated)
@@ -40,20 +40,21 @@ test "a sliver's share goes to the remaining links, and it no longer splits or j
   expect walk.groups().comparable.map(group => "{group}")
     == ["[Dock] -> [Harbor]", "[Hill, Mill] -> [North, South]"]
 
-  expect wards.groups().comparable.size == 1
-  expect lines(wards.apply(census()))[0] == "Harbor: 47 (estimated)"
+  expect uncleaned.groups().comparable.size == 1
+  expect mapped_lines(uncleaned.apply(overlaid_census()))[0] == "Harbor: 47 (estimated)"
 }
 
 test "a link that's exactly at the limit stays" {
-  expect lines(overlaid().without_slivers(Fraction(1, 100)).apply(census()))
+  expect mapped_lines(overlaid().without_slivers(Fraction(1, 100)).apply(overlaid_census()))
     == ["Harbor: 46 (estimated)", "North: 233 (estimated)", "South: 66 (estimated)"]
 
   limit = each(Fraction(1, 200), Fraction(0))
-  expect overlaid().without_slivers(limit).apply(census()) == overlaid().apply(census())
+  expect overlaid().without_slivers(limit).apply(overlaid_census())
+    == overlaid().apply(overlaid_census())
 }
 
 test "the limit can be up to 1/2" {
-  expect lines(overlaid().without_slivers(Fraction(1, 2)).apply(census()))
+  expect mapped_lines(overlaid().without_slivers(Fraction(1, 2)).apply(overlaid_census()))
     == ["Harbor: 45", "North: 200", "South: 100"]
 
   limit = each(Fraction(-1, 100), Fraction(3, 5), Fraction(501, 1000))
@@ -61,8 +62,8 @@ test "the limit can be up to 1/2" {
 }
 
 test "a sliver no longer widens a range" {
-  expect "{cleaned().ranges(census()).mapped()[0]}" == "Harbor: 45, from 45 to 45"
-  expect overlaid().ranges(census()).get("Harbor")?.range == between(45, 345)
+  expect "{cleaned().ranges(overlaid_census()).mapped()[0]}" == "Harbor: 45, from 45 to 45"
+  expect overlaid().ranges(overlaid_census()).get("Harbor")?.range == between(45, 345)
 }
 
 test "a sliver no longer makes a result partial" {
@@ -74,9 +75,9 @@ test "a sliver no longer makes a result partial" {
 test "a split that isn't a sliver is remembered, whether the chain comes after or before" {
   walk =
     each(cleaned().chain(to_city()), overlaid().chain(to_city()).without_slivers(Fraction(1, 50)))
-  expect lines(walk.apply(census())) == ["City: 300 (estimated)", "Port: 45"]
-  expect lines(walk.shares("Mill")) == ["City: 1 (estimated)"]
-  expect lines(walk.shares("Hill")) == ["City: 1"]
+  expect mapped_lines(walk.apply(overlaid_census())) == ["City: 300 (estimated)", "Port: 45"]
+  expect mapped_lines(walk.shares("Mill")) == ["City: 1 (estimated)"]
+  expect mapped_lines(walk.shares("Hill")) == ["City: 1"]
 }
 
 test "a longer chain remembers a split that isn't a sliver, wherever it was joined again" {
@@ -84,8 +85,8 @@ test "a longer chain remembers a split that isn't a sliver, wherever it was join
   before = Crosswalk("2000", "2010", middle.sources().map(name => Link(name, name)))
   after = Crosswalk("2030", "2040", middle.targets().map(name => Link(name, name)))
   walk = each(before.chain(middle), middle.chain(after)).without_slivers(Fraction(1, 50))
-  expect lines(walk.shares("Mill")) == ["City: 1 (estimated)"]
-  expect lines(walk.shares("Hill")) == ["City: 1"]
+  expect mapped_lines(walk.shares("Mill")) == ["City: 1 (estimated)"]
+  expect mapped_lines(walk.shares("Hill")) == ["City: 1"]
 }
 
 test "an unmapped part takes none of a sliver's share, and isn't a sliver" {
@@ -115,8 +116,9 @@ test "a village that was cut from a large district stays" {
   ])
 
   walk = overlaps.without_slivers(Fraction(1, 100))
-  expect lines(walk.shares("County")) == ["Rest: 198/199 (estimated)", "Village: 1/199 (estimated)"]
-  expect lines(walk.apply(Figures.of("old", [("County", 1990), ("Town", 500)])))
+  expect mapped_lines(walk.shares("County"))
+    == ["Rest: 198/199 (estimated)", "Village: 1/199 (estimated)"]
+  expect mapped_lines(walk.apply(Figures.of("old", [("County", 1990), ("Town", 500)])))
     == ["City: 500", "Rest: 1980 (estimated)", "Village: 10 (estimated)"]
 }
 
@@ -126,15 +128,16 @@ test "a blend is judged by its own shares" {
   moved = Crosswalk("old", "new", [Link("Mill", "Harbor"), dock])
   blended = Crosswalk.blend([(halved, Fraction(199, 200)), (moved, Fraction(1, 200))])
   given = Figures.of("old", [("Mill", 100), ("Dock", 45)])
-  expect lines(blended.without_slivers(Fraction(1, 100)).apply(given))
+  expect mapped_lines(blended.without_slivers(Fraction(1, 100)).apply(given))
     == ["Harbor: 45", "North: 50 (estimated)", "South: 50 (estimated)"]
 }
 
 test "a blend remembers a split that isn't a sliver" {
   walk = overlaid().chain(to_city())
   blended = Crosswalk.blend([(walk, Fraction(1, 2)), (walk, Fraction(1, 2))])
-  expect lines(blended.without_slivers(Fraction(1, 50)).shares("Mill")) == ["City: 1 (estimated)"]
-  expect lines(blended.without_slivers(Fraction(1, 50)).shares("Hill")) == ["City: 1"]
+  expect mapped_lines(blended.without_slivers(Fraction(1, 50)).shares("Mill"))
+    == ["City: 1 (estimated)"]
+  expect mapped_lines(blended.without_slivers(Fraction(1, 50)).shares("Hill")) == ["City: 1"]
 }
 
 test "a category is left as it is if its slivers have no link to go to" {
@@ -179,14 +182,14 @@ fn district_census() -> Figures {
 
 test "slivers that come to more than the remaining links stay, and count like any other link" {
   walk = district(Fraction(1, 3), "Village").without_slivers(Fraction(1, 2))
-  expect lines(walk.apply(district_census()))
+  expect mapped_lines(walk.apply(district_census()))
     == ["North: 310 (estimated)", "South: 320 (estimated)", "Village: 300 (estimated)"]
   expect walk.groups().comparable.size == 1
 }
 
 test "slivers that come to the same as the remaining links are dropped" {
   walk = district(Fraction(1, 4), "Rest").without_slivers(Fraction(1, 3))
-  expect lines(walk.apply(district_census())) == ["North: 10", "Rest: 900", "South: 20"]
+  expect mapped_lines(walk.apply(district_census())) == ["North: 10", "Rest: 900", "South: 20"]
 }
 
 test "an unmapped part doesn't count as a remaining link" {
@@ -216,13 +219,13 @@ test "an unmapped part doesn't count as a sliver" {
     Link("Fen", "East"),
   ])
 
-  expect lines(walk.without_slivers(Fraction(1, 100)).shares("Moor"))
+  expect mapped_lines(walk.without_slivers(Fraction(1, 100)).shares("Moor"))
     == ["Village: 1/500 (estimated)"]
 }
 
 test "a share of 0 is a sliver, unless the limit is 0 or it may be a village" {
   back = town.wards().reversed(Figures.of("2010", [("Hill", 120), ("Mill", 0)]))
-  expect lines(back.without_slivers(Fraction(1, 100)).shares("North")) == ["Hill: 1"]
+  expect mapped_lines(back.without_slivers(Fraction(1, 100)).shares("North")) == ["Hill: 1"]
   expect back.without_slivers(Fraction(0)).shares("North") == back.shares("North")
 
   empty = town.wards().reversed(Figures.of("2010", [("Hill", 0), ("Mill", 0)]))
@@ -237,5 +240,5 @@ test "annexed ground still makes a result partial" {
     Crosswalk("2020", "2030", [Link("North", "City"), Link("Farm", "City"), Link("Sea", "Bay")])
   walk = town.wards().chain(next).without_slivers(Fraction(1, 50))
   expect walk.targets() == ["Bay", "City"]
-  expect lines(walk.apply(census())) == ["City: 700/3 (estimated, partial)"]
+  expect mapped_lines(walk.apply(overlaid_census())) == ["City: 700/3 (estimated, partial)"]
 }

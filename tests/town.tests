@@ -1,15 +1,33 @@
-// The small town that the examples of ranges and regions share.
+// The small town that the examples share. Each name here means the same in every test.
 
 import crosswalk { Crosswalk, Figures, Fraction, Link, Range }
 
-pub fn wards() -> Crosswalk {
-  Crosswalk("2010", "2020", [
+// Hill and a third of Mill became North, and the rest of Mill became South.
+pub fn hill_and_mill() -> List<Link> {
+  [
     Link("Hill", "North"),
     Link("Mill", "North", Fraction(1, 3)),
     Link("Mill", "South", Fraction(2, 3)),
-    Link("Dock", "Harbor"),
-  ])
+  ]
 }
+
+// A quarter of Moor left the town.
+fn moor() -> Link { Link("Moor", "West", Fraction(3, 4)) }
+
+// The wards of README.md's example.
+pub fn wards() -> Crosswalk {
+  Crosswalk("2010", "2020", hill_and_mill() + [Link("Dock", "Harbor")])
+}
+
+pub fn wards_with_pier_and_moor() -> Crosswalk {
+  Crosswalk(
+    "2010",
+    "2020",
+    hill_and_mill() + [Link("Dock", "Harbor"), Link("Pier", "Harbor"), moor()],
+  )
+}
+
+pub fn inland_wards() -> Crosswalk { Crosswalk("2010", "2020", hill_and_mill() + [moor()]) }
 
 pub fn census() -> Figures {
   Figures.of("2010", [("Hill", 120), ("Mill", 100), ("Dock", 45), ("Isle", 7)])
