@@ -1,23 +1,25 @@
 // What the estimated mark is for: a result without it is the same whatever weights were assumed.
 
 import crosswalk { Crosswalk, Figures, Fraction }
-import ./model { Code, Entry, Grid }
+import ./model { Code, Entry }
+import ./revisions { Revision, SomeSixths, grid_of }
 
-type Sixths = Int where 1 <= it <= 5
-type Guesses = [Sixths; 2]  // What each of two people assumes.
-type Fate = unknown | kept | moved(Code) | split(Code, Code, Guesses) | shrunk(Code, Guesses)
-type Revision = [Fate; 4]
-type Route = direct | chained(Revision) | blended(Revision, Guesses) | reversed(bases: [Guesses; 4])
+type Guesses = [SomeSixths; 2]  // What each of two people assumes.
+
+// They agree on where each category went, and each has their own guess at the sizes.
+data Guessed { revision: Revision, sizes: [[SomeSixths; 4]; 2] }
+
+type Route = direct | chained(Guessed) | blended(Guessed, Guesses) | reversed(bases: [Guesses; 4])
 type Unit = Int where 1 <= it <= 10
 
 test "nothing that's shown as exact depends on a weight or a base" (
-  revision: Revision,
+  first: Guessed,
   route: Route,
   entries: List<Entry>,
   units: List<Unit>,
 ) {
   var results = [0, 1].map(person => {
-    walk = along(route, revision, person)
+    walk = along(route, first, person)
     walk.apply(model.figures_of(walk.from, entries))
   })
 
@@ -32,7 +34,7 @@ fn unmarked_lines(figures: Figures) -> Text {
   "{figures}".lines().filter(line => not line.contains("(estimated")).join("\n")
 }
 
-fn along(route: Route, first: Revision, person: Int) -> Crosswalk {
+fn along(route: Route, first: Guessed, person: Int) -> Crosswalk {
   walk = assumed(first, "v1", "v2", person)
   match route {
     :direct => walk
@@ -48,21 +50,6 @@ fn along(route: Route, first: Revision, person: Int) -> Crosswalk {
   }
 }
 
-fn assumed(revision: Revision, from: Str, to: Str, person: Int) -> Crosswalk {
-  var grid = Grid([])
-  for source, fate in revision {
-    edit row = grid.sixths[source]
-    match fate {
-      :unknown => {}
-      :kept => row[source] = 6
-      :moved(target) => row[Int(target)] = 6
-      :split(one, other, guesses) => {
-        row[Int(one)] += guesses[person]
-        row[Int(other)] += 6 - guesses[person]
-      }
-      :shrunk(target, guesses) => row[Int(target)] = guesses[person]
-    }
-  }
-
-  grid.built(from, to)
+fn assumed(guessed: Guessed, from: Str, to: Str, person: Int) -> Crosswalk {
+  grid_of(guessed.revision, guessed.sizes[person]).built(from, to)
 }

@@ -2,13 +2,12 @@
 // NOTES.md. These reach crosswalks that no list of links can make: ones with shares of 0, splits
 // that were joined again, and ground from outside the old scheme.
 
+import arrays
 import crosswalk { Crosswalk, Figures, Fraction, Group, Link }
 import ./corners
 import ./model { Code, Entry, Grid }
+import ./revisions { Revision, SomeSixths, grid_of }
 
-// What a revision does with one category. Most go whole or nowhere, so that groups stay small.
-type Fate = unknown | kept | moved(Code) | split(Code, Code) | shrunk(Code)
-type Revision = [Fate; 4]
 type Thirds = Int where 0 <= it <= 3
 type Twelfths = Int where 0 <= it <= 6
 type Count = Int where 0 <= it <= 3  // So that a base is often 0.
@@ -74,13 +73,13 @@ test "any mix of chains, blends, reversals and dropping slivers agrees with the 
 
 // Few of those mixes leave just one link, in which a chain had joined pieces again.
 test "dropping slivers from a chain or a blend agrees with the model at every limit" (
-  revisions: [Revision; 4],
+  drawn: [Revision; 4],
   thirds: Thirds,
 ) {
-  (first, plain_first) = both_of(revisions[0], "v1", "v2")
-  (second, plain_second) = both_of(revisions[1], "v2", "v3")
-  (direct, plain_direct) = both_of(revisions[2], "v1", "v3")
-  (last, plain_last) = both_of(revisions[3], "v3", "v4")
+  (first, plain_first) = both_of(drawn[0], "v1", "v2")
+  (second, plain_second) = both_of(drawn[1], "v2", "v3")
+  (direct, plain_direct) = both_of(drawn[2], "v1", "v3")
+  (last, plain_last) = both_of(drawn[3], "v3", "v4")
   (kept, added) = (Fraction(3 - thirds, 3), Fraction(thirds, 3))
   walk = Crosswalk.blend([(first.chain(second), kept), (direct, added)])
   plain = mixed([(plain_first.then(plain_second), kept), (plain_direct, added)])
@@ -179,32 +178,33 @@ fn Flows.new(from: Str, to: Str, parts: [Flow]) -> Flows {
   Flows { from, to, flows }
 }
 
+fn Flows.of_grid(grid: Grid, from: Str, to: Str) -> Flows {
+  var flows = List<Flow>()
+  for source in Code.all.filter(source => grid.rest(source) < 6) {
+    for target in Code.all.filter(target => grid.at(source, target) > 0) {
+      flows.push(Flow(source, target, Fraction(grid.at(source, target), 6)))
+    }
+
+    rest = grid.rest(source)
+    if rest > 0 { flows.push(Flow(source, source, Fraction(rest, 6), from)) }
+  }
+
+  Flows(from, to, flows)
+}
+
 fn total_weight(flows: [Flow]) -> Fraction {
   var total = Fraction(0)
   for flow in flows { total = total.add(flow.weight) }
   total
 }
 
+// A split is into a third and two thirds, and a category that shrinks loses a sixth.
 fn both_of(revision: Revision, from: Str, to: Str) -> (Crosswalk, Flows) {
-  var grid = Grid([]), flows = List<Flow>()
-  for source in Code.all {
-    shares: List<(Code, Int)> = match revision[Int(source)] {
-      :unknown => continue
-      :kept => [(source, 6)]
-      :moved(target) => [(target, 6)]
-      :split(one, other) => [(one, 2), (other, 4)]
-      :shrunk(target) => [(target, 5)]
-    }
-
-    for (target, sixths) in shares {
-      grid.sixths[Int(source)][Int(target)] += sixths
-      flows.push(Flow(source, target, Fraction(sixths, 6)))
-    }
-
-    if grid.rest(source) > 0 { flows.push(Flow(source, source, Fraction(1, 6), from)) }
-  }
-
-  (grid.built(from, to), Flows(from, to, flows))
+  grid = grid_of(
+    revision,
+    arrays.map(revision, fate => SomeSixths(if fate is :shrunk(_) { 5 } else { 2 })),
+  )
+  (grid.built(from, to), Flows.of_grid(grid, from, to))
 }
 
 fn Flows.knows(self, source: Code) -> Bool { @flows.any(flow => flow.source == source) }
