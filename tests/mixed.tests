@@ -98,22 +98,22 @@ test "dropping slivers from categories in many pieces agrees with the model at e
   pieces: [[Count; 4]; 4],
   lost: [Count; 4],
 ) {
-  var links = List<Link>(), plain_links = List<Flow>()
+  var links = List<Link>(), parts = List<Flow>()
   for source in Code.all {
     (sizes, rest) = (pieces[Int(source)], lost[Int(source)])
     if sizes.sum() == 0 { continue }
     for target in Code.all.filter(target => sizes[Int(target)] > 0) {
       share = Fraction(sizes[Int(target)], sizes.sum() + rest)
       links.push(Link(source.name, target.name, share))
-      plain_links.push(Flow(source, target, share))
+      parts.push(Flow(source, target, share))
     }
 
     if rest > 0 {
-      plain_links.push(Flow(source, source, Fraction(rest, sizes.sum() + rest), "old"))
+      parts.push(Flow(source, source, Fraction(rest, sizes.sum() + rest), "old"))
     }
   }
 
-  (walk, plain) = (Crosswalk("old", "new", links), Flows("old", "new", plain_links))
+  (walk, plain) = (Crosswalk("old", "new", links), Flows("old", "new", parts))
   for twelfths in 0..=6 {
     limit = Fraction(twelfths, 12)
     (trimmed, plain_trimmed) = (checked_without_slivers(walk, limit), plain.without_slivers(limit))
