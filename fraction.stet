@@ -1,7 +1,7 @@
 // Exact fractions of any size. Denominators multiply along a chain of crosswalks, so a few
 // revisions would overflow a fixed width.
 
-part leading, adding
+part adding, leading
 part proofs/adding
 
 import big { Integer }
@@ -61,7 +61,7 @@ pub fn Fraction.compare(self, other: Fraction) -> Int {
   )
 
   // Multiplying long numbers is slow, and their leading bits nearly always settle it.
-  if @is_long() and other.is_long() {
+  if @suits_leading_bits() and other.suits_leading_bits() {
     (own, others) = (@leading_bits(), other.leading_bits())
     proof leading_bits_keep_order(self, other, own, others)
     proof leading_bits_keep_order(other, self, others, own)

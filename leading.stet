@@ -1,24 +1,31 @@
-// Telling long fractions apart by their leading bits.
+// Comparing fractions by their leading bits, where multiplying them out would be slow. The
+// constants here only affect the speed.
 
 part of fraction
 
-// These only affect the speed.
-const long_bits = 1024
+// Multiplying is far cheaper than canceling, so this is well above `quick_to_cancel_bits` in
+// adding.stet. With shorter numbers, cutting off their bits would save little or nothing.
+const slow_to_multiply_bits = 1024
+
+// Fractions that agree in this many bits are multiplied out after all.
 const kept_bits = 128
 
 // A numerator and a denominator with the same number of low bits cut off. So the fraction is at
 // least `above / (below + 1)`, and less than `(above + 1) / below`.
 data LeadingBits { above: Integer, below: Integer }
 
-// Only amounts that aren't negative are ever sorted.
-fn Fraction.is_long(self) -> Bool { not @is_negative() and @shorter_length() > long_bits }
+fn Fraction.is_slow_to_multiply(self) -> Bool { @shorter_length() > slow_to_multiply_bits }
+
+// The bounds of `LeadingBits` don't hold for a negative fraction. Nothing is lost by leaving those
+// out, since only remainders and widths are ever sorted.
+fn Fraction.suits_leading_bits(self) -> Bool { not @is_negative() and @is_slow_to_multiply() }
 
 fn Fraction.shorter_length(self) -> Int {
   min(@numerator.magnitude.bit_length(), @denominator.magnitude.bit_length())
 }
 
 fn Fraction.leading_bits(self) -> LeadingBits {
-  proved require @is_long()
+  proved require @suits_leading_bits()
   claim result.encloses(self)
 
   cut = @shorter_length() - kept_bits
