@@ -125,7 +125,6 @@ pub proof fn in_order<T: Exact>(items: [T], lesser: fn(T) -> Rational, greater: 
     (earlier, last) = (items[..items.size - 1], items[items.size - 1])
     (less, more) = (sum_over(earlier, lesser), sum_over(earlier, greater))
     in_order(earlier, lesser, greater)
-    rational.adding_keeps_order(lesser(last), greater(last), less)
     rational.adding_keeps_order(less, more, greater(last))
     rational.commutative(less, greater(last))
     rational.order_is_transitive(
