@@ -2,7 +2,6 @@
 // These reach crosswalks that no list of links can make: ones with shares of 0, splits that were
 // joined again, and ground from outside the old scheme.
 
-import arrays
 import crosswalk { Crosswalk, Figures, Fraction, Link }
 import ./corners
 import ./flows {
@@ -149,9 +148,11 @@ fn checked_chain(first: Crosswalk, next: Crosswalk, entries: [Entry]) -> Crosswa
 
 // A split is into a third and two thirds, and a category that shrinks loses a sixth.
 fn both_of(revision: Revision, from: Str, to: Str) -> (Crosswalk, Flows) {
-  grid = grid_of(
-    revision,
-    arrays.map(revision, fate => SomeSixths(if fate is :shrunk(_) { 5 } else { 2 })),
-  )
+  var sizes: [SomeSixths; 4] = [2; 4]
+  for at, fate in revision {
+    if fate is :shrunk(_) { sizes[at] = 5 }
+  }
+
+  grid = grid_of(revision, sizes)
   (grid.built(from, to), Flows.of_grid(grid, from, to))
 }
